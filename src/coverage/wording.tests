@@ -1,0 +1,31 @@
+fn read_clause(source: Str) -> Clause {
+  json.decode_strict<Wording>(`{"name": "form", "clauses": [` + source + "]}").clauses[0]
+}
+
+test "a clause with no conditions describes every cause" {
+  expect read_clause(`{"id": "G", "kind": "grant"}`).describes("meteor", [], ["shed"])
+}
+
+test "a clause needs one term from each of its conditions" {
+  clause = read_clause(
+    `{"id": "E", "kind": "exception", "to": "X", "perils": ["rain", "snow"],`
+      + `"after": ["wind", "hail"], "property": ["interior"]}`
+  )
+  expect clause.is_exception_to("X") and not clause.is_exception_to("Y")
+  expect clause.describes("rain", ["opening", "hail"], ["dwelling", "interior"])
+  expect not clause.describes("flood", ["wind"], ["interior"])
+  expect not clause.describes("rain", [], ["interior"])
+  expect not clause.describes("rain", ["wind"], ["dwelling"])
+}
+
+test "a clause that could be misread is refused" {
+  source = each(
+    `{"id": "E", "kind": "exception"}`,
+    `{"id": "G", "kind": "grant", "to": "X"}`,
+    `{"id": "X", "kind": "exclusion", "ensuing": true}`,
+    `{"id": "X", "kind": "exclusion", "peril": ["flood"]}`,
+    `{"id": "X", "kind": "exclusion", "perils": []}`,
+    `{"id": "X", "kind": "exclusion", "perils": ["Flood"]}`,
+  )
+  expect read_clause(source) fails json.Error { .. }
+}
