@@ -1,0 +1,150 @@
+// Assembles the effective policy: a wording, as its endorsements leave it.
+import json { Json }
+import ./names { Id }
+import ./wording { Clause, Wording }
+
+pub data Endorsement { name: Id, amendments: List<Amendment> }
+
+// A replacement takes the place of the clause that has its id.
+pub type Amendment = add(Clause) | replace(Clause) | remove(Id)
+
+pub Endorsement is Json
+
+// A clause that's no longer in force, and the endorsement that ended it.
+pub data Removal { clause: Id, endorsement: Id }
+
+pub type Policy {
+  pub readonly documents: List<Id>,  // the names of the wording and its endorsements
+  pub readonly clauses: List<Clause> = [],
+  pub readonly removals: List<Removal> = [],
+  sources: Map<Id, Id> = Map(),  // for each id ever used, the document that last wrote its clause
+}
+  claim every clause in @clauses { @sources.has(clause.id) }
+
+pub data PolicyError { document: Id, clause: Id, problem: Problem }
+
+pub table Problem | message: Str {
+  id_taken        | "has an id that's already been used"
+  not_in_force    | "can't be amended, since it isn't in force"
+  no_exclusion    | "is an exception to something that isn't an exclusion"
+}
+
+pub PolicyError is Shown {
+  fn text(self) -> Text { "{@document}: clause {@clause} {@problem.message}" }
+}
+
+pub spec fn Endorsement.removes(self, id: Id) -> Bool { @amendments.has(:remove(id)) }
+
+// Applies the endorsements in order.
+pub fn Policy.assemble(wording: Wording, endorsements: [Endorsement]) -> Policy {
+  // A removed clause stays out, whatever the later amendments do.
+  claim if succeeds {
+    every clause in result.clauses {
+      every endorsement in endorsements { not endorsement.removes(clause.id) }
+    }
+  }
+
+  var policy = Policy { documents: [wording.name] }
+  for clause in wording.clauses { policy.amend(:add(clause), wording.name) }
+  for at, endorsement in endorsements {
+    invariant every done in endorsements[..at] {
+      every id: Id {
+        if done.removes(id) { policy.has_retired(id) }
+      }
+    }
+
+    policy.endorse(endorsement)
+  }
+
+  policy.remove_lapsed_exceptions()
+  policy
+}
+
+// The document that gave one of this policy's clauses its present form.
+pub fn Policy.source(self, clause: Id) -> Id {
+  @sources.get(clause) else panic("the clause isn't from this policy")
+}
+
+// The id is neither in force nor free to be used again.
+spec fn Policy.has_retired(self, id: Id) -> Bool {
+  @sources.has(id) and every clause in @clauses { clause.id != id }
+}
+
+fn Policy.endorse(edit self, endorsement: Endorsement) {
+  claim if succeeds {
+    every id: Id {
+      if (old self).has_retired(id) or endorsement.removes(id) { @has_retired(id) }
+    }
+  }
+
+  @documents.push(endorsement.name)
+  for at, amendment in endorsement.amendments {
+    invariant every id: Id {
+      if (old self).has_retired(id) or endorsement.amendments[..at].has(:remove(id)) {
+        @has_retired(id)
+      }
+    }
+
+    @amend(amendment, endorsement.name)
+  }
+}
+
+fn Policy.amend(edit self, amendment: Amendment, document: Id) {
+  claim if succeeds {
+    every id: Id {
+      if (old self).has_retired(id) or amendment == :remove(id) { @has_retired(id) }
+    }
+  }
+
+  match amendment {
+    :add(clause) => {
+      // A removed clause's id stays taken, so that no citation can be mistaken for that clause.
+      if @sources.has(clause.id) {
+        fail PolicyError { document, clause: clause.id, problem: :id_taken }
+      }
+
+      @sources[clause.id] = document
+      @clauses.push(clause)
+    }
+    :replace(clause) => {
+      at = @position(clause.id)
+        else fail PolicyError { document, clause: clause.id, problem: :not_in_force }
+      @sources[clause.id] = document
+      @clauses[at] = clause
+    }
+    :remove(id) => {
+      if @position(id) is none {
+        fail PolicyError { document, clause: id, problem: :not_in_force }
+      }
+
+      @remove(id, document)
+    }
+  }
+}
+
+fn Policy.position(self, id: Id) -> Int? { @clauses.find_where(clause => clause.id == id) }
+
+fn Policy.remove(edit self, id: Id, endorsement: Id) {
+  @clauses.retain(clause => clause.id != id)
+  @removals.push(Removal { clause: id, endorsement })
+}
+
+// An exception lapses with its exclusion. This runs after the last amendment, so that an exception
+// may be written before its exclusion, or be removed by name after it.
+fn Policy.remove_lapsed_exceptions(edit self) {
+  claim every clause in @clauses { (old @clauses).has(clause) }
+
+  removed_by_name = @removals
+  for clause in copy @clauses {
+    :exception(exception) = clause.effect.value else continue
+    if @clauses.any(other => other.id == exception.to and other.is_exclusion()) { continue }
+    removal = removed_by_name.first_where(each => each.clause == exception.to)
+      else fail PolicyError {
+        document: @source(clause.id),
+        clause: clause.id,
+        problem: :no_exclusion,
+      }
+
+    @remove(clause.id, removal.endorsement)
+  }
+}
