@@ -1,5 +1,7 @@
 // Short ways to write clauses and claims in tests. Lists are written as words, as in "wind hail".
 import format
+import ./amounts { Money }
+import ./loss { Cause, Claim, Item, Loss }
 import ./names { Id, Term, Terms }
 import ./wording { Clause, Effect, Exception, Exclusion }
 
@@ -17,4 +19,28 @@ pub fn exception(id: Id, to: Id, perils: Str = "", ensuing: Bool = false) -> Cla
 
 fn clause(id: Id, effect: Effect, perils: Str) -> Clause {
   Clause { id, effect: format.Flat(effect), perils: Terms.of(terms(perils)) }
+}
+
+pub fn ids(words: Str) -> List<Id> { words.words().map(word => Id(word)) }
+
+// Reads chains such as "wind>rain flood". Each word is both a cause's id and its peril.
+pub fn causes(chains: Str) -> List<Cause> {
+  var by_id = Map<Text, Cause>()
+  for chain in chains.words() {
+    perils = chain.split('>').list()
+    for at, peril in perils {
+      edit cause = by_id.get_or_insert(peril, Cause { id: peril, peril })
+      if at > 0 { cause.caused_by.push(perils[at - 1]) }
+    }
+  }
+
+  by_id.values()
+}
+
+pub fn floor(caused_by: Str, amount: Money = 100) -> Item {
+  Item { id: "floor", property: ["dwelling"], amount, caused_by: ids(caused_by) }
+}
+
+pub fn loss_of(chains: Str, items: [Item]) -> Loss {
+  Loss.of(Claim { id: "C1", causes: causes(chains), items })
 }

@@ -1,0 +1,159 @@
+// A household's claim: linked causes, and the items that they damaged.
+import graph
+import json { Json }
+import ./amounts { Money }
+import ./names { Id, Term, Terms }
+
+pub data Claim { id: Id, causes: List<Cause>, items: List<Item> }
+
+pub data Cause { id: Id, peril: Term, caused_by: List<Id> = [] }
+
+pub data Item {
+  id: Id,
+  property: Terms,  // every kind that it belongs to, such as contents and jewelry
+  amount: Money,
+  caused_by: List<Id>,   // the causes that damaged it directly
+  dominant: Id? = none,  // the cause that an adjuster or a court found to be the main one
+}
+
+pub Claim is Json
+
+pub type ClaimError =
+  | repeated_cause(Id)
+  | repeated_item(Id)
+  | unknown_cause(Id)
+  | circular_cause(Id)
+  | no_cause(item: Id)
+  | unrelated_dominant(item: Id)
+
+pub ClaimError is Shown {
+  fn text(self) -> Text {
+    match self {
+      :repeated_cause(id) => "two causes have the id {id}"
+      :repeated_item(id) => "two items have the id {id}"
+      :unknown_cause(id) => "no cause has the id {id}"
+      :circular_cause(id) => "cause {id} leads back to itself"
+      :no_cause(item) => "item {item} has no cause"
+      :unrelated_dominant(item) => "item {item} has a dominant cause that didn't lead to it"
+    }
+  }
+}
+
+// A claim whose links have been checked.
+pub type Loss {
+  pub readonly id: Id,
+  pub readonly causes: List<Cause>,  // each comes after those that led to it
+  pub readonly items: List<Item>,
+  positions: Map<Id, Int>,  // where each cause is in `causes`
+}
+
+// What a policy is tested against: some property, and just the causes that led to its damage.
+pub data Damage {
+  property: Terms,
+  links: List<Link>,  // each comes after those that led to it
+}
+
+// One cause, in its place in the chains that end at the damage.
+pub data Link {
+  cause: Id,
+  peril: Term,
+  earlier_perils: List<Term>,
+  caused_by: List<Int>,  // positions in the damage's links
+  is_direct: Bool,
+  is_dominant: Bool,
+}
+
+pub fn Loss.of(filed: Claim) -> Loss {
+  claim if succeeds { result.items == filed.items }
+
+  causes = in_causal_order(filed.causes)
+  loss = Loss { id: filed.id, causes, items: filed.items, positions: positions_of(causes) }
+  var item_ids = Set<Id>()
+  for item in loss.items {
+    if item_ids.has(item.id) { fail ClaimError.repeated_item(item.id) }
+    item_ids.add(item.id)
+    loss.check_item(item)
+  }
+
+  loss
+}
+
+// Traces the damage that some of an item's direct causes did to it, back to where it began.
+pub fn Loss.damage(self, item: Item, direct_causes: [Id]) -> Damage {
+  direct = Set.of(direct_causes)
+  history = @history(direct_causes)
+  var links = List<Link>()
+  for position in history {
+    cause = @causes[position]
+    caused_by = cause.caused_by.map(id => history.partition_point(other => other < @position(id)))
+    links.push(Link {
+      cause: cause.id,
+      peril: cause.peril,
+      earlier_perils: perils_up_to(links, caused_by),
+      caused_by,
+      is_direct: direct.has(cause.id),
+      is_dominant: item.dominant == cause.id,
+    })
+  }
+
+  Damage { property: item.property, links }
+}
+
+// The perils of these links and of all that led to them, each once.
+fn perils_up_to(links: [Link], ends: [Int]) -> List<Term> {
+  var perils = Set<Term>()
+  for at in ends {
+    perils.extend(links[at].earlier_perils)
+    perils.add(links[at].peril)
+  }
+
+  perils.keys()
+}
+
+// The positions of these causes and of all that led to them, in rising order.
+fn Loss.history(self, ids: [Id]) -> List<Int> {
+  var found = Set<Int>(), waiting = ids.map(id => @position(id))
+  while waiting.pop() is some(position) {
+    if found.has(position) { continue }
+    found.add(position)
+    for id in @causes[position].caused_by { waiting.push(@position(id)) }
+  }
+
+  found.keys().sorted()
+}
+
+fn Loss.position(self, id: Id) -> Int {
+  @positions.get(id) else panic("the cause isn't from this loss")
+}
+
+fn Loss.check_item(self, item: Item) {
+  if item.caused_by.is_empty() { fail ClaimError.no_cause(item.id) }
+  _ = look_up(item.caused_by, @positions)
+  if item.dominant is some(id) and not @history(item.caused_by).any(at => @causes[at].id == id) {
+    fail ClaimError.unrelated_dominant(item.id)
+  }
+}
+
+fn in_causal_order(causes: [Cause]) -> List<Cause> {
+  positions = positions_of(causes)
+  links = graph.Graph.of_lists(causes.map(cause => look_up(cause.caused_by, positions)))
+  order = links.reverse_toposort() catch cycle {
+    fail ClaimError.circular_cause(causes[cycle.nodes[0]].id)
+  }
+
+  order.map(at => causes[at])
+}
+
+fn positions_of(causes: [Cause]) -> Map<Id, Int> {
+  var positions = Map<Id, Int>()
+  for at, cause in causes {
+    if positions.has(cause.id) { fail ClaimError.repeated_cause(cause.id) }
+    positions[cause.id] = at
+  }
+
+  positions
+}
+
+fn look_up(ids: [Id], positions: Map<Id, Int>) -> List<Int> {
+  ids.map(id => positions.get(id) else fail ClaimError.unknown_cause(id))
+}
