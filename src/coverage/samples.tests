@@ -1,7 +1,7 @@
 // Short ways to write clauses and claims in tests. Lists are written as words, as in "wind hail".
 import format
 import ./amounts { Money }
-import ./loss { Cause, Claim, Item, Loss }
+import ./loss { Cause, Claim, Damage, Item, Loss }
 import ./names { Id, Term, Terms }
 import ./wording { Clause, Effect, Exception, Exclusion }
 
@@ -43,4 +43,8 @@ pub fn floor(caused_by: Str, amount: Money = 100) -> Item {
 
 pub fn loss_of(chains: Str, items: [Item]) -> Loss {
   Loss.of(Claim { id: "C1", causes: causes(chains), items })
+}
+
+pub fn damage_of(chains: Str, item: Item) -> Damage {
+  loss_of(chains, [item]).damage(item, item.caused_by)
 }

@@ -1,0 +1,174 @@
+// Works out what the clauses say of each cause by itself. Weighing the causes against each other is
+// left to causation.stet.
+import ./loss { Damage, Link }
+import ./names { Id }
+import ./wording { Clause }
+
+// The grants and exclusions that apply to one cause.
+pub data Finding { grants: List<Id> = [], objections: List<Objection> = [] }
+
+// An exclusion that applies to a cause, and the exceptions that lift it there.
+pub data Objection { exclusion: Id, anti_concurrent: Bool, lifted_by: List<Id> }
+
+// A cause is unaddressed if no grant applies to it and no exclusion stands.
+pub type Status = covered | excluded | unaddressed
+
+// An ensuing exception, as it's carried back along a chain to the earlier causes.
+data Relief { exception: Id, exclusion: Id }
+
+pub fn Objection.stands(self) -> Bool { @lifted_by.is_empty() }
+
+pub fn Finding.status(self) -> Status {
+  // Lifting one exclusion doesn't help while another stands, or where there's no grant.
+  claim (result == :excluded) == any objection in @objections { objection.lifted_by.size == 0 }
+  claim if result == :covered { @grants.size > 0 }
+
+  if @objections.any(objection => objection.stands()) { return :excluded }
+  if @grants.is_empty() { :unaddressed } else { :covered }
+}
+
+pub fn applies(clause: Clause, damage: Damage, link: Link) -> Bool {
+  clause.describes(link.peril, link.earlier_perils, damage.property)
+}
+
+// Each grant that's listed is one of the clauses, and applies.
+pub spec fn Finding.has_only_real_grants(
+  self,
+  clauses: [Clause],
+  damage: Damage,
+  link: Link,
+) -> Bool {
+  every id in @grants {
+    any clause in clauses {
+      clause.id == id and clause.is_grant() and applies(clause, damage, link)
+    }
+  }
+}
+
+// No exclusion that applies is left out.
+pub spec fn Finding.has_every_exclusion(
+  self,
+  clauses: [Clause],
+  damage: Damage,
+  link: Link,
+) -> Bool {
+  every clause in clauses {
+    if clause.is_exclusion() and applies(clause, damage, link) {
+      any objection in @objections { objection.exclusion == clause.id }
+    }
+  }
+}
+
+// The exclusion is one of the clauses, and only its own exceptions lift it.
+pub spec fn Objection.comes_from(self, clauses: [Clause]) -> Bool {
+  (any clause in clauses { clause.id == @exclusion }) and every id in @lifted_by {
+    any clause in clauses { clause.id == id and clause.is_exception_to(@exclusion) }
+  }
+}
+
+pub spec fn Finding.is_sound(self, clauses: [Clause], damage: Damage, link: Link) -> Bool {
+  @has_only_real_grants(clauses, damage, link)
+    and @has_every_exclusion(clauses, damage, link)
+    and every objection in @objections { objection.comes_from(clauses) }
+}
+
+// Returns a finding for each of the damage's links.
+pub fn examine(clauses: [Clause], damage: Damage) -> List<Finding> {
+  claim result.size == damage.links.size
+  claim every at, finding in result { finding.is_sound(clauses, damage, damage.links[at]) }
+
+  var findings = List.filled(damage.links.size, Finding {})
+
+  // For each cause, the relief that all the chains from it to the damage have, so far.
+  var later_relief = List<List<Relief>?>.filled(damage.links.size, none)
+  for at, link in reverse damage.links {
+    invariant findings.size == damage.links.size
+    invariant every done in at..findings.size {
+      findings[done].is_sound(clauses, damage, damage.links[done])
+    }
+
+    // Nothing ensues between a direct cause and the damage.
+    var relief = List<Relief>()
+    if not link.is_direct {
+      relief = later_relief[at].take() else panic("a link leads to the damage")
+    }
+
+    findings[at] = examine_cause(clauses, damage, link, relief)
+
+    // An ensuing cause that's itself excluded gives no relief. If it did, an earlier cause could
+    // become covered and carry the loss past that other exclusion.
+    if findings[at].status() != :excluded {
+      for each in ensuing_relief(clauses, damage, link) { relief.push_unique(each) }
+    }
+
+    for earlier in link.caused_by {
+      later_relief[earlier] = common_relief(later_relief[earlier] else relief, relief)
+    }
+  }
+
+  findings
+}
+
+fn examine_cause(clauses: [Clause], damage: Damage, link: Link, relief: [Relief]) -> Finding {
+  claim result.is_sound(clauses, damage, link)
+
+  var finding = Finding {}
+  for at, clause in clauses {
+    invariant finding.has_only_real_grants(clauses, damage, link)
+    invariant finding.has_every_exclusion(clauses[..at], damage, link)
+    invariant every objection in finding.objections { objection.comes_from(clauses) }
+
+    if not applies(clause, damage, link) { continue }
+    match clause.effect.value {
+      :grant => finding.grants.push(clause.id)
+      :exclusion(exclusion) => finding.objections.push(Objection {
+        exclusion: clause.id,
+        anti_concurrent: exclusion.anti_concurrent,
+        lifted_by: exceptions_to(clause.id, clauses, damage, link, relief),
+      })
+      :exception(_) => {}
+    }
+  }
+
+  finding
+}
+
+fn exceptions_to(
+  exclusion: Id,
+  clauses: [Clause],
+  damage: Damage,
+  link: Link,
+  relief: [Relief],
+) -> List<Id> {
+  claim every id in result {
+    any clause in clauses { clause.id == id and clause.is_exception_to(exclusion) }
+  }
+
+  clauses.filter_map(clause => {
+    if not clause.is_exception_to(exclusion) { return none }
+    has_ensued = relief.any(each => each.exception == clause.id)
+    if has_ensued or applies(clause, damage, link) { clause.id } else { none }
+  })
+}
+
+fn ensuing_relief(clauses: [Clause], damage: Damage, link: Link) -> List<Relief> {
+  clauses.filter_map(clause => {
+    :exception(exception) = clause.effect.value else return none
+    if not exception.ensuing or not applies(clause, damage, link) { return none }
+    Relief { exception: clause.id, exclusion: exception.to }
+  })
+}
+
+// Where a cause leads two ways, an exclusion is lifted only if each way has an exception to it.
+fn common_relief(one: [Relief], other: [Relief]) -> List<Relief> {
+  var common = List<Relief>()
+  for first in one {
+    for second in other {
+      if first.exclusion != second.exclusion { continue }
+      common.push_unique(first)
+      common.push_unique(second)
+    }
+  }
+
+  common
+}
