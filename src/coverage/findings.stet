@@ -31,6 +31,12 @@ pub fn applies(clause: Clause, damage: Damage, link: Link) -> Bool {
   clause.describes(link.peril, link.earlier_perils, damage.property)
 }
 
+pub spec fn Finding.mentions(self, clause: Id) -> Bool {
+  @grants.has(clause) or any objection in @objections {
+    objection.exclusion == clause or objection.lifted_by.has(clause)
+  }
+}
+
 // Each grant that's listed is one of the clauses, and applies.
 pub spec fn Finding.has_only_real_grants(
   self,

@@ -1,6 +1,7 @@
 // Short ways to write clauses and claims in tests. Lists are written as words, as in "wind hail".
 import format
 import ./amounts { Money }
+import ./causation { Ruling }
 import ./loss { Cause, Claim, Damage, Item, Loss }
 import ./names { Id, Term, Terms }
 import ./wording { Clause, Effect, Exception, Exclusion }
@@ -47,4 +48,10 @@ pub fn loss_of(chains: Str, items: [Item]) -> Loss {
 
 pub fn damage_of(chains: Str, item: Item) -> Damage {
   loss_of(chains, [item]).damage(item, item.caused_by)
+}
+
+// Such as "competing_causes: wind G, flood X".
+pub fn summary(ruling: Ruling) -> Text {
+  grounds = ruling.grounds.map(ground => ([ground.cause] + ground.clauses).join(" "))
+  "{ruling.reason.name}: {grounds.join(", ")}"
 }

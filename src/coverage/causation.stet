@@ -1,0 +1,210 @@
+// The rules for multiple causes, which weigh the findings on each cause and reach a verdict.
+import ./findings { Finding, Status, applies, examine }
+import ./loss { Damage, Link }
+import ./names { Id }
+import ./wording { Clause }
+
+pub type Rule =
+  | proximate        // each chain goes by its earliest cause that's covered or excluded
+  | concurrent       // any covered cause covers the damage
+  | anti_concurrent  // any excluded cause excludes it
+
+pub type Verdict = covered | excluded | disputed
+
+pub table Reason            | verdict: Verdict {
+  covered_cause             | :covered
+  excluded_cause            | :excluded
+  anti_concurrent_exclusion | :excluded
+  no_grant                  | :excluded
+  competing_causes          | :disputed
+}
+
+// A cause that a verdict rests on, and the clauses that decided it.
+pub data Ground { cause: Id, status: Status, clauses: List<Id> }
+
+pub data Ruling {
+  reason: Reason,
+  grounds: List<Ground>,
+  outweighed: List<Id> = [],  // exclusions that stand against some cause of damage that's covered
+}
+
+pub spec fn Ruling.cites_only(self, clauses: [Clause]) -> Bool {
+  every ground in @grounds {
+    every id in ground.clauses {
+      any clause in clauses { clause.id == id }
+    }
+  }
+}
+
+// Some grant applies to a cause of the damage.
+pub spec fn has_grant(clauses: [Clause], damage: Damage) -> Bool {
+  any clause in clauses {
+    clause.is_grant() and any link in damage.links { applies(clause, damage, link) }
+  }
+}
+
+// An exclusion applies to this cause, and no exception names it.
+pub spec fn is_barred(clauses: [Clause], damage: Damage, link: Link) -> Bool {
+  any clause in clauses {
+    clause.is_exclusion()
+      and applies(clause, damage, link)
+      and every other in clauses { not other.is_exception_to(clause.id) }
+  }
+}
+
+// Such exclusions apply to enough of the causes that the rule has no other cause to prefer.
+pub spec fn must_not_cover(clauses: [Clause], damage: Damage, rule: Rule) -> Bool {
+  if rule == :anti_concurrent {
+    any link in damage.links { is_barred(clauses, damage, link) }
+  } else {
+    every link in damage.links { is_barred(clauses, damage, link) }
+  }
+}
+
+pub fn rule_on(clauses: [Clause], damage: Damage, rule: Rule) -> Ruling {
+  claim result.cites_only(clauses)
+
+  // Whatever exceptions there are, they don't create coverage or cancel a different exclusion.
+  claim if result.reason.verdict == :covered { has_grant(clauses, damage) }
+  claim if must_not_cover(clauses, damage, rule) { result.reason.verdict == :excluded }
+
+  findings = examine(clauses, damage)
+  prove every at, link in damage.links {
+    if is_barred(clauses, damage, link) { findings[at].status() == :excluded }
+  }
+
+  is_weighed = weighed_causes(rule, damage.links, findings)
+  reason = reason_for(rule, damage.links, findings, is_weighed)
+  Ruling {
+    reason,
+    grounds: grounds_for(reason, damage.links, findings, is_weighed),
+    outweighed: if reason.verdict == :covered { standing_exclusions(findings) } else { [] },
+  }
+}
+
+// Flags the causes that the rule goes by.
+fn weighed_causes(rule: Rule, links: [Link], findings: [Finding]) -> List<Bool> {
+  match rule {
+    :proximate => heads_of_chains(links, findings)
+    :concurrent => preferring(:covered, findings)
+    :anti_concurrent => preferring(:excluded, findings)
+  }
+}
+
+// Flags the causes that have this status, or all of them if none has.
+fn preferring(status: Status, findings: [Finding]) -> List<Bool> {
+  is_present = findings.any(finding => finding.status() == status)
+  findings.map(finding => finding.status() == status or not is_present)
+}
+
+// Flags each chain's causes as far as the first that the policy addresses. If one cause was found
+// to be dominant, the chains start there.
+fn heads_of_chains(links: [Link], findings: [Finding]) -> List<Bool> {
+  has_dominant = links.any(link => link.is_dominant)
+  var is_head = List<Bool>()
+  for link in links {
+    starts = if has_dominant { link.is_dominant } else { link.caused_by.is_empty() }
+    continues = link.caused_by.any(at => is_head[at] and findings[at].status() == :unaddressed)
+    is_head.push(starts or continues)
+  }
+
+  is_head
+}
+
+fn reason_for(rule: Rule, links: [Link], findings: [Finding], is_weighed: [Bool]) -> Reason {
+  claim if result.verdict != :excluded {
+    any at, finding in findings { is_weighed[at] and finding.status() == :covered }
+  }
+
+  if findings.any(finding => not overriding_exclusions(finding).is_empty()) {
+    return :anti_concurrent_exclusion
+  }
+
+  var has_covered = false, has_excluded = false, has_ungranted_chain = false
+  for at, finding in findings {
+    invariant if has_covered {
+      any done in 0..at { is_weighed[done] and findings[done].status() == :covered }
+    }
+
+    if not is_weighed[at] { continue }
+    match finding.status() {
+      :covered => has_covered = true
+      :excluded => has_excluded = true
+      :unaddressed => if links[at].is_direct { has_ungranted_chain = true }
+    }
+  }
+
+  if not has_covered {
+    return if has_excluded { :excluded_cause } else { :no_grant }
+  }
+
+  if follows_chains(rule) and (has_excluded or has_ungranted_chain) { return :competing_causes }
+  :covered_cause
+}
+
+// The rules that follow chains have no way to choose between two that disagree.
+table follows_chains(rule: Rule) -> Bool {
+  :proximate                      => true
+  :concurrent or :anti_concurrent => false
+}
+
+fn grounds_for(
+  reason: Reason,
+  links: [Link],
+  findings: [Finding],
+  is_weighed: [Bool],
+) -> List<Ground> {
+  claim every ground in result {
+    every id in ground.clauses {
+      any finding in findings { finding.mentions(id) }
+    }
+  }
+
+  var grounds = List<Ground>()
+  for at, finding in findings {
+    status = finding.status()
+    clauses = deciding_clauses(reason, finding, is_weighed[at])
+    ends_ungranted_chain = is_weighed[at] and status == :unaddressed and links[at].is_direct
+    if not clauses.is_empty()
+        or (ends_ungranted_chain and reason is :no_grant | :competing_causes) {
+      grounds.push(Ground { cause: links[at].cause, status, clauses })
+    }
+  }
+
+  grounds
+}
+
+fn deciding_clauses(reason: Reason, finding: Finding, is_weighed: Bool) -> List<Id> {
+  claim every id in result { finding.mentions(id) }
+
+  if reason == :anti_concurrent_exclusion { return overriding_exclusions(finding) }
+  status = finding.status()
+  var ids = List<Id>()
+  if is_weighed and status == :covered { ids.extend(finding.grants) }
+  for objection in finding.objections {
+    if is_weighed and objection.stands() { ids.push(objection.exclusion) }
+
+    // An exception counts if its exclusion would otherwise have stood in the way.
+    would_count = objection.anti_concurrent or (is_weighed and status != :excluded)
+    if would_count and reason.verdict != :excluded { ids.extend(objection.lifted_by) }
+  }
+
+  ids
+}
+
+fn overriding_exclusions(finding: Finding) -> List<Id> {
+  finding.objections.filter_map(objection => {
+    if objection.anti_concurrent and objection.stands() { objection.exclusion } else { none }
+  })
+}
+
+fn standing_exclusions(findings: [Finding]) -> List<Id> {
+  var ids = Set<Id>()
+  for finding in findings {
+    for objection in finding.objections {
+      if objection.stands() { ids.add(objection.exclusion) }
+    }
+  }
+
+  ids.keys()
+}

@@ -1,0 +1,70 @@
+import ./loss { Item }
+import ./samples { damage_of, exception, exclusion, floor, grant, summary }
+
+fn named_perils() -> List<Clause> { [grant("G", "wind fire backup"), exclusion("X", "flood")] }
+
+fn ruled(clauses: [Clause], chains: Str, direct: Str, rule: Rule) -> Text {
+  summary(rule_on(clauses, damage_of(chains, floor(direct)), rule))
+}
+
+test "all the rules agree on a single cause" {
+  rule = each(Rule.all)
+  expect ruled(named_perils(), "wind", "wind", rule) == "covered_cause: wind G"
+  expect ruled(named_perils(), "flood", "flood", rule) == "excluded_cause: flood X"
+  expect ruled(named_perils(), "rain", "rain", rule) == "no_grant: rain"
+  expect ruled([], "rain", "rain", rule) == "no_grant: rain"
+}
+
+test "the proximate cause is the earliest that the policy addresses" {
+  expect ruled(named_perils(), "wind>rain", "rain", :proximate) == "covered_cause: wind G"
+  expect ruled(named_perils(), "drought>fire>flood", "flood", :proximate) == "covered_cause: fire G"
+  expect ruled(named_perils(), "flood>fire", "fire", :proximate) == "excluded_cause: flood X"
+}
+
+test "the rules differ on independent causes" {
+  expect ruled(named_perils(), "wind flood", "wind flood", :proximate)
+    == "competing_causes: wind G, flood X"
+  expect ruled(named_perils(), "wind flood", "wind flood", :concurrent) == "covered_cause: wind G"
+  expect ruled(named_perils(), "wind flood", "wind flood", :anti_concurrent)
+    == "excluded_cause: flood X"
+}
+
+test "a chain with no grant competes with a covered one, but isn't an exclusion" {
+  expect ruled(named_perils(), "wind snow", "wind snow", :proximate)
+    == "competing_causes: wind G, snow"
+  expect ruled(named_perils(), "wind snow", "wind snow", :anti_concurrent)
+    == "covered_cause: wind G"
+}
+
+test "a dominant cause settles which chain counts, and where it starts" {
+  damage = damage_of("flood>fire", Item { ..floor("flood fire"), dominant: "fire" })
+  expect summary(rule_on(named_perils(), damage, :proximate)) == "covered_cause: fire G"
+  expect summary(rule_on(named_perils(), damage, :anti_concurrent)) == "excluded_cause: flood X"
+}
+
+test "an anti-concurrent exclusion overrides every rule, unless it's lifted" {
+  rule = each(Rule.all)
+  clauses = [grant("G", "wind"), exclusion("X", "flood", anti_concurrent: true)]
+  expect ruled(clauses, "wind>flood", "flood", rule) == "anti_concurrent_exclusion: flood X"
+  expect ruled(clauses + [exception("E", "X")], "wind>flood", "flood", rule)
+    == "covered_cause: wind G, flood E"
+}
+
+test "a fire that follows an earthquake still needs a grant" {
+  rule = each(Rule.all)
+  clauses = [
+    exclusion("Q", "quake", anti_concurrent: true),
+    exception("E", "Q", "fire", ensuing: true),
+  ]
+  expect ruled(clauses, "quake>fire", "fire", rule) == "no_grant: fire"
+  expect ruled(clauses + named_perils(), "quake>fire", "fire", rule)
+    == "covered_cause: quake E, fire G"
+}
+
+test "an exclusion on another cause survives an exception, and the rule weighs it" {
+  clauses = named_perils() + [exclusion("B", "backup"), exception("E", "B")]
+  damage = damage_of("backup>flood", floor("flood"))
+  expect summary(rule_on(clauses, damage, :anti_concurrent)) == "excluded_cause: flood X"
+  expect summary(rule_on(clauses, damage, :proximate)) == "covered_cause: backup G E"
+  expect rule_on(clauses, damage, :proximate).outweighed == ["X"]
+}
