@@ -8,6 +8,7 @@ pub type Rule =
   | proximate        // each chain goes by its earliest cause that's covered or excluded
   | concurrent       // any covered cause covers the damage
   | anti_concurrent  // any excluded cause excludes it
+  | apportioned      // an item is split by its shares, and each goes by its proximate cause
 
 pub type Verdict = covered | excluded | disputed
 
@@ -85,7 +86,7 @@ pub fn rule_on(clauses: [Clause], damage: Damage, rule: Rule) -> Ruling {
 // Flags the causes that the rule goes by.
 fn weighed_causes(rule: Rule, links: [Link], findings: [Finding]) -> List<Bool> {
   match rule {
-    :proximate => heads_of_chains(links, findings)
+    :proximate | :apportioned => heads_of_chains(links, findings)
     :concurrent => preferring(:covered, findings)
     :anti_concurrent => preferring(:excluded, findings)
   }
@@ -144,7 +145,7 @@ fn reason_for(rule: Rule, links: [Link], findings: [Finding], is_weighed: [Bool]
 
 // The rules that follow chains have no way to choose between two that disagree.
 table follows_chains(rule: Rule) -> Bool {
-  :proximate                      => true
+  :proximate or :apportioned      => true
   :concurrent or :anti_concurrent => false
 }
 

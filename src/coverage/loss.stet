@@ -12,9 +12,12 @@ pub data Item {
   id: Id,
   property: Terms,  // every kind that it belongs to, such as contents and jewelry
   amount: Money,
-  caused_by: List<Id>,   // the causes that damaged it directly
+  caused_by: List<Id>,  // the causes that damaged it directly
   dominant: Id? = none,  // the cause that an adjuster or a court found to be the main one
+  shares: Map<Id, Weight> = Map(),  // how much of the damage each direct cause did, if that's known
 }
+
+pub type Weight = Int where it >= 0
 
 pub Claim is Json
 
@@ -25,6 +28,7 @@ pub type ClaimError =
   | circular_cause(Id)
   | no_cause(item: Id)
   | unrelated_dominant(item: Id)
+  | unfit_shares(item: Id)
 
 pub ClaimError is Shown {
   fn text(self) -> Text {
@@ -35,6 +39,7 @@ pub ClaimError is Shown {
       :circular_cause(id) => "cause {id} leads back to itself"
       :no_cause(item) => "item {item} has no cause"
       :unrelated_dominant(item) => "item {item} has a dominant cause that didn't lead to it"
+      :unfit_shares(item) => "item {item} has shares that are all 0, or don't match its caused_by"
     }
   }
 }
@@ -132,6 +137,12 @@ fn Loss.check_item(self, item: Item) {
   if item.dominant is some(id) and not @history(item.caused_by).any(at => @causes[at].id == id) {
     fail ClaimError.unrelated_dominant(item.id)
   }
+
+  if not item.shares.is_empty() and not item.shares_fit() { fail ClaimError.unfit_shares(item.id) }
+}
+
+fn Item.shares_fit(self) -> Bool {
+  Set.of(@shares.keys()) == Set.of(@caused_by) and @shares.any((_, weight) => weight > 0)
 }
 
 fn in_causal_order(causes: [Cause]) -> List<Cause> {

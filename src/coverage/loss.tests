@@ -39,3 +39,9 @@ test "items that don't fit the causes are refused" {
     Item { ..floor("wind"), dominant: each("flood", "fire") },
   ]) fails :unrelated_dominant("floor")
 }
+
+test "shares have to divide an item among its direct causes" {
+  shares = each(`{"wind": 1}`, `{"wind": 0, "flood": 0}`, `{"wind": 1, "flood": 1, "storm": 1}`)
+  item = Item { ..floor("wind flood"), shares: json.decode<Map<Id, Weight>>(shares) }
+  expect loss_of("storm>wind flood", [item]) fails :unfit_shares("floor")
+}
