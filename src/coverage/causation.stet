@@ -1,7 +1,7 @@
 // The rules for multiple causes, which weigh the findings on each cause and reach a verdict.
 import ./findings { Finding, Status, applies, examine }
 import ./loss { Damage, Link }
-import ./names { Id }
+import ./names { Id, Term }
 import ./wording { Clause }
 
 pub type Rule =
@@ -18,6 +18,7 @@ pub table Reason            | verdict: Verdict {
   anti_concurrent_exclusion | :excluded
   no_grant                  | :excluded
   competing_causes          | :disputed
+  unknown_facts             | :disputed
 }
 
 // A cause that a verdict rests on, and the clauses that decided it.
@@ -27,6 +28,7 @@ pub data Ruling {
   reason: Reason,
   grounds: List<Ground>,
   outweighed: List<Id> = [],  // exclusions that stand against some cause of damage that's covered
+  unknown_facts: List<Term> = [],  // what the clauses need to know about damage that's disputed
 }
 
 pub spec fn Ruling.cites_only(self, clauses: [Clause]) -> Bool {
@@ -44,13 +46,15 @@ pub spec fn has_grant(clauses: [Clause], damage: Damage) -> Bool {
   }
 }
 
-// An exclusion applies to this cause, and no exception names it.
+// The clause is an exclusion that applies to this cause, and no exception names it.
+pub spec fn bars(clause: Clause, clauses: [Clause], damage: Damage, link: Link) -> Bool {
+  clause.is_exclusion()
+    and applies(clause, damage, link)
+    and every other in clauses { not other.is_exception_to(clause.id) }
+}
+
 pub spec fn is_barred(clauses: [Clause], damage: Damage, link: Link) -> Bool {
-  any clause in clauses {
-    clause.is_exclusion()
-      and applies(clause, damage, link)
-      and every other in clauses { not other.is_exception_to(clause.id) }
-  }
+  any clause in clauses { bars(clause, clauses, damage, link) }
 }
 
 // Such exclusions apply to enough of the causes that the rule has no other cause to prefer.

@@ -1,6 +1,7 @@
 // Decides a whole claim under one policy.
 import ./amounts { Money }
-import ./causation { Rule, Ruling, Verdict, rule_on }
+import ./causation { Rule, Ruling, Verdict }
+import ./doubt { rule_on_facts }
 import ./loss { Item, Loss }
 import ./names { Id }
 import ./policy { Endorsement, Policy }
@@ -60,7 +61,7 @@ fn decide_item(policy: Policy, rule: Rule, loss: Loss, item: Item) -> List<Part>
   claim every part in result { part.ruling.cites_only(policy.clauses) }
 
   if rule != :apportioned or item.shares.is_empty() {
-    ruling = rule_on(policy.clauses, loss.damage(item, item.caused_by), rule)
+    ruling = rule_on_facts(policy.clauses, loss.facts, loss.damage(item, item.caused_by), rule)
     return [Part { item: item.id, share: none, amount: item.amount, ruling }]
   }
 
@@ -70,7 +71,7 @@ fn decide_item(policy: Policy, rule: Rule, loss: Loss, item: Item) -> List<Part>
     else panic("a loss's shares have been checked")
   var parts = List<Part>()
   for at, share in shares {
-    ruling = rule_on(policy.clauses, loss.damage(item, [share.key]), rule)
+    ruling = rule_on_facts(policy.clauses, loss.facts, loss.damage(item, [share.key]), rule)
     parts.push(Part { item: item.id, share: share.key, amount: amounts[at], ruling })
   }
 

@@ -4,7 +4,10 @@ import json { Json }
 import ./amounts { Money }
 import ./names { Id, Term, Terms }
 
-pub data Claim { id: Id, causes: List<Cause>, items: List<Item> }
+pub data Claim { id: Id, causes: List<Cause>, items: List<Item>, facts: Facts = Map() }
+
+// Circumstances, such as whether the home was vacant. One that's none or left out is unknown.
+pub type Facts = Map<Term, Bool?>
 
 pub data Cause { id: Id, peril: Term, caused_by: List<Id> = [] }
 
@@ -49,6 +52,7 @@ pub type Loss {
   pub readonly id: Id,
   pub readonly causes: List<Cause>,  // each comes after those that led to it
   pub readonly items: List<Item>,
+  pub readonly facts: Facts,
   positions: Map<Id, Int>,  // where each cause is in `causes`
 }
 
@@ -72,7 +76,14 @@ pub fn Loss.of(filed: Claim) -> Loss {
   claim if succeeds { result.items == filed.items }
 
   causes = in_causal_order(filed.causes)
-  loss = Loss { id: filed.id, causes, items: filed.items, positions: positions_of(causes) }
+  loss = Loss {
+    id: filed.id,
+    causes,
+    items: filed.items,
+    facts: filed.facts,
+    positions: positions_of(causes),
+  }
+
   var item_ids = Set<Id>()
   for item in loss.items {
     if item_ids.has(item.id) { fail ClaimError.repeated_item(item.id) }

@@ -10,10 +10,11 @@ pub data Wording { name: Id, clauses: List<Clause> }
 pub data Clause {
   id: Id,
   effect: format.Flat<Effect>,
-  perils: Terms? = none,    // what the cause is
-  after: Terms? = none,     // what led to the cause, directly or not
-  property: Terms? = none,  // what was damaged
-  text: Text? = none,       // the prose, which decides nothing
+  perils: Terms? = none,          // what the cause is
+  after: Terms? = none,           // what led to the cause, directly or not
+  property: Terms? = none,        // what was damaged
+  when: Map<Term, Bool> = Map(),  // the circumstances, all of which are needed
+  text: Text? = none,             // the prose, which decides nothing
 }
 
 pub type Effect = grant | exclusion(Exclusion) | exception(Exception)

@@ -1,0 +1,129 @@
+// Rules on damage when clauses turn on facts, which a past claim may never have recorded.
+//
+// A clause that needs such a fact is in doubt. The damage is ruled on twice, giving the benefit of
+// every doubt first to the household and then to the insurer. Whatever the facts are, the true
+// verdict lies between those two.
+import ./causation { Rule, Ruling, bars, is_barred, rule_on }
+import ./findings { applies }
+import ./loss { Damage, Facts, Link }
+import ./names { Term }
+import ./wording { Clause }
+
+type Party = household | insurer
+type Fit = met | in_doubt | unmet
+
+// Some grant applies to a cause of the damage, on the recorded facts.
+pub spec fn is_granted(clauses: [Clause], facts: Facts, damage: Damage) -> Bool {
+  any clause in clauses {
+    clause.is_grant() and fit(clause, facts) == :met and is_relevant(clause, damage)
+  }
+}
+
+// The recorded facts establish an exclusion on this cause, and no exception names that exclusion.
+pub spec fn is_surely_barred(clauses: [Clause], facts: Facts, damage: Damage, link: Link) -> Bool {
+  any clause in clauses {
+    fit(clause, facts) == :met and bars(clause, clauses, damage, link)
+  }
+}
+
+// Enough of the causes are barred in that way that the rule has no other cause to prefer.
+pub spec fn is_surely_excluded(
+  clauses: [Clause],
+  facts: Facts,
+  damage: Damage,
+  rule: Rule,
+) -> Bool {
+  if rule == :anti_concurrent {
+    any link in damage.links { is_surely_barred(clauses, facts, damage, link) }
+  } else {
+    every link in damage.links { is_surely_barred(clauses, facts, damage, link) }
+  }
+}
+
+pub fn rule_on_facts(clauses: [Clause], facts: Facts, damage: Damage, rule: Rule) -> Ruling {
+  claim result.cites_only(clauses)
+
+  // Whatever exceptions there are, they don't create coverage or cancel a different exclusion.
+  claim if result.reason.verdict == :covered { is_granted(clauses, facts, damage) }
+  claim if is_surely_excluded(clauses, facts, damage, rule) { result.reason.verdict == :excluded }
+
+  best = rule_for(:household, clauses, facts, damage, rule)
+  has_doubt = clauses.any(clause => is_in_doubt(clause, facts, damage))
+  if not has_doubt or best.reason.verdict == :excluded { return best }
+
+  // A verdict cites the reading that's least kind to it, whose clauses are beyond doubt.
+  worst = rule_for(:insurer, clauses, facts, damage, rule)
+  if worst.reason.verdict == :covered { return Ruling { ..worst, outweighed: best.outweighed } }
+  Ruling {
+    reason: if best.reason == worst.reason { :competing_causes } else { :unknown_facts },
+    grounds: Set.of(best.grounds + worst.grounds).keys(),
+    unknown_facts: facts_in_doubt(clauses, facts, damage),
+  }
+}
+
+// Gives this party the benefit of every doubt.
+fn rule_for(party: Party, clauses: [Clause], facts: Facts, damage: Damage, rule: Rule) -> Ruling {
+  claim result.cites_only(clauses)
+  claim if result.reason.verdict == :covered {
+    any clause in clauses {
+      clause.is_grant() and counts_for(party, clause, facts) and is_relevant(clause, damage)
+    }
+  }
+
+  claim if is_surely_excluded(clauses, facts, damage, rule) { result.reason.verdict == :excluded }
+
+  reading =
+    clauses.filter(clause => counts_for(party, clause, facts) and is_relevant(clause, damage))
+  prove every clause in reading {
+    clauses.has(clause) and counts_for(party, clause, facts) and is_relevant(clause, damage)
+  }
+
+  prove every clause in clauses {
+    if fit(clause, facts) == :met and is_relevant(clause, damage) { reading.has(clause) }
+  }
+
+  prove every link in damage.links {
+    if is_surely_barred(clauses, facts, damage, link) { is_barred(reading, damage, link) }
+  }
+
+  rule_on(reading, damage, rule)
+}
+
+fn counts_for(party: Party, clause: Clause, facts: Facts) -> Bool {
+  match fit(clause, facts) {
+    :met => true
+    :in_doubt => clause.is_exclusion() == (party == :insurer)
+    :unmet => false
+  }
+}
+
+fn is_relevant(clause: Clause, damage: Damage) -> Bool {
+  damage.links.any(link => applies(clause, damage, link))
+}
+
+fn is_in_doubt(clause: Clause, facts: Facts, damage: Damage) -> Bool {
+  fit(clause, facts) == :in_doubt and is_relevant(clause, damage)
+}
+
+fn fit(clause: Clause, facts: Facts) -> Fit {
+  if clause.when.any((fact, needed) => recorded(fact, facts) == (not needed)) { return :unmet }
+  if clause.when.all((fact, needed) => recorded(fact, facts) == needed) { :met } else { :in_doubt }
+}
+
+fn recorded(fact: Term, facts: Facts) -> Bool? { try facts.get(fact) }
+
+fn facts_in_doubt(clauses: [Clause], facts: Facts, damage: Damage) -> List<Term> {
+  in_play = clauses.filter(clause => fit(clause, facts) != :unmet and is_relevant(clause, damage))
+  var unknown = Set<Term>()
+  for clause in in_play {
+    if has_nothing_to_lift(clause, in_play) { continue }
+    unknown.extend(clause.when.keys().filter(fact => recorded(fact, facts) is none))
+  }
+
+  unknown.keys()
+}
+
+fn has_nothing_to_lift(clause: Clause, clauses: [Clause]) -> Bool {
+  clause.effect.value is :exception(exception)
+    and not clauses.any(other => other.id == exception.to)
+}

@@ -1,0 +1,40 @@
+import json
+import ./samples { damage_of, exception, exclusion, floor, grant, summary }
+
+fn needing(fact: Term, clause: Clause) -> Clause {
+  Clause { ..clause, when: Map.of_pairs([(fact, true)]) }
+}
+
+// Freezing is excluded in a vacant home, unless it was heated.
+fn ruling_given(facts: Str, causes: Str = "freezing") -> Ruling {
+  clauses = [
+    grant("G"),
+    needing("vacant", exclusion("X", "freezing")),
+    needing("heated", exception("E", "X")),
+    exclusion("W", "wear"),
+  ]
+  rule_on_facts(clauses, json.decode<Facts>(facts), damage_of(causes, floor(causes)), :proximate)
+}
+
+test "a clause applies only in its circumstances" {
+  expect summary(ruling_given(`{"vacant": false, "heated": false}`)) == "covered_cause: freezing G"
+  expect summary(ruling_given(`{"vacant": true, "heated": false}`)) == "excluded_cause: freezing X"
+  expect summary(ruling_given(`{"vacant": true, "heated": true}`)) == "covered_cause: freezing G E"
+}
+
+test "a loss that turns on an unknown fact is disputed, with both sides' grounds" {
+  ruling = ruling_given(each(`{"vacant": true}`, `{"vacant": true, "heated": null}`))
+  expect summary(ruling) == "unknown_facts: freezing G E, freezing X"
+  expect ruling.unknown_facts == ["heated"]
+  expect ruling_given(`{}`).unknown_facts == ["vacant", "heated"]
+}
+
+test "an unknown fact that can't matter changes nothing" {
+  expect summary(ruling_given(`{"vacant": false}`)) == "covered_cause: freezing G"
+  expect summary(ruling_given(`{"heated": true}`)) == "covered_cause: freezing G E"
+  expect summary(ruling_given(`{}`, "wear")) == "excluded_cause: wear W"
+
+  competing = ruling_given(`{}`, "wind wear")
+  expect summary(competing) == "competing_causes: wind G, wear W"
+  expect competing.unknown_facts.is_empty()
+}
