@@ -1,5 +1,5 @@
 // The rules for multiple causes, which weigh the findings on each cause and reach a verdict.
-import ./findings { Finding, Status, applies, examine }
+import ./findings { Finding, Objection, Status, applies, examine }
 import ./loss { Damage, Link }
 import ./names { Id, Term }
 import ./wording { Clause }
@@ -121,7 +121,7 @@ fn reason_for(rule: Rule, links: [Link], findings: [Finding], is_weighed: [Bool]
     any at, finding in findings { is_weighed[at] and finding.status() == :covered }
   }
 
-  if findings.any(finding => not overriding_exclusions(finding).is_empty()) {
+  if findings.any(finding => finding.objections.any(overrides_every_rule)) {
     return :anti_concurrent_exclusion
   }
 
@@ -147,6 +147,10 @@ fn reason_for(rule: Rule, links: [Link], findings: [Finding], is_weighed: [Bool]
   :covered_cause
 }
 
+fn overrides_every_rule(objection: Objection) -> Bool {
+  objection.anti_concurrent and objection.stands()
+}
+
 // The rules that follow chains have no way to choose between two that disagree.
 table follows_chains(rule: Rule) -> Bool {
   :proximate or :apportioned      => true
@@ -166,10 +170,29 @@ fn grounds_for(
   }
 
   var grounds = List<Ground>()
+
+  // For each cause, the exclusions that mattered there or earlier in its chains.
+  var mattered = List<Set<Id>>()
   for at, finding in findings {
+    invariant every ground in grounds {
+      every id in ground.clauses {
+        any other in findings { other.mentions(id) }
+      }
+    }
+
+    var exclusions = Set<Id>()
+    for earlier in links[at].caused_by { exclusions.add_all(mattered[earlier]) }
+
+    // Whether an ensuing exception lifted one of those turned on whether this cause is excluded.
+    is_consulted = finding.ensuing.any(relief => exclusions.has(relief.exclusion))
+    is_deciding = is_weighed[at] and reason != :anti_concurrent_exclusion
+    objections = deciding_objections(reason.verdict, finding, is_deciding or is_consulted)
+    for objection in objections { exclusions.add(objection.exclusion) }
+    mattered.push(exclusions)
+
     status = finding.status()
-    clauses = deciding_clauses(reason, finding, is_weighed[at])
-    ends_ungranted_chain = is_weighed[at] and status == :unaddressed and links[at].is_direct
+    clauses = citations(finding, objections, cites_grants: is_deciding and status == :covered)
+    ends_ungranted_chain = is_deciding and status == :unaddressed and links[at].is_direct
     if not clauses.is_empty()
         or (ends_ungranted_chain and reason is :no_grant | :competing_causes) {
       grounds.push(Ground { cause: links[at].cause, status, clauses })
@@ -179,28 +202,32 @@ fn grounds_for(
   grounds
 }
 
-fn deciding_clauses(reason: Reason, finding: Finding, is_weighed: Bool) -> List<Id> {
+// The objections to a cause whose standing, or whose being lifted, supports the verdict. An
+// anti-concurrent one matters even if its cause otherwise doesn't.
+fn deciding_objections(verdict: Verdict, finding: Finding, cause_matters: Bool) -> List<Objection> {
+  claim every objection in result { finding.objections.has(objection) }
+
+  finding.objections.filter(objection => {
+    if objection.stands() {
+      return verdict != :covered and (objection.anti_concurrent or cause_matters)
+    }
+
+    clears_cause = cause_matters and finding.status() != :excluded
+    verdict != :excluded and (objection.anti_concurrent or clears_cause)
+  })
+}
+
+fn citations(finding: Finding, objections: [Objection], cites_grants: Bool) -> List<Id> {
+  proved require every objection in objections { finding.objections.has(objection) }
   claim every id in result { finding.mentions(id) }
 
-  if reason == :anti_concurrent_exclusion { return overriding_exclusions(finding) }
-  status = finding.status()
   var ids = List<Id>()
-  if is_weighed and status == :covered { ids.extend(finding.grants) }
-  for objection in finding.objections {
-    if is_weighed and objection.stands() { ids.push(objection.exclusion) }
-
-    // An exception counts if its exclusion would otherwise have stood in the way.
-    would_count = objection.anti_concurrent or (is_weighed and status != :excluded)
-    if would_count and reason.verdict != :excluded { ids.extend(objection.lifted_by) }
+  if cites_grants { ids.extend(finding.grants) }
+  for objection in objections {
+    if objection.stands() { ids.push(objection.exclusion) } else { ids.extend(objection.lifted_by) }
   }
 
   ids
-}
-
-fn overriding_exclusions(finding: Finding) -> List<Id> {
-  finding.objections.filter_map(objection => {
-    if objection.anti_concurrent and objection.stands() { objection.exclusion } else { none }
-  })
 }
 
 fn standing_exclusions(findings: [Finding]) -> List<Id> {

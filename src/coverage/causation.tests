@@ -68,3 +68,16 @@ test "an exclusion on another cause survives an exception, and the rule weighs i
   expect summary(rule_on(clauses, damage, :proximate)) == "covered_cause: backup G E"
   expect rule_on(clauses, damage, :proximate).outweighed == ["X"]
 }
+
+test "the clauses that decide whether an ensuing exception counts are cited" {
+  rule = each(Rule.all)
+  clauses = [
+    grant("G", "quake"),
+    exclusion("Q", "quake", anti_concurrent: each(true, false)),
+    exception("E", "Q", "fire", ensuing: true),
+    exclusion("Y", "fire"),
+  ]
+  expect ruled(clauses, "quake>fire", "fire", rule).ends_with(": quake Q, fire Y")
+  expect ruled(clauses + [exception("F", "Y")], "quake>fire", "fire", rule)
+    == "covered_cause: quake G E, fire F"
+}

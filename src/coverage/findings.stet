@@ -4,8 +4,12 @@ import ./loss { Damage, Link }
 import ./names { Id }
 import ./wording { Clause }
 
-// The grants and exclusions that apply to one cause.
-pub data Finding { grants: List<Id> = [], objections: List<Objection> = [] }
+// The grants, exclusions and ensuing exceptions that apply to one cause.
+pub data Finding {
+  grants: List<Id> = [],
+  objections: List<Objection> = [],
+  ensuing: List<Relief> = [],
+}
 
 // An exclusion that applies to a cause, and the exceptions that lift it there.
 pub data Objection { exclusion: Id, anti_concurrent: Bool, lifted_by: List<Id> }
@@ -14,7 +18,7 @@ pub data Objection { exclusion: Id, anti_concurrent: Bool, lifted_by: List<Id> }
 pub type Status = covered | excluded | unaddressed
 
 // An ensuing exception, as it's carried back along a chain to the earlier causes.
-data Relief { exception: Id, exclusion: Id }
+pub data Relief { exception: Id, exclusion: Id }
 
 pub fn Objection.stands(self) -> Bool { @lifted_by.is_empty() }
 
@@ -104,7 +108,7 @@ pub fn examine(clauses: [Clause], damage: Damage) -> List<Finding> {
     // An ensuing cause that's itself excluded gives no relief. If it did, an earlier cause could
     // become covered and carry the loss past that other exclusion.
     if findings[at].status() != :excluded {
-      for each in ensuing_relief(clauses, damage, link) { relief.push_unique(each) }
+      for each in findings[at].ensuing { relief.push_unique(each) }
     }
 
     for earlier in link.caused_by {
@@ -132,7 +136,9 @@ fn examine_cause(clauses: [Clause], damage: Damage, link: Link, relief: [Relief]
         anti_concurrent: exclusion.anti_concurrent,
         lifted_by: exceptions_to(clause.id, clauses, damage, link, relief),
       })
-      :exception(_) => {}
+      :exception(exception) => if exception.ensuing {
+        finding.ensuing.push(Relief { exception: clause.id, exclusion: exception.to })
+      }
     }
   }
 
@@ -154,14 +160,6 @@ fn exceptions_to(
     if not clause.is_exception_to(exclusion) { return none }
     has_ensued = relief.any(each => each.exception == clause.id)
     if has_ensued or applies(clause, damage, link) { clause.id } else { none }
-  })
-}
-
-fn ensuing_relief(clauses: [Clause], damage: Damage, link: Link) -> List<Relief> {
-  clauses.filter_map(clause => {
-    :exception(exception) = clause.effect.value else return none
-    if not exception.ensuing or not applies(clause, damage, link) { return none }
-    Relief { exception: clause.id, exclusion: exception.to }
   })
 }
 

@@ -1,0 +1,209 @@
+// Checks decisions against a slow model, which lists every chain of causes and calls none of the
+// library's code, and against laws that should hold between one decision and another.
+import random
+import ./causation { Rule, Verdict }
+import ./decision { Part, decide }
+import ./loss { Cause, Claim, Item, Loss }
+import ./names { Id }
+import ./wording { Clause }
+import ./worlds { fact_names, policy_of, random_claim, random_clauses }
+
+const worlds_per_seed = 20
+
+data Model { clauses: List<Clause>, filed: Claim, item: Item }
+
+fn Model.cause(self, id: Id) -> Cause {
+  @filed.causes.first_where(cause => cause.id == id) else panic("no such cause")
+}
+
+// Every chain from a first cause to this one.
+fn Model.chains_to(self, id: Id) -> List<List<Id>> {
+  earlier = @cause(id).caused_by
+  if earlier.is_empty() { return [[id]] }
+  earlier.flat_map(other => @chains_to(other)).map(chain => chain + [id])
+}
+
+fn Model.chains(self) -> List<List<Id>> { @item.caused_by.flat_map(id => @chains_to(id)) }
+
+// What's left of each chain that passes through this cause, from that cause on.
+fn Model.chains_from(self, id: Id) -> List<List<Id>> {
+  @chains().filter_map(chain => copy chain[(try chain.find(id))..])
+}
+
+fn Model.applies(self, clause: Clause, id: Id) -> Bool {
+  earlier = @chains_to(id).flat_map(chain => chain.filter(other => other != id))
+  if clause.perils is some(perils) and not perils.has(@cause(id).peril) { return false }
+  if clause.after is some(perils) and not earlier.any(other => perils.has(@cause(other).peril)) {
+    return false
+  }
+
+  if clause.property is some(kinds) and not @item.property.any(kind => kinds.has(kind)) {
+    return false
+  }
+
+  clause.when.all((fact, needed) => @filed.facts.get(fact) == some(some(needed)))
+}
+
+fn Model.stands(self, exclusion: Clause, id: Id) -> Bool {
+  if exclusion.effect.value is not :exclusion(_) or not @applies(exclusion, id) { return false }
+  var ensuing = List<Clause>()
+  for clause in @clauses {
+    if clause.effect.value is :exception(exception) and exception.to == exclusion.id {
+      if @applies(clause, id) { return false }
+      if exception.ensuing { ensuing.push(clause) }
+    }
+  }
+
+  @chains_from(id).any(chain => chain[1..].all(later => {
+    not ensuing.any(clause => @applies(clause, later)) or @is_excluded(later)
+  }))
+}
+
+fn Model.is_excluded(self, id: Id) -> Bool { @clauses.any(clause => @stands(clause, id)) }
+
+fn Model.is_covered(self, id: Id) -> Bool {
+  not @is_excluded(id)
+    and @clauses.any(clause => clause.effect.value is :grant and @applies(clause, id))
+}
+
+fn Model.covers_chain(self, chain: [Id]) -> Bool {
+  for id in chain {
+    if @is_covered(id) { return true }
+    if @is_excluded(id) { return false }
+  }
+
+  false
+}
+
+fn Model.verdict(self, rule: Rule) -> Verdict {
+  causes = Set.of(@chains().flat_map(chain => chain)).keys()
+  for clause in @clauses {
+    overrides = clause.effect.value is :exclusion(exclusion) and exclusion.anti_concurrent
+    if overrides and causes.any(id => @stands(clause, id)) { return :excluded }
+  }
+
+  if rule == :anti_concurrent and causes.any(id => @is_excluded(id)) { return :excluded }
+  if rule is :concurrent | :anti_concurrent {
+    return if causes.any(id => @is_covered(id)) { :covered } else { :excluded }
+  }
+
+  chains = if @item.dominant is some(id) { @chains_from(id) } else { @chains() }
+  covered = chains.count(chain => @covers_chain(chain))
+  if covered == 0 { :excluded } else if covered == chains.size { :covered } else { :disputed }
+}
+
+fn parts_of(clauses: [Clause], filed: Claim, rule: Rule) -> List<Part> {
+  decide(policy_of(clauses), rule, Loss.of(filed)).parts
+}
+
+fn in_random_worlds<E>(seed: u64, check: fn(List<Clause>, Claim, edit random.Rng) fails E) {
+  var rng = random.new(seed)
+  for _ in 0..worlds_per_seed {
+    clauses = random_clauses(edit rng)
+    filed = random_claim(edit rng)
+    check(clauses, filed, edit rng)
+  }
+}
+
+table rank(verdict: Verdict) -> Int {
+  :excluded => 0
+  :disputed => 1
+  :covered  => 2
+}
+
+test "verdicts match the model" (seed: u64, rule: Rule) {
+  in_random_worlds(seed, (clauses, filed, _) => {
+    var expected = List<(Id, Id?, Verdict)>()
+    for item in filed.items {
+      if rule != :apportioned or item.shares.is_empty() {
+        expected.push((item.id, none, Model { clauses, filed, item }.verdict(rule)))
+        continue
+      }
+
+      for cause in item.shares.keys().sorted() {
+        share = Item { ..item, caused_by: [cause] }
+        var model = Model { clauses, filed, item: share }
+        if item.dominant is some(id) and model.chains_from(id).is_empty() {
+          model.item.dominant = none
+        }
+
+        expected.push((item.id, cause, model.verdict(rule)))
+      }
+    }
+
+    expect parts_of(clauses, filed, rule).map(part => (part.item, part.share, part.verdict()))
+      == expected
+  })
+}
+
+test "no unknown fact could change a verdict that isn't put down to one" (seed: u64, rule: Rule) {
+  in_random_worlds(seed, (clauses, filed, edit rng) => {
+    var vague = copy filed
+    for fact in fact_names {
+      if rng.below(3) > 0 { vague.facts[fact] = none }
+    }
+
+    informed = parts_of(clauses, filed, rule)
+    for at, part in parts_of(clauses, vague, rule) {
+      if part.ruling.reason != :unknown_facts { expect part.verdict() == informed[at].verdict() }
+
+      // Finding out just the facts that it names is enough to settle it.
+      var settled = copy vague
+      for fact in part.ruling.unknown_facts {
+        settled.facts[fact] = filed.facts.get(fact) else none
+      }
+
+      expect parts_of(clauses, settled, rule)[at].verdict() == informed[at].verdict()
+    }
+  })
+}
+
+test "the order of clauses, causes and shares changes no verdict or amount" (
+  seed: u64,
+  rule: Rule,
+) {
+  in_random_worlds(seed, (clauses, filed, edit rng) => {
+    var other_clauses = copy clauses, other = copy filed
+    rng.shuffle(edit other_clauses)
+    rng.shuffle(edit other.causes)
+    for edit cause in other.causes { rng.shuffle(edit cause.caused_by) }
+    for edit item in other.items {
+      rng.shuffle(edit item.caused_by)
+      item.shares = Map.of(item.shares.entry_list().reversed(), entry => (entry.key, entry.value))
+    }
+
+    expect parts_of(other_clauses, other, rule).map(part => (part.amount, part.ruling.reason))
+      == parts_of(clauses, filed, rule).map(part => (part.amount, part.ruling.reason))
+  })
+}
+
+test "exceptions never hurt, and give no more than deleting their exclusion" (
+  seed: u64,
+  rule: Rule,
+) {
+  in_random_worlds(seed, (clauses, filed, _) => {
+    strict = clauses.filter(clause => not clause.is_exception_to("X0"))
+    least = parts_of(strict, filed, rule)
+    most = parts_of(strict.filter(clause => clause.id != "X0"), filed, rule)
+    for at, part in parts_of(clauses, filed, rule) {
+      expect rank(least[at].verdict()) <= rank(part.verdict()) <= rank(most[at].verdict())
+    }
+  })
+}
+
+test "the clauses that are cited are enough to win against all the others" (seed: u64, rule: Rule) {
+  in_random_worlds(seed, (clauses, filed, _) => {
+    for at, part in parts_of(clauses, filed, rule) {
+      if part.verdict() == :disputed { continue }
+      cited = part.ruling.grounds.flat_map(ground => ground.clauses)
+      var weakened = copy clauses
+      for edit clause in weakened {
+        is_on_winning_side = clause.is_exclusion() == (part.verdict() == :excluded)
+        if cited.has(clause.id) { expect is_on_winning_side }
+        if is_on_winning_side and not cited.has(clause.id) { clause.perils = ["nothing"] }
+      }
+
+      expect parts_of(weakened, filed, rule)[at].verdict() == part.verdict()
+    }
+  })
+}
