@@ -1,0 +1,62 @@
+import random
+import ./causation { Verdict }
+import ./loss { Item }
+import ./samples { exclusion, floor, grant, loss_of, summary }
+import ./worlds { policy_of, random_claim, random_clauses }
+
+test "only the parts whose verdicts change are listed" {
+  var comparison = Comparison(
+    policy_of([grant("N", "wind")]),
+    policy_of([grant("G"), exclusion("X", "flood")]),
+    :proximate,
+  )
+  comparison.add(loss_of("wind flood snow", [
+    Item { ..floor("wind", 1), id: "fence" },
+    Item { ..floor("snow", 20), id: "roof" },
+    floor("flood", 300),
+  ]))
+  expect comparison.changes.map(change => change.after.item) == ["roof"]
+  expect summary(comparison.changes[0].before.ruling) == "no_grant: snow"
+  expect summary(comparison.changes[0].after.ruling) == "covered_cause: snow G"
+  expect comparison.old_totals.covered == 1 and comparison.new_totals.covered == 21
+}
+
+test "clauses differ by what they say, and not by the order that they say it in" {
+  before = [grant("A", "wind hail"), grant("B"), grant("C", "fire"), grant("D"), exclusion("X")]
+  after = [
+    grant("E"),
+    exclusion("X", anti_concurrent: true),
+    Clause { ..grant("D"), text: "We cover it." },
+    grant("C", "fire smoke"),
+    grant("A", "hail wind"),
+  ]
+  differences = Comparison(policy_of(before), policy_of(after), :proximate).clause_differences()
+  expect differences.map(difference => "{difference.clause} {difference.revision.name}")
+    == ["B removed", "C changed", "D reworded", "X changed", "E added"]
+}
+
+test "the changes account for every cent by which the totals differ" (seed: u64, rule: Rule) {
+  var rng = random.new(seed)
+  old_policy = policy_of(random_clauses(edit rng))
+  new_policy = policy_of(random_clauses(edit rng))
+  losses = List.filled_by(10, n => Loss.of(random_claim(edit rng, "C{n}")))
+  var comparison = Comparison(old_policy, new_policy, rule)
+  for loss in losses { comparison.add(loss) }
+
+  for Change { before, after, .. } in comparison.changes {
+    expect before.verdict() != after.verdict()
+    expect Part { ..before, ruling: after.ruling } == after
+  }
+
+  for verdict in Verdict.all {
+    had = losses.sum(loss => decide(old_policy, rule, loss).totals.amount(verdict))
+    has = losses.sum(loss => decide(new_policy, rule, loss).totals.amount(verdict))
+    expect comparison.old_totals.amount(verdict) == had
+      and comparison.new_totals.amount(verdict) == has
+
+    lost = comparison.changes.filter(change => change.before.verdict() == verdict)
+    gained = comparison.changes.filter(change => change.after.verdict() == verdict)
+    expect had + gained.sum(change => change.after.amount)
+      == has + lost.sum(change => change.before.amount)
+  }
+}
