@@ -1,0 +1,9 @@
+{
+  "name": "Plus",
+  "amendments": [
+    {"add": {"id": "backup", "kind": "exception", "to": "water", "perils": ["sewer_backup"]}},
+    {"remove": "quake"},
+    {"replace": {"id": "freezing", "kind": "exclusion", "perils": ["freezing"],
+                 "when": {"heated": false}}}
+  ]
+}
