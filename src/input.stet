@@ -2,7 +2,10 @@
 import cli
 import io
 import json { Json }
+import ./coverage/loss { Claim, Loss }
 import ./coverage/policy { Endorsement, Policy }
+import ./coverage/portfolio { Portfolio }
+import ./coverage/totals { TooLarge }
 import ./coverage/wording { Wording }
 
 pub data BadInput { message: Text }
@@ -11,6 +14,24 @@ pub fn read_policy(wording_file: cli.File, endorsement_files: [cli.File]) -> Pol
   wording = read_document<Wording>(wording_file)
   endorsements = endorsement_files.map(file => read_document<Endorsement>(file))
   Policy.assemble(wording, endorsements) catch e { fail BadInput { message: "{e}" } }
+}
+
+// Reads one claim from each line that isn't blank.
+pub fn read_claims(file: cli.FileOrDash, handle: fn(Loss) fails TooLarge) -> Portfolio {
+  var portfolio = Portfolio(), line_number = 0
+  io.reader_or_stdin(file.path()).each_line(line => {
+    line_number += 1
+    if line.trim().is_empty() { return }
+    filed = json.decode_strict<Claim>(line) catch e {
+      fail BadInput { message: "line {line_number} of the claims: {e}" }
+    }
+
+    handle(portfolio.admit(filed)) catch e {
+      fail BadInput { message: "line {line_number} of the claims: {filed.id}: {e}" }
+    }
+  })
+
+  portfolio
 }
 
 // Unknown fields are refused, since a misspelled condition would widen its clause.

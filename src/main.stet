@@ -2,23 +2,41 @@
 import cli
 import io
 import system
-import ./input { BadInput, read_policy }
+import ./coverage/causation { Rule }
+import ./coverage/review { Review }
+import ./input { BadInput, read_claims, read_policy }
 import ./text_report
 
 // Decides which parts of household losses a policy covers.
 type Command =
   | policy(PolicyOptions)  // show the policy that a wording and its endorsements make
+  | decide(claims: cli.FileOrDash, DecideOptions)  // decide each claim under one policy
 
 data PolicyOptions {
   wording: cli.File,
   endorsement: List<cli.File>,  // may be repeated, and they apply in order
 }
 
+data DecideOptions {
+  rule: Rule,  // how multiple causes are weighed
+  wording: cli.File,
+  endorsement: List<cli.File>,  // may be repeated, and they apply in order
+}
+
 Command is cli.Cli
+DecideOptions is cli.Cli { rule as "--rule" }
+
+fn decide(claims: cli.FileOrDash, options: DecideOptions) -> Text {
+  var review = Review(read_policy(options.wording, options.endorsement), options.rule)
+  portfolio = read_claims(claims, loss => review.add(loss))
+  unnamed = portfolio.unnamed_terms(review.policy.clauses)
+  text_report.of_review(review, unnamed)
+}
 
 fn report_for(command: Command) -> Text {
   match command {
     :policy(options) => text_report.of_policy(read_policy(options.wording, options.endorsement))
+    :decide(claims, options) => decide(claims, options)
   }
 }
 

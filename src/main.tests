@@ -3,9 +3,15 @@ import server/scenarios { CommandResult, run_command, start_command, write_file 
 
 const standard: Str = embed "../examples/standard.json"
 const plus: Str = embed "../examples/plus.json"
+const claims: Str = embed "../examples/claims.jsonl"
 
 fn with_examples(scene: fn()) {
-  scenarios.run(main, autostart: false, files: [("standard", standard), ("plus", plus)], scene)
+  scenarios.run(
+    main,
+    autostart: false,
+    files: [("standard", standard), ("plus", plus), ("claims", claims)],
+    scene,
+  )
 }
 
 fn refusal(message: Str) -> CommandResult {
@@ -47,6 +53,68 @@ test "a policy that can't be read or assembled is refused" with scenarios {
       == refusal(`bad: "clauses[5].perils": can't be empty`)
     expect run_command("policy --wording x")
       == CommandResult { exit_code: 2, stderr: "coverage: \"x\": no such file or folder\n" }
+  })
+}
+
+test "decide gives each item's verdict, and why" with scenarios {
+  expected = """
+    Policy: Standard
+    Rule: proximate
+
+    Claim   Item        Amount  Verdict   Why
+    storm   roof      8,000.00  covered   wind is covered [buildings]
+    storm   floor     2,450.75  covered   wind is covered [buildings]
+    tremor  wall     12,000.00  excluded  earthquake is excluded [quake]
+    tremor  kitchen   9,000.00  covered   earthquake is covered [buildings, quake-fire]
+    drain   sofa        900.00  excluded  sewer is excluded [water]
+    river   cellar    6,000.00  excluded  flood is excluded [water]; sewer is excluded [water]
+    gale    porch     3,000.00  disputed  wind is covered [buildings]; rot is excluded [wear]
+    frost   ceiling   1,800.00  covered   cold is covered [buildings]
+
+    Total        Amount
+    covered   21,250.75
+    excluded  18,900.00
+    disputed   3,000.00
+    claimed   43,150.75
+
+    Perils that the policy never names: burst_pipe
+
+    """
+  with_examples(() => {
+    expect run_command("decide claims --wording standard --rule proximate")
+      == CommandResult { stdout: expected }
+  })
+}
+
+fn decide_input(input: Str, options: Str = "--rule proximate") -> CommandResult {
+  run_command("decide - --wording standard {options}", input: input)
+}
+
+test "decide shows an item's shares, and an exclusion that the rule outweighs" with scenarios {
+  gale = claims.lines()[4]
+  with_examples(() => {
+    expect decide_input(gale, "--rule apportioned").stdout
+      .contains("porch (wind share)  2,000.00  covered")
+    expect decide_input(gale, "--rule concurrent").stdout.contains("[buildings]; outweighs [wear]")
+    expect decide_input(gale, "--rule anti-concurrent").stdout
+      .contains("excluded  rot is excluded [wear]")
+    expect decide_input(gale, "").exit_code == 2
+  })
+}
+
+test "one bad claim stops the whole report, and its line is named" with scenarios {
+  storm = claims.lines()[0]
+  with_examples(() => {
+    expect decide_input("{storm}\n\n{storm}")
+      == refusal("line 3 of the claims: storm: an earlier claim has the same id")
+    expect decide_input(storm.replace(`["rain"]`, `["hail"]`))
+      == refusal("line 1 of the claims: storm: no cause has the id hail")
+    expect decide_input(storm.replace("8000", "-1"))
+      == refusal(`line 1 of the claims: "items[0].amount": can't be negative`)
+    expect decide_input(storm.replace("8000", "0.001")).exit_code == 1
+    expect decide_input(claims.replace("8000", "92233720368540000")) == refusal(
+      "line 2 of the claims: tremor: the amounts add up to more than 92233720368547758.07"
+    )
   })
 }
 

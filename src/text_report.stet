@@ -1,6 +1,11 @@
 // Reports for people to read.
 import unicode
+import ./coverage/amounts { Amount }
+import ./coverage/causation { Ground, Ruling, Verdict }
+import ./coverage/decision { Part }
 import ./coverage/policy { Policy }
+import ./coverage/portfolio { UnnamedTerms }
+import ./coverage/review { Review }
 import ./coverage/wording { Clause }
 
 type Row = List<Text>
@@ -14,6 +19,71 @@ pub fn of_policy(policy: Policy) -> Text {
     titled_table(["Clause", "From", "Meaning"], clauses),
     titled_table(["Removed", "By"], removals),
   ])
+}
+
+pub fn of_review(review: Review, unnamed: UnnamedTerms) -> Text {
+  var parts = List<Row>()
+  for decision in review.decisions {
+    for part in decision.parts {
+      parts.push([
+        decision.claim_id,
+        label(part),
+        money(part.amount),
+        part.verdict().name,
+        why(part.ruling),
+      ])
+    }
+  }
+
+  var totals: List<Row> =
+    Verdict.all.map(verdict => [verdict.name, money(review.totals.amount(verdict))])
+  totals.push(["claimed", money(review.totals.claimed)])
+  sections([
+    "Policy: {title(review.policy)}\nRule: {review.rule.name}\n",
+    titled_table(["Claim", "Item", "Amount", "Verdict", "Why"], parts, [:left, :left, :right]),
+    titled_table(["Total", "Amount"], totals, [:left, :right]),
+    note_on(unnamed, "the policy"),
+  ])
+}
+
+fn money(amount: Amount) -> Text { amount.text().with_commas() }
+
+fn label(part: Part) -> Text {
+  if part.share is some(cause) { "{part.item} ({cause} share)" } else { part.item }
+}
+
+fn why(ruling: Ruling) -> Text {
+  var reasons = ruling.grounds.map(describe_ground)
+  if not ruling.outweighed.is_empty() { reasons.push("outweighs [{ruling.outweighed.join(", ")}]") }
+  if not ruling.unknown_facts.is_empty() {
+    reasons.push("unknown: {ruling.unknown_facts.join(", ")}")
+  }
+
+  reasons.join("; ")
+}
+
+fn describe_ground(ground: Ground) -> Text {
+  status = match ground.status {
+    :covered => "is covered"
+    :excluded => "is excluded"
+    :unaddressed => "has no grant"
+  }
+
+  citation = if ground.clauses.is_empty() { "" } else { " [{ground.clauses.join(", ")}]" }
+  "{ground.cause} {status}{citation}"
+}
+
+fn note_on(unnamed: UnnamedTerms, policy: Str) -> Text {
+  var note = ""
+  if not unnamed.perils.is_empty() {
+    note.add("Perils that {policy} never names: {unnamed.perils.join(", ")}\n")
+  }
+
+  if not unnamed.property.is_empty() {
+    note.add("Property that {policy} never names: {unnamed.property.join(", ")}\n")
+  }
+
+  note
 }
 
 fn title(policy: Policy) -> Text { policy.documents.join(" + ") }

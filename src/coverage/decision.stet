@@ -8,7 +8,7 @@ import ./policy { Endorsement, Policy }
 import ./totals { Totals }
 import ./wording { Wording }
 
-pub data Decision { parts: List<Part>, totals: Totals }
+pub data Decision { claim_id: Id, parts: List<Part>, totals: Totals }
 
 // A damaged item, or the share of it that's put down to one cause.
 pub data Part { item: Id, share: Id?, amount: Money, ruling: Ruling }
@@ -39,7 +39,7 @@ pub fn decide(policy: Policy, rule: Rule, loss: Loss) -> Decision {
   var parts = List<Part>(), totals = Totals.new()
   for item in loss.items { parts.append(decide_item(policy, rule, loss, item)) }
   add_parts(edit totals, parts)
-  Decision { parts, totals }
+  Decision { claim_id: loss.id, parts, totals }
 }
 
 pub fn add_parts(edit totals: Totals, parts: [Part]) {

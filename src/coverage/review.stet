@@ -1,0 +1,29 @@
+// Decides many claims under one policy.
+import ./causation { Rule }
+import ./decision { Decision, add_parts, decide }
+import ./loss { Loss }
+import ./policy { Policy }
+import ./totals { Totals }
+
+pub type Review {
+  pub readonly rule: Rule,
+  pub readonly policy: Policy,
+  pub readonly decisions: List<Decision> = [],
+  pub readonly totals: Totals = Totals.new(),
+}
+  claim @totals.claimed.units == @decisions.sum(decision => decision.totals.claimed.units)
+
+pub fn Review.new(take policy: Policy, rule: Rule) -> Review { Review { rule, policy } }
+
+pub fn Review.add(edit self, loss: Loss) {
+  claim if fails { identical(self, old self) }
+  claim if succeeds {
+    @totals.claimed.units == old @totals.claimed.units + loss.items.sum(item => item.amount.units)
+  }
+
+  decision = decide(@policy, @rule, loss)
+  var totals = @totals
+  add_parts(edit totals, decision.parts)
+  @totals = totals
+  @decisions.push(decision)
+}
