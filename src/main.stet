@@ -3,6 +3,7 @@ import cli
 import io
 import system
 import ./coverage/causation { Rule }
+import ./coverage/comparison { Comparison }
 import ./coverage/review { Review }
 import ./input { BadInput, read_claims, read_policy }
 import ./text_report
@@ -11,6 +12,7 @@ import ./text_report
 type Command =
   | policy(PolicyOptions)  // show the policy that a wording and its endorsements make
   | decide(claims: cli.FileOrDash, DecideOptions)  // decide each claim under one policy
+  | compare(claims: cli.FileOrDash, CompareOptions)  // show what a new policy would change
 
 data PolicyOptions {
   wording: cli.File,
@@ -23,20 +25,37 @@ data DecideOptions {
   endorsement: List<cli.File>,  // may be repeated, and they apply in order
 }
 
+data CompareOptions {
+  rule: Rule,  // how multiple causes are weighed
+  old_wording: cli.File,
+  old_endorsement: List<cli.File>,  // may be repeated, and they apply in order
+  new_wording: cli.File,
+  new_endorsement: List<cli.File>,  // likewise
+}
+
 Command is cli.Cli
 DecideOptions is cli.Cli { rule as "--rule" }
+CompareOptions is cli.Cli { rule as "--rule" }
 
 fn decide(claims: cli.FileOrDash, options: DecideOptions) -> Text {
   var review = Review(read_policy(options.wording, options.endorsement), options.rule)
   portfolio = read_claims(claims, loss => review.add(loss))
-  unnamed = portfolio.unnamed_terms(review.policy.clauses)
-  text_report.of_review(review, unnamed)
+  text_report.of_review(review, portfolio)
+}
+
+fn compare(claims: cli.FileOrDash, options: CompareOptions) -> Text {
+  old_policy = read_policy(options.old_wording, options.old_endorsement)
+  new_policy = read_policy(options.new_wording, options.new_endorsement)
+  var comparison = Comparison(old_policy, new_policy, options.rule)
+  portfolio = read_claims(claims, loss => comparison.add(loss))
+  text_report.of_comparison(comparison, portfolio)
 }
 
 fn report_for(command: Command) -> Text {
   match command {
     :policy(options) => text_report.of_policy(read_policy(options.wording, options.endorsement))
     :decide(claims, options) => decide(claims, options)
+    :compare(claims, options) => compare(claims, options)
   }
 }
 

@@ -118,6 +118,47 @@ test "one bad claim stops the whole report, and its line is named" with scenario
   })
 }
 
+const compare_standard =
+  "compare claims --rule proximate --old-wording standard --new-wording standard"
+
+test "compare shows the clauses, verdicts and totals that differ" with scenarios {
+  expected = """
+    Old: Standard
+    New: Standard + Plus
+    Rule: proximate
+
+    Clause      Difference
+    quake       removed
+    quake-fire  removed
+    freezing    changed
+    backup      added
+
+    Claim   Item        Amount  Verdict       Why
+    tremor  wall     12,000.00  was excluded  earthquake is excluded [quake]
+                                now covered   earthquake is covered [buildings]
+    drain   sofa        900.00  was excluded  sewer is excluded [water]
+                                now covered   sewer is covered [contents, backup]
+    frost   ceiling   1,800.00  was covered   cold is covered [buildings]
+                                now disputed  cold is covered [buildings]; cold is excluded [freezing]; unknown: heated
+
+    Total           Old        New      Change
+    covered   21,250.75  32,350.75  +11,100.00
+    excluded  18,900.00   6,000.00  -12,900.00
+    disputed   3,000.00   4,800.00   +1,800.00
+    claimed   43,150.75  43,150.75        0.00
+
+    Perils that the old policy never names: burst_pipe
+    Perils that the new policy never names: burst_pipe, earthquake
+
+    """
+  with_examples(() => {
+    expect run_command("{compare_standard} --new-endorsement plus")
+      == CommandResult { stdout: expected }
+    expect run_command("{compare_standard} --old-endorsement plus").stdout.contains("-11,100.00")
+    expect run_command(compare_standard).stdout.contains("No verdict changes.")
+  })
+}
+
 test "a reader that goes away ends the tool with 141" with scenarios {
   with_examples(() => {
     process = start_command("policy --wording standard")

@@ -2,9 +2,10 @@
 import unicode
 import ./coverage/amounts { Amount }
 import ./coverage/causation { Ground, Ruling, Verdict }
+import ./coverage/comparison { Change, Comparison }
 import ./coverage/decision { Part }
 import ./coverage/policy { Policy }
-import ./coverage/portfolio { UnnamedTerms }
+import ./coverage/portfolio { Portfolio }
 import ./coverage/review { Review }
 import ./coverage/wording { Clause }
 
@@ -21,7 +22,7 @@ pub fn of_policy(policy: Policy) -> Text {
   ])
 }
 
-pub fn of_review(review: Review, unnamed: UnnamedTerms) -> Text {
+pub fn of_review(review: Review, portfolio: Portfolio) -> Text {
   var parts = List<Row>()
   for decision in review.decisions {
     for part in decision.parts {
@@ -42,8 +43,53 @@ pub fn of_review(review: Review, unnamed: UnnamedTerms) -> Text {
     "Policy: {title(review.policy)}\nRule: {review.rule.name}\n",
     titled_table(["Claim", "Item", "Amount", "Verdict", "Why"], parts, [:left, :left, :right]),
     titled_table(["Total", "Amount"], totals, [:left, :right]),
-    note_on(unnamed, "the policy"),
+    unnamed_terms(portfolio, review.policy, "the policy"),
   ])
+}
+
+pub fn of_comparison(comparison: Comparison, portfolio: Portfolio) -> Text {
+  differences: List<Row> =
+    comparison.clause_differences().map(each => [each.clause, each.revision.name])
+  changes = comparison.changes.flat_map(change_rows)
+  before = comparison.old_totals
+  after = comparison.new_totals
+  var totals = Verdict.all.map(
+    verdict => total_row(verdict.name, before.amount(verdict), after.amount(verdict))
+  )
+  totals.push(total_row("claimed", before.claimed, after.claimed))
+  sections([
+    "Old: {title(comparison.old_policy)}\nNew: {title(comparison.new_policy)}\n"
+      + "Rule: {comparison.rule.name}\n",
+    titled_table(["Clause", "Difference"], differences),
+    if changes.is_empty() { "No verdict changes.\n" } else { "" },
+    titled_table(["Claim", "Item", "Amount", "Verdict", "Why"], changes, [:left, :left, :right]),
+    titled_table(["Total", "Old", "New", "Change"], totals, [:left, :right, :right, :right]),
+    unnamed_terms(portfolio, comparison.old_policy, "the old policy")
+      + unnamed_terms(portfolio, comparison.new_policy, "the new policy"),
+  ])
+}
+
+fn change_rows(change: Change) -> List<Row> {
+  Change { claim_id, before, after } = change
+  [
+    [
+      claim_id,
+      label(before),
+      money(before.amount),
+      "was {before.verdict().name}",
+      why(before.ruling),
+    ],
+    ["", "", "", "now {after.verdict().name}", why(after.ruling)],
+  ]
+}
+
+fn total_row(name: Str, before: Amount, after: Amount) -> Row {
+  [
+    name,
+    money(before),
+    money(after),
+    "{if after > before { "+" } else { "" }}{money(after - before)}",
+  ]
 }
 
 fn money(amount: Amount) -> Text { amount.text().with_commas() }
@@ -73,14 +119,15 @@ fn describe_ground(ground: Ground) -> Text {
   "{ground.cause} {status}{citation}"
 }
 
-fn note_on(unnamed: UnnamedTerms, policy: Str) -> Text {
+fn unnamed_terms(portfolio: Portfolio, policy: Policy, called: Str) -> Text {
+  unnamed = portfolio.unnamed_terms(policy.clauses)
   var note = ""
   if not unnamed.perils.is_empty() {
-    note.add("Perils that {policy} never names: {unnamed.perils.join(", ")}\n")
+    note.add("Perils that {called} never names: {unnamed.perils.join(", ")}\n")
   }
 
   if not unnamed.property.is_empty() {
-    note.add("Property that {policy} never names: {unnamed.property.join(", ")}\n")
+    note.add("Property that {called} never names: {unnamed.property.join(", ")}\n")
   }
 
   note
