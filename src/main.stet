@@ -6,6 +6,7 @@ import ./coverage/causation { Rule }
 import ./coverage/comparison { Comparison }
 import ./coverage/review { Review }
 import ./input { BadInput, read_claims, read_policy }
+import ./json_report
 import ./text_report
 
 // Decides which parts of household losses a policy covers.
@@ -16,30 +17,40 @@ type Command =
 
 data PolicyOptions {
   wording: cli.File,
-  endorsement: List<cli.File>,  // may be repeated, and they apply in order
+  endorsement: List<cli.File>,  // applied in the order given
+  json: Bool,                   // print JSON
 }
 
 data DecideOptions {
   rule: Rule,  // how multiple causes are weighed
   wording: cli.File,
-  endorsement: List<cli.File>,  // may be repeated, and they apply in order
+  endorsement: List<cli.File>,  // applied in the order given
+  json: Bool,                   // print JSON
 }
 
 data CompareOptions {
   rule: Rule,  // how multiple causes are weighed
   old_wording: cli.File,
-  old_endorsement: List<cli.File>,  // may be repeated, and they apply in order
+  old_endorsement: List<cli.File>,  // applied in the order given
   new_wording: cli.File,
-  new_endorsement: List<cli.File>,  // likewise
+  new_endorsement: List<cli.File>,  // applied in the order given
+  json: Bool,                       // print JSON
 }
 
 Command is cli.Cli
 DecideOptions is cli.Cli { rule as "--rule" }
 CompareOptions is cli.Cli { rule as "--rule" }
 
+fn show_policy(options: PolicyOptions) -> Text {
+  policy = read_policy(options.wording, options.endorsement)
+  if options.json { return json_report.of_policy(policy) }
+  text_report.of_policy(policy)
+}
+
 fn decide(claims: cli.FileOrDash, options: DecideOptions) -> Text {
   var review = Review(read_policy(options.wording, options.endorsement), options.rule)
   portfolio = read_claims(claims, loss => review.add(loss))
+  if options.json { return json_report.of_review(review, portfolio) }
   text_report.of_review(review, portfolio)
 }
 
@@ -48,12 +59,13 @@ fn compare(claims: cli.FileOrDash, options: CompareOptions) -> Text {
   new_policy = read_policy(options.new_wording, options.new_endorsement)
   var comparison = Comparison(old_policy, new_policy, options.rule)
   portfolio = read_claims(claims, loss => comparison.add(loss))
+  if options.json { return json_report.of_comparison(comparison, portfolio) }
   text_report.of_comparison(comparison, portfolio)
 }
 
 fn report_for(command: Command) -> Text {
   match command {
-    :policy(options) => text_report.of_policy(read_policy(options.wording, options.endorsement))
+    :policy(options) => show_policy(options)
     :decide(claims, options) => decide(claims, options)
     :compare(claims, options) => compare(claims, options)
   }

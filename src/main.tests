@@ -1,4 +1,5 @@
 // These tests run the real main on a simulated machine, which has the files in examples/.
+import json
 import server/scenarios { CommandResult, run_command, start_command, write_file }
 
 const standard: Str = embed "../examples/standard.json"
@@ -156,6 +157,42 @@ test "compare shows the clauses, verdicts and totals that differ" with scenarios
       == CommandResult { stdout: expected }
     expect run_command("{compare_standard} --old-endorsement plus").stdout.contains("-11,100.00")
     expect run_command(compare_standard).stdout.contains("No verdict changes.")
+  })
+}
+
+fn json_from(arguments: Str) -> json.Doc { json.parse(run_command("{arguments} --json").stdout) }
+
+test "policy prints JSON" with scenarios {
+  with_examples(() => {
+    report = json_from("policy --wording standard --endorsement plus")
+    expect report.at("clauses").item(7).at("to").text() == "water"
+    expect report.at("sources").at("freezing").text() == "Plus"
+    expect report.at("removals").item(1).json() == `{"clause":"quake-fire","endorsement":"Plus"}`
+  })
+}
+
+test "decide prints JSON" with scenarios {
+  with_examples(() => {
+    report = json_from("decide claims --wording standard --rule apportioned")
+    expect report.at("summary").at("totals").json()
+      == `{"claimed":43150.75,"covered":23250.75,"excluded":19900.00,"disputed":0.00}`
+    expect report.at("claims").item(4).at("parts").item(0).json()
+      == `{"item":"porch","share":"rot","amount":1000.00,"verdict":"excluded",`
+        + `"reason":"excluded_cause","grounds":[{"cause":"rot","status":"excluded",`
+        + `"clauses":["wear"]}],"outweighed":[],"unknown_facts":[]}`
+  })
+}
+
+test "compare prints JSON" with scenarios {
+  with_examples(() => {
+    report = json_from("{compare_standard} --new-endorsement plus")
+    expect report.at("before").at("totals").at("covered").json() == "21250.75"
+    expect report.at("after").at("totals").at("covered").json() == "32350.75"
+    expect report.at("clauses").item(0).json() == `{"clause":"quake","revision":"removed"}`
+
+    frost = report.at("changes").item(2)
+    expect frost.at("before").at("verdict").text() == "covered"
+    expect frost.at("after").at("unknown_facts").json() == `["heated"]`
   })
 }
 

@@ -1,4 +1,5 @@
 // Adds up losses by their verdicts.
+import json { Json }
 import ./amounts { Amount, Money }
 import ./causation { Verdict }
 
@@ -9,6 +10,8 @@ pub type Totals {
   pub readonly disputed: Money,
 }
   claim @covered + @excluded + @disputed == @claimed
+
+pub Totals is Json
 
 pub data TooLarge {}
 

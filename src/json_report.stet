@@ -1,0 +1,98 @@
+// Reports for other programs to read.
+import json { Json }
+import ./coverage/causation { Ground, Reason, Rule, Verdict }
+import ./coverage/amounts { Money }
+import ./coverage/comparison { ClauseDifference, Comparison }
+import ./coverage/decision { Part }
+import ./coverage/names { Id, Term }
+import ./coverage/policy { Policy, Removal }
+import ./coverage/portfolio { Portfolio, UnnamedTerms }
+import ./coverage/review { Review }
+import ./coverage/totals { Totals }
+import ./coverage/wording { Clause }
+
+data PolicyReport is Json {
+  documents: List<Id>,
+  clauses: List<Clause>,
+  sources: Map<Id, Id>,
+  removals: List<Removal>,
+}
+
+data ReviewReport is Json { rule: Rule, summary: Summary, claims: List<ClaimEntry> }
+
+data ComparisonReport is Json {
+  rule: Rule,
+  before: Summary,
+  after: Summary,
+  clauses: List<ClauseDifference>,
+  changes: List<ChangeEntry>,
+}
+
+data Summary { documents: List<Id>, totals: Totals, unnamed: UnnamedTerms }
+data ClaimEntry { claim_id: Id, totals: Totals, parts: List<PartEntry> }
+data ChangeEntry { claim_id: Id, before: PartEntry, after: PartEntry }
+
+data PartEntry {
+  item: Id,
+  share: Id?,
+  amount: Money,
+  verdict: Verdict,
+  reason: Reason,
+  grounds: List<Ground>,
+  outweighed: List<Id>,
+  unknown_facts: List<Term>,
+}
+
+pub fn of_policy(policy: Policy) -> Text {
+  line_of(PolicyReport {
+    documents: policy.documents,
+    clauses: policy.clauses,
+    sources: Map.of(policy.clauses, clause => (clause.id, policy.source(clause.id))),
+    removals: policy.removals,
+  })
+}
+
+pub fn of_review(review: Review, portfolio: Portfolio) -> Text {
+  line_of(ReviewReport {
+    rule: review.rule,
+    summary: summary(review.policy, review.totals, portfolio),
+    claims: review.decisions.map(decision => ClaimEntry {
+      claim_id: decision.claim_id,
+      totals: decision.totals,
+      parts: decision.parts.map(part_entry),
+    }),
+  })
+}
+
+pub fn of_comparison(comparison: Comparison, portfolio: Portfolio) -> Text {
+  line_of(ComparisonReport {
+    rule: comparison.rule,
+    before: summary(comparison.old_policy, comparison.old_totals, portfolio),
+    after: summary(comparison.new_policy, comparison.new_totals, portfolio),
+    clauses: comparison.clause_differences(),
+    changes: comparison.changes.map(change => ChangeEntry {
+      claim_id: change.claim_id,
+      before: part_entry(change.before),
+      after: part_entry(change.after),
+    }),
+  })
+}
+
+fn summary(policy: Policy, totals: Totals, portfolio: Portfolio) -> Summary {
+  Summary { documents: policy.documents, totals, unnamed: portfolio.unnamed_terms(policy.clauses) }
+}
+
+fn part_entry(part: Part) -> PartEntry {
+  PartEntry {
+    item: part.item,
+    share: part.share,
+    amount: part.amount,
+    verdict: part.verdict(),
+    reason: part.ruling.reason,
+    grounds: part.ruling.grounds,
+    outweighed: part.ruling.outweighed,
+    unknown_facts: part.ruling.unknown_facts,
+  }
+}
+
+fn line_of<T: Json>(report: T) -> Text { json.encode(report) + "\n" }
