@@ -1,0 +1,60 @@
+#!/usr/bin/env python3
+"""Runs the built program, $PROGRAM, on a large book of claims and on very large single claims."""
+import json
+import os
+import subprocess
+from decimal import Decimal
+from pathlib import Path
+
+EXAMPLES = Path(__file__).resolve().parent.parent / "examples"
+STANDARD = EXAMPLES / "standard.json"
+DECIDE = ["decide", "--wording", STANDARD]
+COMPARE = ["compare", "--old-wording", STANDARD, "--new-wording", STANDARD,
+           "--new-endorsement", EXAMPLES / "plus.json"]
+SIZE = 20_000
+
+
+def run(command, claims):
+    finished = subprocess.run(
+        [os.environ["PROGRAM"], *command, "-", "--rule", "proximate", "--json"],
+        input="\n".join(map(json.dumps, claims)),
+        stdout=subprocess.PIPE, text=True, check=True, timeout=120)
+    return json.loads(finished.stdout, parse_float=Decimal)
+
+
+def cause(number, peril, caused_by=()):
+    return {"id": f"c{number}", "peril": peril, "caused_by": [f"c{n}" for n in caused_by]}
+
+
+def item(number):
+    return {"id": f"i{number}", "property": ["dwelling"], "amount": 1, "caused_by": [f"c{number}"]}
+
+
+def test_many_claims():
+    samples = [json.loads(line) for line in (EXAMPLES / "claims.jsonl").read_text().splitlines()]
+    claims = [{**claim, "id": f"{claim['id']}-{n}"} for n in range(SIZE) for claim in samples]
+    assert run(DECIDE, claims)["summary"]["totals"]["covered"] == Decimal("21250.75") * SIZE
+    report = run(COMPARE, claims)
+    assert report["after"]["totals"]["covered"] == Decimal("32350.75") * SIZE
+    assert len(report["changes"]) == 3 * SIZE
+
+
+def test_too_many_chains_to_list():
+    causes = [cause(0, "earthquake"), cause(1, "collapse", [0])]
+    causes += [cause(n, "collapse", [n - 1, n - 2]) for n in range(2, SIZE)]
+    causes.append(cause(SIZE, "fire", [SIZE - 1]))
+    claim = {"id": "deep", "causes": causes[::-1], "items": [item(SIZE), item(SIZE - 1)]}
+    parts = run(DECIDE, [claim])["claims"][0]["parts"]
+    assert [part["verdict"] for part in parts] == ["covered", "excluded"]
+
+
+def test_many_items():
+    causes = [cause(n, ["wind", "flood"][n % 2]) for n in range(SIZE)]
+    claim = {"id": "wide", "causes": causes, "items": [item(n) for n in range(SIZE)]}
+    totals = run(DECIDE, [claim])["summary"]["totals"]
+    assert totals["covered"] == totals["excluded"] == SIZE // 2
+
+
+test_many_claims()
+test_too_many_chains_to_list()
+test_many_items()
