@@ -18,3 +18,29 @@
 5. Nothing is called covered or excluded if a fact that the claim leaves out could change that.
 6. A comparison lists every loss whose verdict the new wording changes, and no other.
 7. The order in which clauses or causes are written never changes a verdict or an amount.
+
+## Other rules
+- Damage that no grant reaches counts as excluded, with the reason `no_grant` and no clause.
+- An ensuing exception lifts its exclusion from an earlier cause only if every chain from that cause
+  to the item passes through a cause that has such an exception and isn't itself excluded.
+- A covered item lists any exclusions that stand against its causes as outweighed.
+- An anti-concurrent exclusion beats a dominant cause. Under `apportioned`, it takes only the shares
+  that its cause led to.
+- `concurrent` and `anti-concurrent` ignore a dominant cause, and so does a share that it didn't
+  lead to.
+- Shares have to name exactly an item's direct causes. An odd cent goes to the share that lost most
+  in rounding, and in a tie, to the cause whose id sorts first.
+- A fact that's null is unknown. Each clause that needs an unknown fact is in doubt by itself, so
+  one exclusion for a vacant home and another for an occupied one still leave a dispute.
+- Removing an exclusion removes its exceptions too, even those that a later endorsement adds.
+  Replacing it with another exclusion keeps them.
+- A removed clause's id can't be used again. Amending a clause that isn't in force is refused, and
+  so is an exception to a clause that's unknown, or in force but not an exclusion.
+- Perils, property and facts are matched by their exact spelling, and can't have the capitals A to Z.
+  A report lists the claims' perils and property that no clause names, so that misspellings show.
+- A comparison pairs clauses by id, and calls one reworded if only its prose differs. It leaves out
+  a part that keeps its verdict on different grounds.
+- Amounts are in one currency, with at most two decimal places. There are no deductibles or limits,
+  so a covered amount isn't what would be paid.
+- One bad claim stops the run, and no report is printed. That includes an unknown field, a repeated
+  id, causes that lead back to themselves, and a total above 92,233,720,368,547,758.07.
