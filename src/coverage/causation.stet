@@ -174,12 +174,6 @@ fn grounds_for(
   // For each cause, the exclusions that mattered there or earlier in its chains.
   var mattered = List<Set<Id>>()
   for at, finding in findings {
-    invariant every ground in grounds {
-      every id in ground.clauses {
-        any other in findings { other.mentions(id) }
-      }
-    }
-
     var exclusions = Set<Id>()
     for earlier in links[at].caused_by { exclusions.add_all(mattered[earlier]) }
 

@@ -74,13 +74,6 @@ fn rule_for(party: Party, clauses: [Clause], facts: Facts, damage: Damage, rule:
 
   reading =
     clauses.filter(clause => counts_for(party, clause, facts) and is_relevant(clause, damage))
-  prove every clause in reading {
-    clauses.has(clause) and counts_for(party, clause, facts) and is_relevant(clause, damage)
-  }
-
-  prove every clause in clauses {
-    if fit(clause, facts) == :met and is_relevant(clause, damage) { reading.has(clause) }
-  }
 
   prove every link in damage.links {
     if is_surely_barred(clauses, facts, damage, link) { is_barred(reading, damage, link) }

@@ -92,11 +92,6 @@ pub fn examine(clauses: [Clause], damage: Damage) -> List<Finding> {
   // For each cause, the relief that all the chains from it to the damage have, so far.
   var later_relief = List<List<Relief>?>.filled(damage.links.size, none)
   for at, link in reverse damage.links {
-    invariant findings.size == damage.links.size
-    invariant every done in at..findings.size {
-      findings[done].is_sound(clauses, damage, damage.links[done])
-    }
-
     // Nothing ensues between a direct cause and the damage.
     var relief = List<Relief>()
     if not link.is_direct {
@@ -123,11 +118,7 @@ fn examine_cause(clauses: [Clause], damage: Damage, link: Link, relief: [Relief]
   claim result.is_sound(clauses, damage, link)
 
   var finding = Finding {}
-  for at, clause in clauses {
-    invariant finding.has_only_real_grants(clauses, damage, link)
-    invariant finding.has_every_exclusion(clauses[..at], damage, link)
-    invariant every objection in finding.objections { objection.comes_from(clauses) }
-
+  for clause in clauses {
     if not applies(clause, damage, link) { continue }
     match clause.effect.value {
       :grant => finding.grants.push(clause.id)

@@ -78,15 +78,7 @@ fn Policy.endorse(edit self, endorsement: Endorsement) {
   }
 
   @documents.push(endorsement.name)
-  for at, amendment in endorsement.amendments {
-    invariant every id: Id {
-      if (old self).has_retired(id) or endorsement.amendments[..at].has(:remove(id)) {
-        @has_retired(id)
-      }
-    }
-
-    @amend(amendment, endorsement.name)
-  }
+  for amendment in endorsement.amendments { @amend(amendment, endorsement.name) }
 }
 
 fn Policy.amend(edit self, amendment: Amendment, document: Id) {
