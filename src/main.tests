@@ -103,6 +103,18 @@ test "decide shows an item's shares, and an exclusion that the rule outweighs" w
   })
 }
 
+test "an earthquake that lets the rain in doesn't win the claim" with scenarios {
+  tremor = `{"id": "tremor", "causes": [{"id": "earthquake", "peril": "earthquake"}, `
+    + `{"id": "rain", "peril": "rain", "caused_by": ["earthquake"]}, `
+    + `{"id": "fire", "peril": "fire", "caused_by": ["rain"]}], "items": [`
+    + `{"id": "kitchen", "property": ["dwelling"], "amount": 9000, "caused_by": ["fire"]}]}`
+  rule = each("proximate", "apportioned")
+  with_examples(() => {
+    expect decide_input(tremor, "--rule {rule}").stdout.lines()[4]
+      == "tremor  kitchen  9,000.00  excluded  rain is excluded [rain]"
+  })
+}
+
 test "one bad claim stops the whole report, and its line is named" with scenarios {
   storm = claims.lines()[0]
   with_examples(() => {
