@@ -1,5 +1,5 @@
 // The rules for multiple causes, which weigh the findings on each cause and reach a verdict.
-import ./findings { Finding, Objection, Status, applies, examine }
+import ./findings { Finding, Objection, Status, applies, examine, is_insured }
 import ./loss { Damage, Link }
 import ./names { Id, Term }
 import ./wording { Clause }
@@ -39,6 +39,10 @@ pub spec fn Ruling.cites_only(self, clauses: [Clause]) -> Bool {
   }
 }
 
+pub spec fn Ruling.names_a_covered_cause(self) -> Bool {
+  any ground in @grounds { ground.status == :covered }
+}
+
 // Some grant applies to a cause of the damage.
 pub spec fn has_grant(clauses: [Clause], damage: Damage) -> Bool {
   any clause in clauses {
@@ -72,6 +76,16 @@ pub fn rule_on(clauses: [Clause], damage: Damage, rule: Rule) -> Ruling {
   // Whatever exceptions there are, they don't create coverage or cancel a different exclusion.
   claim if result.reason.verdict == :covered { has_grant(clauses, damage) }
   claim if must_not_cover(clauses, damage, rule) { result.reason.verdict == :excluded }
+
+  // An ensuing exception never makes an earlier, excluded cause the reason for cover.
+  claim if result.reason.verdict == :covered { result.names_a_covered_cause() }
+  claim every ground in result.grounds {
+    if ground.status == :covered {
+      any link in damage.links {
+        link.cause == ground.cause and is_insured(clauses, damage, link)
+      }
+    }
+  }
 
   findings = examine(clauses, damage)
   prove every at, link in damage.links {

@@ -19,6 +19,40 @@ pub spec fn is_granted(clauses: [Clause], facts: Facts, damage: Damage) -> Bool 
   }
 }
 
+// The cause is covered in its own right, however the facts that aren't recorded turn out.
+pub spec fn is_surely_insured(clauses: [Clause], facts: Facts, damage: Damage, link: Link) -> Bool {
+  (any clause in clauses {
+    clause.is_grant() and surely_applies(clause, facts, damage, link)
+  })
+    and every clause in clauses {
+      if clause.is_exclusion() and fit(clause, facts) != :unmet and applies(clause, damage, link) {
+        any other in clauses {
+          other.is_exception_to(clause.id) and surely_applies(other, facts, damage, link)
+        }
+      }
+    }
+}
+
+spec fn surely_applies(clause: Clause, facts: Facts, damage: Damage, link: Link) -> Bool {
+  fit(clause, facts) == :met and applies(clause, damage, link)
+}
+
+// Each cause that the ruling calls covered is surely insured.
+pub spec fn credits_only_insured(
+  ruling: Ruling,
+  clauses: [Clause],
+  facts: Facts,
+  damage: Damage,
+) -> Bool {
+  every ground in ruling.grounds {
+    if ground.status == :covered {
+      any link in damage.links {
+        link.cause == ground.cause and is_surely_insured(clauses, facts, damage, link)
+      }
+    }
+  }
+}
+
 // The recorded facts establish an exclusion on this cause, and no exception names that exclusion.
 pub spec fn is_surely_barred(clauses: [Clause], facts: Facts, damage: Damage, link: Link) -> Bool {
   any clause in clauses {
@@ -46,6 +80,11 @@ pub fn rule_on_facts(clauses: [Clause], facts: Facts, damage: Damage, rule: Rule
   // Whatever exceptions there are, they don't create coverage or cancel a different exclusion.
   claim if result.reason.verdict == :covered { is_granted(clauses, facts, damage) }
   claim if is_surely_excluded(clauses, facts, damage, rule) { result.reason.verdict == :excluded }
+
+  // An ensuing exception never makes an earlier, excluded cause the reason for cover.
+  claim if result.reason.verdict == :covered {
+    result.names_a_covered_cause() and credits_only_insured(result, clauses, facts, damage)
+  }
 
   best = rule_for(:household, clauses, facts, damage, rule)
   has_doubt = clauses.any(clause => is_in_doubt(clause, facts, damage))

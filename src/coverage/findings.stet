@@ -35,6 +35,19 @@ pub fn applies(clause: Clause, damage: Damage, link: Link) -> Bool {
   clause.describes(link.peril, link.earlier_perils, damage.property)
 }
 
+// The cause is covered in its own right, whatever follows it: a grant applies to it, and each
+// exclusion that applies to it has an exception that does too.
+pub spec fn is_insured(clauses: [Clause], damage: Damage, link: Link) -> Bool {
+  (any clause in clauses { clause.is_grant() and applies(clause, damage, link) })
+    and every clause in clauses {
+      if clause.is_exclusion() and applies(clause, damage, link) {
+        any other in clauses {
+          other.is_exception_to(clause.id) and applies(other, damage, link)
+        }
+      }
+    }
+}
+
 pub spec fn Finding.mentions(self, clause: Id) -> Bool {
   @grants.has(clause) or any objection in @objections {
     objection.exclusion == clause or objection.lifted_by.has(clause)

@@ -5,6 +5,7 @@ import ./causation { Rule, Verdict }
 import ./decision { Part, decide }
 import ./loss { Cause, Claim, Item, Loss }
 import ./names { Id }
+import ./samples { exception, exclusion, grant }
 import ./wording { Clause }
 import ./worlds { fact_names, policy_of, random_claim, random_clauses }
 
@@ -61,8 +62,21 @@ fn Model.stands(self, exclusion: Clause, id: Id) -> Bool {
 
 fn Model.is_excluded(self, id: Id) -> Bool { @clauses.any(clause => @stands(clause, id)) }
 
+// The exclusion would stand against the cause, but for an exception that applies to a later one.
+fn Model.sets_aside(self, exclusion: Clause, id: Id) -> Bool {
+  exclusion.effect.value is :exclusion(_)
+    and @applies(exclusion, id)
+    and not @is_excluded(id)
+    and not @clauses.any(clause => {
+      clause.effect.value is :exception(exception)
+        and exception.to == exclusion.id
+        and @applies(clause, id)
+    })
+}
+
 fn Model.is_covered(self, id: Id) -> Bool {
   not @is_excluded(id)
+    and not @clauses.any(clause => @sets_aside(clause, id))
     and @clauses.any(clause => clause.effect.value is :grant and @applies(clause, id))
 }
 
@@ -187,6 +201,33 @@ test "exceptions never hurt, and give no more than deleting their exclusion" (
     most = parts_of(strict.filter(clause => clause.id != "X0"), filed, rule)
     for at, part in parts_of(clauses, filed, rule) {
       expect rank(least[at].verdict()) <= rank(part.verdict()) <= rank(most[at].verdict())
+    }
+  })
+}
+
+test "an excluded cause that sets off all the others never helps a claim" (seed: u64, rule: Rule) {
+  in_random_worlds(seed, (clauses, filed, edit rng) => {
+    // The exception is for the peril of some later cause, and never for the quake itself.
+    ensuing_peril = filed.causes[rng.below(filed.causes.size)].peril
+    with_quake = clauses + [
+      grant("QG", "quake"),
+      exclusion("Q", "quake", anti_concurrent: rng.below(2) == 0),
+      exception("QE", "Q", ensuing_peril, ensuing: true),
+    ]
+
+    var shaken = copy filed
+    for edit cause in shaken.causes {
+      if cause.caused_by.is_empty() { cause.caused_by = ["quake"] }
+    }
+
+    shaken.causes.push(Cause { id: "quake", peril: "quake" })
+    for edit item in shaken.items {
+      if item.dominant is none and rng.below(2) == 0 { item.dominant = "quake" }
+    }
+
+    unshaken = parts_of(with_quake, filed, rule)
+    for at, part in parts_of(with_quake, shaken, rule) {
+      expect rank(part.verdict()) <= rank(unshaken[at].verdict())
     }
   })
 }
