@@ -1,14 +1,7 @@
 # Notes
 
 ## Open questions about the spec
-- **May a cause that an exception rescued outweigh an exclusion on another cause?** Say a sewer
-  backup, excepted from the water exclusion, leads to mold, which is excluded. We leave the mold
-  exclusion standing, and let the chosen rule weigh the two causes, as if the backup had never
-  been excluded.
-- **Which rules for multiple causes are wanted?** The spec names none. We offer proximate cause,
-  concurrent causation, anti-concurrent causation and apportionment.
-- **What makes a loss disputed?** We take it to be causes that the rule can't choose between, or a
-  fact that a clause turns on and the claim doesn't record.
+None.
 
 ## Rules that must always hold
 1. An exception to one exclusion never cancels a different exclusion.
@@ -18,11 +11,22 @@
 5. Nothing is called covered or excluded if a fact that the claim leaves out could change that.
 6. A comparison lists every loss whose verdict the new wording changes, and no other.
 7. The order in which clauses or causes are written never changes a verdict or an amount.
+8. An ensuing exception never makes an earlier, excluded cause into the reason that damage is
+   covered.
 
 ## Other rules
 - Damage that no grant reaches counts as excluded, with the reason `no_grant` and no clause.
 - An ensuing exception lifts its exclusion from an earlier cause only if every chain from that cause
   to the item passes through a cause that has such an exception and isn't itself excluded.
+- One exclusion that only a later cause lifts is enough to set a cause aside, even if its others
+  have exceptions that apply to the cause itself.
+- A report cites the exceptions for a cause that's set aside where it would for one with no grant,
+  and names no grant there. So an excluded item never does, and under `concurrent`, a covered one
+  does only if an anti-concurrent exclusion is at stake.
+- A cause that's rescued by exceptions of its own is weighed like any covered cause, so an excepted
+  sewer backup may outweigh the mold that follows. A wording prevents that with `anti_concurrent`.
+- A loss is disputed if the rule can't choose between its causes, or if it turns on a fact that the
+  claim doesn't record.
 - A covered item lists any exclusions that stand against its causes as outweighed.
 - An anti-concurrent exclusion beats a dominant cause. Under `apportioned`, it takes only the shares
   that its cause led to.

@@ -29,7 +29,7 @@ prose in `text`, and a `kind`:
 |-|-|
 | `grant` | Covers it, unless an exclusion stands. |
 | `exclusion` | Excludes it. With `"anti_concurrent": true`, it excludes the damage regardless of other causes, under any rule. |
-| `exception` | Lifts the one exclusion named in `to`. With `"ensuing": true`, it also lifts it from earlier causes, as for a fire after an earthquake. |
+| `exception` | Lifts the one exclusion named in `to`. With `"ensuing": true`, it also lifts it from earlier causes, as for a fire after an earthquake, but only sets them aside. |
 
 A clause applies if it meets all the conditions that it has:
 
@@ -62,6 +62,12 @@ is disputed, and the report names the fact.
 | `anti-concurrent` | Any excluded cause excludes it. Otherwise any covered cause covers it. |
 | `apportioned` | The amount is split by `shares`, which are whole numbers, and each share goes by `proximate`. So does an item with no shares. |
 
+A cause that would be excluded, but for an ensuing exception that applies to a later cause, is *set
+aside* (`set_aside` in JSON). It's neither covered nor excluded, whatever grants apply to it. Every
+rule passes over it, even if it's dominant, so the cover has to come from another cause's grant:
+
+    tremor  kitchen   9,000.00  covered   earthquake is set aside [quake-fire]; fire is covered [buildings]
+
 [NOTES.md](NOTES.md) has the finer points.
 
 ## The library
@@ -89,14 +95,19 @@ A `Review` adds up many claims under one policy, and a `Comparison` under two.
 - An exclusion is only ever lifted by an exception that names it. So whatever exceptions the others
   have, damage is excluded if each of its causes meets an exclusion that has none, or under
   `anti-concurrent`, if any does.
+- A verdict of covered names at least one cause as covered, and never one that's set aside. Each
+  such cause has a grant, and for every exclusion that might apply to it, an exception that applies
+  to that very cause, on the recorded facts.
 
-The last two take it as given which causes led to an item, and which clauses apply to a cause.
+The last three take it as given which causes led to an item, and which clauses apply to a cause.
 
 ## What's only tested
-- Tracing causes, matching clauses, ensuing exceptions and the four rules, by examples and against a
-  slow model on generated wordings and claims.
+- Tracing causes, matching clauses, how far an ensuing exception reaches back and which causes the
+  four rules go by, by examples and against a slow model on generated wordings and claims.
+- That an excluded cause which sets off all the others never helps a claim, whatever ensues.
 - That an unknown fact can't change a verdict of covered or excluded, that the cited clauses are
-  enough to reach such a verdict, and that the order of clauses and causes doesn't matter.
+  enough to reach such a verdict (with any exclusions that set a cause aside), and that the order of
+  clauses and causes doesn't matter.
 - That a comparison lists just the verdicts that change, and that its totals are right. Picking the
   changes out of two decisions is proved, but not that their parts line up.
 - Which input is accepted or refused, what `add` and `replace` do, and the printed reports.

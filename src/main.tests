@@ -66,7 +66,7 @@ test "decide gives each item's verdict, and why" with scenarios {
     storm   roof      8,000.00  covered   wind is covered [buildings]
     storm   floor     2,450.75  covered   wind is covered [buildings]
     tremor  wall     12,000.00  excluded  earthquake is excluded [quake]
-    tremor  kitchen   9,000.00  covered   earthquake is covered [buildings, quake-fire]
+    tremor  kitchen   9,000.00  covered   earthquake is set aside [quake-fire]; fire is covered [buildings]
     drain   sofa        900.00  excluded  sewer is excluded [water]
     river   cellar    6,000.00  excluded  flood is excluded [water]; sewer is excluded [water]
     gale    porch     3,000.00  disputed  wind is covered [buildings]; rot is excluded [wear]

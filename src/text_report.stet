@@ -112,6 +112,7 @@ fn describe_ground(ground: Ground) -> Text {
   status = match ground.status {
     :covered => "is covered"
     :excluded => "is excluded"
+    :set_aside => "is set aside"
     :unaddressed => "has no grant"
   }
 

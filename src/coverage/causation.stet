@@ -92,6 +92,10 @@ pub fn rule_on(clauses: [Clause], damage: Damage, rule: Rule) -> Ruling {
     if is_barred(clauses, damage, link) { findings[at].status() == :excluded }
   }
 
+  prove every at, link in damage.links {
+    if findings[at].status() == :covered { is_insured(clauses, damage, link) }
+  }
+
   is_weighed = weighed_causes(rule, damage.links, findings)
   reason = reason_for(rule, damage.links, findings, is_weighed)
   Ruling {
@@ -116,14 +120,15 @@ fn preferring(status: Status, findings: [Finding]) -> List<Bool> {
   findings.map(finding => finding.status() == status or not is_present)
 }
 
-// Flags each chain's causes as far as the first that the policy addresses. If one cause was found
+// Flags each chain's causes as far as the first that's covered or excluded. If one cause was found
 // to be dominant, the chains start there.
 fn heads_of_chains(links: [Link], findings: [Finding]) -> List<Bool> {
   has_dominant = links.any(link => link.is_dominant)
   var is_head = List<Bool>()
   for link in links {
     starts = if has_dominant { link.is_dominant } else { link.caused_by.is_empty() }
-    continues = link.caused_by.any(at => is_head[at] and findings[at].status() == :unaddressed)
+    continues =
+      link.caused_by.any(at => is_head[at] and findings[at].status() is :set_aside | :unaddressed)
     is_head.push(starts or continues)
   }
 
@@ -150,6 +155,7 @@ fn reason_for(rule: Rule, links: [Link], findings: [Finding], is_weighed: [Bool]
       :covered => has_covered = true
       :excluded => has_excluded = true
       :unaddressed => if links[at].is_direct { has_ungranted_chain = true }
+      :set_aside => {}  // Its chains go on, to the causes that ensued.
     }
   }
 
@@ -180,6 +186,18 @@ fn grounds_for(
   claim every ground in result {
     every id in ground.clauses {
       any finding in findings { finding.mentions(id) }
+    }
+  }
+
+  claim every ground in result {
+    any at, finding in findings {
+      links[at].cause == ground.cause and finding.status() == ground.status
+    }
+  }
+
+  claim every at, finding in findings {
+    if reason == :covered_cause and is_weighed[at] and finding.status() == :covered {
+      any ground in result { ground.status == :covered }
     }
   }
 

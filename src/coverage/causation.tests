@@ -71,13 +71,19 @@ test "an exclusion on another cause survives an exception, and the rule weighs i
 
 test "the clauses that decide whether an ensuing exception counts are cited" {
   rule = each(Rule.all)
+  anti_concurrent = each(true, false)
   clauses = [
-    grant("G", "quake"),
-    exclusion("Q", "quake", anti_concurrent: each(true, false)),
+    grant("G", "quake smoke"),
+    exclusion("Q", "quake", anti_concurrent),
     exception("E", "Q", "fire", ensuing: true),
     exclusion("Y", "fire"),
   ]
   expect ruled(clauses, "quake>fire", "fire", rule).ends_with(": quake Q, fire Y")
-  expect ruled(clauses + [exception("F", "Y")], "quake>fire", "fire", rule)
-    == "covered_cause: quake G E, fire F"
+
+  cleared = clauses[..] + [exception("F", "Y")]
+  expect ruled(cleared, "quake>fire", "fire", rule) == "no_grant: fire"
+
+  // Under the concurrent rule, the smoke would win even if an ordinary exclusion stood.
+  exceptions = if anti_concurrent or rule != :concurrent { "quake E, fire F, " } else { "" }
+  expect ruled(cleared, "quake>fire>smoke", "smoke", rule) == "covered_cause: {exceptions}smoke G"
 }

@@ -4,7 +4,7 @@
 // every doubt first to the household and then to the insurer. Whatever the facts are, the true
 // verdict lies between those two.
 import ./causation { Rule, Ruling, bars, is_barred, rule_on }
-import ./findings { applies }
+import ./findings { applies, is_insured }
 import ./loss { Damage, Facts, Link }
 import ./names { Term }
 import ./wording { Clause }
@@ -102,6 +102,10 @@ pub fn rule_on_facts(clauses: [Clause], facts: Facts, damage: Damage, rule: Rule
 
 // Gives this party the benefit of every doubt.
 fn rule_for(party: Party, clauses: [Clause], facts: Facts, damage: Damage, rule: Rule) -> Ruling {
+  // No doubt goes the household's way.
+  spec is_strict = party == :insurer
+    or every clause in clauses { not is_in_doubt(clause, facts, damage) }
+
   claim result.cites_only(clauses)
   claim if result.reason.verdict == :covered {
     any clause in clauses {
@@ -111,11 +115,20 @@ fn rule_for(party: Party, clauses: [Clause], facts: Facts, damage: Damage, rule:
 
   claim if is_surely_excluded(clauses, facts, damage, rule) { result.reason.verdict == :excluded }
 
+  claim if result.reason.verdict == :covered { result.names_a_covered_cause() }
+  claim if is_strict { credits_only_insured(result, clauses, facts, damage) }
+
   reading =
     clauses.filter(clause => counts_for(party, clause, facts) and is_relevant(clause, damage))
 
   prove every link in damage.links {
     if is_surely_barred(clauses, facts, damage, link) { is_barred(reading, damage, link) }
+  }
+
+  prove every link in damage.links {
+    if is_strict and is_insured(reading, damage, link) {
+      is_surely_insured(clauses, facts, damage, link)
+    }
   }
 
   rule_on(reading, damage, rule)

@@ -12,10 +12,18 @@ pub data Finding {
 }
 
 // An exclusion that applies to a cause, and the exceptions that lift it there.
-pub data Objection { exclusion: Id, anti_concurrent: Bool, lifted_by: List<Id> }
+pub data Objection {
+  exclusion: Id,
+  anti_concurrent: Bool,
+  lifted_by: List<Id>,
+  has_own_exception: Bool,  // one of those applies to this cause, and not just to a later one
+}
 
-// A cause is unaddressed if no grant applies to it and no exclusion stands.
-pub type Status = covered | excluded | unaddressed
+pub type Status =
+  | covered
+  | excluded
+  | set_aside    // it would be excluded, but for an ensuing exception that applies to a later cause
+  | unaddressed  // no grant applies to it, and no exclusion stands
 
 // An ensuing exception, as it's carried back along a chain to the earlier causes.
 pub data Relief { exception: Id, exclusion: Id }
@@ -28,11 +36,19 @@ pub fn Finding.status(self) -> Status {
   claim if result == :covered { @grants.size > 0 }
 
   if @objections.any(objection => objection.stands()) { return :excluded }
+  if @objections.any(objection => not objection.has_own_exception) { return :set_aside }
   if @grants.is_empty() { :unaddressed } else { :covered }
 }
 
 pub fn applies(clause: Clause, damage: Damage, link: Link) -> Bool {
   clause.describes(link.peril, link.earlier_perils, damage.property)
+}
+
+// One of the exclusion's exceptions applies to this very cause.
+pub spec fn is_excepted(exclusion: Id, clauses: [Clause], damage: Damage, link: Link) -> Bool {
+  any clause in clauses {
+    clause.is_exception_to(exclusion) and applies(clause, damage, link)
+  }
 }
 
 // The cause is covered in its own right, whatever follows it: a grant applies to it, and each
@@ -41,9 +57,7 @@ pub spec fn is_insured(clauses: [Clause], damage: Damage, link: Link) -> Bool {
   (any clause in clauses { clause.is_grant() and applies(clause, damage, link) })
     and every clause in clauses {
       if clause.is_exclusion() and applies(clause, damage, link) {
-        any other in clauses {
-          other.is_exception_to(clause.id) and applies(other, damage, link)
-        }
+        is_excepted(clause.id, clauses, damage, link)
       }
     }
 }
@@ -92,7 +106,10 @@ pub spec fn Objection.comes_from(self, clauses: [Clause]) -> Bool {
 pub spec fn Finding.is_sound(self, clauses: [Clause], damage: Damage, link: Link) -> Bool {
   @has_only_real_grants(clauses, damage, link)
     and @has_every_exclusion(clauses, damage, link)
-    and every objection in @objections { objection.comes_from(clauses) }
+    and every objection in @objections {
+      objection.comes_from(clauses)
+        and objection.has_own_exception == is_excepted(objection.exclusion, clauses, damage, link)
+    }
 }
 
 // Returns a finding for each of the damage's links.
@@ -113,8 +130,7 @@ pub fn examine(clauses: [Clause], damage: Damage) -> List<Finding> {
 
     findings[at] = examine_cause(clauses, damage, link, relief)
 
-    // An ensuing cause that's itself excluded gives no relief. If it did, an earlier cause could
-    // become covered and carry the loss past that other exclusion.
+    // An ensuing cause that's itself excluded gives no relief.
     if findings[at].status() != :excluded {
       for each in findings[at].ensuing { relief.push_unique(each) }
     }
@@ -139,6 +155,9 @@ fn examine_cause(clauses: [Clause], damage: Damage, link: Link, relief: [Relief]
         exclusion: clause.id,
         anti_concurrent: exclusion.anti_concurrent,
         lifted_by: exceptions_to(clause.id, clauses, damage, link, relief),
+        has_own_exception: clauses.any(
+          other => other.is_exception_to(clause.id) and applies(other, damage, link)
+        ),
       })
       :exception(exception) => if exception.ensuing {
         finding.ensuing.push(Relief { exception: clause.id, exclusion: exception.to })

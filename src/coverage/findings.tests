@@ -39,8 +39,8 @@ fn quake_clauses() -> List<Clause> {
 
 test "an ensuing exception lifts its exclusion if every chain to the item has one" {
   clauses = quake_clauses()
-  expect status_of("quake", clauses, "quake>leak>fire>smoke", "smoke") == :covered
-  expect status_of("quake", clauses, "quake>fire quake>blast", "fire blast") == :covered
+  expect status_of("quake", clauses, "quake>leak>fire>smoke", "smoke") == :set_aside
+  expect status_of("quake", clauses, "quake>fire quake>blast", "fire blast") == :set_aside
   expect status_of("quake", clauses, "quake>fire", "quake fire") == :excluded
   expect status_of("quake", clauses, "quake>fire quake>collapse", "fire collapse") == :excluded
   expect status_of("quake", clauses, "blast>quake", "quake") == :excluded

@@ -26,6 +26,8 @@ fn Model.chains_to(self, id: Id) -> List<List<Id>> {
 
 fn Model.chains(self) -> List<List<Id>> { @item.caused_by.flat_map(id => @chains_to(id)) }
 
+fn Model.causes(self) -> List<Id> { Set.of(@chains().flat_map(chain => chain)).keys() }
+
 // What's left of each chain that passes through this cause, from that cause on.
 fn Model.chains_from(self, id: Id) -> List<List<Id>> {
   @chains().filter_map(chain => copy chain[(try chain.find(id))..])
@@ -90,7 +92,7 @@ fn Model.covers_chain(self, chain: [Id]) -> Bool {
 }
 
 fn Model.verdict(self, rule: Rule) -> Verdict {
-  causes = Set.of(@chains().flat_map(chain => chain)).keys()
+  causes = @causes()
   for clause in @clauses {
     overrides = clause.effect.value is :exclusion(exclusion) and exclusion.anti_concurrent
     if overrides and causes.any(id => @stands(clause, id)) { return :excluded }
@@ -237,10 +239,16 @@ test "the clauses that are cited are enough to win against all the others" (seed
     for at, part in parts_of(clauses, filed, rule) {
       if part.verdict() == :disputed { continue }
       cited = part.ruling.grounds.flat_map(ground => ground.clauses)
+      var item = filed.items.first_where(each => each.id == part.item) else panic("no such item")
+      if part.share is some(cause) { item.caused_by = [cause] }
+      model = Model { clauses, filed, item }
       var weakened = copy clauses
       for edit clause in weakened {
         is_on_winning_side = clause.is_exclusion() == (part.verdict() == :excluded)
         if cited.has(clause.id) { expect is_on_winning_side }
+
+        // An exclusion that sets a cause aside needn't be cited, but keeps that cause's grants out.
+        if model.causes().any(id => model.sets_aside(clause, id)) { continue }
         if is_on_winning_side and not cited.has(clause.id) { clause.perils = ["nothing"] }
       }
 
