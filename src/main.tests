@@ -1,6 +1,10 @@
 // These tests run the real main on a simulated machine, which has the files in examples/.
 import json
 import server/scenarios { CommandResult, run_command, start_command, write_file }
+import ./coverage/amounts { Money }
+import ./coverage/loss { Claim, Item }
+import ./coverage/names { Id, Term }
+import ./coverage/samples { causes }
 
 const standard: Str = embed "../examples/standard.json"
 const plus: Str = embed "../examples/plus.json"
@@ -214,4 +218,183 @@ test "a reader that goes away ends the tool with 141" with scenarios {
     process.close_output()
     expect process.wait_for_exit(1m) == 141
   })
+}
+
+const home = `{"name": "Home", "clauses": [`
+  + `{"id": "buildings", "kind": "grant", "property": ["dwelling"]},`
+  + `{"id": "contents", "kind": "grant", "property": ["contents"], `
+  + `"perils": ["earthquake", "wind"]},`
+  + `{"id": "quake", "kind": "exclusion", "perils": ["earthquake"], "anti_concurrent": true},`
+  + `{"id": "quake-fire", "kind": "exception", "to": "quake", "perils": ["fire"], "ensuing": true},`
+  + `{"id": "rain", "kind": "exclusion", "perils": ["rain"]},`
+  + `{"id": "water", "kind": "exclusion", "perils": ["sewer"]},`
+  + `{"id": "backup", "kind": "exception", "to": "water", "perils": ["sewer"]},`
+  + `{"id": "mold", "kind": "exclusion", "perils": ["mold"]}]}`
+
+// A line for a claim whose one item is damaged by the last cause in a chain, such as "rain>fire".
+fn chain_claim(id: Id, chain: Str, item: Id, amount: Money, property: Term = "dwelling") -> Text {
+  chained = causes(chain)
+  caused_by = chained.last_items(1).map(cause => cause.id)
+  damaged = Item { id: item, property: [property], amount, caused_by }
+  json.encode(Claim { id, causes: chained, items: [damaged] }) + "\n"
+}
+
+fn expect_on_home(arguments: Str, input: Str, stdout: Str) {
+  no_fire = `{"name": "NoFire", "amendments": [{"remove": "quake-fire"}]}`
+  scenarios.run(main, autostart: false, files: [("home", home), ("nofire", no_fire)], () => {
+    expect run_command(arguments, input: input) == CommandResult { stdout }
+  })
+}
+
+test "an excluded item doesn't cite a cause that's set aside" with scenarios {
+  input = chain_claim("leak", "rain>fire", "kitchen", 9000)
+    + chain_claim("tremor", "earthquake>rain>fire", "kitchen", 9000)
+  expected = """
+    Policy: Home
+    Rule: proximate
+
+    Claim   Item       Amount  Verdict   Why
+    leak    kitchen  9,000.00  excluded  rain is excluded [rain]
+    tremor  kitchen  9,000.00  excluded  rain is excluded [rain]
+
+    Total        Amount
+    covered        0.00
+    excluded  18,000.00
+    disputed       0.00
+    claimed   18,000.00
+
+    """
+  expect_on_home("decide - --wording home --rule proximate", input, expected)
+}
+
+test "a fire after an earthquake needs a grant of its own" with scenarios {
+  input = chain_claim("blaze", "earthquake>fire", "kitchen", 9000)
+    + chain_claim("crack", "earthquake", "wall", 12000)
+    + chain_claim("blaze2", "earthquake>fire", "sofa", 900, "contents")
+  expected = """
+    Policy: Home
+    Rule: proximate
+
+    Claim   Item        Amount  Verdict   Why
+    blaze   kitchen   9,000.00  covered   earthquake is set aside [quake-fire]; fire is covered [buildings]
+    crack   wall     12,000.00  excluded  earthquake is excluded [quake]
+    blaze2  sofa        900.00  excluded  fire has no grant
+
+    Total        Amount
+    covered    9,000.00
+    excluded  12,900.00
+    disputed       0.00
+    claimed   21,900.00
+
+    """
+  expect_on_home("decide - --wording home --rule proximate", input, expected)
+}
+
+test "a cause that's set aside is passed over even if it's dominant" with scenarios {
+  input = `{"id": "tremor", "causes": [{"id": "earthquake", "peril": "earthquake"}, `
+    + `{"id": "rain", "peril": "rain", "caused_by": ["earthquake"]}, `
+    + `{"id": "fire", "peril": "fire", "caused_by": ["rain"]}, {"id": "wind", "peril": "wind"}], `
+    + `"items": [{"id": "kitchen", "property": ["dwelling"], "amount": 9000, `
+    + `"caused_by": ["fire", "wind"], "dominant": "earthquake", `
+    + `"shares": {"fire": 2, "wind": 1}}]}`
+  expected = """
+    Policy: Home
+    Rule: apportioned
+
+    Claim   Item                    Amount  Verdict   Why
+    tremor  kitchen (fire share)  6,000.00  excluded  rain is excluded [rain]
+    tremor  kitchen (wind share)  3,000.00  covered   wind is covered [buildings]
+
+    Total       Amount
+    covered   3,000.00
+    excluded  6,000.00
+    disputed      0.00
+    claimed   9,000.00
+
+    """
+  expect_on_home("decide - --wording home --rule apportioned", input, expected)
+}
+
+test "under the concurrent rule, the fire's own grant outweighs the rain" with scenarios {
+  input = chain_claim("tremor", "earthquake>rain>fire", "kitchen", 9000)
+  expected = """
+    Policy: Home
+    Rule: concurrent
+
+    Claim   Item       Amount  Verdict  Why
+    tremor  kitchen  9,000.00  covered  earthquake is set aside [quake-fire]; fire is covered [buildings]; outweighs [rain]
+
+    Total       Amount
+    covered   9,000.00
+    excluded      0.00
+    disputed      0.00
+    claimed   9,000.00
+
+    """
+  expect_on_home("decide - --wording home --rule concurrent", input, expected)
+}
+
+test "an excepted backup, or an ensuing fire, outweighs the mold that follows" with scenarios {
+  input = chain_claim("drain", "sewer>mold", "wall", 5000)
+    + chain_claim("damp", "earthquake>fire>mold", "wall", 5000)
+  expected = """
+    Policy: Home
+    Rule: proximate
+
+    Claim  Item    Amount  Verdict  Why
+    drain  wall  5,000.00  covered  sewer is covered [buildings, backup]; outweighs [mold]
+    damp   wall  5,000.00  covered  earthquake is set aside [quake-fire]; fire is covered [buildings]; outweighs [mold]
+
+    Total        Amount
+    covered   10,000.00
+    excluded       0.00
+    disputed       0.00
+    claimed   10,000.00
+
+    """
+  expect_on_home("decide - --wording home --rule proximate", input, expected)
+}
+
+test "adding an ensuing exception doesn't win a claim that rain loses" with scenarios {
+  input = chain_claim("tremor", "earthquake>rain>fire", "kitchen", 9000)
+    + chain_claim("blaze", "earthquake>fire", "kitchen", 4000)
+  expected = """
+    Old: Home + NoFire
+    New: Home
+    Rule: proximate
+
+    Clause      Difference
+    quake-fire  added
+
+    Claim  Item       Amount  Verdict       Why
+    blaze  kitchen  4,000.00  was excluded  earthquake is excluded [quake]
+                              now covered   earthquake is set aside [quake-fire]; fire is covered [buildings]
+
+    Total           Old        New     Change
+    covered        0.00   4,000.00  +4,000.00
+    excluded  13,000.00   9,000.00  -4,000.00
+    disputed       0.00       0.00       0.00
+    claimed   13,000.00  13,000.00       0.00
+
+    Perils that the old policy never names: fire
+
+    """
+  expect_on_home(
+    "compare - --rule proximate --old-wording home --old-endorsement nofire --new-wording home",
+    input,
+    expected,
+  )
+}
+
+test "JSON gives a cause the status set_aside" with scenarios {
+  input = chain_claim("blaze", "earthquake>fire", "kitchen", 9000)
+  expected = `{"rule":"proximate","summary":{"documents":["Home"],`
+    + `"totals":{"claimed":9000.00,"covered":9000.00,"excluded":0.00,"disputed":0.00},`
+    + `"unnamed":{"perils":[],"property":[]}},"claims":[{"claim_id":"blaze",`
+    + `"totals":{"claimed":9000.00,"covered":9000.00,"excluded":0.00,"disputed":0.00},`
+    + `"parts":[{"item":"kitchen","amount":9000.00,"verdict":"covered","reason":"covered_cause",`
+    + `"grounds":[{"cause":"earthquake","status":"set_aside","clauses":["quake-fire"]},`
+    + `{"cause":"fire","status":"covered","clauses":["buildings"]}],`
+    + `"outweighed":[],"unknown_facts":[]}]}]}`
+  expect_on_home("decide - --wording home --rule proximate --json", input, expected + "\n")
 }

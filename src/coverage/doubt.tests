@@ -38,3 +38,14 @@ test "an unknown fact that can't matter changes nothing" {
   expect summary(competing) == "competing_causes: wind G, wear W"
   expect competing.unknown_facts.is_empty()
 }
+
+test "a loss is disputed if an unknown fact decides whether its cause is set aside" {
+  clauses = [
+    grant("G", "quake"),
+    needing("vacant", exclusion("Q", "quake")),
+    exception("E", "Q", "fire", ensuing: true),
+  ]
+  ruling = rule_on_facts(clauses, Map(), damage_of("quake>fire", floor("fire")), each(Rule.all))
+  expect summary(ruling) == "unknown_facts: quake G, fire"
+  expect ruling.unknown_facts == ["vacant"]
+}

@@ -56,3 +56,21 @@ test "ensuing exceptions to two exclusions don't stand in for each other" {
   quake = examine(clauses, damage_of("quake>fire quake>theft", floor("fire theft")))[0]
   expect quake.objections.map(objection => objection.stands()) == [true, true]
 }
+
+test "a cause is set aside if any of its exclusions is lifted only by a later cause" {
+  ungranted = quake_clauses().filter(clause => not clause.is_grant())
+  expect status_of("quake", ungranted, "quake>fire", "fire") == :set_aside
+
+  clauses = quake_clauses() + [exclusion("Y", "quake"), exception("H", "Y", "quake")]
+  expect status_of("quake", clauses, "quake>fire", "fire") == :set_aside
+}
+
+test "a cause with an exception of its own is covered, even if an ensuing one reaches it too" {
+  clauses = quake_clauses() + [exception("H", "X", "quake", ensuing: each(true, false))]
+  expect status_of("quake", clauses, "quake>fire", "fire") == :covered
+}
+
+test "an ensuing cause that's itself set aside still reaches back" {
+  clauses = quake_clauses() + [exclusion("Y", "fire"), exception("H", "Y", "smoke", ensuing: true)]
+  expect status_of(each("quake", "fire"), clauses, "quake>fire>smoke", "smoke") == :set_aside
+}
