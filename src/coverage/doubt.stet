@@ -4,7 +4,7 @@
 // every doubt first to the household and then to the insurer. Whatever the facts are, the true
 // verdict lies between those two.
 import ./causation { Rule, Ruling, bars, is_barred, rule_on }
-import ./findings { applies, is_insured }
+import ./findings { applies }
 import ./loss { Damage, Facts, Link }
 import ./names { Term }
 import ./wording { Clause }
@@ -123,12 +123,6 @@ fn rule_for(party: Party, clauses: [Clause], facts: Facts, damage: Damage, rule:
 
   prove every link in damage.links {
     if is_surely_barred(clauses, facts, damage, link) { is_barred(reading, damage, link) }
-  }
-
-  prove every link in damage.links {
-    if is_strict and is_insured(reading, damage, link) {
-      is_surely_insured(clauses, facts, damage, link)
-    }
   }
 
   rule_on(reading, damage, rule)
