@@ -21,8 +21,8 @@ None.
 - One exclusion that only a later cause lifts is enough to set a cause aside, even if its others
   have exceptions that apply to the cause itself.
 - A report cites the exceptions for a cause that's set aside where it would for one with no grant,
-  and names no grant there. So an excluded item never does, and under `concurrent`, a covered one
-  does only if an anti-concurrent exclusion is at stake.
+  and names no grant there. So an excluded item never cites them, and under `concurrent`, a covered
+  one needn't, unless the exclusion is anti-concurrent.
 - A cause that's rescued by exceptions of its own is weighed like any covered cause, so an excepted
   sewer backup may outweigh the mold that follows. A wording prevents that with `anti_concurrent`.
 - A loss is disputed if the rule can't choose between its causes, or if it turns on a fact that the

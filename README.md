@@ -95,9 +95,9 @@ A `Review` adds up many claims under one policy, and a `Comparison` under two.
 - An exclusion is only ever lifted by an exception that names it. So whatever exceptions the others
   have, damage is excluded if each of its causes meets an exclusion that has none, or under
   `anti-concurrent`, if any does.
-- A verdict of covered names at least one cause as covered, and never one that's set aside. Each
-  such cause has a grant, and for every exclusion that might apply to it, an exception that applies
-  to that very cause, on the recorded facts.
+- A verdict of covered calls at least one cause covered, and each that it calls so is covered in its
+  own right, and not set aside. On the recorded facts, it has a grant, and every exclusion that
+  might apply to it has an exception that applies to that very cause.
 
 The last three take it as given which causes led to an item, and which clauses apply to a cause.
 
