@@ -1,6 +1,7 @@
 // Checks decisions against a slow model, which lists every chain of causes and calls none of the
 // library's code, and against laws that should hold between one decision and another.
 import random
+import ./amounts { Amount }
 import ./causation { Rule, Verdict }
 import ./decision { Part, decide }
 import ./loss { Cause, Claim, Item, Loss }
@@ -11,7 +12,8 @@ import ./worlds { fact_names, policy_of, random_claim, random_clauses }
 
 const worlds_per_seed = 20
 
-data Model { clauses: List<Clause>, filed: Claim, item: Item }
+// A share is modeled as a smaller item, with just one direct cause.
+data Model { clauses: List<Clause>, filed: Claim, item: Item, share: Id? = none }
 
 fn Model.cause(self, id: Id) -> Cause {
   @filed.causes.first_where(cause => cause.id == id) else panic("no such cause")
@@ -108,6 +110,28 @@ fn Model.verdict(self, rule: Rule) -> Verdict {
   if covered == 0 { :excluded } else if covered == chains.size { :covered } else { :disputed }
 }
 
+// Rounds every share down, and hands the odd cents to those that lost most, in order of their ids.
+fn amount_of_share(item: Item, cause: Id) -> Amount {
+  whole = item.shares.values().sum()
+  exact = Map.of(item.shares.entry_list(), share => (share.key, item.amount.units * share.value))
+  odd_cents = item.amount.units - exact.values().sum(scaled => scaled / whole)
+  queue = exact.keys().sorted().sorted_by(id => -((exact.get(id) else 0) % whole))
+  rounded_down = (exact.get(cause) else 0) / whole
+  Amount.units(if queue[..odd_cents].has(cause) { rounded_down + 1 } else { rounded_down })
+}
+
+fn models_of_parts(clauses: [Clause], filed: Claim, rule: Rule) -> List<Model> {
+  filed.items.flat_map(item => {
+    if rule != :apportioned or item.shares.is_empty() { return [Model { clauses, filed, item }] }
+    item.shares.keys().sorted().map(cause => {
+      smaller = Item { ..item, caused_by: [cause], amount: amount_of_share(item, cause) }
+      var model = Model { clauses, filed, item: smaller, share: cause }
+      if item.dominant is some(id) and not model.causes().has(id) { model.item.dominant = none }
+      model
+    })
+  })
+}
+
 fn parts_of(clauses: [Clause], filed: Claim, rule: Rule) -> List<Part> {
   decide(policy_of(clauses), rule, Loss.of(filed)).parts
 }
@@ -127,27 +151,12 @@ table rank(verdict: Verdict) -> Int {
   :covered  => 2
 }
 
-test "verdicts match the model" (seed: u64, rule: Rule) {
+test "verdicts and amounts match the model" (seed: u64, rule: Rule) {
   in_random_worlds(seed, (clauses, filed, _) => {
-    var expected = List<(Id, Id?, Verdict)>()
-    for item in filed.items {
-      if rule != :apportioned or item.shares.is_empty() {
-        expected.push((item.id, none, Model { clauses, filed, item }.verdict(rule)))
-        continue
-      }
-
-      for cause in item.shares.keys().sorted() {
-        share = Item { ..item, caused_by: [cause] }
-        var model = Model { clauses, filed, item: share }
-        if item.dominant is some(id) and model.chains_from(id).is_empty() {
-          model.item.dominant = none
-        }
-
-        expected.push((item.id, cause, model.verdict(rule)))
-      }
-    }
-
-    expect parts_of(clauses, filed, rule).map(part => (part.item, part.share, part.verdict()))
+    expected = models_of_parts(clauses, filed, rule)
+      .map(model => (model.item.id, model.share, model.item.amount, model.verdict(rule)))
+    expect parts_of(clauses, filed, rule)
+        .map(part => (part.item, part.share, part.amount, part.verdict()))
       == expected
   })
 }

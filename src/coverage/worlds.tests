@@ -40,35 +40,66 @@ pub fn random_clauses(edit rng: random.Rng) -> List<Clause> {
 pub fn random_claim(edit rng: random.Rng, id: Id = "C1") -> Claim {
   var causes = List<Cause>(), cause_ids = List<Id>()
   for n in 0..=rng.below(5) {
-    peril = perils[rng.below(perils.size)]
-    causes.push(Cause { id: "c{n}", peril, caused_by: some_of(edit rng, cause_ids) })
+    peril = one_of(edit rng, perils)
+    caused_by = some_of(edit rng, cause_ids)
+    causes.push(Cause { id: "c{n}", peril, caused_by: with_a_rare_repeat(edit rng, caused_by) })
     cause_ids.push("c{n}")
   }
 
-  items = List.filled_by(1 + rng.below(3), n => random_item(edit rng, "i{n}", cause_ids))
+  items = List.filled_by(1 + rng.below(3), n => random_item(edit rng, "i{n}", causes))
   var facts: Facts = Map()
   for fact in fact_names { facts[fact] = rng.below(2) == 0 }
   Claim { id, causes, items, facts }
 }
 
-fn random_item(edit rng: random.Rng, id: Id, cause_ids: [Id]) -> Item {
+fn random_item(edit rng: random.Rng, id: Id, causes: [Cause]) -> Item {
+  cause_ids = causes.map(cause => cause.id)
   var caused_by = some_of(edit rng, cause_ids)
   if caused_by.is_empty() or rng.below(2) == 0 { caused_by = cause_ids.last_items(1) }
   var item = Item {
     id,
-    property: [property[rng.below(property.size)]],
+    property: if rng.below(4) == 0 { property } else { [one_of(edit rng, property)] },
     amount: Amount.units(rng.below(1000)),
-    caused_by,
+    caused_by: with_a_rare_repeat(edit rng, caused_by),
   }
 
-  if rng.below(4) == 0 { item.dominant = caused_by[rng.below(caused_by.size)] }
+  if rng.below(3) == 0 { item.dominant = cause_behind(edit rng, caused_by, causes) }
   if rng.below(2) == 0 {
-    for cause in caused_by { item.shares[cause] = 1 + rng.below(3) }
+    for cause in caused_by { item.shares[cause] = rng.below(4) }
+
+    // Shares that are all 0 would be refused.
+    if item.shares.values().sum() == 0 { item.shares[one_of(edit rng, caused_by)] = 1 }
   }
 
   item
 }
 
+// One of these causes, or one that led to them.
+fn cause_behind(edit rng: random.Rng, ids: [Id], causes: [Cause]) -> Id {
+  id = one_of(edit rng, ids)
+  cause = causes.first_where(each => each.id == id) else panic("no such cause")
+  if cause.caused_by.is_empty() or rng.below(3) == 0 { return id }
+  cause_behind(edit rng, cause.caused_by, causes)
+}
+
+fn with_a_rare_repeat(edit rng: random.Rng, ids: [Id]) -> List<Id> {
+  ids + ids.filter(_ => rng.below(20) == 0)
+}
+
+fn one_of<T: Copy + Owned>(edit rng: random.Rng, choices: [T]) -> T {
+  choices[rng.below(choices.size)]
+}
+
 fn some_of<T: Copy + Owned>(edit rng: random.Rng, choices: [T]) -> List<T> {
   choices.filter(_ => rng.below(5) < 2)
+}
+
+test "the claims have every shape of item" {
+  var rng = random.new(1)
+  items = List.filled_by(100, _ => random_claim(edit rng)).flat_map(filed => filed.items)
+  expect items.any(item => item.property.size == 2)
+  expect items.any(item => item.shares.values().has(0))
+  expect items.any(item => item.dominant is some(id) and item.caused_by.has(id))
+  expect items.any(item => item.dominant is some(id) and not item.caused_by.has(id))
+  expect items.any(item => Set.of(item.caused_by).size < item.caused_by.size)
 }
