@@ -2,7 +2,7 @@ import random
 import ./causation { Verdict }
 import ./loss { Item }
 import ./samples { exclusion, floor, grant, loss_of, summary }
-import ./worlds { policy_of, random_claim, random_clauses }
+import ./worlds { endorsed_policy_of, policy_of, random_claim, random_clauses }
 
 test "only the parts whose verdicts change are listed" {
   var comparison = Comparison(
@@ -37,8 +37,8 @@ test "clauses differ by what they say, and not by the order that they say it in"
 
 test "the changes account for every cent by which the totals differ" (seed: u64, rule: Rule) {
   var rng = random.new(seed)
-  old_policy = policy_of(random_clauses(edit rng))
-  new_policy = policy_of(random_clauses(edit rng))
+  old_policy = endorsed_policy_of(edit rng, random_clauses(edit rng))
+  new_policy = endorsed_policy_of(edit rng, random_clauses(edit rng))
   losses = List.filled_by(10, n => Loss.of(random_claim(edit rng, "C{n}")))
   var comparison = Comparison(old_policy, new_policy, rule)
   for loss in losses { comparison.add(loss) }

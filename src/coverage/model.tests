@@ -8,7 +8,7 @@ import ./loss { Cause, Claim, Item, Loss }
 import ./names { Id }
 import ./samples { exception, exclusion, grant }
 import ./wording { Clause }
-import ./worlds { fact_names, policy_of, random_claim, random_clauses }
+import ./worlds { endorsed_policy_of, fact_names, policy_of, random_claim, random_clauses }
 
 const worlds_per_seed = 20
 
@@ -151,13 +151,15 @@ table rank(verdict: Verdict) -> Int {
   :covered  => 2
 }
 
-test "verdicts and amounts match the model" (seed: u64, rule: Rule) {
-  in_random_worlds(seed, (clauses, filed, _) => {
+test "verdicts and amounts match the model, however the policy was endorsed" (
+  seed: u64,
+  rule: Rule,
+) {
+  in_random_worlds(seed, (clauses, filed, edit rng) => {
+    parts = decide(endorsed_policy_of(edit rng, clauses), rule, Loss.of(filed)).parts
     expected = models_of_parts(clauses, filed, rule)
       .map(model => (model.item.id, model.share, model.item.amount, model.verdict(rule)))
-    expect parts_of(clauses, filed, rule)
-        .map(part => (part.item, part.share, part.amount, part.verdict()))
-      == expected
+    expect parts.map(part => (part.item, part.share, part.amount, part.verdict())) == expected
   })
 }
 

@@ -1,3 +1,4 @@
+import random
 import ./samples { exception, exclusion, grant }
 
 // Each list of amendments is an endorsement, and they're named e1, e2 and so on.
@@ -66,5 +67,93 @@ test "an amendment that doesn't fit the wording is refused" {
     document: "form",
     clause: "E",
     problem: :no_exclusion,
+  }
+}
+
+// A slow model, which looks up each id's last amendment and keeps no policy as it goes.
+data History { steps: List<Step> }
+data Step { document: Id, amendment: Amendment }
+
+fn Step.id(self) -> Id {
+  match @amendment {
+    :add(clause) | :replace(clause) => clause.id
+    :remove(id) => id
+  }
+}
+
+fn History.ids(self) -> List<Id> { Set.of(@steps.map(step => step.id())).keys() }
+
+// The clause's last form, and the document that gave it that, unless it was removed by name.
+fn History.last_form(self, id: Id) -> (Id, Clause)? {
+  last = try @steps.last_where(step => step.id() == id)
+  match last.amendment {
+    :add(clause) | :replace(clause) => (last.document, clause)
+    :remove(_) => none
+  }
+}
+
+fn History.was_removed(self, id: Id) -> Bool { @ids().has(id) and @last_form(id) is none }
+
+fn History.is_valid(self) -> Bool {
+  for id in @ids() {
+    steps = @steps.filter(step => step.id() == id)
+    for at, step in steps {
+      if (step.amendment is :add(_)) != (at == 0) { return false }
+      if step.amendment is :remove(_) and at != steps.size - 1 { return false }
+    }
+
+    if @last_form(id) is some((_, clause)) and clause.effect.value is :exception(exception) {
+      is_to_exclusion = @last_form(exception.to) is some((_, to)) and to.is_exclusion()
+      if not is_to_exclusion and not @was_removed(exception.to) { return false }
+    }
+  }
+
+  true
+}
+
+fn History.in_force(self) -> List<(Id, Clause)> {
+  @ids().filter_map(id => @last_form(id)).filter(((_, clause)) => {
+    not (clause.effect.value is :exception(exception) and @was_removed(exception.to))
+  })
+}
+
+fn random_amendment(edit rng: random.Rng, peril: Str) -> Amendment {
+  ids: List<Id> = ["G", "X", "E", "A", "B", "C"]
+  id = ids[rng.below(ids.size)]
+  clause = match rng.below(4) {
+    0 => grant(id, peril)
+    1 => exception(id, ids[rng.below(ids.size)], peril)
+    else => exclusion(id, peril)
+  }
+
+  // Most amendments fit the wording, so that long runs of them are accepted.
+  is_original = id is "G" | "X" | "E"
+  if is_original == (rng.below(8) == 0) { return :add(clause) }
+  if rng.below(2) == 0 { :replace(clause) } else { :remove(id) }
+}
+
+test "any amendments are refused, or leave the clauses, as the model says" (seed: u64) {
+  var rng = random.new(seed)
+  for _ in 0..50 {
+    endorsements = List.filled_by(rng.below(4), n => {
+      List.filled_by(rng.below(3), m => random_amendment(edit rng, "peril{n}{m}"))
+    })
+
+    var steps =
+      amended([]).clauses.map(clause => Step { document: "form", amendment: :add(clause) })
+    for at, amendments in endorsements {
+      for amendment in amendments { steps.push(Step { document: "e{at + 1}", amendment }) }
+    }
+
+    history = History { steps }
+    if not history.is_valid() {
+      expect amended(endorsements) fails PolicyError { .. }
+      continue
+    }
+
+    policy = amended(endorsements)
+    expect policy.clauses.map(clause => (policy.source(clause.id), clause)) == history.in_force()
+    expect policy.removals.map(removal => removal.clause).sorted()
+      == history.ids().filter(id => not policy.clauses.any(clause => clause.id == id)).sorted()
   }
 }

@@ -3,8 +3,8 @@ import random
 import ./amounts { Amount }
 import ./loss { Cause, Claim, Facts, Item }
 import ./names { Id, Term, Terms }
-import ./policy { Policy }
-import ./samples { exception, exclusion, grant }
+import ./policy { Amendment, Endorsement, Policy }
+import ./samples { exception, exclusion, grant, ids }
 import ./wording { Clause, Wording }
 
 const perils: List<Term> = ["wind", "flood", "fire"]
@@ -13,6 +13,40 @@ pub const fact_names: List<Term> = ["vacant", "heated"]
 
 pub fn policy_of(clauses: [Clause]) -> Policy {
   Policy.assemble(Wording { name: "form", clauses }, [])
+}
+
+// A policy that comes to these clauses by way of endorsements, which add some, replace the drafts
+// of others, and remove clauses that would otherwise decide claims.
+pub fn endorsed_policy_of(edit rng: random.Rng, clauses: [Clause]) -> Policy {
+  var first_clauses = List<Clause>(), additions = List<Amendment>(), revisions = List<Amendment>()
+  for clause in clauses {
+    match rng.below(4) {
+      0 => additions.push(:add(clause))
+      1 => {
+        first_clauses.push(random_draft(edit rng, clause.id))
+        revisions.push(:replace(clause))
+      }
+      else => first_clauses.push(clause)
+    }
+  }
+
+  for id in some_of(edit rng, ids("R0 R1 R2")) {
+    first_clauses.push(random_draft(edit rng, id))
+    revisions.push(:remove(id))
+    if rng.below(2) == 0 { additions.push(:add(exception("{id}E", id))) }
+  }
+
+  var amendments = additions + revisions
+  rng.shuffle(edit amendments)
+  split = rng.below(amendments.size + 1)
+  Policy.assemble(Wording { name: "form", clauses: first_clauses }, [
+    Endorsement { name: "e1", amendments: amendments[..split] },
+    Endorsement { name: "e2", amendments: amendments[split..] },
+  ])
+}
+
+fn random_draft(edit rng: random.Rng, id: Id) -> Clause {
+  with_random_conditions(edit rng, if rng.below(2) == 0 { grant(id) } else { exclusion(id) })
 }
 
 pub fn random_clauses(edit rng: random.Rng) -> List<Clause> {
@@ -24,16 +58,18 @@ pub fn random_clauses(edit rng: random.Rng) -> List<Clause> {
     }
   }
 
-  for edit clause in clauses {
-    clause.perils = Terms.of(some_of(edit rng, perils))
-    if rng.below(4) == 0 { clause.after = Terms.of(some_of(edit rng, perils)) }
-    if rng.below(4) == 0 { clause.property = Terms.of(some_of(edit rng, property)) }
-    for fact in fact_names {
-      if rng.below(5) == 0 { clause.when[fact] = rng.below(2) == 0 }
-    }
+  clauses.map(clause => with_random_conditions(edit rng, clause))
+}
+
+fn with_random_conditions(edit rng: random.Rng, take clause: Clause) -> Clause {
+  clause.perils = Terms.of(some_of(edit rng, perils))
+  if rng.below(4) == 0 { clause.after = Terms.of(some_of(edit rng, perils)) }
+  if rng.below(4) == 0 { clause.property = Terms.of(some_of(edit rng, property)) }
+  for fact in fact_names {
+    if rng.below(5) == 0 { clause.when[fact] = rng.below(2) == 0 }
   }
 
-  clauses
+  clause
 }
 
 // Every fact is recorded.
