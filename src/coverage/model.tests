@@ -2,8 +2,9 @@
 // library's code, and against laws that should hold between one decision and another.
 import random
 import ./amounts { Amount }
-import ./causation { Rule, Verdict }
+import ./causation { Ground, Rule, Ruling, Verdict }
 import ./decision { Part, decide }
+import ./findings { Status }
 import ./loss { Cause, Claim, Item, Loss }
 import ./names { Id }
 import ./samples { exception, exclusion, grant }
@@ -13,7 +14,13 @@ import ./worlds { endorsed_policy_of, fact_names, policy_of, random_claim, rando
 const worlds_per_seed = 20
 
 // A share is modeled as a smaller item, with just one direct cause.
-data Model { clauses: List<Clause>, filed: Claim, item: Item, share: Id? = none }
+data Model {
+  clauses: List<Clause>,
+  filed: Claim,
+  item: Item,
+  share: Id? = none,
+  switched_off: List<(Id, Id)> = [],  // a clause, and a cause that it's kept from applying to
+}
 
 fn Model.cause(self, id: Id) -> Cause {
   @filed.causes.first_where(cause => cause.id == id) else panic("no such cause")
@@ -36,6 +43,7 @@ fn Model.chains_from(self, id: Id) -> List<List<Id>> {
 }
 
 fn Model.applies(self, clause: Clause, id: Id) -> Bool {
+  if @switched_off.has((clause.id, id)) { return false }
   earlier = @chains_to(id).flat_map(chain => chain.filter(other => other != id))
   if clause.perils is some(perils) and not perils.has(@cause(id).peril) { return false }
   if clause.after is some(perils) and not earlier.any(other => perils.has(@cause(other).peril)) {
@@ -82,6 +90,12 @@ fn Model.is_covered(self, id: Id) -> Bool {
   not @is_excluded(id)
     and not @clauses.any(clause => @sets_aside(clause, id))
     and @clauses.any(clause => clause.effect.value is :grant and @applies(clause, id))
+}
+
+fn Model.status(self, id: Id) -> Status {
+  if @is_excluded(id) { return :excluded }
+  if @is_covered(id) { return :covered }
+  if @clauses.any(clause => @sets_aside(clause, id)) { :set_aside } else { :unaddressed }
 }
 
 fn Model.covers_chain(self, chain: [Id]) -> Bool {
@@ -245,25 +259,67 @@ test "an excluded cause that sets off all the others never helps a claim" (seed:
   })
 }
 
+// Switches off whatever is on the winning side and isn't cited. A grant or an exclusion has to be
+// cited for the very cause, but an ensuing exception is cited for an earlier one.
+fn Model.held_to_citations(self, ruling: Ruling) -> Model {
+  var switched_off = List<(Id, Id)>()
+  for clause in @clauses {
+    if clause.is_exclusion() != (ruling.reason.verdict == :excluded) { continue }
+    cited_for = ruling.grounds.filter(ground => ground.clauses.has(clause.id))
+    if clause.effect.value is :exception(_) and not cited_for.is_empty() { continue }
+    for id in @causes() {
+      // An exclusion needn't be cited for a cause that it sets aside, but keeps its grants out.
+      if @sets_aside(clause, id) or cited_for.any(ground => ground.cause == id) { continue }
+      switched_off.push((clause.id, id))
+    }
+  }
+
+  Model { ..self, switched_off }
+}
+
 test "the clauses that are cited are enough to win against all the others" (seed: u64, rule: Rule) {
   in_random_worlds(seed, (clauses, filed, _) => {
+    models = models_of_parts(clauses, filed, rule)
     for at, part in parts_of(clauses, filed, rule) {
       if part.verdict() == :disputed { continue }
       cited = part.ruling.grounds.flat_map(ground => ground.clauses)
-      var item = filed.items.first_where(each => each.id == part.item) else panic("no such item")
-      if part.share is some(cause) { item.caused_by = [cause] }
-      model = Model { clauses, filed, item }
-      var weakened = copy clauses
-      for edit clause in weakened {
-        is_on_winning_side = clause.is_exclusion() == (part.verdict() == :excluded)
-        if cited.has(clause.id) { expect is_on_winning_side }
-
-        // An exclusion that sets a cause aside needn't be cited, but keeps that cause's grants out.
-        if model.causes().any(id => model.sets_aside(clause, id)) { continue }
-        if is_on_winning_side and not cited.has(clause.id) { clause.perils = ["nothing"] }
+      for clause in clauses {
+        if cited.has(clause.id) {
+          expect clause.is_exclusion() == (part.verdict() == :excluded)
+        }
       }
 
-      expect parts_of(weakened, filed, rule)[at].verdict() == part.verdict()
+      expect models[at].held_to_citations(part.ruling).verdict(rule) == part.verdict()
+    }
+  })
+}
+
+fn Model.bears_on(self, clause: Clause, id: Id) -> Bool {
+  match clause.effect.value {
+    :grant => @applies(clause, id) and @is_covered(id)
+    :exclusion(_) => @stands(clause, id)
+    :exception(exception) => {
+      reach = if exception.ensuing { @chains_from(id).flat_map(chain => chain) } else { [id] }
+      reach.any(later => @applies(clause, later))
+        and @clauses.any(to => to.id == exception.to and @applies(to, id) and not @stands(to, id))
+    }
+  }
+}
+
+test "all that a ruling says of a cause or a clause is true" (seed: u64, rule: Rule) {
+  in_random_worlds(seed, (clauses, filed, _) => {
+    models = models_of_parts(clauses, filed, rule)
+    for at, part in parts_of(clauses, filed, rule) {
+      model = models[at]
+      expect not part.ruling.grounds.is_empty()
+      for Ground { cause, status, clauses: cited } in part.ruling.grounds {
+        expect model.causes().has(cause) and status == model.status(cause)
+        expect cited.all(id => clauses.any(each => each.id == id and model.bears_on(each, cause)))
+      }
+
+      standing = clauses.filter(clause => model.causes().any(id => model.stands(clause, id)))
+      expect part.ruling.outweighed.sorted()
+        == if part.verdict() == :covered { standing.map(clause => clause.id).sorted() } else { [] }
     }
   })
 }
