@@ -31,9 +31,14 @@ pub data Ruling {
   unknown_facts: List<Term> = [],  // what the clauses need to know about damage that's disputed
 }
 
+// A report prints this clause's id, as a ground of the verdict or as outweighed.
+pub spec fn Ruling.cites(self, id: Id) -> Bool {
+  @outweighed.has(id) or any ground in @grounds { ground.clauses.has(id) }
+}
+
 pub spec fn Ruling.cites_only(self, clauses: [Clause]) -> Bool {
-  every ground in @grounds {
-    every id in ground.clauses {
+  every id: Id {
+    if @cites(id) {
       any clause in clauses { clause.id == id }
     }
   }
@@ -257,6 +262,10 @@ fn citations(finding: Finding, objections: [Objection], cites_grants: Bool) -> L
 }
 
 fn standing_exclusions(findings: [Finding]) -> List<Id> {
+  claim every id in result {
+    any finding in findings { finding.mentions(id) }
+  }
+
   var ids = Set<Id>()
   for finding in findings {
     for objection in finding.objections {

@@ -87,8 +87,8 @@ pub proof fn removed_clauses_never_decide(
   claim if Policy.assemble(wording, endorsements) returns policy
       and decide(policy, rule, loss) returns decision {
     every part in decision.parts {
-      every ground in part.ruling.grounds {
-        every id in ground.clauses {
+      every id: Id {
+        if part.ruling.cites(id) {
           every endorsement in endorsements { not endorsement.removes(id) }
         }
       }
