@@ -145,9 +145,7 @@ fn reason_for(rule: Rule, links: [Link], findings: [Finding], is_weighed: [Bool]
     any at, finding in findings { is_weighed[at] and finding.status() == :covered }
   }
 
-  if findings.any(finding => finding.objections.any(overrides_every_rule)) {
-    return :anti_concurrent_exclusion
-  }
+  if findings.any(finding => finding.overrides_every_rule()) { return :anti_concurrent_exclusion }
 
   var has_covered = false, has_excluded = false, has_ungranted_chain = false
   for at, finding in findings {
@@ -170,10 +168,6 @@ fn reason_for(rule: Rule, links: [Link], findings: [Finding], is_weighed: [Bool]
 
   if follows_chains(rule) and (has_excluded or has_ungranted_chain) { return :competing_causes }
   :covered_cause
-}
-
-fn overrides_every_rule(objection: Objection) -> Bool {
-  objection.anti_concurrent and objection.stands()
 }
 
 // The rules that follow chains have no way to choose between two that disagree.

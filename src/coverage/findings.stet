@@ -1,6 +1,10 @@
 // Works out what the clauses say of each cause by itself. Weighing the causes against each other is
 // left to causation.stet.
 import ./loss { Damage, Link }
+import ./meaning {
+  has_ensuing_exception, has_own_grant, is_anti_concurrent, is_fatal, is_relieved, objects,
+  relieves, status_at,
+}
 import ./names { Id }
 import ./wording { Clause }
 
@@ -29,6 +33,11 @@ pub type Status =
 pub data Relief { exception: Id, exclusion: Id }
 
 pub fn Objection.stands(self) -> Bool { @lifted_by.is_empty() }
+
+// An anti-concurrent exclusion stands against the cause.
+pub fn Finding.overrides_every_rule(self) -> Bool {
+  @objections.any(objection => objection.anti_concurrent and objection.stands())
+}
 
 pub fn Finding.status(self) -> Status {
   // Lifting one exclusion doesn't help while another stands, or where there's no grant.
@@ -112,31 +121,108 @@ pub spec fn Finding.is_sound(self, clauses: [Clause], damage: Damage, link: Link
     }
 }
 
+pub spec fn Finding.is_right(self, clauses: [Clause], damage: Damage, at: Int) -> Bool {
+  require 0 <= at < damage.links.size
+
+  @status() == status_at(clauses, damage, at)
+    and @overrides_every_rule() == is_fatal(clauses, damage, at)
+}
+
+spec fn lifts(relief: [Relief], exclusion: Id) -> Bool {
+  any each in relief { each.exclusion == exclusion }
+}
+
+// Each is one of the clauses, and an exception to the exclusion that it names.
+spec fn is_real(relief: [Relief], clauses: [Clause]) -> Bool {
+  every each in relief {
+    any clause in clauses {
+      clause.id == each.exception and clause.is_exception_to(each.exclusion)
+    }
+  }
+}
+
+// This is the relief that the cause at `earlier` gets from all those that it led to, of the causes
+// from `done` on. It's none if it led to none of those.
+spec fn is_relief_so_far(
+  found: List<Relief>?,
+  clauses: [Clause],
+  damage: Damage,
+  earlier: Int,
+  done: Int,
+) -> Bool {
+  require 0 <= done <= damage.links.size
+
+  relief = found else return every later in done..damage.links.size {
+    not damage.links[later].caused_by.has(earlier)
+  }
+
+  is_real(relief, clauses) and every exclusion: Id {
+    lifts(relief, exclusion) == every later in done..damage.links.size {
+      if damage.links[later].caused_by.has(earlier) { relieves(exclusion, clauses, damage, later) }
+    }
+  }
+}
+
 // Returns a finding for each of the damage's links.
 pub fn examine(clauses: [Clause], damage: Damage) -> List<Finding> {
   claim result.size == damage.links.size
   claim every at, finding in result { finding.is_sound(clauses, damage, damage.links[at]) }
+  claim every at, finding in result { finding.is_right(clauses, damage, at) }
 
   var findings = List.filled(damage.links.size, Finding {})
 
   // For each cause, the relief that all the chains from it to the damage have, so far.
   var later_relief = List<List<Relief>?>.filled(damage.links.size, none)
   for at, link in reverse damage.links {
+    invariant findings.size == damage.links.size and later_relief.size == damage.links.size
+    invariant every done in at..findings.size {
+      findings[done].is_sound(clauses, damage, damage.links[done])
+    }
+
+    invariant every done in at..findings.size { findings[done].is_right(clauses, damage, done) }
+    invariant every earlier in 0..at {
+      is_relief_so_far(later_relief[earlier], clauses, damage, earlier, at)
+    }
+
     // Nothing ensues between a direct cause and the damage.
     var relief = List<Relief>()
     if not link.is_direct {
       relief = later_relief[at].take() else panic("a link leads to the damage")
     }
 
+    prove is_real(relief, clauses)
+    prove every exclusion: Id {
+      lifts(relief, exclusion) == is_relieved(exclusion, clauses, damage, at)
+    }
+
     findings[at] = examine_cause(clauses, damage, link, relief)
+    prove findings[at].is_right(clauses, damage, at)
 
     // An ensuing cause that's itself excluded gives no relief.
     if findings[at].status() != :excluded {
       for each in findings[at].ensuing { relief.push_unique(each) }
     }
 
-    for earlier in link.caused_by {
+    prove is_real(relief, clauses)
+    prove every exclusion: Id {
+      lifts(relief, exclusion) == relieves(exclusion, clauses, damage, at)
+    }
+
+    spec before = later_relief
+    for step, earlier in link.caused_by {
+      invariant later_relief.size == damage.links.size
+      invariant every other in 0..at {
+        if link.caused_by[..step].has(other) {
+          is_relief_so_far(later_relief[other], clauses, damage, other, at)
+        } else {
+          is_relief_so_far(later_relief[other], clauses, damage, other, at + 1)
+        }
+      }
+
       later_relief[earlier] = common_relief(later_relief[earlier] else relief, relief)
+      prove if earlier < at {
+        is_relief_so_far(later_relief[earlier], clauses, damage, earlier, at)
+      }
     }
   }
 
@@ -144,7 +230,25 @@ pub fn examine(clauses: [Clause], damage: Damage) -> List<Finding> {
 }
 
 fn examine_cause(clauses: [Clause], damage: Damage, link: Link, relief: [Relief]) -> Finding {
+  proved require is_real(relief, clauses)
   claim result.is_sound(clauses, damage, link)
+  claim result.grants.is_empty() != has_own_grant(clauses, damage, link)
+  claim (any objection in result.objections { not objection.has_own_exception })
+    == any clause in clauses { objects(clause, clauses, damage, link) }
+  claim (result.status() == :excluded) == any clause in clauses {
+    objects(clause, clauses, damage, link) and not lifts(relief, clause.id)
+  }
+
+  claim result.overrides_every_rule() == any clause in clauses {
+    is_anti_concurrent(clause)
+      and objects(clause, clauses, damage, link)
+      and not lifts(relief, clause.id)
+  }
+
+  claim is_real(result.ensuing, clauses)
+  claim every exclusion: Id {
+    lifts(result.ensuing, exclusion) == has_ensuing_exception(exclusion, clauses, damage, link)
+  }
 
   var finding = Finding {}
   for clause in clauses {
@@ -175,19 +279,27 @@ fn exceptions_to(
   link: Link,
   relief: [Relief],
 ) -> List<Id> {
+  proved require is_real(relief, clauses)
+  claim result.is_empty()
+    != (is_excepted(exclusion, clauses, damage, link) or lifts(relief, exclusion))
   claim every id in result {
     any clause in clauses { clause.id == id and clause.is_exception_to(exclusion) }
   }
 
   clauses.filter_map(clause => {
     if not clause.is_exception_to(exclusion) { return none }
-    has_ensued = relief.any(each => each.exception == clause.id)
+    has_ensued = relief.any(each => each.exception == clause.id and each.exclusion == exclusion)
     if has_ensued or applies(clause, damage, link) { clause.id } else { none }
   })
 }
 
 // Where a cause leads two ways, an exclusion is lifted only if each way has an exception to it.
 fn common_relief(one: [Relief], other: [Relief]) -> List<Relief> {
+  claim every each in result { one.has(each) or other.has(each) }
+  claim every exclusion: Id {
+    lifts(result, exclusion) == (lifts(one, exclusion) and lifts(other, exclusion))
+  }
+
   var common = List<Relief>()
   for first in one {
     for second in other {

@@ -1,0 +1,89 @@
+// What a wording means for one piece of damage, as README.md defines it. None of this is built. The
+// code claims to agree with it, so it mustn't borrow the code's way of working things out.
+//
+// A cause is named by its position, `at`, among the damage's links.
+import ./findings { Status, applies, is_excepted }
+import ./loss { Damage, Link }
+import ./names { Id }
+import ./wording { Clause }
+
+pub spec fn has_own_grant(clauses: [Clause], damage: Damage, link: Link) -> Bool {
+  any clause in clauses { clause.is_grant() and applies(clause, damage, link) }
+}
+
+pub spec fn is_ensuing_exception_to(clause: Clause, exclusion: Id) -> Bool {
+  clause.effect.value is :exception(exception) and exception.ensuing and exception.to == exclusion
+}
+
+pub spec fn is_anti_concurrent(clause: Clause) -> Bool {
+  clause.effect.value is :exclusion(exclusion) and exclusion.anti_concurrent
+}
+
+pub spec fn has_ensuing_exception(
+  exclusion: Id,
+  clauses: [Clause],
+  damage: Damage,
+  link: Link,
+) -> Bool {
+  any clause in clauses {
+    is_ensuing_exception_to(clause, exclusion) and applies(clause, damage, link)
+  }
+}
+
+// The clause is an exclusion that applies to this cause, and none of its exceptions does.
+pub spec fn objects(clause: Clause, clauses: [Clause], damage: Damage, link: Link) -> Bool {
+  clause.is_exclusion()
+    and applies(clause, damage, link)
+    and not is_excepted(clause.id, clauses, damage, link)
+}
+
+// Every chain from this cause to the damage passes through a later cause that has an ensuing
+// exception to the exclusion, and isn't itself excluded.
+pub spec fn is_relieved(exclusion: Id, clauses: [Clause], damage: Damage, at: Int) -> Bool {
+  require 0 <= at < damage.links.size
+  decreases (damage.links.size - at, 0)
+
+  not damage.links[at].is_direct and every later in at + 1..damage.links.size {
+    if damage.links[later].caused_by.has(at) { relieves(exclusion, clauses, damage, later) }
+  }
+}
+
+// The same, counting this cause among the later ones.
+pub spec fn relieves(exclusion: Id, clauses: [Clause], damage: Damage, at: Int) -> Bool {
+  require 0 <= at < damage.links.size
+  decreases (damage.links.size - at, 2)
+
+  is_relieved(exclusion, clauses, damage, at)
+    or (has_ensuing_exception(exclusion, clauses, damage, damage.links[at])
+      and not is_excluded(clauses, damage, at))
+}
+
+pub spec fn is_excluded(clauses: [Clause], damage: Damage, at: Int) -> Bool {
+  require 0 <= at < damage.links.size
+  decreases (damage.links.size - at, 1)
+
+  any clause in clauses {
+    objects(clause, clauses, damage, damage.links[at])
+      and not is_relieved(clause.id, clauses, damage, at)
+  }
+}
+
+// One of the exclusions that stand against the cause is anti-concurrent.
+pub spec fn is_fatal(clauses: [Clause], damage: Damage, at: Int) -> Bool {
+  require 0 <= at < damage.links.size
+
+  any clause in clauses {
+    is_anti_concurrent(clause)
+      and objects(clause, clauses, damage, damage.links[at])
+      and not is_relieved(clause.id, clauses, damage, at)
+  }
+}
+
+pub spec fn status_at(clauses: [Clause], damage: Damage, at: Int) -> Status {
+  require 0 <= at < damage.links.size
+
+  link = damage.links[at]
+  if is_excluded(clauses, damage, at) { return :excluded }
+  if any clause in clauses { objects(clause, clauses, damage, link) } { return :set_aside }
+  if has_own_grant(clauses, damage, link) { :covered } else { :unaddressed }
+}
