@@ -1,6 +1,7 @@
 // The rules for multiple causes, which weigh the findings on each cause and reach a verdict.
 import ./findings { Finding, Objection, Status, applies, examine, is_insured }
 import ./loss { Damage, Link }
+import ./meaning { is_reached, is_relieved, starts_chains, status_at, verdict_on }
 import ./names { Id, Term }
 import ./wording { Clause }
 
@@ -76,6 +77,7 @@ pub spec fn must_not_cover(clauses: [Clause], damage: Damage, rule: Rule) -> Boo
 }
 
 pub fn rule_on(clauses: [Clause], damage: Damage, rule: Rule) -> Ruling {
+  claim result.reason.verdict == verdict_on(clauses, damage, rule)
   claim result.cites_only(clauses)
 
   // Whatever exceptions there are, they don't create coverage or cancel a different exclusion.
@@ -95,13 +97,25 @@ pub fn rule_on(clauses: [Clause], damage: Damage, rule: Rule) -> Ruling {
   findings = examine(clauses, damage)
   prove every at, link in damage.links {
     if is_barred(clauses, damage, link) { findings[at].status() == :excluded }
+  } by {
+    barred_is_excluded(clauses, damage, at)
   }
 
   prove every at, link in damage.links {
     if findings[at].status() == :covered { is_insured(clauses, damage, link) }
   }
 
+  prove every id: Id {
+    if any finding in findings { finding.mentions(id) } {
+      any clause in clauses { clause.id == id }
+    }
+  }
+
   is_weighed = weighed_causes(rule, damage.links, findings)
+  proof if follows_chains(rule) {
+    heads_are_reached(clauses, damage, findings, is_weighed, findings.size)
+  }
+
   reason = reason_for(rule, damage.links, findings, is_weighed)
   Ruling {
     reason,
@@ -110,8 +124,36 @@ pub fn rule_on(clauses: [Clause], damage: Damage, rule: Rule) -> Ruling {
   }
 }
 
+proof fn barred_is_excluded(clauses: [Clause], damage: Damage, at: Int) {
+  require 0 <= at < damage.links.size
+  claim if is_barred(clauses, damage, damage.links[at]) {
+    status_at(clauses, damage, at) == :excluded
+  }
+
+  prove every clause in clauses {
+    if bars(clause, clauses, damage, damage.links[at]) {
+      not is_relieved(clause.id, clauses, damage, at)
+    }
+  } by {
+    only_an_exception_relieves(clause.id, clauses, damage, 0)
+  }
+}
+
+proof fn only_an_exception_relieves(exclusion: Id, clauses: [Clause], damage: Damage, from: Int) {
+  require every clause in clauses { not clause.is_exception_to(exclusion) }
+  require 0 <= from <= damage.links.size
+  decreases damage.links.size - from
+  claim every at in from..damage.links.size { not is_relieved(exclusion, clauses, damage, at) }
+
+  if from < damage.links.size {
+    only_an_exception_relieves(exclusion, clauses, damage, from + 1)
+  }
+}
+
 // Flags the causes that the rule goes by.
 fn weighed_causes(rule: Rule, links: [Link], findings: [Finding]) -> List<Bool> {
+  proved require links.size == findings.size
+
   match rule {
     :proximate | :apportioned => heads_of_chains(links, findings)
     :concurrent => preferring(:covered, findings)
@@ -128,9 +170,14 @@ fn preferring(status: Status, findings: [Finding]) -> List<Bool> {
 // Flags each chain's causes as far as the first that's covered or excluded. If one cause was found
 // to be dominant, the chains start there.
 fn heads_of_chains(links: [Link], findings: [Finding]) -> List<Bool> {
+  proved require links.size == findings.size
+  claim are_heads(result, links, findings) and result.size == links.size
+
   has_dominant = links.any(link => link.is_dominant)
   var is_head = List<Bool>()
-  for link in links {
+  for position, link in links {
+    invariant is_head.size == position and are_heads(is_head, links, findings)
+
     starts = if has_dominant { link.is_dominant } else { link.caused_by.is_empty() }
     continues =
       link.caused_by.any(at => is_head[at] and findings[at].status() is :set_aside | :unaddressed)
@@ -140,17 +187,61 @@ fn heads_of_chains(links: [Link], findings: [Finding]) -> List<Bool> {
   is_head
 }
 
+// Each flag follows from those before it.
+spec fn are_heads(is_head: [Bool], links: [Link], findings: [Finding]) -> Bool {
+  is_head.size <= links.size and links.size == findings.size and every at in 0..is_head.size {
+    is_head[at]
+      == (starts_chains(links, links[at]) or any earlier in 0..at {
+        links[at].caused_by.has(earlier)
+          and is_head[earlier]
+          and findings[earlier].status() is :set_aside | :unaddressed
+      })
+  }
+}
+
+proof fn heads_are_reached(
+  clauses: [Clause],
+  damage: Damage,
+  findings: [Finding],
+  is_head: [Bool],
+  count: Int,
+) {
+  require are_heads(is_head, damage.links, findings), 0 <= count <= is_head.size
+  require every at, finding in findings { finding.status() == status_at(clauses, damage, at) }
+  claim every at in 0..count { is_head[at] == is_reached(clauses, damage, at) }
+
+  if count > 0 {
+    heads_are_reached(clauses, damage, findings, is_head, count - 1)
+  }
+}
+
+// The cause is excluded, or ends a chain with no grant.
+spec fn counts_against(link: Link, finding: Finding) -> Bool {
+  finding.status() == :excluded or (link.is_direct and finding.status() == :unaddressed)
+}
+
 fn reason_for(rule: Rule, links: [Link], findings: [Finding], is_weighed: [Bool]) -> Reason {
+  proved require links.size == findings.size and is_weighed.size == findings.size
+
+  spec is_overridden = any finding in findings { finding.overrides_every_rule() }
+  spec has_for = any at, finding in findings { is_weighed[at] and finding.status() == :covered }
+  spec has_against = any at, finding in findings {
+    is_weighed[at] and counts_against(links[at], finding)
+  }
+
+  claim (result.verdict == :excluded) == (is_overridden or not has_for)
   claim if result.verdict != :excluded {
-    any at, finding in findings { is_weighed[at] and finding.status() == :covered }
+    (result.verdict == :disputed) == (follows_chains(rule) and has_against)
   }
 
   if findings.any(finding => finding.overrides_every_rule()) { return :anti_concurrent_exclusion }
 
   var has_covered = false, has_excluded = false, has_ungranted_chain = false
   for at, finding in findings {
-    invariant if has_covered {
-      any done in 0..at { is_weighed[done] and findings[done].status() == :covered }
+    invariant has_covered
+      == any done in 0..at { is_weighed[done] and findings[done].status() == :covered }
+    invariant (has_excluded or has_ungranted_chain) == any done in 0..at {
+      is_weighed[done] and counts_against(links[done], findings[done])
     }
 
     if not is_weighed[at] { continue }

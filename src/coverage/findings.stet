@@ -2,8 +2,8 @@
 // left to causation.stet.
 import ./loss { Damage, Link }
 import ./meaning {
-  has_ensuing_exception, has_own_grant, is_anti_concurrent, is_fatal, is_relieved, objects,
-  relieves, status_at,
+  has_ensuing_exception, has_own_grant, is_anti_concurrent, is_fatal, is_relieved, leads_on,
+  objects, relieves, status_at,
 }
 import ./names { Id }
 import ./wording { Clause }
@@ -152,11 +152,8 @@ spec fn is_relief_so_far(
 ) -> Bool {
   require 0 <= done <= damage.links.size
 
-  relief = found else return every later in done..damage.links.size {
-    not damage.links[later].caused_by.has(earlier)
-  }
-
-  is_real(relief, clauses) and every exclusion: Id {
+  relief = found else return not leads_on(damage.links, earlier, done)
+  leads_on(damage.links, earlier, done) and is_real(relief, clauses) and every exclusion: Id {
     lifts(relief, exclusion) == every later in done..damage.links.size {
       if damage.links[later].caused_by.has(earlier) { relieves(exclusion, clauses, damage, later) }
     }

@@ -2,6 +2,7 @@
 // code claims to agree with it, so it mustn't borrow the code's way of working things out.
 //
 // A cause is named by its position, `at`, among the damage's links.
+import ./causation { Rule, Verdict }
 import ./findings { Status, applies, is_excepted }
 import ./loss { Damage, Link }
 import ./names { Id }
@@ -37,13 +38,19 @@ pub spec fn objects(clause: Clause, clauses: [Clause], damage: Damage, link: Lin
     and not is_excepted(clause.id, clauses, damage, link)
 }
 
+// The cause at `at` led to one of those from position `from` on.
+pub spec fn leads_on(links: [Link], at: Int, from: Int) -> Bool {
+  any later, link in links { later >= from and link.caused_by.has(at) }
+}
+
 // Every chain from this cause to the damage passes through a later cause that has an ensuing
 // exception to the exclusion, and isn't itself excluded.
 pub spec fn is_relieved(exclusion: Id, clauses: [Clause], damage: Damage, at: Int) -> Bool {
   require 0 <= at < damage.links.size
   decreases (damage.links.size - at, 0)
 
-  not damage.links[at].is_direct and every later in at + 1..damage.links.size {
+  if damage.links[at].is_direct or not leads_on(damage.links, at, at + 1) { return false }
+  every later in at + 1..damage.links.size {
     if damage.links[later].caused_by.has(at) { relieves(exclusion, clauses, damage, later) }
   }
 }
@@ -86,4 +93,56 @@ pub spec fn status_at(clauses: [Clause], damage: Damage, at: Int) -> Status {
   if is_excluded(clauses, damage, at) { return :excluded }
   if any clause in clauses { objects(clause, clauses, damage, link) } { return :set_aside }
   if has_own_grant(clauses, damage, link) { :covered } else { :unaddressed }
+}
+
+// Chains start at the dominant cause if there's one, and otherwise at the first causes.
+pub spec fn starts_chains(links: [Link], link: Link) -> Bool {
+  if any each in links { each.is_dominant } { link.is_dominant } else { link.caused_by.is_empty() }
+}
+
+// Some chain gets as far as this cause without meeting one that's covered or excluded.
+pub spec fn is_reached(clauses: [Clause], damage: Damage, at: Int) -> Bool {
+  require 0 <= at < damage.links.size
+  decreases at
+
+  starts_chains(damage.links, damage.links[at]) or any earlier in 0..at {
+    damage.links[at].caused_by.has(earlier)
+      and is_reached(clauses, damage, earlier)
+      and status_at(clauses, damage, earlier) is :set_aside | :unaddressed
+  }
+}
+
+pub spec fn wins_a_chain(clauses: [Clause], damage: Damage) -> Bool {
+  any at in 0..damage.links.size {
+    is_reached(clauses, damage, at) and status_at(clauses, damage, at) == :covered
+  }
+}
+
+// Some chain meets an excluded cause first, or gets to the damage with no covered one.
+pub spec fn loses_a_chain(clauses: [Clause], damage: Damage) -> Bool {
+  any at, link in damage.links {
+    is_reached(clauses, damage, at)
+      and (is_excluded(clauses, damage, at)
+        or (link.is_direct and status_at(clauses, damage, at) == :unaddressed))
+  }
+}
+
+pub spec fn has_cause(status: Status, clauses: [Clause], damage: Damage) -> Bool {
+  any at in 0..damage.links.size { status_at(clauses, damage, at) == status }
+}
+
+// The verdict when all of these clauses count, whatever facts they need.
+pub spec fn verdict_on(clauses: [Clause], damage: Damage, rule: Rule) -> Verdict {
+  if any at in 0..damage.links.size { is_fatal(clauses, damage, at) } { return :excluded }
+  match rule {
+    :concurrent => if has_cause(:covered, clauses, damage) { :covered } else { :excluded }
+    :anti_concurrent => {
+      if has_cause(:excluded, clauses, damage) { return :excluded }
+      if has_cause(:covered, clauses, damage) { :covered } else { :excluded }
+    }
+    :proximate | :apportioned => {
+      if not wins_a_chain(clauses, damage) { return :excluded }
+      if loses_a_chain(clauses, damage) { :disputed } else { :covered }
+    }
+  }
 }
