@@ -1,9 +1,14 @@
 // The rules for multiple causes, which weigh the findings on each cause and reach a verdict.
 import ./findings { Finding, Objection, Status, applies, examine, is_insured }
 import ./loss { Damage, Link }
-import ./meaning { is_reached, is_relieved, starts_chains, status_at, verdict_on }
+import ./meaning {
+  is_anti_concurrent, is_ensuing_exception_to, is_excluded, is_fatal, is_reached, is_relieved,
+  starts_chains, status_at, verdict_on, has_ensuing_exception,
+}
 import ./names { Id, Term }
 import ./wording { Clause }
+
+part proofs/causation
 
 pub type Rule =
   | proximate        // each chain goes by its earliest cause that's covered or excluded
@@ -56,23 +61,39 @@ pub spec fn has_grant(clauses: [Clause], damage: Damage) -> Bool {
   }
 }
 
-// The clause is an exclusion that applies to this cause, and no exception names it.
+// The clause is an exception to the exclusion, and applies to this cause or might have ensued.
+pub spec fn might_lift(clause: Clause, exclusion: Id, damage: Damage, link: Link) -> Bool {
+  (clause.is_exception_to(exclusion) and applies(clause, damage, link))
+    or (is_ensuing_exception_to(clause, exclusion)
+      and not link.is_direct
+      and any other in damage.links { applies(clause, damage, other) })
+}
+
+// The clause is an exclusion that applies to this cause, and none of its exceptions might lift it.
 pub spec fn bars(clause: Clause, clauses: [Clause], damage: Damage, link: Link) -> Bool {
   clause.is_exclusion()
     and applies(clause, damage, link)
-    and every other in clauses { not other.is_exception_to(clause.id) }
+    and every other in clauses { not might_lift(other, clause.id, damage, link) }
 }
 
 pub spec fn is_barred(clauses: [Clause], damage: Damage, link: Link) -> Bool {
   any clause in clauses { bars(clause, clauses, damage, link) }
 }
 
-// Such exclusions apply to enough of the causes that the rule has no other cause to prefer.
+// One such exclusion is anti-concurrent, or they leave the rule no other cause to prefer.
 pub spec fn must_not_cover(clauses: [Clause], damage: Damage, rule: Rule) -> Bool {
-  if rule == :anti_concurrent {
-    any link in damage.links { is_barred(clauses, damage, link) }
-  } else {
-    every link in damage.links { is_barred(clauses, damage, link) }
+  is_overridden = any link in damage.links {
+    any clause in clauses {
+      is_anti_concurrent(clause) and bars(clause, clauses, damage, link)
+    }
+  }
+
+  is_overridden or match rule {
+    :anti_concurrent => any link in damage.links { is_barred(clauses, damage, link) }
+    :concurrent => every link in damage.links { is_barred(clauses, damage, link) }
+    :proximate | :apportioned => every link in damage.links {
+      if starts_chains(damage.links, link) { is_barred(clauses, damage, link) }
+    }
   }
 }
 
@@ -94,13 +115,8 @@ pub fn rule_on(clauses: [Clause], damage: Damage, rule: Rule) -> Ruling {
     }
   }
 
+  proof exclusions_hold(clauses, damage, rule)
   findings = examine(clauses, damage)
-  prove every at, link in damage.links {
-    if is_barred(clauses, damage, link) { findings[at].status() == :excluded }
-  } by {
-    barred_is_excluded(clauses, damage, at)
-  }
-
   prove every at, link in damage.links {
     if findings[at].status() == :covered { is_insured(clauses, damage, link) }
   }
@@ -121,32 +137,6 @@ pub fn rule_on(clauses: [Clause], damage: Damage, rule: Rule) -> Ruling {
     reason,
     grounds: grounds_for(reason, damage.links, findings, is_weighed),
     outweighed: if reason.verdict == :covered { standing_exclusions(findings) } else { [] },
-  }
-}
-
-proof fn barred_is_excluded(clauses: [Clause], damage: Damage, at: Int) {
-  require 0 <= at < damage.links.size
-  claim if is_barred(clauses, damage, damage.links[at]) {
-    status_at(clauses, damage, at) == :excluded
-  }
-
-  prove every clause in clauses {
-    if bars(clause, clauses, damage, damage.links[at]) {
-      not is_relieved(clause.id, clauses, damage, at)
-    }
-  } by {
-    only_an_exception_relieves(clause.id, clauses, damage, 0)
-  }
-}
-
-proof fn only_an_exception_relieves(exclusion: Id, clauses: [Clause], damage: Damage, from: Int) {
-  require every clause in clauses { not clause.is_exception_to(exclusion) }
-  require 0 <= from <= damage.links.size
-  decreases damage.links.size - from
-  claim every at in from..damage.links.size { not is_relieved(exclusion, clauses, damage, at) }
-
-  if from < damage.links.size {
-    only_an_exception_relieves(exclusion, clauses, damage, from + 1)
   }
 }
 
@@ -196,22 +186,6 @@ spec fn are_heads(is_head: [Bool], links: [Link], findings: [Finding]) -> Bool {
           and is_head[earlier]
           and findings[earlier].status() is :set_aside | :unaddressed
       })
-  }
-}
-
-proof fn heads_are_reached(
-  clauses: [Clause],
-  damage: Damage,
-  findings: [Finding],
-  is_head: [Bool],
-  count: Int,
-) {
-  require are_heads(is_head, damage.links, findings), 0 <= count <= is_head.size
-  require every at, finding in findings { finding.status() == status_at(clauses, damage, at) }
-  claim every at in 0..count { is_head[at] == is_reached(clauses, damage, at) }
-
-  if count > 0 {
-    heads_are_reached(clauses, damage, findings, is_head, count - 1)
   }
 }
 

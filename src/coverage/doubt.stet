@@ -3,9 +3,10 @@
 // A clause that needs such a fact is in doubt. The damage is ruled on twice, giving the benefit of
 // every doubt first to the household and then to the insurer. Whatever the facts are, the true
 // verdict lies between those two.
-import ./causation { Rule, Ruling, bars, is_barred, rule_on }
+import ./causation { Rule, Ruling, bars, might_lift, must_not_cover, rule_on }
 import ./findings { applies }
 import ./loss { Damage, Facts, Link }
+import ./meaning { is_anti_concurrent, starts_chains }
 import ./names { Term }
 import ./wording { Clause }
 
@@ -53,24 +54,43 @@ pub spec fn credits_only_insured(
   }
 }
 
-// The recorded facts establish an exclusion on this cause, and no exception names that exclusion.
-pub spec fn is_surely_barred(clauses: [Clause], facts: Facts, damage: Damage, link: Link) -> Bool {
-  any clause in clauses {
-    fit(clause, facts) == :met and bars(clause, clauses, damage, link)
+// The recorded facts establish this exclusion on the cause, and rule out each of its exceptions
+// that might lift it.
+pub spec fn surely_bars(
+  clause: Clause,
+  clauses: [Clause],
+  facts: Facts,
+  damage: Damage,
+  link: Link,
+) -> Bool {
+  clause.is_exclusion() and surely_applies(clause, facts, damage, link) and every other in clauses {
+    if might_lift(other, clause.id, damage, link) { fit(other, facts) == :unmet }
   }
 }
 
-// Enough of the causes are barred in that way that the rule has no other cause to prefer.
+pub spec fn is_surely_barred(clauses: [Clause], facts: Facts, damage: Damage, link: Link) -> Bool {
+  any clause in clauses { surely_bars(clause, clauses, facts, damage, link) }
+}
+
+// One such exclusion is anti-concurrent, or they leave the rule no other cause to prefer.
 pub spec fn is_surely_excluded(
   clauses: [Clause],
   facts: Facts,
   damage: Damage,
   rule: Rule,
 ) -> Bool {
-  if rule == :anti_concurrent {
-    any link in damage.links { is_surely_barred(clauses, facts, damage, link) }
-  } else {
-    every link in damage.links { is_surely_barred(clauses, facts, damage, link) }
+  is_overridden = any link in damage.links {
+    any clause in clauses {
+      is_anti_concurrent(clause) and surely_bars(clause, clauses, facts, damage, link)
+    }
+  }
+
+  is_overridden or match rule {
+    :anti_concurrent => any link in damage.links { is_surely_barred(clauses, facts, damage, link) }
+    :concurrent => every link in damage.links { is_surely_barred(clauses, facts, damage, link) }
+    :proximate | :apportioned => every link in damage.links {
+      if starts_chains(damage.links, link) { is_surely_barred(clauses, facts, damage, link) }
+    }
   }
 }
 
@@ -122,7 +142,17 @@ fn rule_for(party: Party, clauses: [Clause], facts: Facts, damage: Damage, rule:
     clauses.filter(clause => counts_for(party, clause, facts) and is_relevant(clause, damage))
 
   prove every link in damage.links {
-    if is_surely_barred(clauses, facts, damage, link) { is_barred(reading, damage, link) }
+    every clause in clauses {
+      if surely_bars(clause, clauses, facts, damage, link) {
+        any kept in reading {
+          identical(kept, clause) and bars(kept, reading, damage, link)
+        }
+      }
+    }
+  }
+
+  prove if is_surely_excluded(clauses, facts, damage, rule) {
+    must_not_cover(reading, damage, rule)
   }
 
   rule_on(reading, damage, rule)

@@ -1,0 +1,74 @@
+// Lemmas for the claims in causation.stet.
+part of causation
+
+proof fn heads_are_reached(
+  clauses: [Clause],
+  damage: Damage,
+  findings: [Finding],
+  is_head: [Bool],
+  count: Int,
+) {
+  require are_heads(is_head, damage.links, findings), 0 <= count <= is_head.size
+  require every at, finding in findings { finding.status() == status_at(clauses, damage, at) }
+  claim every at in 0..count { is_head[at] == is_reached(clauses, damage, at) }
+
+  if count > 0 {
+    heads_are_reached(clauses, damage, findings, is_head, count - 1)
+  }
+}
+
+proof fn exclusions_hold(clauses: [Clause], damage: Damage, rule: Rule) {
+  claim if must_not_cover(clauses, damage, rule) { verdict_on(clauses, damage, rule) == :excluded }
+
+  prove every at, link in damage.links {
+    (if is_barred(clauses, damage, link) { is_excluded(clauses, damage, at) })
+      and every clause in clauses {
+        if is_anti_concurrent(clause) and bars(clause, clauses, damage, link) {
+          is_fatal(clauses, damage, at)
+        }
+      }
+  } by {
+    barred_is_not_relieved(clauses, damage, at)
+  }
+
+  if every at, link in damage.links {
+    if starts_chains(damage.links, link) { is_excluded(clauses, damage, at) }
+  } {
+    chains_end_where_they_start(clauses, damage, damage.links.size)
+  }
+}
+
+proof fn barred_is_not_relieved(clauses: [Clause], damage: Damage, at: Int) {
+  require 0 <= at < damage.links.size
+  claim every clause in clauses {
+    if bars(clause, clauses, damage, damage.links[at]) {
+      not is_relieved(clause.id, clauses, damage, at)
+    }
+  } by {
+    if not damage.links[at].is_direct { relief_needs_an_exception(clause.id, clauses, damage, 0) }
+  }
+}
+
+proof fn relief_needs_an_exception(exclusion: Id, clauses: [Clause], damage: Damage, from: Int) {
+  require 0 <= from <= damage.links.size
+  require every link in damage.links { not has_ensuing_exception(exclusion, clauses, damage, link) }
+  decreases damage.links.size - from
+  claim every at in from..damage.links.size { not is_relieved(exclusion, clauses, damage, at) }
+
+  if from < damage.links.size {
+    relief_needs_an_exception(exclusion, clauses, damage, from + 1)
+  }
+}
+
+proof fn chains_end_where_they_start(clauses: [Clause], damage: Damage, count: Int) {
+  require 0 <= count <= damage.links.size
+  require every at, link in damage.links {
+    if starts_chains(damage.links, link) { is_excluded(clauses, damage, at) }
+  }
+
+  claim every at in 0..count {
+    if is_reached(clauses, damage, at) { is_excluded(clauses, damage, at) }
+  }
+
+  if count > 0 { chains_end_where_they_start(clauses, damage, count - 1) }
+}
