@@ -8,6 +8,8 @@ import ./loss { Damage, Link }
 import ./names { Id }
 import ./wording { Clause }
 
+part proofs/meaning
+
 pub spec fn has_own_grant(clauses: [Clause], damage: Damage, link: Link) -> Bool {
   any clause in clauses { clause.is_grant() and applies(clause, damage, link) }
 }
@@ -145,4 +147,35 @@ pub spec fn verdict_on(clauses: [Clause], damage: Damage, rule: Rule) -> Verdict
       if loses_a_chain(clauses, damage) { :disputed } else { :covered }
     }
   }
+}
+
+// The clause is in the list, or applies to no cause of the damage.
+pub spec fn is_kept(clause: Clause, clauses: [Clause], damage: Damage) -> Bool {
+  (any other in clauses { identical(other, clause) })
+    or every link in damage.links { not applies(clause, damage, link) }
+}
+
+// The kind wording has all the harsh one's grants and exceptions, and no exclusion that it lacks.
+pub spec fn is_kinder(kind: [Clause], harsh: [Clause], damage: Damage) -> Bool {
+  (every clause in harsh { clause.is_exclusion() or is_kept(clause, kind, damage) })
+    and every clause in kind { not clause.is_exclusion() or is_kept(clause, harsh, damage) }
+}
+
+// No grant or exception ever hurts a claim, and no exclusion ever helps one.
+pub proof fn kinder_never_hurts(kind: [Clause], harsh: [Clause], damage: Damage, rule: Rule) {
+  require is_kinder(kind, harsh, damage)
+  claim if verdict_on(harsh, damage, rule) == :covered {
+    verdict_on(kind, damage, rule) == :covered
+  }
+
+  claim if verdict_on(kind, damage, rule) == :excluded {
+    verdict_on(harsh, damage, rule) == :excluded
+  }
+
+  relief_only_grows(kind, harsh, damage, 0)
+  prove every at in 0..damage.links.size { is_better_off(kind, harsh, damage, at) } by {
+    cause_is_better_off(kind, harsh, damage, at)
+  }
+
+  chains_are_better_off(kind, harsh, damage, damage.links.size)
 }
