@@ -6,7 +6,10 @@
 import ./causation { Rule, Ruling, bars, might_lift, must_not_cover, rule_on }
 import ./findings { applies }
 import ./loss { Damage, Facts, Link }
-import ./meaning { is_anti_concurrent, starts_chains }
+import ./meaning {
+  at_best, at_worst, is_anti_concurrent, is_established, is_ruled_out, kinder_never_hurts,
+  starts_chains, verdict_given, verdict_on,
+}
 import ./names { Term }
 import ./wording { Clause }
 
@@ -95,6 +98,7 @@ pub spec fn is_surely_excluded(
 }
 
 pub fn rule_on_facts(clauses: [Clause], facts: Facts, damage: Damage, rule: Rule) -> Ruling {
+  claim result.reason.verdict == verdict_given(clauses, facts, damage, rule)
   claim result.cites_only(clauses)
 
   // Whatever exceptions there are, they don't create coverage or cancel a different exclusion.
@@ -108,6 +112,11 @@ pub fn rule_on_facts(clauses: [Clause], facts: Facts, damage: Damage, rule: Rule
 
   best = rule_for(:household, clauses, facts, damage, rule)
   has_doubt = clauses.any(clause => is_in_doubt(clause, facts, damage))
+  proof if not has_doubt {
+    kinder_never_hurts(at_worst(clauses, facts), at_best(clauses, facts), damage, rule)
+    kinder_never_hurts(at_best(clauses, facts), at_worst(clauses, facts), damage, rule)
+  }
+
   if not has_doubt or best.reason.verdict == :excluded { return best }
 
   // A verdict cites the reading that's least kind to it, whose clauses are beyond doubt.
@@ -125,7 +134,13 @@ fn rule_for(party: Party, clauses: [Clause], facts: Facts, damage: Damage, rule:
   // No doubt goes the household's way.
   spec is_strict = party == :insurer
     or every clause in clauses { not is_in_doubt(clause, facts, damage) }
+  spec counted = if party == :household {
+    at_best(clauses, facts)
+  } else {
+    at_worst(clauses, facts)
+  }
 
+  claim result.reason.verdict == verdict_on(counted, damage, rule)
   claim result.cites_only(clauses)
   claim if result.reason.verdict == :covered {
     any clause in clauses {
@@ -155,6 +170,12 @@ fn rule_for(party: Party, clauses: [Clause], facts: Facts, damage: Damage, rule:
     must_not_cover(reading, damage, rule)
   }
 
+  // Leaving out the clauses that apply to no cause changes nothing.
+  proof {
+    kinder_never_hurts(reading, counted, damage, rule)
+    kinder_never_hurts(counted, reading, damage, rule)
+  }
+
   rule_on(reading, damage, rule)
 }
 
@@ -175,6 +196,9 @@ fn is_in_doubt(clause: Clause, facts: Facts, damage: Damage) -> Bool {
 }
 
 fn fit(clause: Clause, facts: Facts) -> Fit {
+  claim (result == :met) == is_established(clause, facts)
+  claim (result == :unmet) == is_ruled_out(clause, facts)
+
   if clause.when.any((fact, needed) => recorded(fact, facts) == (not needed)) { return :unmet }
   if clause.when.all((fact, needed) => recorded(fact, facts) == needed) { :met } else { :in_doubt }
 }

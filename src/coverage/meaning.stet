@@ -4,8 +4,8 @@
 // A cause is named by its position, `at`, among the damage's links.
 import ./causation { Rule, Verdict }
 import ./findings { Status, applies, is_excepted }
-import ./loss { Damage, Link }
-import ./names { Id }
+import ./loss { Damage, Facts, Link }
+import ./names { Id, Term }
 import ./wording { Clause }
 
 part proofs/meaning
@@ -149,6 +149,45 @@ pub spec fn verdict_on(clauses: [Clause], damage: Damage, rule: Rule) -> Verdict
   }
 }
 
+pub spec fn records(facts: Facts, fact: Term, value: Bool) -> Bool {
+  facts.get(fact) is some(some(recorded)) and recorded == value
+}
+
+pub spec fn is_established(clause: Clause, facts: Facts) -> Bool {
+  every fact, needed in clause.when { records(facts, fact, needed) }
+}
+
+pub spec fn is_ruled_out(clause: Clause, facts: Facts) -> Bool {
+  any fact, needed in clause.when { records(facts, fact, not needed) }
+}
+
+// The clauses that count if every doubt goes the household's way.
+pub spec fn at_best(clauses: [Clause], facts: Facts) -> [Clause] {
+  clauses.filter(clause => {
+    if clause.is_exclusion() {
+      is_established(clause, facts)
+    } else {
+      not is_ruled_out(clause, facts)
+    }
+  })
+}
+
+// The clauses that count if every doubt goes the insurer's way.
+pub spec fn at_worst(clauses: [Clause], facts: Facts) -> [Clause] {
+  clauses.filter(clause => {
+    if clause.is_exclusion() {
+      not is_ruled_out(clause, facts)
+    } else {
+      is_established(clause, facts)
+    }
+  })
+}
+
+pub spec fn verdict_given(clauses: [Clause], facts: Facts, damage: Damage, rule: Rule) -> Verdict {
+  if verdict_on(at_best(clauses, facts), damage, rule) == :excluded { return :excluded }
+  if verdict_on(at_worst(clauses, facts), damage, rule) == :covered { :covered } else { :disputed }
+}
+
 // The clause is in the list, or applies to no cause of the damage.
 pub spec fn is_kept(clause: Clause, clauses: [Clause], damage: Damage) -> Bool {
   (any other in clauses { identical(other, clause) })
@@ -178,4 +217,36 @@ pub proof fn kinder_never_hurts(kind: [Clause], harsh: [Clause], damage: Damage,
   }
 
   chains_are_better_off(kind, harsh, damage, damage.links.size)
+}
+
+// Whatever the first facts record, the fuller ones do too.
+pub spec fn are_borne_out(facts: Facts, fuller: Facts) -> Bool {
+  every fact, value in facts {
+    if value is some(recorded) { records(fuller, fact, recorded) }
+  }
+}
+
+// Nothing is covered or excluded if a fact that's left out could change that.
+pub proof fn more_facts_only_settle_disputes(
+  clauses: [Clause],
+  facts: Facts,
+  fuller: Facts,
+  damage: Damage,
+  rule: Rule,
+) {
+  require are_borne_out(facts, fuller)
+
+  spec verdict = verdict_given(clauses, facts, damage, rule)
+
+  claim if verdict != :disputed { verdict_given(clauses, fuller, damage, rule) == verdict }
+
+  prove every clause in clauses {
+    (if is_established(clause, facts) { is_established(clause, fuller) })
+      and (if is_ruled_out(clause, facts) { is_ruled_out(clause, fuller) })
+      and not (is_established(clause, fuller) and is_ruled_out(clause, fuller))
+  }
+
+  kinder_never_hurts(at_best(clauses, facts), at_best(clauses, fuller), damage, rule)
+  kinder_never_hurts(at_best(clauses, fuller), at_worst(clauses, fuller), damage, rule)
+  kinder_never_hurts(at_worst(clauses, fuller), at_worst(clauses, facts), damage, rule)
 }
