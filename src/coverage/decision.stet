@@ -2,9 +2,10 @@
 import ./amounts { Money }
 import ./causation { Rule, Ruling, Verdict }
 import ./doubt { rule_on_facts }
-import ./loss { Item, Loss }
+import ./loss { Loss }
 import ./names { Id }
 import ./policy { Endorsement, Policy }
+import ./portions { Portion, divide }
 import ./totals { Totals }
 import ./wording { Wording }
 
@@ -19,7 +20,21 @@ pub spec fn amount_with(verdict: Verdict, parts: [Part]) -> Int {
   parts.sum(part => if part.verdict() == verdict { part.amount.units } else { 0 })
 }
 
+// There's a part for each portion, in the same order.
+pub spec fn are_parts_for(parts: [Part], portions: [Portion], loss: Loss) -> Bool {
+  parts.size == portions.size and every at, portion in portions {
+    loss.items.get(portion.item) is some(item)
+      and parts[at].item == item.id
+      and parts[at].share == portion.share
+      and parts[at].amount == portion.amount
+  }
+}
+
 pub fn decide(policy: Policy, rule: Rule, loss: Loss) -> Decision {
+  claim if succeeds {
+    result.claim_id == loss.id and are_parts_for(result.parts, divide(loss, rule), loss)
+  }
+
   // Every cent that's claimed is counted once, under the verdict of its part.
   claim if succeeds {
     result.totals.claimed.units == loss.items.sum(item => item.amount.units)
@@ -36,8 +51,8 @@ pub fn decide(policy: Policy, rule: Rule, loss: Loss) -> Decision {
     every part in result.parts { part.ruling.cites_only(policy.clauses) }
   }
 
-  var parts = List<Part>(), totals = Totals.new()
-  for item in loss.items { parts.append(decide_item(policy, rule, loss, item)) }
+  parts = divide(loss, rule).map(portion => decide_portion(policy, rule, loss, portion))
+  var totals = Totals.new()
   add_parts(edit totals, parts)
   Decision { claim_id: loss.id, parts, totals }
 }
@@ -56,26 +71,13 @@ pub fn add_parts(edit totals: Totals, parts: [Part]) {
   for part in parts { totals.add(part.verdict(), part.amount) }
 }
 
-fn decide_item(policy: Policy, rule: Rule, loss: Loss, item: Item) -> List<Part> {
-  claim result.sum(part => part.amount.units) == item.amount.units
-  claim every part in result { part.ruling.cites_only(policy.clauses) }
-
-  if rule != :apportioned or item.shares.is_empty() {
-    ruling = rule_on_facts(policy.clauses, loss.facts, loss.damage(item, item.caused_by), rule)
-    return [Part { item: item.id, share: none, amount: item.amount, ruling }]
+fn decide_portion(policy: Policy, rule: Rule, loss: Loss, portion: Portion) -> Part {
+  Part {
+    item: loss.items[portion.item].id,
+    share: portion.share,
+    amount: portion.amount,
+    ruling: rule_on_facts(policy.clauses, loss.facts, portion.damage(loss), rule),
   }
-
-  // These are sorted so that the order in which they're written can't move an odd cent.
-  shares = item.shares.entry_list().sorted_by(share => share.key)
-  amounts = item.amount.split_by_weights(shares.map(share => share.value))
-    else panic("a loss's shares have been checked")
-  var parts = List<Part>()
-  for at, share in shares {
-    ruling = rule_on_facts(policy.clauses, loss.facts, loss.damage(item, [share.key]), rule)
-    parts.push(Part { item: item.id, share: share.key, amount: amounts[at], ruling })
-  }
-
-  parts
 }
 
 pub proof fn removed_clauses_never_decide(

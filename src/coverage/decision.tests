@@ -1,4 +1,5 @@
 import ./amounts { Amount }
+import ./loss { Item }
 import ./policy { Amendment }
 import ./samples { exclusion, floor, grant, loss_of, summary }
 import ./totals { TooLarge }
