@@ -1,13 +1,16 @@
 // Decides a whole claim under one policy.
 import ./amounts { Money }
 import ./causation { Rule, Ruling, Verdict }
-import ./doubt { rule_on_facts }
-import ./loss { Loss }
+import ./doubt { credits_only_insured, is_granted, is_surely_excluded, rule_on_facts }
+import ./loss { Damage, Facts, Loss }
+import ./meaning {
+  are_borne_out, are_same_clauses, more_facts_only_settle_disputes, order_is_ignored, verdict_given,
+}
 import ./names { Id }
 import ./policy { Endorsement, Policy }
 import ./portions { Portion, divide }
 import ./totals { Totals }
-import ./wording { Wording }
+import ./wording { Clause, Wording }
 
 pub data Decision { claim_id: Id, parts: List<Part>, totals: Totals }
 
@@ -30,9 +33,51 @@ pub spec fn are_parts_for(parts: [Part], portions: [Portion], loss: Loss) -> Boo
   }
 }
 
+pub spec fn keeps_the_rules(
+  ruling: Ruling,
+  clauses: [Clause],
+  facts: Facts,
+  damage: Damage,
+  rule: Rule,
+) -> Bool {
+  verdict = ruling.reason.verdict
+
+  // Exceptions don't create coverage, or cancel a different exclusion.
+  needs_a_grant = if verdict == :covered { is_granted(clauses, facts, damage) }
+  exclusions_hold = if is_surely_excluded(clauses, facts, damage, rule) { verdict == :excluded }
+
+  // An ensuing exception never makes an earlier, excluded cause the reason for cover.
+  credits_an_insured_cause = if verdict == :covered {
+    ruling.names_a_covered_cause() and credits_only_insured(ruling, clauses, facts, damage)
+  }
+
+  // Nothing is covered or excluded if a fact that the claim leaves out could change that.
+  is_beyond_doubt = verdict == :disputed or every fuller: Facts {
+    if are_borne_out(facts, fuller) { verdict_given(clauses, fuller, damage, rule) == verdict }
+  }
+
+  verdict == verdict_given(clauses, facts, damage, rule)
+    and needs_a_grant
+    and exclusions_hold
+    and credits_an_insured_cause
+    and is_beyond_doubt
+}
+
 pub fn decide(policy: Policy, rule: Rule, loss: Loss) -> Decision {
   claim if succeeds {
     result.claim_id == loss.id and are_parts_for(result.parts, divide(loss, rule), loss)
+  }
+
+  claim if succeeds {
+    every at, portion in divide(loss, rule) {
+      keeps_the_rules(
+        result.parts[at].ruling,
+        policy.clauses,
+        loss.facts,
+        portion.damage(loss),
+        rule,
+      )
+    }
   }
 
   // Every cent that's claimed is counted once, under the verdict of its part.
@@ -72,12 +117,19 @@ pub fn add_parts(edit totals: Totals, parts: [Part]) {
 }
 
 fn decide_portion(policy: Policy, rule: Rule, loss: Loss, portion: Portion) -> Part {
-  Part {
-    item: loss.items[portion.item].id,
-    share: portion.share,
-    amount: portion.amount,
-    ruling: rule_on_facts(policy.clauses, loss.facts, portion.damage(loss), rule),
+  claim keeps_the_rules(result.ruling, policy.clauses, loss.facts, portion.damage(loss), rule)
+
+  damage = portion.damage(loss)
+  ruling = rule_on_facts(policy.clauses, loss.facts, damage, rule)
+  prove every fuller: Facts {
+    if are_borne_out(loss.facts, fuller) and ruling.reason.verdict != :disputed {
+      verdict_given(policy.clauses, fuller, damage, rule) == ruling.reason.verdict
+    }
+  } by {
+    more_facts_only_settle_disputes(policy.clauses, loss.facts, fuller, damage, rule)
   }
+
+  Part { item: loss.items[portion.item].id, share: portion.share, amount: portion.amount, ruling }
 }
 
 pub proof fn removed_clauses_never_decide(
@@ -95,5 +147,21 @@ pub proof fn removed_clauses_never_decide(
         }
       }
     }
+  }
+}
+
+pub proof fn clause_order_changes_no_verdict(one: Policy, other: Policy, rule: Rule, loss: Loss) {
+  require are_same_clauses(one.clauses, other.clauses)
+  claim if decide(one, rule, loss) returns first and decide(other, rule, loss) returns second {
+    first.parts.size == second.parts.size and every at, part in first.parts {
+      part.verdict() == second.parts[at].verdict() and part.amount == second.parts[at].amount
+    }
+  }
+
+  prove every damage: Damage {
+    verdict_given(one.clauses, loss.facts, damage, rule)
+      == verdict_given(other.clauses, loss.facts, damage, rule)
+  } by {
+    order_is_ignored(one.clauses, other.clauses, loss.facts, damage, rule)
   }
 }

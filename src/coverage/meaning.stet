@@ -250,3 +250,29 @@ pub proof fn more_facts_only_settle_disputes(
   kinder_never_hurts(at_best(clauses, fuller), at_worst(clauses, fuller), damage, rule)
   kinder_never_hurts(at_worst(clauses, fuller), at_worst(clauses, facts), damage, rule)
 }
+
+// Both lists have the same clauses, in any order.
+pub spec fn are_same_clauses(one: [Clause], other: [Clause]) -> Bool {
+  (every clause in one {
+    any each in other { identical(each, clause) }
+  })
+    and every clause in other {
+      any each in one { identical(each, clause) }
+    }
+}
+
+pub proof fn order_is_ignored(
+  one: [Clause],
+  other: [Clause],
+  facts: Facts,
+  damage: Damage,
+  rule: Rule,
+) {
+  require are_same_clauses(one, other)
+  claim verdict_given(one, facts, damage, rule) == verdict_given(other, facts, damage, rule)
+
+  kinder_never_hurts(at_best(one, facts), at_best(other, facts), damage, rule)
+  kinder_never_hurts(at_best(other, facts), at_best(one, facts), damage, rule)
+  kinder_never_hurts(at_worst(one, facts), at_worst(other, facts), damage, rule)
+  kinder_never_hurts(at_worst(other, facts), at_worst(one, facts), damage, rule)
+}
