@@ -1,5 +1,4 @@
 import random
-import ./causation { Verdict }
 import ./loss { Item }
 import ./samples { exclusion, floor, grant, loss_of, summary }
 import ./worlds { endorsed_policy_of, policy_of, random_claim, random_clauses }

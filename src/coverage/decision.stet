@@ -19,8 +19,12 @@ pub data Part { item: Id, share: Id?, amount: Money, ruling: Ruling }
 
 pub fn Part.verdict(self) -> Verdict { @ruling.reason.verdict }
 
+pub spec fn Part.amount_if(self, verdict: Verdict) -> Int {
+  if @verdict() == verdict { @amount.units } else { 0 }
+}
+
 pub spec fn amount_with(verdict: Verdict, parts: [Part]) -> Int {
-  parts.sum(part => if part.verdict() == verdict { part.amount.units } else { 0 })
+  parts.sum(part => part.amount_if(verdict))
 }
 
 // There's a part for each portion, in the same order.
