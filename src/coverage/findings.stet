@@ -50,6 +50,21 @@ pub fn Finding.status(self) -> Status {
 }
 
 pub fn applies(clause: Clause, damage: Damage, link: Link) -> Bool {
+  // Each condition that the clause has is met by one of its terms.
+  spec is_the_peril = if clause.perils is some(terms) {
+    any term in terms { term == link.peril }
+  }
+
+  spec follows = if clause.after is some(terms) {
+    any peril in link.earlier_perils { terms.has(peril) }
+  }
+
+  spec is_the_property = if clause.property is some(terms) {
+    any kind in damage.property { terms.has(kind) }
+  }
+
+  claim result == (is_the_peril and follows and is_the_property)
+
   clause.describes(link.peril, link.earlier_perils, damage.property)
 }
 

@@ -3,6 +3,9 @@ import graph
 import json { Json }
 import ./amounts { Money }
 import ./names { Id, Term, Terms }
+import ./tracing { is_behind, is_right_link, is_traced, stands_for }
+
+part proofs/loss
 
 pub data Claim { id: Id, causes: List<Cause>, items: List<Item>, facts: Facts = Map() }
 
@@ -55,6 +58,12 @@ pub type Loss {
   pub readonly facts: Facts,
   positions: Map<Id, Int>,  // where each cause is in `causes`
 }
+  claim are_positions(@positions, @causes)
+
+spec fn are_positions(positions: Map<Id, Int>, causes: [Cause]) -> Bool {
+  (every at, cause in causes { positions.get(cause.id) == at })
+    and every id, at in positions { 0 <= at < causes.size and causes[at].id == id }
+}
 
 // What a policy is tested against: some property, and just the causes that led to its damage.
 pub data Damage {
@@ -72,8 +81,19 @@ pub data Link {
   is_dominant: Bool,
 }
 
+pub spec fn are_same_causes(one: [Cause], other: [Cause]) -> Bool {
+  one.size == other.size
+    and (every cause in one { other.has(cause) })
+    and every cause in other { one.has(cause) }
+}
+
 pub fn Loss.of(filed: Claim) -> Loss {
   claim if succeeds { result.items == filed.items }
+  claim if succeeds {
+    result.id == filed.id and identical(result.facts, filed.facts)
+  }
+
+  claim if succeeds { are_same_causes(result.causes, filed.causes) }
 
   causes = in_causal_order(filed.causes)
   loss = Loss {
@@ -96,12 +116,23 @@ pub fn Loss.of(filed: Claim) -> Loss {
 
 // Traces the damage that some of an item's direct causes did to it, back to where it began.
 pub fn Loss.damage(self, item: Item, direct_causes: [Id]) -> Damage {
+  claim is_traced(@causes, result, item, direct_causes)
+
   direct = Set.of(direct_causes)
   history = @history(direct_causes)
   var links = List<Link>()
-  for position in history {
+  for at, position in history {
+    invariant links.size == at
+    invariant every done in 0..at { stands_for(@causes[history[done]], links, done) }
+    invariant every done in 0..at { is_right_link(@causes, links, done, item, direct_causes) }
+
     cause = @causes[position]
     caused_by = cause.caused_by.map(id => history.partition_point(other => other < @position(id)))
+    prove every n, id in cause.caused_by {
+      caused_by[n] < history.size and @positions.get(id) == history[caused_by[n]]
+    }
+
+    spec before = links
     links.push(Link {
       cause: cause.id,
       peril: cause.peril,
@@ -110,6 +141,11 @@ pub fn Loss.damage(self, item: Item, direct_causes: [Id]) -> Damage {
       is_direct: direct.has(cause.id),
       is_dominant: item.dominant == cause.id,
     })
+
+    prove stands_for(cause, links, at)
+    prove is_right_link(@causes, links, at, item, direct_causes)
+    prove every done in 0..at { stands_for(@causes[history[done]], links, done) }
+    prove every done in 0..at { is_right_link(@causes, links, done, item, direct_causes) }
   }
 
   Damage { property: item.property, links }
@@ -117,6 +153,9 @@ pub fn Loss.damage(self, item: Item, direct_causes: [Id]) -> Damage {
 
 // The perils of these links and of all that led to them, each once.
 fn perils_up_to(links: [Link], ends: [Int]) -> List<Term> {
+  claim every at in ends { 0 <= at < links.size }
+  claim every peril: Term { result.has(peril) == is_behind(peril, links, ends) }
+
   var perils = Set<Term>()
   for at in ends {
     perils.extend(links[at].earlier_perils)
@@ -128,11 +167,45 @@ fn perils_up_to(links: [Link], ends: [Int]) -> List<Term> {
 
 // The positions of these causes and of all that led to them, in rising order.
 fn Loss.history(self, ids: [Id]) -> List<Int> {
+  claim every at, position in result {
+    0 <= position < @causes.size and every earlier in 0..at { result[earlier] < position }
+  }
+
+  claim every id in ids {
+    any found in result { @causes[found].id == id }
+  }
+
+  claim every position in result {
+    every id in @causes[position].caused_by {
+      any found in result { @causes[found].id == id }
+    }
+  }
+
+  claim every position in result {
+    ids.has(@causes[position].id)
+      or any later in result { @causes[later].caused_by.has(@causes[position].id) }
+  }
+
   var found = Set<Int>(), waiting = ids.map(id => @position(id))
   while waiting.pop() is some(position) {
+    invariant every at in waiting { 0 <= at < @causes.size and @is_wanted(at, ids, found) }
+    invariant every at in found { 0 <= at < @causes.size and @is_wanted(at, ids, found) }
+    invariant every id in ids { @is_found_or_waiting(id, found, waiting) }
+    invariant every at in found {
+      every id in @causes[at].caused_by { @is_found_or_waiting(id, found, waiting) }
+    }
+
     if found.has(position) { continue }
     found.add(position)
-    for id in @causes[position].caused_by { waiting.push(@position(id)) }
+    spec already_waiting = waiting
+    for at, id in @causes[position].caused_by {
+      invariant already_waiting.is_prefix_of(waiting)
+      invariant every done in @causes[position].caused_by[..at] {
+        @is_found_or_waiting(done, found, waiting)
+      }
+
+      waiting.push(@position(id))
+    }
   }
 
   found.keys().sorted()
@@ -157,6 +230,8 @@ fn Item.shares_fit(self) -> Bool {
 }
 
 fn in_causal_order(causes: [Cause]) -> List<Cause> {
+  claim if succeeds { are_same_causes(result, causes) }
+
   positions = positions_of(causes)
   links = graph.Graph.of_lists(causes.map(cause => look_up(cause.caused_by, positions)))
   order = links.reverse_toposort() catch cycle {
@@ -167,6 +242,8 @@ fn in_causal_order(causes: [Cause]) -> List<Cause> {
 }
 
 fn positions_of(causes: [Cause]) -> Map<Id, Int> {
+  claim if succeeds { are_positions(result, causes) }
+
   var positions = Map<Id, Int>()
   for at, cause in causes {
     if positions.has(cause.id) { fail ClaimError.repeated_cause(cause.id) }

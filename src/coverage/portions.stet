@@ -3,6 +3,7 @@ import ./amounts { Money }
 import ./causation { Rule }
 import ./loss { Damage, Item, Loss }
 import ./names { Id }
+import ./tracing { is_traced }
 
 // A damaged item, by its position in the loss, or the share of it that's put down to one cause.
 pub data Portion { item: Int, share: Id?, amount: Money }
@@ -67,7 +68,14 @@ fn split(item: Item, position: Int) -> List<Portion> {
   portions
 }
 
+pub spec fn Portion.direct_causes(self, item: Item) -> [Id] {
+  if @share is some(cause) { [cause] } else { item.caused_by }
+}
+
 pub fn Portion.damage(self, loss: Loss) -> Damage {
+  claim 0 <= @item < loss.items.size
+    and is_traced(loss.causes, result, loss.items[@item], @direct_causes(loss.items[@item]))
+
   item = loss.items[@item]
   if @share is some(cause) { loss.damage(item, [cause]) } else { loss.damage(item, item.caused_by) }
 }
