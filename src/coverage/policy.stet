@@ -21,6 +21,12 @@ pub type Policy {
 }
   claim every clause in @clauses { @sources.has(clause.id) }
 
+  // A citation names just one clause, and never one that the policy lists as removed.
+  claim @clauses.all_distinct(clause => clause.id)
+  claim every removal in @removals {
+    @sources.has(removal.clause) and every clause in @clauses { clause.id != removal.clause }
+  }
+
 pub data PolicyError { document: Id, clause: Id, problem: Problem }
 
 pub table Problem | message: Str {
@@ -35,6 +41,12 @@ pub PolicyError is Shown {
 
 pub spec fn Endorsement.removes(self, id: Id) -> Bool { @amendments.has(:remove(id)) }
 
+// The clause is an exception, and none of the clauses is its exclusion.
+pub spec fn is_orphan(clause: Clause, clauses: [Clause]) -> Bool {
+  clause.effect.value is :exception(exception)
+    and not any other in clauses { other.id == exception.to and other.is_exclusion() }
+}
+
 // Applies the endorsements in order.
 pub fn Policy.assemble(wording: Wording, endorsements: [Endorsement]) -> Policy {
   // A removed clause stays out, whatever the later amendments do.
@@ -42,6 +54,11 @@ pub fn Policy.assemble(wording: Wording, endorsements: [Endorsement]) -> Policy 
     every clause in result.clauses {
       every endorsement in endorsements { not endorsement.removes(clause.id) }
     }
+  }
+
+  // An exception doesn't outlive its exclusion.
+  claim if succeeds {
+    every clause in result.clauses { not is_orphan(clause, result.clauses) }
   }
 
   var policy = Policy { documents: [wording.name] }
@@ -117,6 +134,8 @@ fn Policy.amend(edit self, amendment: Amendment, document: Id) {
 fn Policy.position(self, id: Id) -> Int? { @clauses.find_where(clause => clause.id == id) }
 
 fn Policy.remove(edit self, id: Id, endorsement: Id) {
+  proved require @sources.has(id)
+
   @clauses.retain(clause => clause.id != id)
   @removals.push(Removal { clause: id, endorsement })
 }
@@ -125,9 +144,29 @@ fn Policy.remove(edit self, id: Id, endorsement: Id) {
 // may be written before its exclusion, or be removed by name after it.
 fn Policy.remove_lapsed_exceptions(edit self) {
   claim every clause in @clauses { (old @clauses).has(clause) }
+  claim if succeeds {
+    every clause in @clauses { not is_orphan(clause, @clauses) }
+  }
 
   removed_by_name = @removals
-  for clause in copy @clauses {
+  for at, clause in copy @clauses {
+    invariant identical(@sources, old @sources)
+    invariant every kept in @clauses {
+      any each in old @clauses { identical(each, kept) }
+    }
+
+    invariant every each in old @clauses {
+      if each.is_exclusion() {
+        any kept in @clauses { identical(each, kept) }
+      }
+    }
+
+    invariant every done in (old @clauses)[..at] {
+      if is_orphan(done, old @clauses) {
+        every kept in @clauses { kept.id != done.id }
+      }
+    }
+
     :exception(exception) = clause.effect.value else continue
     if @clauses.any(other => other.id == exception.to and other.is_exclusion()) { continue }
     removal = removed_by_name.first_where(each => each.clause == exception.to)
