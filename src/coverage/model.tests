@@ -177,13 +177,47 @@ test "verdicts and amounts match the model, however the policy was endorsed" (
   })
 }
 
+// An unknown fact may be null, or left out.
+fn with_facts_forgotten(edit rng: random.Rng, take filed: Claim) -> Claim {
+  for fact in fact_names {
+    match rng.below(3) {
+      0 => filed.facts[fact] = none
+      1 => _ = filed.facts.swap_remove(fact)
+      else => {}
+    }
+  }
+
+  filed
+}
+
+test "a verdict cites no clause that's in doubt, and only a dispute asks for facts" (
+  seed: u64,
+  rule: Rule,
+) {
+  in_random_worlds(seed, (clauses, filed, edit rng) => {
+    vague = with_facts_forgotten(edit rng, filed)
+    unknown = fact_names.filter(fact => vague.facts.get(fact) is not some(some(_)))
+    models = models_of_parts(clauses, filed, rule)
+    for at, Part { ruling, .. } in parts_of(clauses, vague, rule) {
+      expect ruling.unknown_facts.all(fact => unknown.has(fact))
+      if ruling.reason == :unknown_facts { expect not ruling.unknown_facts.is_empty() }
+      if ruling.reason.verdict == :disputed { continue }
+
+      expect ruling.unknown_facts.is_empty()
+      cited = ruling.grounds.flat_map(ground => ground.clauses) + ruling.outweighed
+      for clause in clauses {
+        if cited.has(clause.id) { expect not unknown.any(fact => clause.when.has(fact)) }
+        if ruling.outweighed.has(clause.id) {
+          expect models[at].causes().any(id => models[at].stands(clause, id))
+        }
+      }
+    }
+  })
+}
+
 test "no unknown fact could change a verdict that isn't put down to one" (seed: u64, rule: Rule) {
   in_random_worlds(seed, (clauses, filed, edit rng) => {
-    var vague = copy filed
-    for fact in fact_names {
-      if rng.below(3) > 0 { vague.facts[fact] = none }
-    }
-
+    vague = with_facts_forgotten(edit rng, filed)
     informed = parts_of(clauses, filed, rule)
     for at, part in parts_of(clauses, vague, rule) {
       if part.ruling.reason != :unknown_facts { expect part.verdict() == informed[at].verdict() }
@@ -318,6 +352,16 @@ test "all that a ruling says of a cause or a clause is true" (seed: u64, rule: R
       }
 
       standing = clauses.filter(clause => model.causes().any(id => model.stands(clause, id)))
+      is_overridden = standing.any(clause => {
+        clause.effect.value is :exclusion(exclusion) and exclusion.anti_concurrent
+      })
+
+      expect (part.ruling.reason == :anti_concurrent_exclusion) == is_overridden
+      if part.verdict() == :excluded {
+        blames_a_cause = part.ruling.grounds.any(ground => ground.status == :excluded)
+        expect (part.ruling.reason == :no_grant) != blames_a_cause
+      }
+
       expect part.ruling.outweighed.sorted()
         == if part.verdict() == :covered { standing.map(clause => clause.id).sorted() } else { [] }
     }
