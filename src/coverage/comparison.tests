@@ -1,7 +1,7 @@
 import random
 import ./loss { Item }
 import ./samples { exclusion, floor, grant, loss_of, summary }
-import ./worlds { endorsed_policy_of, policy_of, random_claim, random_clauses }
+import ./worlds { endorsed_policy_of, policy_of, random_clauses, random_losses }
 
 test "only the parts whose verdicts change are listed" {
   var comparison = Comparison(
@@ -38,7 +38,7 @@ test "the changes account for every cent by which the totals differ" (seed: u64,
   var rng = random.new(seed)
   old_policy = endorsed_policy_of(edit rng, random_clauses(edit rng))
   new_policy = endorsed_policy_of(edit rng, random_clauses(edit rng))
-  losses = List.filled_by(10, n => Loss.of(random_claim(edit rng, "C{n}")))
+  losses = random_losses(edit rng, 10)
   var comparison = Comparison(old_policy, new_policy, rule)
   for loss in losses { comparison.add(loss) }
 

@@ -9,7 +9,9 @@ import ./loss { Cause, Claim, Item, Loss }
 import ./names { Id }
 import ./samples { exception, exclusion, grant }
 import ./wording { Clause }
-import ./worlds { endorsed_policy_of, fact_names, policy_of, random_claim, random_clauses }
+import ./worlds {
+  endorsed_policy_of, fact_names, policy_of, random_claim, random_clauses, with_facts_forgotten,
+}
 
 const worlds_per_seed = 20
 
@@ -175,19 +177,6 @@ test "verdicts and amounts match the model, however the policy was endorsed" (
       .map(model => (model.item.id, model.share, model.item.amount, model.verdict(rule)))
     expect parts.map(part => (part.item, part.share, part.amount, part.verdict())) == expected
   })
-}
-
-// An unknown fact may be null, or left out.
-fn with_facts_forgotten(edit rng: random.Rng, take filed: Claim) -> Claim {
-  for fact in fact_names {
-    match rng.below(3) {
-      0 => filed.facts[fact] = none
-      1 => _ = filed.facts.swap_remove(fact)
-      else => {}
-    }
-  }
-
-  filed
 }
 
 test "a verdict cites no clause that's in doubt, and only a dispute asks for facts" (

@@ -1,7 +1,7 @@
 // Random wordings and claims, over so few terms that their clauses and causes often meet.
 import random
 import ./amounts { Amount }
-import ./loss { Cause, Claim, Facts, Item }
+import ./loss { Cause, Claim, Facts, Item, Loss }
 import ./names { Id, Term, Terms }
 import ./policy { Amendment, Endorsement, Policy }
 import ./samples { exception, exclusion, grant, ids }
@@ -86,6 +86,27 @@ pub fn random_claim(edit rng: random.Rng, id: Id = "C1") -> Claim {
   var facts: Facts = Map()
   for fact in fact_names { facts[fact] = rng.below(2) == 0 }
   Claim { id, causes, items, facts }
+}
+
+// An unknown fact may be null, or left out.
+pub fn with_facts_forgotten(edit rng: random.Rng, take filed: Claim) -> Claim {
+  for fact in fact_names {
+    match rng.below(3) {
+      0 => filed.facts[fact] = none
+      1 => _ = filed.facts.swap_remove(fact)
+      else => {}
+    }
+  }
+
+  filed
+}
+
+// Some of their facts are unknown.
+pub fn random_losses(edit rng: random.Rng, count: Size) -> List<Loss> {
+  List.filled_by(
+    count,
+    n => Loss.of(with_facts_forgotten(edit rng, random_claim(edit rng, "C{n}"))),
+  )
 }
 
 fn random_item(edit rng: random.Rng, id: Id, causes: [Cause]) -> Item {
