@@ -135,6 +135,63 @@ test "one bad claim stops the whole report, and its line is named" with scenario
   })
 }
 
+test "a claim whose links don't fit is refused, with the reason" with scenarios {
+  gale = claims.lines()[4]
+  another_porch = `{"id": "porch", "property": ["dwelling"], "amount": 1, "caused_by": ["rot"]}, `
+  (written, miswritten, message) = each(
+    (`"id": "rot"`, `"id": "wind"`, "two causes have the id wind"),
+    (`"items": [`, `"items": [` + another_porch, "two items have the id porch"),
+    (`"peril": "rot"`, `"peril": "rot", "caused_by": ["rot"]`, "cause rot leads back to itself"),
+    (`["wind", "rot"]`, "[]", "item porch has no cause"),
+    (
+      `"shares"`,
+      `"dominant": "hail", "shares"`,
+      "item porch has a dominant cause that didn't lead to it",
+    ),
+    (`, "rot": 1`, "", "item porch has shares that are all 0, or don't match its caused_by"),
+  )
+  with_examples(() => {
+    expect decide_input(gale.replace(written, miswritten))
+      == refusal("line 1 of the claims: gale: {message}")
+  })
+}
+
+// If the last one won, the order in which they're written would change a verdict or an amount.
+test "a fact, a share or a condition that's written twice is refused" with scenarios {
+  with_examples(() => {
+    expect decide_input(claims.replace(`"vacant": false`, `"vacant": false, "vacant": true`))
+      == refusal(`line 6 of the claims: "facts.*": appears twice`)
+    expect decide_input(claims.replace(`"rot": 1`, `"rot": 1, "rot": 9`))
+      == refusal(`line 5 of the claims: "items[0].shares.*": appears twice`)
+
+    write_file("bad", standard.replace(`"vacant": true`, `"vacant": true, "vacant": false`))
+    expect run_command("policy --wording bad")
+      == refusal(`bad: "clauses[8].when.*, line 19": appears twice`)
+  })
+}
+
+test "a misspelled field is refused in a claim, a wording or an endorsement" with scenarios {
+  with_examples(() => {
+    expect decide_input(claims.replace(`"facts"`, `"fact"`))
+      == refusal("line 6 of the claims: line 1: fact isn't allowed here. Did you mean facts?")
+
+    write_file("bad", standard.replace(`"when"`, `"if"`))
+    expect run_command("policy --wording bad")
+      == refusal(`bad: "clauses[8]": line 19: the name at column 69 isn't allowed here`)
+
+    write_file("bad", plus.replace(`"when"`, `"if"`))
+    expect run_command("policy --wording standard --endorsement bad")
+      == refusal(`bad: "amendments[2].replace": line 7: the name at column 18 isn't allowed here`)
+  })
+}
+
+test "a misspelled kind of property is pointed out" with scenarios {
+  with_examples(() => {
+    expect decide_input(claims.lines()[2].replace("contents", "content")).stdout
+      .ends_with("\n\nProperty that the policy never names: content\n")
+  })
+}
+
 const compare_standard =
   "compare claims --rule proximate --old-wording standard --new-wording standard"
 

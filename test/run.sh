@@ -26,5 +26,11 @@ expect_text out 'Policy: Standard + Plus'
 expect_exit 2 "$PROGRAM" policy --wording missing
 expect_text err 'no such file or folder'
 
+# A report that can't be written mustn't look like a success.
+if [ -w /dev/full ]; then
+  expect_exit 3 sh -c '"$0" policy --wording "$1" > /dev/full' "$PROGRAM" "$examples/standard.json"
+  expect_text err 'the output is incomplete'
+fi
+
 expect_exit 0 "$PROGRAM" --help
 expect_text out usage
