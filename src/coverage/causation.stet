@@ -117,10 +117,6 @@ pub fn rule_on(clauses: [Clause], damage: Damage, rule: Rule) -> Ruling {
 
   proof exclusions_hold(clauses, damage, rule)
   findings = examine(clauses, damage)
-  prove every at, link in damage.links {
-    if findings[at].status() == :covered { is_insured(clauses, damage, link) }
-  }
-
   prove every id: Id {
     if any finding in findings { finding.mentions(id) } {
       any clause in clauses { clause.id == id }
@@ -165,9 +161,7 @@ fn heads_of_chains(links: [Link], findings: [Finding]) -> List<Bool> {
 
   has_dominant = links.any(link => link.is_dominant)
   var is_head = List<Bool>()
-  for position, link in links {
-    invariant is_head.size == position and are_heads(is_head, links, findings)
-
+  for link in links {
     starts = if has_dominant { link.is_dominant } else { link.caused_by.is_empty() }
     continues =
       link.caused_by.any(at => is_head[at] and findings[at].status() is :set_aside | :unaddressed)

@@ -220,7 +220,6 @@ pub fn examine(clauses: [Clause], damage: Damage) -> List<Finding> {
       lifts(relief, exclusion) == relieves(exclusion, clauses, damage, at)
     }
 
-    spec before = later_relief
     for step, earlier in link.caused_by {
       invariant later_relief.size == damage.links.size
       invariant every other in 0..at {

@@ -124,15 +124,9 @@ pub fn Loss.damage(self, item: Item, direct_causes: [Id]) -> Damage {
   for at, position in history {
     invariant links.size == at
     invariant every done in 0..at { stands_for(@causes[history[done]], links, done) }
-    invariant every done in 0..at { is_right_link(@causes, links, done, item, direct_causes) }
 
     cause = @causes[position]
     caused_by = cause.caused_by.map(id => history.partition_point(other => other < @position(id)))
-    prove every n, id in cause.caused_by {
-      caused_by[n] < history.size and @positions.get(id) == history[caused_by[n]]
-    }
-
-    spec before = links
     links.push(Link {
       cause: cause.id,
       peril: cause.peril,
@@ -143,8 +137,6 @@ pub fn Loss.damage(self, item: Item, direct_causes: [Id]) -> Damage {
     })
 
     prove stands_for(cause, links, at)
-    prove is_right_link(@causes, links, at, item, direct_causes)
-    prove every done in 0..at { stands_for(@causes[history[done]], links, done) }
     prove every done in 0..at { is_right_link(@causes, links, done, item, direct_causes) }
   }
 

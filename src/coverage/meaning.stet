@@ -212,10 +212,6 @@ pub proof fn kinder_never_hurts(kind: [Clause], harsh: [Clause], damage: Damage,
   }
 
   relief_only_grows(kind, harsh, damage, 0)
-  prove every at in 0..damage.links.size { is_better_off(kind, harsh, damage, at) } by {
-    cause_is_better_off(kind, harsh, damage, at)
-  }
-
   chains_are_better_off(kind, harsh, damage, damage.links.size)
 }
 

@@ -150,7 +150,6 @@ fn Policy.remove_lapsed_exceptions(edit self) {
 
   removed_by_name = @removals
   for at, clause in copy @clauses {
-    invariant identical(@sources, old @sources)
     invariant every kept in @clauses {
       any each in old @clauses { identical(each, kept) }
     }

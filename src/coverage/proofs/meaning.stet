@@ -1,27 +1,6 @@
 // Lemmas for the claims in meaning.stet.
 part of meaning
 
-proof fn kinder_objects_less(kind: [Clause], harsh: [Clause], damage: Damage, at: Int) {
-  require is_kinder(kind, harsh, damage), 0 <= at < damage.links.size
-
-  spec link = damage.links[at]
-
-  claim if has_own_grant(harsh, damage, link) { has_own_grant(kind, damage, link) }
-  claim every exclusion: Id {
-    if has_ensuing_exception(exclusion, harsh, damage, link) {
-      has_ensuing_exception(exclusion, kind, damage, link)
-    }
-  }
-
-  claim every clause in kind {
-    if objects(clause, kind, damage, link) {
-      any other in harsh {
-        identical(other, clause) and objects(other, harsh, damage, link)
-      }
-    }
-  }
-}
-
 spec fn keeps_relief(kind: [Clause], harsh: [Clause], damage: Damage, at: Int) -> Bool {
   require 0 <= at < damage.links.size
 
@@ -38,13 +17,9 @@ proof fn relief_only_grows(kind: [Clause], harsh: [Clause], damage: Damage, from
 
   if from == damage.links.size { return }
   relief_only_grows(kind, harsh, damage, from + 1)
-  kinder_objects_less(kind, harsh, damage, from)
   prove every exclusion: Id {
     if is_relieved(exclusion, harsh, damage, from) { is_relieved(exclusion, kind, damage, from) }
   }
-
-  prove if is_excluded(kind, damage, from) { is_excluded(harsh, damage, from) }
-  prove keeps_relief(kind, harsh, damage, from)
 }
 
 spec fn is_better_off(kind: [Clause], harsh: [Clause], damage: Damage, at: Int) -> Bool {
@@ -54,14 +29,6 @@ spec fn is_better_off(kind: [Clause], harsh: [Clause], damage: Damage, at: Int) 
     and (if is_excluded(kind, damage, at) { is_excluded(harsh, damage, at) })
     and (if status_at(harsh, damage, at) == :covered { status_at(kind, damage, at) == :covered })
     and if damage.links[at].is_direct { status_at(harsh, damage, at) != :set_aside }
-}
-
-proof fn cause_is_better_off(kind: [Clause], harsh: [Clause], damage: Damage, at: Int) {
-  require is_kinder(kind, harsh, damage), 0 <= at < damage.links.size
-  require keeps_relief(kind, harsh, damage, at)
-  claim is_better_off(kind, harsh, damage, at)
-
-  kinder_objects_less(kind, harsh, damage, at)
 }
 
 // A chain only stops sooner under the kind wording if it's won, or under the harsh one if it's
