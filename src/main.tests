@@ -233,6 +233,47 @@ test "compare shows the clauses, verdicts and totals that differ" with scenarios
   })
 }
 
+test "decide and compare apply every endorsement, in the order given" with scenarios {
+  drain = claims.lines()[2]
+  with_examples(() => {
+    write_file("minus", `{"name": "Minus", "amendments": [{"remove": "backup"}]}`)
+    expect decide_input(drain, "--rule proximate --endorsement plus").stdout.lines()[4]
+      == "drain  sofa  900.00  covered  sewer is covered [contents, backup]"
+    expect decide_input(drain, "--rule proximate --endorsement plus --endorsement minus").stdout
+        .lines()[4]
+      == "drain  sofa  900.00  excluded  sewer is excluded [water]"
+
+    expect run_command(
+      each(
+        "decide claims --rule proximate --wording standard --endorsement minus --endorsement plus",
+        "{compare_standard} --old-endorsement minus --old-endorsement plus",
+        "{compare_standard} --new-endorsement minus --new-endorsement plus",
+      )
+    ) == refusal("Minus: clause backup can't be amended, since it isn't in force")
+  })
+}
+
+test "compare goes by each side's wording, and by the rule that's chosen" with scenarios {
+  (rule, was) = each(
+    ("proximate", "porch  3,000.00  was disputed"),
+    ("anti-concurrent", "porch  3,000.00  was excluded"),
+    ("apportioned", "porch (rot share)  1,000.00  was excluded"),
+    ("concurrent", "No verdict changes."),
+  )
+  with_examples(() => {
+    write_file("rotproof", standard.replace(`["wear", "rot"]`, `["wear"]`))
+    arguments = "compare - --rule {rule} --old-wording standard --new-wording rotproof"
+    expect run_command(arguments, input: claims.lines()[4]).stdout.contains(was)
+  })
+}
+
+test "policy says which exceptions are ensuing" with scenarios {
+  with_examples(() => {
+    expect run_command("policy --wording standard").stdout.lines()[7]
+      == "quake-fire    Standard  lifts quake (ensuing) for fire"
+  })
+}
+
 fn json_from(arguments: Str) -> json.Doc { json.parse(run_command("{arguments} --json").stdout) }
 
 test "policy prints JSON" with scenarios {

@@ -1,6 +1,6 @@
 import random
 import ./loss { Item }
-import ./samples { exclusion, floor, grant, loss_of, summary }
+import ./samples { exclusion, floor, grant, loss_of, summary, terms }
 import ./worlds { endorsed_policy_of, policy_of, random_clauses, random_losses }
 
 test "only the parts whose verdicts change are listed" {
@@ -32,6 +32,41 @@ test "clauses differ by what they say, and not by the order that they say it in"
   differences = Comparison(policy_of(before), policy_of(after), :proximate).clause_differences()
   expect differences.map(difference => "{difference.clause} {difference.revision.name}")
     == ["B removed", "C changed", "D reworded", "X changed", "E added"]
+}
+
+fn revisions(before: Clause, after: Clause) -> List<Revision> {
+  Comparison(policy_of([before]), policy_of([after]), :proximate)
+    .clause_differences()
+    .map(difference => difference.revision)
+}
+
+fn with_terms(condition: Str, words: Str) -> Clause {
+  listed = Terms.of(terms(words))
+  match condition {
+    "perils" => Clause { ..grant("G"), perils: listed }
+    "after" => Clause { ..grant("G"), after: listed }
+    else => Clause { ..grant("G"), property: listed }
+  }
+}
+
+test "each condition's terms change a clause, but their order and repeats don't" {
+  condition = each("perils", "after", "property")
+  before = with_terms(condition, "a b")
+  expect revisions(before, with_terms(condition, each("", "a", "a b c"))) == [:changed]
+  expect revisions(before, with_terms(condition, "b a b")).is_empty()
+}
+
+test "the facts that a clause needs change it, but their order doesn't" {
+  before = Clause { ..grant("G"), when: Map.of_pairs([("vacant", true), ("heated", false)]) }
+  expect revisions(before, Clause {
+    ..before,
+    when: Map.of_pairs([("heated", true), ("vacant", true)]),
+  }) == [:changed]
+
+  expect revisions(before, Clause {
+    ..before,
+    when: Map.of_pairs([("heated", false), ("vacant", true)]),
+  }).is_empty()
 }
 
 test "the changes account for every cent by which the totals differ" (seed: u64, rule: Rule) {

@@ -49,3 +49,14 @@ test "a loss is disputed if an unknown fact decides whether its cause is set asi
   expect summary(ruling) == "unknown_facts: quake G, fire"
   expect ruling.unknown_facts == ["vacant"]
 }
+
+test "a dispute doesn't ask about a clause that another fact rules out" {
+  clauses = [
+    grant("G"),
+    needing("vacant", exclusion("X")),
+    Clause { ..exclusion("Y"), when: Map.of_pairs([("rented", true), ("heated", true)]) },
+  ]
+  facts = json.decode<Facts>(`{"rented": false}`)
+  expect rule_on_facts(clauses, facts, damage_of("wind", floor("wind")), :proximate).unknown_facts
+    == ["vacant"]
+}

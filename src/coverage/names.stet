@@ -20,3 +20,4 @@ fn is_term(text: Str) -> Bool {
 
 expect is_id("Section I, 2(a)") and is_term("dégât des eaux")
 expect not is_id("") and not is_id("X1 ") and not is_id("X\n1") and not is_term("Flood")
+expect not is_id("X\u{1b}[2J")

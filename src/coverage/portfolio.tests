@@ -13,3 +13,10 @@ test "a misspelled peril is pointed out" {
   expect portfolio.unnamed_terms([grant("G", "wind"), exclusion("X", "flood")])
     == UnnamedTerms { perils: ["flod"], property: ["dwelling"] }
 }
+
+test "a peril that a clause only comes after is named too" {
+  var portfolio = Portfolio()
+  _ = portfolio.admit(Claim { id: "C1", causes: causes("wind>rain"), items: [floor("rain")] })
+  clause = Clause { ..grant("G", "rain"), after: ["wind"], property: ["dwelling"] }
+  expect portfolio.unnamed_terms([clause]) == UnnamedTerms { perils: [], property: [] }
+}
