@@ -20,6 +20,12 @@ pub spec fn Portion.is_fair(self, item: Item, rule: Rule) -> Bool {
     and -whole < @amount.units * whole - item.amount.units * weight < whole
 }
 
+pub spec fn has_every_share(portions: [Portion], item: Item, position: Int) -> Bool {
+  every cause, _ in item.shares {
+    any portion in portions { portion.item == position and portion.share == cause }
+  }
+}
+
 pub fn divide(loss: Loss, rule: Rule) -> List<Portion> {
   claim result.sum(portion => portion.amount.units) == loss.items.sum(item => item.amount.units)
 
@@ -31,6 +37,10 @@ pub fn divide(loss: Loss, rule: Rule) -> List<Portion> {
   claim every at, item in loss.items {
     result.sum(portion => if portion.item == at { portion.amount.units } else { 0 })
       == item.amount.units
+  }
+
+  claim every at, item in loss.items {
+    if rule == :apportioned { has_every_share(result, item, at) }
   }
 
   claim every portion in result {
@@ -50,7 +60,7 @@ pub fn divide(loss: Loss, rule: Rule) -> List<Portion> {
 }
 
 fn split(item: Item, position: Int) -> List<Portion> {
-  claim result.size == item.shares.size
+  claim result.size == item.shares.size and has_every_share(result, item, position)
   claim result.sum(portion => portion.amount.units) == item.amount.units
   claim every portion in result {
     portion.item == position and portion.is_fair(item, :apportioned)
