@@ -34,6 +34,7 @@ None.
   lead to.
 - Shares have to name exactly an item's direct causes. An odd cent goes to the share that lost most
   in rounding, and in a tie, to the cause whose id sorts first.
+- A share of 0 is still a part, with a verdict of its own and an amount of 0.
 - A fact that's null is unknown. Each clause that needs an unknown fact is in doubt by itself, so
   one exclusion for a vacant home and another for an occupied one still leave a dispute.
 - Removing an exclusion removes its exceptions too, even those that a later endorsement adds.
@@ -47,4 +48,5 @@ None.
 - Amounts are in one currency, with at most two decimal places. There are no deductibles or limits,
   so a covered amount isn't what would be paid.
 - One bad claim stops the run, and no report is printed. That includes an unknown field, a repeated
-  id, causes that lead back to themselves, and a total above 92,233,720,368,547,758.07.
+  id, fact or share, causes that lead back to themselves, and a total above
+  92,233,720,368,547,758.07.

@@ -88,26 +88,54 @@ From a module in src/:
 A `Review` adds up many claims under one policy, and a `Comparison` under two.
 
 ## What's proved
-- No verdict cites a clause that an endorsement removed, since no such clause is in the policy.
-- Covered, excluded and disputed amounts sum exactly to the loss claimed, for each claim and for
-  all those in a `Review`. A claim's three amounts are the sums of its parts with those verdicts.
+These hold for every call of the library that returns. A *part* is an item, or one of its shares.
+
+**Of `decide`**
+- Each part gets the verdict that the rules above give it. [meaning.stet](src/coverage/meaning.stet)
+  says exactly what that is, for all four rules, ensuing exceptions and unknown facts.
+- A part is judged by its direct causes and all that led to them, and by no others. A clause applies
+  to a cause just when it meets the conditions above.
 - Nothing is covered unless a grant applies to one of its causes, on the recorded facts.
-- An exclusion is only ever lifted by an exception that names it. So whatever exceptions the others
-  have, damage is excluded if each of its causes meets an exclusion that has none, or under
-  `anti-concurrent`, if any does.
+- An exclusion holds against a cause if the recorded facts establish it and none of its own
+  exceptions might lift it, whatever exceptions the others have. The part is then excluded if that
+  exclusion is anti-concurrent, or if such exclusions meet any cause under `anti-concurrent`, every
+  cause under `concurrent`, or the start of every chain under the other two rules.
 - A verdict of covered calls at least one cause covered, and each that it calls so is covered in its
   own right, and not set aside. On the recorded facts, it has a grant, and every exclusion that
   might apply to it has an exception that applies to that very cause.
+- No fact that a claim leaves out could change a verdict of covered or excluded.
+- The order of a policy's clauses changes no verdict or amount.
+- Covered, excluded and disputed amounts sum exactly to the loss claimed, and each is the sum of the
+  parts with that verdict. An item's parts sum to its amount, and under `apportioned`, each share
+  has a part that's less than a cent from exact.
 
-The last three take it as given which causes led to an item, and which clauses apply to a cause.
+**Of a `Policy`**
+- No verdict cites a clause that an endorsement removed, as a ground or as outweighed, since no such
+  clause is in the policy. No exception outlives its exclusion, and no two clauses share an id.
+
+**Of a `Review` and a `Comparison`**
+- A review holds the decision on each claim, and each of its totals is the sum of theirs.
+- A comparison lists each part whose verdict changes, once, and no other. The two sides of a change
+  are the same item, share and amount. The old totals are the sums of the old policy's decisions,
+  and the changes account for every cent by which the new ones differ.
+- Both refuse a `Loss` only if the total would be too large, and are then left as they were.
 
 ## What's only tested
-- Tracing causes, matching clauses, how far an ensuing exception reaches back and which causes the
-  four rules go by, by examples and against a slow model on generated wordings and claims.
+The generated tests draw wordings, endorsements and claims, and most compare with a slow model.
+- That meaning.stet says what's intended. The code that's proved to follow it also has to match the
+  examples, and a model that lists every chain.
+- A verdict's explanation, beyond what's proved above: its reason, what it says of each cause and
+  clause, what it lists as outweighed, and which facts a dispute asks for. Also that the clauses
+  cited are enough to reach a verdict of covered or excluded, if an exclusion still counts for any
+  cause that it sets aside.
 - That an excluded cause which sets off all the others never helps a claim, whatever ensues.
-- That an unknown fact can't change a verdict of covered or excluded, that the cited clauses are
-  enough to reach such a verdict (with any exclusions that set a cause aside), and that the order of
-  clauses and causes doesn't matter.
-- That a comparison lists just the verdicts that change, and that its totals are right. Picking the
-  changes out of two decisions is proved, but not that their parts line up.
-- Which input is accepted or refused, what `add` and `replace` do, and the printed reports.
+- That the order of causes and shares doesn't matter, and which share gets an odd cent.
+- That assembling a policy keeps every other clause in its latest form, and which clauses a
+  comparison calls different.
+- Which wordings, endorsements and claims are accepted or refused.
+- The command: that it hands the library the right files and rule, its reports and its exit codes.
+
+## What's checked at run time
+Nothing is proved never to panic. Indexes are checked, and so is that a loss's causes are known and
+in order, and that its shares can be split. `Loss.of` is meant to ensure those, which is only
+tested. If a check fails, the command stops with no report.
