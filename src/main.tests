@@ -253,6 +253,17 @@ test "decide and compare apply every endorsement, in the order given" with scena
   })
 }
 
+test "an exception that went with its exclusion can't come back to win a claim" with scenarios {
+  river = claims.lines()[3]
+  later = `{"name": "Later", "amendments": [{"replace": `
+    + `{"id": "quake-fire", "kind": "exception", "to": "water", "ensuing": true}}]}`
+  with_examples(() => {
+    write_file("later", later)
+    expect decide_input(river, "--rule proximate --endorsement plus --endorsement later")
+      == refusal("Later: clause quake-fire can't be amended, since it isn't in force")
+  })
+}
+
 test "compare goes by each side's wording, and by the rule that's chosen" with scenarios {
   (rule, was) = each(
     ("proximate", "porch  3,000.00  was disputed"),
