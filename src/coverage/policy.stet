@@ -94,6 +94,16 @@ fn Policy.endorse(edit self, endorsement: Endorsement) {
     }
   }
 
+  // An exception goes with its exclusion, so the next endorsement finds nothing to bring back.
+  claim if succeeds {
+    every clause in @clauses {
+      every removal in @removals { not clause.is_exception_to(removal.clause) }
+    }
+  }
+
+  // Nothing that's listed as removed is ever struck off that list.
+  claim (old @removals).is_prefix_of(@removals)
+
   @documents.push(endorsement.name)
   for amendment in endorsement.amendments { @amend(amendment, endorsement.name) }
 }

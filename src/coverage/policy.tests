@@ -132,13 +132,31 @@ fn random_amendment(edit rng: random.Rng, peril: Str) -> Amendment {
   if rng.below(2) == 0 { :replace(clause) } else { :remove(id) }
 }
 
+fn random_endorsements(edit rng: random.Rng) -> List<List<Amendment>> {
+  List.filled_by(rng.below(4), n => {
+    List.filled_by(rng.below(3), m => random_amendment(edit rng, "peril{n}{m}"))
+  })
+}
+
+test "what a policy lists as removed stays so, whatever endorsements follow" (seed: u64) {
+  var rng = random.new(seed)
+  for _ in 0..50 {
+    endorsements = random_endorsements(edit rng)
+    policy = amended(endorsements) catch _ { continue }
+    for count in 0..endorsements.size {
+      earlier = amended(endorsements[..count]) catch _ { continue }
+      for removal in earlier.removals {
+        expect not policy.clauses.any(clause => clause.id == removal.clause)
+        expect policy.removals.has(removal)
+      }
+    }
+  }
+}
+
 test "any amendments are refused, or leave the clauses, as the model says" (seed: u64) {
   var rng = random.new(seed)
   for _ in 0..50 {
-    endorsements = List.filled_by(rng.below(4), n => {
-      List.filled_by(rng.below(3), m => random_amendment(edit rng, "peril{n}{m}"))
-    })
-
+    endorsements = random_endorsements(edit rng)
     var steps =
       amended([]).clauses.map(clause => Step { document: "form", amendment: :add(clause) })
     for at, amendments in endorsements {
