@@ -38,7 +38,8 @@ None.
 - A fact that's null is unknown. Each clause that needs an unknown fact is in doubt by itself, so
   one exclusion for a vacant home and another for an occupied one still leave a dispute.
 - Removing an exclusion removes its exceptions too, even those that a later endorsement adds.
-  Replacing it with another exclusion keeps them.
+  They go at the end of an endorsement, so it can still amend them, and a later one can't.
+  Replacing an exclusion with another keeps them.
 - A removed clause's id can't be used again. Amending a clause that isn't in force is refused, and
   so is an exception to a clause that's unknown, or in force but not an exclusion.
 - Perils, property and facts are matched by their exact spelling, and can't have the capitals A to Z.

@@ -73,7 +73,7 @@ pub fn Policy.assemble(wording: Wording, endorsements: [Endorsement]) -> Policy 
     policy.endorse(endorsement)
   }
 
-  policy.remove_lapsed_exceptions()
+  policy.check_exceptions()
   policy
 }
 
@@ -87,6 +87,12 @@ spec fn Policy.has_retired(self, id: Id) -> Bool {
   @sources.has(id) and every clause in @clauses { clause.id != id }
 }
 
+spec fn Policy.has_lapsed_exception(self) -> Bool {
+  any clause in @clauses {
+    any removal in @removals { clause.is_exception_to(removal.clause) }
+  }
+}
+
 fn Policy.endorse(edit self, endorsement: Endorsement) {
   claim if succeeds {
     every id: Id {
@@ -95,17 +101,14 @@ fn Policy.endorse(edit self, endorsement: Endorsement) {
   }
 
   // An exception goes with its exclusion, so the next endorsement finds nothing to bring back.
-  claim if succeeds {
-    every clause in @clauses {
-      every removal in @removals { not clause.is_exception_to(removal.clause) }
-    }
-  }
+  claim if succeeds { not @has_lapsed_exception() }
 
   // Nothing that's listed as removed is ever struck off that list.
   claim (old @removals).is_prefix_of(@removals)
 
   @documents.push(endorsement.name)
   for amendment in endorsement.amendments { @amend(amendment, endorsement.name) }
+  @remove_lapsed_exceptions()
 }
 
 fn Policy.amend(edit self, amendment: Amendment, document: Id) {
@@ -150,41 +153,36 @@ fn Policy.remove(edit self, id: Id, endorsement: Id) {
   @removals.push(Removal { clause: id, endorsement })
 }
 
-// An exception lapses with its exclusion. This runs after the last amendment, so that an exception
-// may be written before its exclusion, or be removed by name after it.
+// An exception lapses with its exclusion. This waits for an endorsement's last amendment, so that
+// the same endorsement may still remove the exception by name, or turn it to another exclusion.
 fn Policy.remove_lapsed_exceptions(edit self) {
-  claim every clause in @clauses { (old @clauses).has(clause) }
-  claim if succeeds {
-    every clause in @clauses { not is_orphan(clause, @clauses) }
+  claim not @has_lapsed_exception()
+  claim every id: Id {
+    if (old self).has_retired(id) { @has_retired(id) }
   }
 
-  removed_by_name = @removals
-  for at, clause in copy @clauses {
-    invariant every kept in @clauses {
-      any each in old @clauses { identical(each, kept) }
-    }
+  while @next_lapse() is some(lapse) { @remove(lapse.clause, lapse.endorsement) }
+}
 
-    invariant every each in old @clauses {
-      if each.is_exclusion() {
-        any kept in @clauses { identical(each, kept) }
-      }
-    }
+// The first exception to a removed clause, and the endorsement that removed that clause.
+fn Policy.next_lapse(self) -> Removal? {
+  claim if result is some(lapse) { @sources.has(lapse.clause) } else { not @has_lapsed_exception() }
 
-    invariant every done in (old @clauses)[..at] {
-      if is_orphan(done, old @clauses) {
-        every kept in @clauses { kept.id != done.id }
-      }
+  for clause in @clauses {
+    if @removals.first_where(each => clause.is_exception_to(each.clause)) is some(removal) {
+      return Removal { clause: clause.id, endorsement: removal.endorsement }
     }
+  }
 
+  none
+}
+
+// This waits for the last endorsement, so that an exception may be written before its exclusion.
+fn Policy.check_exceptions(self) {
+  for clause in @clauses {
     :exception(exception) = clause.effect.value else continue
-    if @clauses.any(other => other.id == exception.to and other.is_exclusion()) { continue }
-    removal = removed_by_name.first_where(each => each.clause == exception.to)
-      else fail PolicyError {
-        document: @source(clause.id),
-        clause: clause.id,
-        problem: :no_exclusion,
-      }
-
-    @remove(clause.id, removal.endorsement)
+    if not @clauses.any(other => other.id == exception.to and other.is_exclusion()) {
+      fail PolicyError { document: @source(clause.id), clause: clause.id, problem: :no_exclusion }
+    }
   }
 }

@@ -40,6 +40,18 @@ test "an exception may be added before its exclusion, or removed after it" {
   expect amended([[:remove("X"), :remove("E")]]).ids() == "G"
 }
 
+test "only the endorsement that removes an exclusion can still amend its exceptions" {
+  moved = exception("E", "M")
+  expect amended([[:remove("X"), :add(exclusion("M")), :replace(moved)]]).ids() == "G E M"
+
+  late: Amendment = each(:replace(moved), :replace(grant("E")), :remove("E"))
+  expect amended([[:remove("X")], [:add(exclusion("M")), late]]) fails PolicyError {
+    document: "e2",
+    clause: "E",
+    problem: :not_in_force,
+  }
+}
+
 test "a removed clause can't be brought back" {
   expect amended([[:remove("G")], [:add(grant("G"))]]) fails PolicyError {
     document: "e2",
@@ -92,7 +104,18 @@ fn History.last_form(self, id: Id) -> (Id, Clause)? {
   }
 }
 
-fn History.was_removed(self, id: Id) -> Bool { @ids().has(id) and @last_form(id) is none }
+// It was removed by name, or is an exception to a clause that was removed.
+fn History.was_removed(self, id: Id, seen: [Id] = []) -> Bool {
+  (_, clause) = @last_form(id) else return @ids().has(id)
+  clause.effect.value is :exception(exception)
+    and not seen.has(id)
+    and @was_removed(exception.to, seen + [id])
+}
+
+fn History.before(self, document: Id) -> History {
+  first = @steps.find_where(step => step.document == document) else panic("no such document")
+  History { steps: @steps[..first] }
+}
 
 fn History.is_valid(self) -> Bool {
   for id in @ids() {
@@ -100,6 +123,7 @@ fn History.is_valid(self) -> Bool {
     for at, step in steps {
       if (step.amendment is :add(_)) != (at == 0) { return false }
       if step.amendment is :remove(_) and at != steps.size - 1 { return false }
+      if @before(step.document).was_removed(id) { return false }
     }
 
     if @last_form(id) is some((_, clause)) and clause.effect.value is :exception(exception) {
@@ -112,9 +136,7 @@ fn History.is_valid(self) -> Bool {
 }
 
 fn History.in_force(self) -> List<(Id, Clause)> {
-  @ids().filter_map(id => @last_form(id)).filter(((_, clause)) => {
-    not (clause.effect.value is :exception(exception) and @was_removed(exception.to))
-  })
+  @ids().filter(id => not @was_removed(id)).filter_map(id => @last_form(id))
 }
 
 fn random_amendment(edit rng: random.Rng, peril: Str) -> Amendment {
