@@ -185,6 +185,26 @@ test "a misspelled field is refused in a claim, a wording or an endorsement" wit
   })
 }
 
+test "a peril that only looks like an excluded one is refused, and not covered" with scenarios {
+  river = claims.lines()[3].replace(`"sewer_backup"`, `"mud"`)
+  lookalike = each("flood\u{a0}", "\u{feff}flood", "flo\u{ad}od", "Éboulement", "e\u{301}boulement")
+  with_examples(() => {
+    write_file("standard", standard.replace(`"flood"`, `"flood", "éboulement"`))
+    result = decide_input(river.replace(`"peril": "flood"`, "\"peril\": \"{lookalike}\""))
+    expect result.exit_code == 1 and result.stdout.is_empty()
+    expect result.stderr.starts_with(`coverage: line 1 of the claims: "causes[0].peril": must be `)
+  })
+}
+
+test "a claim isn't counted again for an unseen space after its id" with scenarios {
+  storm = claims.lines()[0]
+  with_examples(() => {
+    expect decide_input(storm + "\n" + storm.replace("storm", "storm\u{a0}")) == refusal(
+      `line 2 of the claims: "id": must be one line of text, with no space at either end`
+    )
+  })
+}
+
 test "a misspelled kind of property is pointed out" with scenarios {
   with_examples(() => {
     expect decide_input(claims.lines()[2].replace("contents", "content")).stdout
