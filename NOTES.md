@@ -42,8 +42,10 @@ None.
   Replacing an exclusion with another keeps them.
 - A removed clause's id can't be used again. Amending a clause that isn't in force is refused, and
   so is an exception to a clause that's unknown, or in force but not an exclusion.
-- Perils, property and facts are matched by their exact spelling, and can't have the capitals A to Z.
+- Perils, property and facts are matched by their exact spelling, so they can't have capitals,
+  special spaces, invisible characters other than the two joiners, or text that isn't in NFC form.
   A report lists the claims' perils and property that no clause names, so that misspellings show.
+- No name can begin or end with a space or an invisible character.
 - A comparison pairs clauses by id, and calls one reworded if only its prose differs. It leaves out
   a part that keeps its verdict on different grounds.
 - Amounts are in one currency, with at most two decimal places. There are no deductibles or limits,

@@ -149,7 +149,10 @@ fn perils_up_to(links: [Link], ends: [Int]) -> List<Term> {
   claim every peril: Term { result.has(peril) == is_behind(peril, links, ends) }
 
   var perils = Set<Term>()
-  for at in ends {
+  for done, at in ends {
+    invariant every end in ends[..done] { 0 <= end < links.size }
+    invariant every peril: Term { perils.has(peril) == is_behind(peril, links, ends[..done]) }
+
     perils.extend(links[at].earlier_perils)
     perils.add(links[at].peril)
   }
