@@ -68,10 +68,13 @@ pub fn applies(clause: Clause, damage: Damage, link: Link) -> Bool {
   clause.describes(link.peril, link.earlier_perils, damage.property)
 }
 
-// One of the exclusion's exceptions applies to this very cause.
+// One of the exclusion's exceptions applies to this very cause. This doesn't call
+// `is_exception_to`, since a slip there would then change the code and its claims alike.
 pub spec fn is_excepted(exclusion: Id, clauses: [Clause], damage: Damage, link: Link) -> Bool {
   any clause in clauses {
-    clause.is_exception_to(exclusion) and applies(clause, damage, link)
+    clause.effect.value is :exception(exception)
+      and exception.to == exclusion
+      and applies(clause, damage, link)
   }
 }
 
