@@ -173,7 +173,7 @@ test "a fact, a share or a condition that's written twice is refused" with scena
 test "a misspelled field is refused in a claim, a wording or an endorsement" with scenarios {
   with_examples(() => {
     expect decide_input(claims.replace(`"facts"`, `"fact"`))
-      == refusal("line 6 of the claims: line 1: fact isn't allowed here. Did you mean facts?")
+      == refusal("line 6 of the claims: fact isn't allowed here. Did you mean facts?")
 
     write_file("bad", standard.replace(`"when"`, `"if"`))
     expect run_command("policy --wording bad")
