@@ -185,6 +185,17 @@ test "a misspelled field is refused in a claim, a wording or an endorsement" wit
   })
 }
 
+test "a refusal names the line that was damaged, and no other" (place: u16) with scenarios {
+  gale = claims.lines()[4]
+  at = Int(place) % gale.size
+  with_examples(() => {
+    result = decide_input("\n\n{gale[..at]}z{gale[at..]}")
+    if result.exit_code == 0 { return }  // The letter only changed a name.
+    expect result.stderr.starts_with("coverage: line 3 of the claims: ")
+    expect result.stderr.count("line ") == 1
+  })
+}
+
 test "a peril that only looks like an excluded one is refused, and not covered" with scenarios {
   river = claims.lines()[3].replace(`"sewer_backup"`, `"mud"`)
   lookalike = each("flood\u{a0}", "\u{feff}flood", "flo\u{ad}od", "Éboulement", "e\u{301}boulement")
