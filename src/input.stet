@@ -23,7 +23,9 @@ pub fn read_claims(file: cli.FileOrDash, handle: fn(Loss) fails TooLarge) -> Por
     line_number += 1
     if line.trim().is_empty() { return }
     filed = json.decode_strict<Claim>(line) catch e {
-      fail BadInput { message: "line {line_number} of the claims: {e}" }
+      // The JSON reader sees one line at a time, so any line that it names is its first.
+      problem = "{e}".replace("line 1: ", "")
+      fail BadInput { message: "line {line_number} of the claims: {problem}" }
     }
 
     handle(portfolio.admit(filed)) catch e {
