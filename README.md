@@ -18,8 +18,10 @@ The last of those prints the clauses that differ, the old and new totals, and ea
                                 now covered   sewer is covered [contents, backup]
 
 Each command takes `--json`, and `-` reads the claims from standard input. The exit code is 1 for a
-mistake in the input, 2 for a wrong option or an unreadable file, and 3 if output was lost. A
-million claims like the examples take about 6 seconds and 1 to 2 GB.
+mistake in the input, 2 for a wrong option or an unreadable file, 3 if output was lost, and 141 if
+a pipe was closed. A million claims like the examples take about 6 seconds and 1 to 2 GB. The cost
+of one item grows with the square of the different perils in its chain, and of the ensuing
+exceptions that apply to it, which only matters when there are thousands.
 
 ## Wordings and endorsements
 A [wording](examples/standard.json) has a `name` and `clauses`. Each clause has an `id`, optional
@@ -85,7 +87,8 @@ From a module in src/:
       decide(policy, :proximate, Loss.of(json.decode_strict<Claim>(filed)))
     }
 
-A `Review` adds up many claims under one policy, and a `Comparison` under two.
+A `Review` adds up many claims under one policy, and a `Comparison` under two. They count a claim
+as often as it's added, so get each `Loss` from `Portfolio.admit`, which refuses a repeated id.
 
 ## What's proved
 These hold for every call of the library that returns. A *part* is an item, or one of its shares.
@@ -112,6 +115,8 @@ These hold for every call of the library that returns. A *part* is an item, or o
 **Of a `Policy`**
 - No verdict cites a clause that an endorsement removed, as a ground or as outweighed, since no such
   clause is in the policy. No exception outlives its exclusion, and no two clauses share an id.
+- Nothing that a policy lists as removed is in force. Each endorsement only adds to that list, and
+  leaves no exception to a clause that's on it.
 
 **Of a `Review` and a `Comparison`**
 - A review holds the decision on each claim, and each of its totals is the sum of theirs.
@@ -130,8 +135,8 @@ The generated tests draw wordings, endorsements and claims, and most compare wit
   cause that it sets aside.
 - That an excluded cause which sets off all the others never helps a claim, whatever ensues.
 - That the order of causes and shares doesn't matter, and which share gets an odd cent.
-- That assembling a policy keeps every other clause in its latest form, and which clauses a
-  comparison calls different.
+- That assembling a policy lists each clause that it removes, and keeps every other in its latest
+  form, and which clauses a comparison calls different.
 - Which wordings, endorsements and claims are accepted or refused.
 - The command: that it hands the library the right files and rule, its reports and its exit codes.
 
