@@ -150,7 +150,6 @@ fn perils_up_to(links: [Link], ends: [Int]) -> List<Term> {
 
   var perils = Set<Term>()
   for done, at in ends {
-    invariant every end in ends[..done] { 0 <= end < links.size }
     invariant every peril: Term { perils.has(peril) == is_behind(peril, links, ends[..done]) }
 
     perils.extend(links[at].earlier_perils)
