@@ -1,18 +1,10 @@
 # Notes
 
 ## Open questions about the spec
-1. Should a loss be disputed if every answer to an unknown fact gives the same verdict? Today it can
-   be: with one grant for a rented home and another for one that isn't, a claim that doesn't say is
-   disputed, and a comparison lists it as a change. The alternative is to try every combination of
-   answers, which doubles the work for each such fact.
-2. Should a dispute name only the facts that could settle it? Today it names those of every clause
-   that applies, even if competing causes would leave it disputed whatever the answers.
-3. Should `apportioned` let an anti-concurrent exclusion take the whole item? Today it takes only
-   its own cause's share, so of damage that's 3 parts wind and 1 part flood, 75% is covered.
-4. Should an endorsement be refused if it adds an exception to a clause that's already removed?
+1. Should an endorsement be refused if it adds an exception to a clause that's already removed?
    Today the exception is dropped, and only `policy` shows it. So if `water` was reissued as
    `water2`, Plus's exception for sewer backup does nothing.
-5. Should a report tell a cause's exceptions apart from its exclusions? Today they share a bracket.
+2. Should a report tell a cause's exceptions apart from its exclusions? Today they share a bracket.
    A cause whose anti-concurrent exclusion is lifted, while another stands, can read as
    "sewer is excluded [backup]", though `backup` is the exception.
 
@@ -41,16 +33,14 @@
 - A loss is disputed if the rule can't choose between its causes, or if it turns on a fact that the
   claim doesn't record.
 - A covered item lists any exclusions that stand against its causes as outweighed.
-- An anti-concurrent exclusion beats a dominant cause. Under `apportioned`, it takes only the shares
-  that its cause led to.
+- An anti-concurrent exclusion beats a dominant cause.
 - `concurrent` and `anti-concurrent` ignore a dominant cause, and so does a share that it didn't
   lead to.
 - Shares have to name exactly an item's direct causes. An odd cent goes to the share that lost most
   in rounding, and in a tie, to the cause whose id sorts first.
 - A share of 0 is still a part, with a verdict of its own and an amount of 0.
 - A clause's `perils`, `after` or `property` that's null counts as left out, and so is always met.
-- A fact that's null is unknown. Each clause that needs an unknown fact is in doubt by itself, so
-  one exclusion for a vacant home and another for an occupied one still leave a dispute.
+- A fact that's null is unknown.
 - Removing an exclusion removes its exceptions too, even those that a later endorsement adds.
   They go at the end of an endorsement, so it can still amend them, and a later one can't.
   Replacing an exclusion with another keeps them.

@@ -55,14 +55,19 @@ A [file of claims](examples/claims.jsonl) has one on each line. Spread out, a cl
                 "caused_by": ["leak", "rot"], "dominant": "gust", "shares": {"leak": 2, "rot": 1}}]}
 
 `facts`, `dominant` and `shares` are optional. An item that turns on a fact that its claim leaves out
-is disputed, and the report names the fact.
+is disputed, and the report names the fact. That has two limits:
+- A loss may be disputed even though every answer to an unknown fact gives the same verdict, since
+  each clause that needs the fact is in doubt by itself. One grant for a rented home and another
+  for one that isn't still leave a dispute, if the claim doesn't say which it is.
+- A dispute may name a fact that wouldn't settle it, as when competing causes would leave the item
+  disputed whatever the answer.
 
 | `--rule` | How an item's causes are weighed |
 |-|-|
 | `proximate` | Each chain goes by its earliest cause that's covered or excluded, and isn't covered if it has none. If the chains disagree, the item is disputed. If it has a `dominant` cause, the chains start there. |
 | `concurrent` | Any covered cause covers the item. |
 | `anti-concurrent` | Any excluded cause excludes it. Otherwise any covered cause covers it. |
-| `apportioned` | The amount is split by `shares`, which are whole numbers, and each share goes by `proximate`. So does an item with no shares. |
+| `apportioned` | The amount is split by `shares`, which are whole numbers, and each share goes by `proximate`. So does an item with no shares. An anti-concurrent exclusion takes only the shares that its cause led to, since shares are damage that the adjuster could tell apart. |
 
 A cause that would be excluded, but for an ensuing exception that applies to a later cause, is *set
 aside* (`set_aside` in JSON). It's neither covered nor excluded, whatever grants apply to it. Every
