@@ -4,7 +4,7 @@ import server/scenarios { CommandResult, run_command, start_command, write_file 
 import ./coverage/amounts { Money }
 import ./coverage/loss { Claim, Item }
 import ./coverage/names { Id, Term }
-import ./coverage/samples { causes }
+import ./coverage/samples { causes, floor }
 
 const standard: Str = embed "../examples/standard.json"
 const plus: Str = embed "../examples/plus.json"
@@ -537,4 +537,128 @@ test "JSON gives a cause the status set_aside" with scenarios {
     + `{"cause":"fire","status":"covered","clauses":["buildings"]}],`
     + `"outweighed":[],"unknown_facts":[]}]}]}`
   expect_on_home("decide - --wording home --rule proximate --json", input, expected + "\n")
+}
+
+// Sewer backup has an exception to one exclusion, and meets another if the home is vacant.
+const sewer_home = `{"name": "Home", "clauses": [`
+  + `{"id": "buildings", "kind": "grant", "property": ["dwelling"]},`
+  + `{"id": "contents", "kind": "grant", "property": ["contents"], "perils": ["wind"]},`
+  + `{"id": "water", "kind": "exclusion", "perils": ["flood", "sewer"], "anti_concurrent": true},`
+  + `{"id": "backup", "kind": "exception", "to": "water", "perils": ["sewer"]},`
+  + `{"id": "vacancy", "kind": "exclusion", "perils": ["sewer"], "when": {"vacant": true}}]}`
+
+fn with_sewer_home(scene: fn()) {
+  scenarios.run(main, autostart: false, files: [("home", sewer_home)], scene)
+}
+
+// A line for a claim for one item.
+fn claim_line(id: Id, chains: Str, item: Item, vacant: Bool?) -> Text {
+  var filed = Claim { id, causes: causes(chains), items: [item] }
+  if vacant is not none { filed.facts["vacant"] = vacant }
+  json.encode(filed) + "\n"
+}
+
+fn sofa(caused_by: Str) -> Item {
+  Item { ..floor(caused_by, 900), id: "sofa", property: ["contents"] }
+}
+
+test "an exception is never said to exclude a cause" with scenarios {
+  input = claim_line("storm", "wind>sewer", floor("sewer", 900), vacant: true)
+    + claim_line("both", "wind sewer", floor("wind sewer", 900), vacant: true)
+    + claim_line("drain", "wind sewer", floor("sewer", 900), vacant: true)
+    + claim_line("lived", "wind sewer", floor("sewer", 900), vacant: false)
+  expected = """
+    Policy: Home
+    Rule: proximate
+
+    Claim  Item   Amount  Verdict   Why
+    storm  floor  900.00  covered   wind is covered [buildings]; sewer has an exception [backup]; outweighs [vacancy]
+    both   floor  900.00  disputed  wind is covered [buildings]; sewer has an exception [backup]; sewer is excluded [vacancy]
+    drain  floor  900.00  excluded  sewer is excluded [vacancy]
+    lived  floor  900.00  covered   sewer is covered [buildings, backup]
+
+    Total       Amount
+    covered   1,800.00
+    excluded    900.00
+    disputed    900.00
+    claimed   3,600.00
+
+    """
+  with_sewer_home(() => {
+    expect run_command("decide - --rule proximate --wording home", input: input)
+      == CommandResult { stdout: expected }
+  })
+}
+
+test "a cause with no grant has its exception in an entry of its own, once" with scenarios {
+  input = claim_line("storm", "wind>sewer", sofa("sewer"), vacant: false)
+    + claim_line("both", "wind sewer", sofa("wind sewer"), vacant: false)
+    + claim_line("unsaid", "wind sewer", sofa("wind sewer"), vacant: none)
+  expected = """
+    Policy: Home
+    Rule: proximate
+
+    Claim   Item  Amount  Verdict   Why
+    storm   sofa  900.00  covered   wind is covered [contents]; sewer has an exception [backup]; sewer has no grant
+    both    sofa  900.00  disputed  wind is covered [contents]; sewer has an exception [backup]; sewer has no grant
+    unsaid  sofa  900.00  disputed  wind is covered [contents]; sewer has an exception [backup]; sewer has no grant; sewer is excluded [vacancy]; unknown: vacant
+
+    Total       Amount
+    covered     900.00
+    excluded      0.00
+    disputed  1,800.00
+    claimed   2,700.00
+
+    """
+  with_sewer_home(() => {
+    expect run_command("decide - --rule proximate --wording home", input: input)
+      == CommandResult { stdout: expected }
+  })
+}
+
+test "JSON gives an exception a ground with the status has_exception" with scenarios {
+  input = claim_line("both", "wind sewer", floor("wind sewer", 900), vacant: true)
+  expected = `{"rule":"proximate","summary":{"documents":["Home"],`
+    + `"totals":{"claimed":900.00,"covered":0.00,"excluded":0.00,"disputed":900.00},`
+    + `"unnamed":{"perils":[],"property":[]}},"claims":[{"claim_id":"both",`
+    + `"totals":{"claimed":900.00,"covered":0.00,"excluded":0.00,"disputed":900.00},`
+    + `"parts":[{"item":"floor","amount":900.00,"verdict":"disputed","reason":"competing_causes",`
+    + `"grounds":[{"cause":"wind","status":"covered","clauses":["buildings"]},`
+    + `{"cause":"sewer","status":"has_exception","clauses":["backup"]},`
+    + `{"cause":"sewer","status":"excluded","clauses":["vacancy"]}],`
+    + `"outweighed":[],"unknown_facts":[]}]}]}`
+  with_sewer_home(() => {
+    expect run_command("decide - --rule proximate --wording home --json", input: input)
+      == CommandResult { stdout: expected + "\n" }
+  })
+}
+
+test "compare credits the exception that won a claim" with scenarios {
+  input = claim_line("both", "wind sewer", floor("wind sewer", 900), vacant: true)
+  expected = """
+    Old: Home + Dry
+    New: Home
+    Rule: concurrent
+
+    Clause  Difference
+    backup  added
+
+    Claim  Item   Amount  Verdict       Why
+    both   floor  900.00  was excluded  sewer is excluded [water]
+                          now covered   wind is covered [buildings]; sewer has an exception [backup]; outweighs [vacancy]
+
+    Total        Old     New   Change
+    covered     0.00  900.00  +900.00
+    excluded  900.00    0.00  -900.00
+    disputed    0.00    0.00     0.00
+    claimed   900.00  900.00     0.00
+
+    """
+  with_sewer_home(() => {
+    write_file("dry", `{"name": "Dry", "amendments": [{"remove": "backup"}]}`)
+    expect run_command(
+      "compare - --rule concurrent --old-wording home --old-endorsement dry --new-wording home",
+      input: input,
+    ) == CommandResult { stdout: expected }
+  })
 }
