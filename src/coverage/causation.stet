@@ -3,7 +3,7 @@ import ./findings { Finding, Objection, Status, applies, examine, is_insured }
 import ./loss { Damage, Link }
 import ./meaning {
   is_anti_concurrent, is_ensuing_exception_to, is_excluded, is_fatal, is_reached, is_relieved,
-  starts_chains, status_at, verdict_on, has_ensuing_exception,
+  starts_chains, status_at, verdict_on, has_ensuing_exception, objects,
 }
 import ./names { Id, Term }
 import ./wording { Clause }
@@ -54,6 +54,21 @@ pub spec fn Ruling.names_a_covered_cause(self) -> Bool {
   any ground in @grounds { ground.status == :covered }
 }
 
+// A cause is only said to be excluded by exclusions that apply to it and have no exception that
+// does, and by at least one. No clause is blamed for the lack of a grant.
+pub spec fn Ruling.blames_only_exclusions(self, clauses: [Clause], damage: Damage) -> Bool {
+  every ground in @grounds {
+    (if ground.status == :unaddressed { ground.clauses.is_empty() })
+      and if ground.status == :excluded {
+        not ground.clauses.is_empty() and any link in damage.links {
+          link.cause == ground.cause and every id in ground.clauses {
+            any clause in clauses { clause.id == id and objects(clause, clauses, damage, link) }
+          }
+        }
+      }
+  }
+}
+
 // Some grant applies to a cause of the damage.
 pub spec fn has_grant(clauses: [Clause], damage: Damage) -> Bool {
   any clause in clauses {
@@ -100,6 +115,7 @@ pub spec fn must_not_cover(clauses: [Clause], damage: Damage, rule: Rule) -> Boo
 pub fn rule_on(clauses: [Clause], damage: Damage, rule: Rule) -> Ruling {
   claim result.reason.verdict == verdict_on(clauses, damage, rule)
   claim result.cites_only(clauses)
+  claim result.blames_only_exclusions(clauses, damage)
 
   // Whatever exceptions there are, they don't create coverage or cancel a different exclusion.
   claim if result.reason.verdict == :covered { has_grant(clauses, damage) }

@@ -4,7 +4,8 @@ import ./causation { Rule, Ruling, Verdict }
 import ./doubt { credits_only_insured, is_granted, is_surely_excluded, rule_on_facts }
 import ./loss { Damage, Facts, Loss }
 import ./meaning {
-  are_borne_out, are_same_clauses, more_facts_only_settle_disputes, order_is_ignored, verdict_given,
+  are_borne_out, are_same_clauses, at_worst, more_facts_only_settle_disputes, order_is_ignored,
+  verdict_given,
 }
 import ./names { Id }
 import ./policy { Endorsement, Policy }
@@ -55,6 +56,9 @@ pub spec fn keeps_the_rules(
     ruling.names_a_covered_cause() and credits_only_insured(ruling, clauses, facts, damage)
   }
 
+  // A dispute may blame an exclusion that's in doubt, but never one that the facts rule out.
+  blames_fairly = ruling.blames_only_exclusions(at_worst(clauses, facts), damage)
+
   // Nothing is covered or excluded if a fact that the claim leaves out could change that.
   is_beyond_doubt = verdict == :disputed or every fuller: Facts {
     if are_borne_out(facts, fuller) { verdict_given(clauses, fuller, damage, rule) == verdict }
@@ -64,6 +68,7 @@ pub spec fn keeps_the_rules(
     and needs_a_grant
     and exclusions_hold
     and credits_an_insured_cause
+    and blames_fairly
     and is_beyond_doubt
 }
 

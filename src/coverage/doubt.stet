@@ -100,6 +100,7 @@ pub spec fn is_surely_excluded(
 pub fn rule_on_facts(clauses: [Clause], facts: Facts, damage: Damage, rule: Rule) -> Ruling {
   claim result.reason.verdict == verdict_given(clauses, facts, damage, rule)
   claim result.cites_only(clauses)
+  claim result.blames_only_exclusions(at_worst(clauses, facts), damage)
 
   // Whatever exceptions there are, they don't create coverage or cancel a different exclusion.
   claim if result.reason.verdict == :covered { is_granted(clauses, facts, damage) }
@@ -142,6 +143,7 @@ fn rule_for(party: Party, clauses: [Clause], facts: Facts, damage: Damage, rule:
 
   claim result.reason.verdict == verdict_on(counted, damage, rule)
   claim result.cites_only(clauses)
+  claim result.blames_only_exclusions(at_worst(clauses, facts), damage)
   claim if result.reason.verdict == :covered {
     any clause in clauses {
       clause.is_grant() and counts_for(party, clause, facts) and is_relevant(clause, damage)

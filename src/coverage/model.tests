@@ -356,3 +356,29 @@ test "all that a ruling says of a cause or a clause is true" (seed: u64, rule: R
     }
   })
 }
+
+// The clause applies on the recorded facts, or would if the unknown ones were as it needs.
+fn Model.might_apply(self, take clause: Clause, id: Id) -> Bool {
+  clause.when.retain((fact, _) => @filed.facts.get(fact) is some(some(_)))
+  @applies(clause, id)
+}
+
+test "only exclusions are blamed, and no entry is repeated, whatever facts are unknown" (
+  seed: u64,
+  rule: Rule,
+) {
+  in_random_worlds(seed, (clauses, filed, edit rng) => {
+    vague = with_facts_forgotten(edit rng, filed)
+    models = models_of_parts(clauses, vague, rule)
+    for at, Part { ruling, .. } in parts_of(clauses, vague, rule) {
+      expect Set.of(ruling.grounds).size == ruling.grounds.size
+      for Ground { cause, status, clauses: cited } in ruling.grounds {
+        if status == :unaddressed { expect cited.is_empty() }
+        if status != :excluded { continue }
+        exclusions =
+          clauses.filter(clause => clause.is_exclusion() and models[at].might_apply(clause, cause))
+        expect not cited.is_empty() and cited.all(id => exclusions.any(each => each.id == id))
+      }
+    }
+  })
+}
