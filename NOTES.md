@@ -4,9 +4,6 @@
 1. Should an endorsement be refused if it adds an exception to a clause that's already removed?
    Today the exception is dropped, and only `policy` shows it. So if `water` was reissued as
    `water2`, Plus's exception for sewer backup does nothing.
-2. Should a report tell a cause's exceptions apart from its exclusions? Today they share a bracket.
-   A cause whose anti-concurrent exclusion is lifted, while another stands, can read as
-   "sewer is excluded [backup]", though `backup` is the exception.
 
 ## Rules that must always hold
 1. An exception to one exclusion never cancels a different exclusion.
@@ -18,6 +15,7 @@
 7. The order in which clauses or causes are written never changes a verdict or an amount.
 8. An ensuing exception never makes an earlier, excluded cause into the reason that damage is
    covered.
+9. A cause is only ever said to be excluded by exclusions that apply to it.
 
 ## Other rules
 - Damage that no grant reaches counts as excluded, with the reason `no_grant` and no clause.
@@ -28,6 +26,9 @@
 - A report cites the exceptions for a cause that's set aside where it would for one with no grant,
   and names no grant there. So an excluded item never cites them, and under `concurrent`, a covered
   one needn't, unless the exclusion is anti-concurrent.
+- A part never shows the same entry twice. The first one stays.
+- "Has an exception" is followed by "has no grant" if that's so of the cause, even for a covered
+  item. It's followed by "is excluded" only if there's an exclusion to cite.
 - A cause that's rescued by exceptions of its own is weighed like any covered cause, so an excepted
   sewer backup may outweigh the mold that follows. A wording prevents that with `anti_concurrent`.
 - A loss is disputed if the rule can't choose between its causes, or if it turns on a fact that the

@@ -75,6 +75,11 @@ rule passes over it, even if it's dominant, so the cover has to come from anothe
 
     tremor  kitchen   9,000.00  covered   earthquake is set aside [quake-fire]; fire is covered [buildings]
 
+The bracket after "is excluded" holds only exclusions, and "has no grant" has none. The exceptions
+that are cited for such a cause get an entry of their own, just before (`has_exception` in JSON):
+
+    both  floor  900.00  disputed  wind is covered [buildings]; sewer has an exception [backup]; sewer is excluded [vacancy]
+
 [NOTES.md](NOTES.md) has the finer points.
 
 ## The library
@@ -111,6 +116,9 @@ These hold for every call of the library that returns. A *part* is an item, or o
 - A verdict of covered calls at least one cause covered, and each that it calls so is covered in its
   own right, and not set aside. On the recorded facts, it has a grant, and every exclusion that
   might apply to it has an exception that applies to that very cause.
+- A cause that's called excluded has at least one clause cited for that, and each is an exclusion
+  that applies to it, or that only needs unknown facts to. On the recorded facts, none has an
+  exception that applies to that cause. "Has no grant" cites no clause.
 - No fact that a claim leaves out could change a verdict of covered or excluded.
 - The order of a policy's clauses changes no verdict or amount.
 - Covered, excluded and disputed amounts sum exactly to the loss claimed, and each is the sum of the
@@ -135,9 +143,9 @@ The generated tests draw wordings, endorsements and claims, and most compare wit
 - That meaning.stet says what's intended. The code that's proved to follow it also has to match the
   examples, and a model that lists every chain.
 - A verdict's explanation, beyond what's proved above: its reason, what it says of each cause and
-  clause, what it lists as outweighed, and which facts a dispute asks for. Also that the clauses
-  cited are enough to reach a verdict of covered or excluded, if an exclusion still counts for any
-  cause that it sets aside.
+  clause, which exceptions it cites, that no entry is repeated, what it lists as outweighed, and
+  which facts a dispute asks for. Also that the clauses cited are enough to reach a verdict of
+  covered or excluded, if an exclusion still counts for any cause that it sets aside.
 - That an excluded cause which sets off all the others never helps a claim, whatever ensues.
 - That the order of causes and shares doesn't matter, and which share gets an odd cent.
 - That assembling a policy lists each clause that it removes, and keeps every other in its latest

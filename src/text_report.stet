@@ -114,6 +114,7 @@ fn describe_ground(ground: Ground) -> Text {
     :excluded => "is excluded"
     :set_aside => "is set aside"
     :unaddressed => "has no grant"
+    :has_exception => "has an exception"
   }
 
   citation = if ground.clauses.is_empty() { "" } else { " [{ground.clauses.join(", ")}]" }

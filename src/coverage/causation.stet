@@ -3,7 +3,7 @@ import ./findings { Finding, Objection, Status, applies, examine, is_insured }
 import ./loss { Damage, Link }
 import ./meaning {
   is_anti_concurrent, is_ensuing_exception_to, is_excluded, is_fatal, is_reached, is_relieved,
-  starts_chains, status_at, verdict_on, has_ensuing_exception, objects,
+  starts_chains, status_at, verdict_on, has_ensuing_exception, is_kinder, objects,
 }
 import ./names { Id, Term }
 import ./wording { Clause }
@@ -28,7 +28,10 @@ pub table Reason            | verdict: Verdict {
 }
 
 // A cause that a verdict rests on, and the clauses that decided it.
-pub data Ground { cause: Id, status: Status, clauses: List<Id> }
+pub data Ground { cause: Id, status: GroundStatus, clauses: List<Id> }
+
+// A cause's own status, or that it has exceptions, though it's still excluded or has no grant.
+pub type GroundStatus = covered | excluded | set_aside | unaddressed | has_exception
 
 pub data Ruling {
   reason: Reason,
@@ -251,6 +254,17 @@ table follows_chains(rule: Rule) -> Bool {
   :concurrent or :anti_concurrent => false
 }
 
+// What the ground says of a cause is what was found.
+spec fn Ground.fits(self, finding: Finding) -> Bool {
+  match @status {
+    :covered => finding.status() == :covered
+    :excluded => not @clauses.is_empty() and every id in @clauses { finding.is_excluded_by(id) }
+    :set_aside => finding.status() == :set_aside
+    :unaddressed => finding.status() == :unaddressed and @clauses.is_empty()
+    :has_exception => finding.status() is :excluded | :unaddressed
+  }
+}
+
 fn grounds_for(
   reason: Reason,
   links: [Link],
@@ -264,9 +278,7 @@ fn grounds_for(
   }
 
   claim every ground in result {
-    any at, finding in findings {
-      links[at].cause == ground.cause and finding.status() == ground.status
-    }
+    any at, finding in findings { links[at].cause == ground.cause and ground.fits(finding) }
   }
 
   claim every at, finding in findings {
@@ -290,13 +302,8 @@ fn grounds_for(
     for objection in objections { exclusions.add(objection.exclusion) }
     mattered.push(exclusions)
 
-    status = finding.status()
-    clauses = citations(finding, objections, cites_grants: is_deciding and status == :covered)
-    ends_ungranted_chain = is_deciding and status == :unaddressed and links[at].is_direct
-    if not clauses.is_empty()
-        or (ends_ungranted_chain and reason is :no_grant | :competing_causes) {
-      grounds.push(Ground { cause: links[at].cause, status, clauses })
-    }
+    ends_lost_chain = links[at].is_direct and reason is :no_grant | :competing_causes
+    grounds.append(grounds_on(links[at].cause, finding, objections, is_deciding, ends_lost_chain))
   }
 
   grounds
@@ -317,17 +324,50 @@ fn deciding_objections(verdict: Verdict, finding: Finding, cause_matters: Bool) 
   })
 }
 
-fn citations(finding: Finding, objections: [Objection], cites_grants: Bool) -> List<Id> {
+// What's said of one cause. Its exceptions only share an entry with its status if they cleared it.
+fn grounds_on(
+  cause: Id,
+  finding: Finding,
+  objections: [Objection],
+  is_deciding: Bool,
+  ends_lost_chain: Bool,
+) -> List<Ground> {
   proved require every objection in objections { finding.objections.has(objection) }
-  claim every id in result { finding.mentions(id) }
-
-  var ids = List<Id>()
-  if cites_grants { ids.extend(finding.grants) }
-  for objection in objections {
-    if objection.stands() { ids.push(objection.exclusion) } else { ids.extend(objection.lifted_by) }
+  claim every ground in result {
+    ground.cause == cause
+      and ground.fits(finding)
+      and every id in ground.clauses { finding.mentions(id) }
   }
 
-  ids
+  claim if is_deciding and finding.status() == :covered {
+    any ground in result { ground.status == :covered }
+  }
+
+  var exclusions = List<Id>(), exceptions = List<Id>()
+  for objection in objections {
+    invariant every id in exclusions { finding.is_excluded_by(id) }
+    invariant every id in exceptions { finding.mentions(id) }
+
+    if objection.stands() { exclusions.push(objection.exclusion) }
+    exceptions.extend(objection.lifted_by)
+  }
+
+  match finding.status() {
+    :covered =>
+      citing(cause, :covered, if is_deciding { finding.grants + exceptions } else { exceptions })
+    :set_aside => citing(cause, :set_aside, exceptions)
+    :excluded => citing(cause, :has_exception, exceptions) + citing(cause, :excluded, exclusions)
+    :unaddressed => {
+      if exceptions.is_empty() and not (is_deciding and ends_lost_chain) { return [] }
+      citing(cause, :has_exception, exceptions)
+        + [Ground { cause, status: :unaddressed, clauses: [] }]
+    }
+  }
+}
+
+// One ground, or none if it would have no clause to cite.
+fn citing(cause: Id, status: GroundStatus, take clauses: List<Id>) -> List<Ground> {
+  if clauses.is_empty() { [] } else { [Ground { cause, status, clauses }] }
 }
 
 fn standing_exclusions(findings: [Finding]) -> List<Id> {

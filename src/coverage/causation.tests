@@ -47,7 +47,22 @@ test "an anti-concurrent exclusion overrides every rule, unless it's lifted" {
   clauses = [grant("G", "wind"), exclusion("X", "flood", anti_concurrent: true)]
   expect ruled(clauses, "wind>flood", "flood", rule) == "anti_concurrent_exclusion: flood X"
   expect ruled(clauses + [exception("E", "X")], "wind>flood", "flood", rule)
-    == "covered_cause: wind G, flood E"
+    == "covered_cause: wind G, flood E, flood"
+}
+
+test "a cause's exceptions come just before its exclusions, each in their own order" {
+  clauses = [
+    grant("G", "wind"),
+    exception("F", "B"),
+    exclusion("Y", "flood"),
+    exclusion("A", "flood", anti_concurrent: true),
+    exclusion("X", "flood"),
+    exclusion("B", "flood", anti_concurrent: true),
+    exception("E", "A"),
+  ]
+  ruling = rule_on(clauses, damage_of("flood wind", floor("flood wind")), :proximate)
+  expect summary(ruling) == "competing_causes: flood E F, flood Y X, wind G"
+  expect ruling.grounds.map(ground => ground.status) == [:has_exception, :excluded, :covered]
 }
 
 test "a fire that follows an earthquake still needs a grant" {
@@ -84,6 +99,6 @@ test "the clauses that decide whether an ensuing exception counts are cited" {
   expect ruled(cleared, "quake>fire", "fire", rule) == "no_grant: fire"
 
   // Under the concurrent rule, the smoke would win even if an ordinary exclusion stood.
-  exceptions = if anti_concurrent or rule != :concurrent { "quake E, fire F, " } else { "" }
+  exceptions = if anti_concurrent or rule != :concurrent { "quake E, fire F, fire, " } else { "" }
   expect ruled(cleared, "quake>fire>smoke", "smoke", rule) == "covered_cause: {exceptions}smoke G"
 }

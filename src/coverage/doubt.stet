@@ -3,7 +3,7 @@
 // A clause that needs such a fact is in doubt. The damage is ruled on twice, giving the benefit of
 // every doubt first to the household and then to the insurer. Whatever the facts are, the true
 // verdict lies between those two.
-import ./causation { Rule, Ruling, bars, might_lift, must_not_cover, rule_on }
+import ./causation { Rule, Ruling, bars, blame_carries_over, might_lift, must_not_cover, rule_on }
 import ./findings { applies }
 import ./loss { Damage, Facts, Link }
 import ./meaning {
@@ -178,7 +178,9 @@ fn rule_for(party: Party, clauses: [Clause], facts: Facts, damage: Damage, rule:
     kinder_never_hurts(counted, reading, damage, rule)
   }
 
-  rule_on(reading, damage, rule)
+  ruling = rule_on(reading, damage, rule)
+  proof blame_carries_over(ruling, reading, at_worst(clauses, facts), damage)
+  ruling
 }
 
 fn counts_for(party: Party, clause: Clause, facts: Facts) -> Bool {

@@ -95,6 +95,10 @@ pub spec fn Finding.mentions(self, clause: Id) -> Bool {
   }
 }
 
+pub spec fn Finding.is_excluded_by(self, clause: Id) -> Bool {
+  any objection in @objections { objection.exclusion == clause and objection.stands() }
+}
+
 // Each grant that's listed is one of the clauses, and applies.
 pub spec fn Finding.has_only_real_grants(
   self,
@@ -130,8 +134,25 @@ pub spec fn Objection.comes_from(self, clauses: [Clause]) -> Bool {
   }
 }
 
+// Each exclusion that stands is one of the clauses, applies, and has no exception that does.
+pub spec fn Finding.has_only_real_exclusions(
+  self,
+  clauses: [Clause],
+  damage: Damage,
+  link: Link,
+) -> Bool {
+  every objection in @objections {
+    if objection.stands() {
+      any clause in clauses {
+        clause.id == objection.exclusion and objects(clause, clauses, damage, link)
+      }
+    }
+  }
+}
+
 pub spec fn Finding.is_sound(self, clauses: [Clause], damage: Damage, link: Link) -> Bool {
   @has_only_real_grants(clauses, damage, link)
+    and @has_only_real_exclusions(clauses, damage, link)
     and @has_every_exclusion(clauses, damage, link)
     and every objection in @objections {
       objection.comes_from(clauses)

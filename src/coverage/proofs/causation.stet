@@ -72,3 +72,9 @@ proof fn chains_end_where_they_start(clauses: [Clause], damage: Damage, count: I
 
   if count > 0 { chains_end_where_they_start(clauses, damage, count - 1) }
 }
+
+// An exclusion that's rightly blamed under one wording is rightly blamed under a harsher one.
+pub proof fn blame_carries_over(ruling: Ruling, kind: [Clause], harsh: [Clause], damage: Damage) {
+  require ruling.blames_only_exclusions(kind, damage), is_kinder(kind, harsh, damage)
+  claim ruling.blames_only_exclusions(harsh, damage)
+}
