@@ -662,3 +662,92 @@ test "compare credits the exception that won a claim" with scenarios {
     ) == CommandResult { stdout: expected }
   })
 }
+
+const base = `{"name": "Base", "clauses": [`
+  + `{"id": "buildings", "kind": "grant", "property": ["dwelling"]},`
+  + `{"id": "water", "kind": "exclusion", "perils": ["flood", "sewer"], "anti_concurrent": true}]}`
+
+const reissue_water = `{"remove": "water"}, {"add": `
+  + `{"id": "water2", "kind": "exclusion", "perils": ["flood", "sewer"], "anti_concurrent": true}}`
+
+const add_backup =
+  `{"add": {"id": "backup", "kind": "exception", "to": "water", "perils": ["sewer"]}}`
+
+fn replace_backup(to: Str) -> Text {
+  `{"replace": {"id": "backup", "kind": "exception", "to": "` + to + `", "perils": ["sewer"]}}`
+}
+
+// Writes it to a file that has its name.
+fn write_endorsement(name: Str, amendments: [Str]) {
+  write_file(name, `{"name": "` + name + `", "amendments": [` + amendments.join(", ") + "]\}")
+}
+
+test "every command refuses an exception to a clause that was removed earlier" with scenarios {
+  command = each(
+    "policy --wording base --endorsement Reissue --endorsement Plus",
+    "decide - --rule proximate --wording base --endorsement Reissue --endorsement Plus",
+    "compare - --rule proximate --old-wording base --new-wording base "
+      + "--old-endorsement Reissue --old-endorsement Plus",
+    "compare - --rule proximate --old-wording base --new-wording base "
+      + "--new-endorsement Reissue --new-endorsement Plus",
+  )
+  input = claim_line("lived", "wind sewer", floor("sewer", 900), vacant: false)
+  with_sewer_home(() => {
+    write_file("base", base)
+    write_endorsement("Reissue", [reissue_water])
+    write_endorsement("Plus", [add_backup])
+    expect run_command(command, input: input)
+      == refusal("Plus: clause backup is an exception to water, which has already been removed")
+  })
+}
+
+test "an endorsement can't write an exception to a clause that it has removed" with scenarios {
+  with_sewer_home(() => {
+    write_endorsement("Reissue", [reissue_water, replace_backup("water")])
+    expect run_command("policy --wording home --endorsement Reissue")
+      == refusal("Reissue: clause backup is an exception to water, which has already been removed")
+  })
+}
+
+test "an endorsement that reissues an exclusion can turn its exceptions to it" with scenarios {
+  expected = """
+    Policy: Home + Reissue
+
+    Clause     From     Meaning
+    buildings  Home     covers any peril, to dwelling
+    contents   Home     covers wind, to contents
+    backup     Reissue  lifts water2 for sewer
+    vacancy    Home     excludes sewer, when vacant
+    water2     Reissue  excludes (anti-concurrent) flood or sewer
+
+    Removed  By
+    water    Reissue
+
+    """
+  with_sewer_home(() => {
+    write_endorsement("Reissue", [reissue_water, replace_backup("water2")])
+    expect run_command("policy --wording home --endorsement Reissue")
+      == CommandResult { stdout: expected }
+  })
+}
+
+test "removing an exclusion takes along an exception that was added earlier" with scenarios {
+  expected = """
+    Policy: Base + Plus + Wet
+
+    Clause     From  Meaning
+    buildings  Base  covers any peril, to dwelling
+
+    Removed  By
+    water    Wet
+    backup   Wet
+
+    """
+  with_sewer_home(() => {
+    write_file("base", base)
+    write_endorsement("Plus", [add_backup])
+    write_endorsement("Wet", [`{"remove": "water"}`])
+    expect run_command("policy --wording base --endorsement Plus --endorsement Wet")
+      == CommandResult { stdout: expected }
+  })
+}
