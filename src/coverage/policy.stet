@@ -41,6 +41,18 @@ pub PolicyError is Shown {
 
 pub spec fn Endorsement.removes(self, id: Id) -> Bool { @amendments.has(:remove(id)) }
 
+// The amendment at this position writes an exception to that clause.
+pub spec fn Endorsement.writes_exception(self, at: Int, to: Id) -> Bool {
+  @amendments.get(at) is some(:add(clause) | :replace(clause))
+    and clause.effect.value is :exception(exception)
+    and exception.to == to
+}
+
+// One of the amendments before this position removes the clause.
+pub spec fn Endorsement.removes_before(self, at: Int, id: Id) -> Bool {
+  any earlier, amendment in @amendments { earlier < at and amendment == :remove(id) }
+}
+
 // The clause is an exception, and none of the clauses is its exclusion.
 pub spec fn is_orphan(clause: Clause, clauses: [Clause]) -> Bool {
   clause.effect.value is :exception(exception)
@@ -59,6 +71,18 @@ pub fn Policy.assemble(wording: Wording, endorsements: [Endorsement]) -> Policy 
   // An exception doesn't outlive its exclusion.
   claim if succeeds {
     every clause in result.clauses { not is_orphan(clause, result.clauses) }
+  }
+
+  // No exception was written to a clause that an earlier amendment removed, in any endorsement.
+  claim if succeeds {
+    every at, endorsement in endorsements {
+      every step: Int, id: Id {
+        if endorsement.writes_exception(step, id) {
+          not endorsement.removes_before(step, id)
+            and every earlier in endorsements[..at] { not earlier.removes(id) }
+        }
+      }
+    }
   }
 
   var policy = Policy { documents: [wording.name] }
@@ -97,6 +121,15 @@ fn Policy.endorse(edit self, endorsement: Endorsement) {
   claim if succeeds {
     every id: Id {
       if (old self).has_retired(id) or endorsement.removes(id) { @has_retired(id) }
+    }
+  }
+
+  // It writes no exception to a clause that's gone, by name or along with an exclusion.
+  claim if succeeds {
+    every at: Int, id: Id {
+      if endorsement.writes_exception(at, id) {
+        not (old self).has_retired(id) and not endorsement.removes_before(at, id)
+      }
     }
   }
 

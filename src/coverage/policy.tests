@@ -139,12 +139,13 @@ fn History.in_force(self) -> List<(Id, Clause)> {
   @ids().filter(id => not @was_removed(id)).filter_map(id => @last_form(id))
 }
 
+const clause_ids: List<Id> = ["G", "X", "E", "A", "B", "C"]
+
 fn random_amendment(edit rng: random.Rng, peril: Str) -> Amendment {
-  ids: List<Id> = ["G", "X", "E", "A", "B", "C"]
-  id = ids[rng.below(ids.size)]
+  id = clause_ids[rng.below(clause_ids.size)]
   clause = match rng.below(4) {
     0 => grant(id, peril)
-    1 => exception(id, ids[rng.below(ids.size)], peril)
+    1 => exception(id, clause_ids[rng.below(clause_ids.size)], peril)
     else => exclusion(id, peril)
   }
 
@@ -170,6 +171,20 @@ test "what a policy lists as removed stays so, whatever endorsements follow" (se
       for removal in earlier.removals {
         expect not policy.clauses.any(clause => clause.id == removal.clause)
         expect policy.removals.has(removal)
+      }
+    }
+  }
+}
+
+test "an exception that's written last is in force or refused, and never dropped" (seed: u64) {
+  var rng = random.new(seed)
+  for _ in 0..50 {
+    earlier = random_endorsements(edit rng)
+    amendments = List.filled_by(rng.below(4), _ => random_amendment(edit rng, "peril"))
+    for to in clause_ids {
+      for last in [Amendment.add(exception("N", to)), :replace(exception("E", to))] {
+        policy = amended(earlier + [amendments + [last]]) catch _ { continue }
+        expect policy.clauses.any(clause => last == :add(clause) or last == :replace(clause))
       }
     }
   }
