@@ -1,9 +1,7 @@
 # Notes
 
 ## Open questions about the spec
-1. Should an endorsement be refused if it adds an exception to a clause that's already removed?
-   Today the exception is dropped, and only `policy` shows it. So if `water` was reissued as
-   `water2`, Plus's exception for sewer backup does nothing.
+None.
 
 ## Rules that must always hold
 1. An exception to one exclusion never cancels a different exclusion.
@@ -16,6 +14,8 @@
 8. An ensuing exception never makes an earlier, excluded cause into the reason that damage is
    covered.
 9. A cause is only ever said to be excluded by exclusions that apply to it.
+10. No policy is assembled from an endorsement that writes an exception to a clause that's already
+    gone.
 
 ## Other rules
 - Damage that no grant reaches counts as excluded, with the reason `no_grant` and no clause.
@@ -42,9 +42,10 @@
 - A share of 0 is still a part, with a verdict of its own and an amount of 0.
 - A clause's `perils`, `after` or `property` that's null counts as left out, and so is always met.
 - A fact that's null is unknown.
-- Removing an exclusion removes its exceptions too, even those that a later endorsement adds.
-  They go at the end of an endorsement, so it can still amend them, and a later one can't.
-  Replacing an exclusion with another keeps them.
+- The endorsement that removes an exclusion can still amend its exceptions, and a later one can't.
+  Until it does, they count as gone, so it can't write an exception to one of them.
+- An exception to a clause that's gone is refused even if a later amendment would mend it. That's
+  the mistake that's reported, even if the exception's own id is taken or isn't in force.
 - A removed clause's id can't be used again. Amending a clause that isn't in force is refused, and
   so is an exception to a clause that's unknown, or in force but not an exclusion.
 - Perils, property and facts are matched by their exact spelling, so they can't have capitals,

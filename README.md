@@ -45,6 +45,12 @@ A clause applies if it meets all the conditions that it has:
 An [endorsement](examples/plus.json) has a `name` and `amendments`, which `add`, `replace` or
 `remove` clauses. Endorsements and their amendments apply in order.
 
+Removing an exclusion takes along the exceptions that it has at that point, unless the same
+endorsement turns them to another exclusion. Replacing an exclusion keeps them. An amendment that
+writes an exception to a clause that's already been removed is refused:
+
+    coverage: Plus: clause backup is an exception to water, which has already been removed
+
 ## Claims
 A [file of claims](examples/claims.jsonl) has one on each line. Spread out, a claim looks like this:
 
@@ -130,6 +136,8 @@ These hold for every call of the library that returns. A *part* is an item, or o
   clause is in the policy. No exception outlives its exclusion, and no two clauses share an id.
 - Nothing that a policy lists as removed is in force. Each endorsement only adds to that list, and
   leaves no exception to a clause that's on it.
+- No policy is assembled if an amendment writes an exception to a clause that an earlier amendment
+  removed by name, or that went with its exclusion in an earlier endorsement.
 
 **Of a `Review` and a `Comparison`**
 - A review holds the decision on each claim, and each of its totals is the sum of theirs.
@@ -150,7 +158,8 @@ The generated tests draw wordings, endorsements and claims, and most compare wit
 - That the order of causes and shares doesn't matter, and which share gets an odd cent.
 - That assembling a policy lists each clause that it removes, and keeps every other in its latest
   form, and which clauses a comparison calls different.
-- Which wordings, endorsements and claims are accepted or refused.
+- Which wordings, endorsements and claims are accepted or refused, beyond what's proved above. That
+  includes refusing an exception to one that's going with its exclusion in the same endorsement.
 - The command: that it hands the library the right files and rule, its reports and its exit codes.
 
 ## What's checked at run time

@@ -29,14 +29,19 @@ pub type Policy {
 
 pub data PolicyError { document: Id, clause: Id, problem: Problem }
 
-pub table Problem | message: Str {
-  id_taken        | "has an id that's already been used"
-  not_in_force    | "can't be amended, since it isn't in force"
-  no_exclusion    | "is an exception to something that isn't an exclusion"
-}
+pub type Problem = id_taken | not_in_force | no_exclusion | exception_to_removed(Id)
 
 pub PolicyError is Shown {
-  fn text(self) -> Text { "{@document}: clause {@clause} {@problem.message}" }
+  fn text(self) -> Text {
+    problem: Text = match @problem {
+      :id_taken => "has an id that's already been used"
+      :not_in_force => "can't be amended, since it isn't in force"
+      :no_exclusion => "is an exception to something that isn't an exclusion"
+      :exception_to_removed(id) => "is an exception to {id}, which has already been removed"
+    }
+
+    "{@document}: clause {@clause} {problem}"
+  }
 }
 
 pub spec fn Endorsement.removes(self, id: Id) -> Bool { @amendments.has(:remove(id)) }
@@ -140,8 +145,35 @@ fn Policy.endorse(edit self, endorsement: Endorsement) {
   claim (old @removals).is_prefix_of(@removals)
 
   @documents.push(endorsement.name)
-  for amendment in endorsement.amendments { @amend(amendment, endorsement.name) }
+  for amendment in endorsement.amendments {
+    @check_target(amendment, endorsement.name)
+    @amend(amendment, endorsement.name)
+  }
+
   @remove_lapsed_exceptions()
+}
+
+// An exception to a clause that's gone would lapse at once, and its author would never know.
+fn Policy.check_target(self, amendment: Amendment, document: Id) {
+  if amendment is :add(clause) | :replace(clause)
+      and clause.effect.value is :exception(exception)
+      and @is_gone(exception.to) {
+    fail PolicyError { document, clause: clause.id, problem: :exception_to_removed(exception.to) }
+  }
+}
+
+// The clause was removed, or is an exception that's due to lapse with one that was.
+fn Policy.is_gone(self, id: Id) -> Bool {
+  claim if @has_retired(id) { result }
+
+  var next = id, seen = Set<Id>()
+  while seen.add(next) {
+    at = @position(next) else return @sources.has(next)
+    :exception(exception) = @clauses[at].effect.value else return false
+    next = exception.to
+  }
+
+  false
 }
 
 fn Policy.amend(edit self, amendment: Amendment, document: Id) {

@@ -28,11 +28,38 @@ test "endorsements apply in order, and each clause knows which one wrote it" {
   expect policy.clauses.map(clause => policy.source(clause.id)) == ["form", "e2", "form", "e1"]
 }
 
-test "an exception lapses with its exclusion, even if it's added later" {
-  policy = amended([[:remove("X")], [:add(exception("F", "X"))]])
+test "an exception lapses with its exclusion, whichever document wrote it" {
+  policy = amended([[:add(exception("F", "X"))], [:add(exception("H", "X")), :remove("X")]])
   expect policy.ids() == "G"
   expect policy.removals.map(removal => "{removal.clause} {removal.endorsement}")
-    == ["X e1", "E e1", "F e1"]
+    == ["X e2", "E e2", "F e2", "H e2"]
+}
+
+// E goes with X. The refusal comes first even where the amendment's own id is at fault too.
+test "an exception to a clause that's gone is refused, whenever it went" {
+  to: Id = each("X", "E")
+  id: Id = each("F", "G", "E")
+  late: Amendment = each(:add(exception(id, to)), :replace(exception(id, to)))
+  problem = Problem.exception_to_removed(to)
+  expect amended([[:remove("X"), late]]) fails PolicyError { document: "e1", clause: id, problem }
+  expect amended([[:remove("X")], [late]]) fails PolicyError { document: "e2", clause: id, problem }
+}
+
+test "such an exception is refused even if the next amendment would mend it" {
+  mend: Amendment = each(:remove("F"), :replace(grant("F")))
+  expect amended([[:remove("X"), :add(exception("F", "X")), mend]]) fails PolicyError {
+    problem: :exception_to_removed("X"),
+    ..,
+  }
+}
+
+test "exceptions that lead round to each other are refused" {
+  circle: List<Amendment> = [:add(exception("A", "B")), :add(exception("B", "A"))]
+  expect amended([circle, [:add(exception("C", "A"))]]) fails PolicyError {
+    clause: "A",
+    problem: :no_exclusion,
+    ..,
+  }
 }
 
 test "an exception may be added before its exclusion, or removed after it" {
@@ -118,6 +145,14 @@ fn History.before(self, document: Id) -> History {
 }
 
 fn History.is_valid(self) -> Bool {
+  for at, step in @steps {
+    if step.amendment is :add(clause) | :replace(clause)
+        and clause.effect.value is :exception(exception)
+        and History { steps: @steps[..at] }.was_removed(exception.to) {
+      return false
+    }
+  }
+
   for id in @ids() {
     steps = @steps.filter(step => step.id() == id)
     for at, step in steps {

@@ -30,14 +30,19 @@ pub fn endorsed_policy_of(edit rng: random.Rng, clauses: [Clause]) -> Policy {
     }
   }
 
-  for id in some_of(edit rng, ids("R0 R1 R2")) {
-    first_clauses.push(random_draft(edit rng, id))
-    revisions.push(:remove(id))
-    if rng.below(2) == 0 { additions.push(:add(exception("{id}E", id))) }
-  }
-
   var amendments = additions + revisions
   rng.shuffle(edit amendments)
+  for id in some_of(edit rng, ids("R0 R1 R2")) {
+    first_clauses.push(random_draft(edit rng, id))
+    at = rng.below(amendments.size + 1)
+    amendments.insert(at, :remove(id))
+
+    // An exception that came after the removal would be refused.
+    if rng.below(2) == 0 {
+      amendments.insert(rng.below(at + 1), :add(exception("{id}E", id)))
+    }
+  }
+
   split = rng.below(amendments.size + 1)
   Policy.assemble(Wording { name: "form", clauses: first_clauses }, [
     Endorsement { name: "e1", amendments: amendments[..split] },
