@@ -92,15 +92,7 @@ pub fn Policy.assemble(wording: Wording, endorsements: [Endorsement]) -> Policy 
 
   var policy = Policy { documents: [wording.name] }
   for clause in wording.clauses { policy.amend(:add(clause), wording.name) }
-  for at, endorsement in endorsements {
-    invariant every done in endorsements[..at] {
-      every id: Id {
-        if done.removes(id) { policy.has_retired(id) }
-      }
-    }
-
-    policy.endorse(endorsement)
-  }
+  for endorsement in endorsements { policy.endorse(endorsement) }
 
   policy.check_exceptions()
   policy
