@@ -158,14 +158,12 @@ fn Policy.check_target(self, amendment: Amendment, document: Id) {
 fn Policy.is_gone(self, id: Id) -> Bool {
   claim if @has_retired(id) { result }
 
-  var next = id, seen = Set<Id>()
-  while seen.add(next) {
-    at = @position(next) else return @sources.has(next)
-    :exception(exception) = @clauses[at].effect.value else return false
-    next = exception.to
-  }
+  at = @position(id) else return @sources.has(id)
+  if @clauses[at].effect.value is not :exception(_) { return false }
 
-  false
+  var settled = copy self
+  settled.remove_lapsed_exceptions()
+  settled.position(id) is none
 }
 
 fn Policy.amend(edit self, amendment: Amendment, document: Id) {
