@@ -9,13 +9,18 @@ None.
 3. A clause removed by an endorsement never decides a claim.
 4. Covered, excluded and disputed amounts sum exactly to the loss claimed.
 5. Nothing is called covered or excluded if a fact that the claim leaves out could change that.
-6. A comparison lists every loss whose verdict the new wording changes, and no other.
-7. The order in which clauses or causes are written never changes a verdict or an amount.
+6. `compare` lists every loss whose verdict the new wording changes, and no other.
+7. The order in which clauses, causes or items are written never changes a verdict or an amount.
 8. An ensuing exception never makes an earlier, excluded cause into the reason that damage is
    covered.
 9. A cause is only ever said to be excluded by exclusions that apply to it.
 10. No policy is assembled from an endorsement that writes an exception to a clause that's already
     gone.
+11. Only covered parts are paid for, and the parts under a limit are never paid more than that
+    limit.
+12. Paid, deductible and over limit sum exactly to the covered amount, and none is negative.
+13. A deductible or a limit never changes a verdict or its explanation.
+14. `price` lists every claim whose paid or at-stake amount the new wording changes, and no other.
 
 ## Other rules
 - Damage that no grant reaches counts as excluded, with the reason `no_grant` and no clause.
@@ -48,15 +53,21 @@ None.
   the mistake that's reported, even if the exception's own id is taken or isn't in force.
 - A removed clause's id can't be used again. Amending a clause that isn't in force is refused, and
   so is an exception to a clause that's unknown, or in force but not an exclusion.
+- An exception to a deductible or a limit is refused as one to a grant is, once the last endorsement
+  has been applied. So it isn't refused if it's been mended by then, or has gone with its target.
 - Perils, property and facts are matched by their exact spelling, so they can't have capitals,
   special spaces, invisible characters other than the two joiners, or text that isn't in NFC form.
   A report lists the claims' perils and property that no clause names, so that misspellings show.
+  A deductible or a limit names them as any other clause does.
 - No name can begin or end with a space or an invisible character.
 - A comparison pairs clauses by id, and calls one reworded if only its prose differs. It leaves out
   a part that keeps its verdict on different grounds.
-- Amounts are in one currency, with at most two decimal places. There are no deductibles or limits,
-  so a covered amount isn't what would be paid.
+- Amounts are in one currency, with at most two decimal places. A deductible or a limit may be 0.
+- Ids and facts sort by their code points, so `Z` comes before `a`, and `item10` before `item2`.
+- A payment names the unknown facts of every deductible and limit that's in doubt for a covered
+  part, even if that part is worth 0, or the clause takes nothing.
+- A per-item limit is named in a payment if it's exceeded and has no room left for any one item.
 - If `--rule` or a wording is given twice, the last one counts.
 - One bad claim stops the run, and no report is printed. That includes an unknown field, a repeated
   id, fact or share, causes that lead back to themselves, and a total above
-  92,233,720,368,547,758.07.
+  92,233,720,368,547,758.07. That's the total claimed, even for `pay` and `price`.
