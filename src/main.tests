@@ -751,3 +751,106 @@ test "removing an exclusion takes along an exception that was added earlier" wit
       == CommandResult { stdout: expected }
   })
 }
+
+const capped_home: Str = embed "../examples/home.json"
+const capped_plus: Str = embed "../examples/home-plus.json"
+const capped_claims: Str = embed "../examples/home-claims.jsonl"
+
+const lock = `{"name": "Lock", "amendments": [{"add": {"id": "no-alarm", "kind": "limit", `
+  + `"amount": 0, "perils": ["theft"], "when": {"alarmed": false}}}]}`
+
+fn with_capped_home(scene: fn()) {
+  scenarios.run(
+    main,
+    autostart: false,
+    files: [("home", capped_home), ("plus", capped_plus), ("lock", lock)],
+    scene,
+  )
+}
+
+// The lines of examples/home-claims.jsonl that have these ids, in this order.
+fn claims_called(ids: Str) -> Text {
+  lines = capped_claims.lines()
+  ids.words()
+    .map(
+      id => lines.first_where(line => line.starts_with(`{"id": "` + id + `"`))
+        else panic("no such claim")
+    )
+    .join("\n")
+}
+
+fn expect_on_capped_home(arguments: Str, claim_ids: Str, expected: Str) {
+  with_capped_home(() => {
+    expect run_command(arguments, input: claims_called(claim_ids))
+      == CommandResult { stdout: expected }
+  })
+}
+
+test "policy shows deductibles and limits, as endorsed" with scenarios {
+  expected = """
+    Policy: Home + Plus
+
+    Clause      From  Meaning
+    all         Home  covers any peril
+    water       Home  excludes (anti-concurrent) flood or sewer
+    wear        Home  excludes rot
+    excess      Home  deducts 500.00 for any peril
+    vacancy     Home  deducts 1,000.00 for theft, when vacant
+    house       Home  pays at most 20,000.00 for any peril, to dwelling
+    goods       Home  pays at most 10,000.00 for any peril, to contents
+    jewels      Plus  pays at most 3,000.00 for theft, to jewelry
+    article     Home  pays at most 2,500.00 per item for any peril, to art
+    backup      Plus  lifts water for sewer
+    backup-cap  Plus  pays at most 5,000.00 for sewer
+
+    Removed  By
+    storm    Plus
+
+    """
+  expect_on_capped_home("policy --wording home --endorsement plus", "", expected)
+}
+
+test "policy gives the amounts of deductibles and limits in JSON" with scenarios {
+  with_capped_home(() => {
+    report = json_from("policy --wording home")
+    expect report.at("clauses").item(3).json()
+      == `{"kind":"deductible","id":"excess","when":{},"amount":500.00}`
+    expect report.at("clauses").item(9).at("per_item").bool()
+  })
+}
+
+test "decide pays no heed to a deductible or a limit, even one that's in doubt" with scenarios {
+  expected = """
+    Policy: Home + Lock
+    Rule: proximate
+
+    Claim  Item    Amount  Verdict  Why
+    ring   ring  9,000.00  covered  theft is covered [all]
+    away   tv    3,000.00  covered  theft is covered [all]
+
+    Total        Amount
+    covered   12,000.00
+    excluded       0.00
+    disputed       0.00
+    claimed   12,000.00
+
+    """
+  expect_on_capped_home(
+    "decide - --rule proximate --wording home --endorsement lock",
+    "ring away",
+    expected,
+  )
+}
+
+test "an exception to a deductible or a limit is refused" with scenarios {
+  to = each("jewels", "excess")
+  with_capped_home(() => {
+    write_endorsement("Safe", [
+      `{"add": {"id": "in-safe", "kind": "exception", "to": "`
+        + to
+        + `", "when": {"in_safe": true}}}`,
+    ])
+    expect run_command("policy --wording home --endorsement Safe")
+      == refusal("Safe: clause in-safe is an exception to something that isn't an exclusion")
+  })
+}

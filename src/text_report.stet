@@ -147,6 +147,9 @@ fn meaning(clause: Clause) -> Text {
     }
     :exception(exception) =>
       "lifts {exception.to}{if exception.ensuing { " (ensuing)" } else { "" }} for"
+    :deductible(deductible) => "deducts {money(deductible.amount)} for"
+    :limit(limit) =>
+      "pays at most {money(limit.amount)}{if limit.per_item { " per item" } else { "" }} for"
   }
 
   text.add(if clause.perils is some(perils) { " {perils.join(" or ")}" } else { " any peril" })

@@ -1,6 +1,6 @@
 import random
 import ./loss { Item }
-import ./samples { exclusion, floor, grant, loss_of, summary, terms }
+import ./samples { deductible, exclusion, floor, grant, limit, loss_of, summary, terms }
 import ./worlds { endorsed_policy_of, policy_of, random_clauses, random_losses }
 
 test "only the parts whose verdicts change are listed" {
@@ -67,6 +67,12 @@ test "the facts that a clause needs change it, but their order doesn't" {
     ..before,
     when: Map.of_pairs([("heated", false), ("vacant", true)]),
   }).is_empty()
+}
+
+test "a limit is changed by its amount, its kind, or being per item" {
+  after = each(limit("L", 5.01), deductible("L", 5), limit("L", 5, per_item: true))
+  expect revisions(limit("L", 5), after) == [:changed]
+  expect revisions(after, after).is_empty()
 }
 
 test "the changes account for every cent by which the totals differ" (seed: u64, rule: Rule) {

@@ -191,8 +191,9 @@ fn counts_for(party: Party, clause: Clause, facts: Facts) -> Bool {
   }
 }
 
+// A deductible or a limit never is, so a doubt about one can't reach a verdict or its explanation.
 fn is_relevant(clause: Clause, damage: Damage) -> Bool {
-  damage.links.any(link => applies(clause, damage, link))
+  clause.decides_cover() and damage.links.any(link => applies(clause, damage, link))
 }
 
 fn is_in_doubt(clause: Clause, facts: Facts, damage: Damage) -> Bool {

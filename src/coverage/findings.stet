@@ -301,6 +301,7 @@ fn examine_cause(clauses: [Clause], damage: Damage, link: Link, relief: [Relief]
       :exception(exception) => if exception.ensuing {
         finding.ensuing.push(Relief { exception: clause.id, exclusion: exception.to })
       }
+      :deductible(_) | :limit(_) => {}
     }
   }
 

@@ -188,9 +188,10 @@ pub spec fn verdict_given(clauses: [Clause], facts: Facts, damage: Damage, rule:
   if verdict_on(at_worst(clauses, facts), damage, rule) == :covered { :covered } else { :disputed }
 }
 
-// The clause is in the list, or applies to no cause of the damage.
+// The clause is in the list, or only bears on payment, or applies to no cause of the damage.
 pub spec fn is_kept(clause: Clause, clauses: [Clause], damage: Damage) -> Bool {
   (any other in clauses { identical(other, clause) })
+    or clause.effect.value is :deductible(_) | :limit(_)
     or every link in damage.links { not applies(clause, damage, link) }
 }
 

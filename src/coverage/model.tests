@@ -10,7 +10,8 @@ import ./names { Id }
 import ./samples { exception, exclusion, grant }
 import ./wording { Clause }
 import ./worlds {
-  endorsed_policy_of, fact_names, policy_of, random_claim, random_clauses, with_facts_forgotten,
+  endorsed_policy_of, fact_names, policy_of, random_claim, random_clauses,
+  random_deductibles_and_limits, with_facts_forgotten,
 }
 
 const worlds_per_seed = 20
@@ -326,6 +327,7 @@ fn Model.bears_on(self, clause: Clause, id: Id) -> Bool {
       reach.any(later => @applies(clause, later))
         and @clauses.any(to => to.id == exception.to and @applies(to, id) and not @stands(to, id))
     }
+    :deductible(_) | :limit(_) => false
   }
 }
 
@@ -386,5 +388,20 @@ test "only exclusions are blamed, and no entry is repeated, whatever facts are u
         expect not cited.is_empty() and cited.all(id => exclusions.any(each => each.id == id))
       }
     }
+  })
+}
+
+test "deductibles and limits change no verdict or explanation, whatever facts are unknown" (
+  seed: u64,
+  rule: Rule,
+) {
+  in_random_worlds(seed, (clauses, filed, edit rng) => {
+    var with_both = copy clauses
+    for clause in random_deductibles_and_limits(edit rng) {
+      with_both.insert(rng.below(with_both.size + 1), clause)
+    }
+
+    vague = with_facts_forgotten(edit rng, filed)
+    expect parts_of(with_both, vague, rule) == parts_of(clauses, vague, rule)
   })
 }

@@ -4,7 +4,7 @@ import ./amounts { Money }
 import ./causation { Ruling }
 import ./loss { Cause, Claim, Damage, Item, Loss }
 import ./names { Id, Term, Terms }
-import ./wording { Clause, Effect, Exception, Exclusion }
+import ./wording { Clause, Deductible, Effect, Exception, Exclusion, Limit }
 
 pub fn terms(words: Str) -> List<Term> { words.words().map(word => Term(word)) }
 
@@ -16,6 +16,14 @@ pub fn exclusion(id: Id, perils: Str = "", anti_concurrent: Bool = false) -> Cla
 
 pub fn exception(id: Id, to: Id, perils: Str = "", ensuing: Bool = false) -> Clause {
   clause(id, :exception(Exception { to, ensuing }), perils)
+}
+
+pub fn deductible(id: Id, amount: Money, perils: Str = "") -> Clause {
+  clause(id, :deductible(Deductible { amount }), perils)
+}
+
+pub fn limit(id: Id, amount: Money, perils: Str = "", per_item: Bool = false) -> Clause {
+  clause(id, :limit(Limit { amount, per_item }), perils)
 }
 
 fn clause(id: Id, effect: Effect, perils: Str) -> Clause {

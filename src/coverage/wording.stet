@@ -1,6 +1,7 @@
 // The clauses of a policy wording, as an actuary writes them.
 import format
 import json { Json }
+import ./amounts { Money }
 import ./names { Id, Term, Terms }
 
 pub data Wording { name: Id, clauses: List<Clause> }
@@ -17,7 +18,12 @@ pub data Clause {
   text: Text? = none,             // the prose, which decides nothing
 }
 
-pub type Effect = grant | exclusion(Exclusion) | exception(Exception)
+pub type Effect =
+  | grant
+  | exclusion(Exclusion)
+  | exception(Exception)
+  | deductible(Deductible)
+  | limit(Limit)
 
 // An anti-concurrent exclusion applies "regardless of any other cause", whichever rule is chosen.
 pub data Exclusion { anti_concurrent: Bool = false }
@@ -26,12 +32,26 @@ pub data Exclusion { anti_concurrent: Bool = false }
 // it from earlier causes, as in "we exclude earthquake, but not a fire that follows".
 pub data Exception { to: Id, ensuing: Bool = false }
 
+// What the household bears of the parts that it applies to. A claim has at most one taken.
+pub data Deductible { amount: Money }
+
+// The most that's paid on one claim for the parts that it applies to, or for each item among them.
+pub data Limit { amount: Money, per_item: Bool = false }
+
 pub Wording is Json
 pub Effect is Json { tag = :member("kind") }
 
 pub fn Clause.is_grant(self) -> Bool { @effect.value is :grant }
 
 pub fn Clause.is_exclusion(self) -> Bool { @effect.value is :exclusion(_) }
+
+// Deductibles and limits only bear on what's paid.
+pub fn Clause.decides_cover(self) -> Bool {
+  match @effect.value {
+    :grant | :exclusion(_) | :exception(_) => true
+    :deductible(_) | :limit(_) => false
+  }
+}
 
 pub fn Clause.is_exception_to(self, exclusion: Str) -> Bool {
   @effect.value is :exception(exception) and exception.to == exclusion

@@ -26,6 +26,19 @@ test "a clause that could be misread is refused" {
     `{"id": "X", "kind": "exclusion", "peril": ["flood"]}`,
     `{"id": "X", "kind": "exclusion", "perils": []}`,
     `{"id": "X", "kind": "exclusion", "perils": ["Flood"]}`,
+    `{"id": "G", "kind": "grant", "amount": 5}`,
+    `{"id": "D", "kind": "deductible"}`,
+    `{"id": "D", "kind": "deductible", "amount": -1}`,
+    `{"id": "D", "kind": "deductible", "amount": 5, "per_item": true}`,
+    `{"id": "L", "kind": "limit", "per_item": true}`,
+    `{"id": "L", "kind": "limit", "amount": null}`,
+    `{"id": "L", "kind": "limit", "amount": 0.001}`,
+    `{"id": "L", "kind": "limit", "amount": 92233720368547758.08}`,
   )
   expect read_clause(source) fails json.Error { .. }
+}
+
+test "an amount is read exactly, even before the clause's kind" {
+  clause = read_clause(`{"amount": 92233720368547758.07, "id": "L", "kind": "limit"}`)
+  expect clause.effect.value is :limit(limit) and limit.amount.units == Int.max_value()
 }

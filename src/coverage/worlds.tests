@@ -4,7 +4,7 @@ import ./amounts { Amount }
 import ./loss { Cause, Claim, Facts, Item, Loss }
 import ./names { Id, Term, Terms }
 import ./policy { Amendment, Endorsement, Policy }
-import ./samples { exception, exclusion, grant, ids }
+import ./samples { deductible, exception, exclusion, grant, ids, limit }
 import ./wording { Clause, Wording }
 
 const perils: List<Term> = ["wind", "flood", "fire"]
@@ -63,6 +63,18 @@ pub fn random_clauses(edit rng: random.Rng) -> List<Clause> {
     }
   }
 
+  clauses.map(clause => with_random_conditions(edit rng, clause))
+}
+
+// The amounts are round, so that they often tie.
+pub fn random_deductibles_and_limits(edit rng: random.Rng) -> List<Clause> {
+  var clauses =
+    List.filled_by(rng.below(4), n => deductible("D{n}", Amount.units(rng.below(4) * 100)))
+  for n in 0..rng.below(6) {
+    clauses.push(limit("L{n}", Amount.units(rng.below(10) * 100), per_item: rng.below(3) == 0))
+  }
+
+  rng.shuffle(edit clauses)
   clauses.map(clause => with_random_conditions(edit rng, clause))
 }
 
