@@ -193,7 +193,16 @@ fn counts_for(party: Party, clause: Clause, facts: Facts) -> Bool {
 
 // A deductible or a limit never is, so a doubt about one can't reach a verdict or its explanation.
 fn is_relevant(clause: Clause, damage: Damage) -> Bool {
-  clause.decides_cover() and damage.links.any(link => applies(clause, damage, link))
+  clause.decides_cover() and meets_a_cause(clause, damage)
+}
+
+fn meets_a_cause(clause: Clause, damage: Damage) -> Bool {
+  damage.links.any(link => applies(clause, damage, link))
+}
+
+// The clause applies to a cause of the damage, or would but for facts that aren't recorded.
+pub fn might_apply(clause: Clause, facts: Facts, damage: Damage) -> Bool {
+  fit(clause, facts) != :unmet and meets_a_cause(clause, damage)
 }
 
 fn is_in_doubt(clause: Clause, facts: Facts, damage: Damage) -> Bool {
@@ -210,12 +219,16 @@ fn fit(clause: Clause, facts: Facts) -> Fit {
 
 fn recorded(fact: Term, facts: Facts) -> Bool? { try facts.get(fact) }
 
+pub fn unrecorded_facts(clause: Clause, facts: Facts) -> List<Term> {
+  clause.when.keys().filter(fact => recorded(fact, facts) is none)
+}
+
 fn facts_in_doubt(clauses: [Clause], facts: Facts, damage: Damage) -> List<Term> {
   in_play = clauses.filter(clause => fit(clause, facts) != :unmet and is_relevant(clause, damage))
   var unknown = Set<Term>()
   for clause in in_play {
     if has_nothing_to_lift(clause, in_play) { continue }
-    unknown.extend(clause.when.keys().filter(fact => recorded(fact, facts) is none))
+    unknown.extend(unrecorded_facts(clause, facts))
   }
 
   unknown.keys()

@@ -1,12 +1,14 @@
-// Checks decisions against a slow model, which lists every chain of causes and calls none of the
-// library's code, and against laws that should hold between one decision and another.
+// Checks decisions and payments against a slow model, which lists every chain of causes and calls
+// none of the library's code, and against laws that should hold between one decision and another.
 import random
 import ./amounts { Amount }
 import ./causation { Ground, Rule, Ruling, Verdict }
 import ./decision { Part, decide }
 import ./findings { Status }
 import ./loss { Cause, Claim, Item, Loss }
-import ./names { Id }
+import ./names { Id, Term }
+import ./payment { Payment, pay }
+import ./payout { Figure }
 import ./samples { exception, exclusion, grant }
 import ./wording { Clause }
 import ./worlds {
@@ -403,5 +405,145 @@ test "deductibles and limits change no verdict or explanation, whatever facts ar
 
     vague = with_facts_forgotten(edit rng, filed)
     expect parts_of(with_both, vague, rule) == parts_of(clauses, vague, rule)
+  })
+}
+
+fn Model.is_under(self, clause: Clause) -> Bool { @causes().any(id => @might_apply(clause, id)) }
+
+fn unknown_to(clause: Clause, filed: Claim) -> List<Term> {
+  clause.when.keys().filter(fact => filed.facts.get(fact) is not some(some(_)))
+}
+
+// A limit, or one item's copy of it, and the positions of the parts that it caps.
+data Cap { id: Id, cents: Int, parts: List<Int> }
+
+fn Cap.room(self, cents: [Int]) -> Int { @cents - @parts.sum(at => cents[at]) }
+
+fn positions_under(clause: Clause, parts: [Model]) -> List<Int> {
+  List.filled_by(parts.size, at => at).filter(at => parts[at].is_under(clause))
+}
+
+fn caps_on(parts: [Model], clauses: [Clause]) -> List<Cap> {
+  clauses.flat_map(clause => {
+    :limit(limit) = clause.effect.value else return List<Cap>()
+    whole = Cap { id: clause.id, cents: limit.amount.units, parts: positions_under(clause, parts) }
+    if not limit.per_item { return [whole] }
+    Set.of(parts.map(part => part.item.id))
+      .map(id => Cap { ..whole, parts: whole.parts.filter(at => parts[at].item.id == id) })
+  })
+}
+
+data Sheet { covered: Int, deductible: Int, paid: Int, deducted_by: Id?, limited_by: List<Id> }
+
+// Follows the steps in README.md, but hands out what the limits allow a cent at a time.
+fn sheet_for(parts: [Model], clauses: [Clause]) -> Sheet {
+  cents = parts.map(part => part.item.amount.units)
+  var deductible = 0, deducted_by: Id? = none
+  for clause in clauses.sorted_by(clause => clause.id) {
+    :deductible(terms) = clause.effect.value else continue
+    taken = min(terms.amount.units, positions_under(clause, parts).sum(at => cents[at]))
+    if taken > deductible {
+      deductible = taken
+      deducted_by = clause.id
+    }
+  }
+
+  caps = caps_on(parts, clauses)
+  exceeded = caps.filter(cap => cap.room(cents) < 0)
+  queue = List
+    .filled_by(parts.size, at => at)
+    .sorted_by(at => "{parts[at].share else ""}")
+    .sorted_by(at => parts[at].item.id)
+    .sorted_by(at => exceeded.count(cap => cap.parts.has(at)))
+  var allowed = List.filled(parts.size, 0)
+  for at in queue {
+    while allowed[at] < cents[at]
+        and caps.all(cap => not cap.parts.has(at) or cap.room(allowed) > 0) {
+      allowed[at] += 1
+    }
+  }
+
+  paid = min(allowed.sum(), cents.sum() - deductible)
+  spent = exceeded.filter(cap => cap.room(allowed) == 0 and paid + deductible < cents.sum())
+  limited_by = Set.of(spent.map(cap => cap.id)).keys().sorted()
+  Sheet { covered: cents.sum(), deductible, paid, deducted_by, limited_by }
+}
+
+// The model knows nothing of verdicts on unknown facts, so it takes them from the library.
+fn models_with(verdicts: [Verdict], clauses: [Clause], filed: Claim, rule: Rule) -> List<Model> {
+  parts = parts_of(clauses, filed, rule)
+  var models = List<Model>()
+  for at, model in models_of_parts(clauses, filed, rule) {
+    if verdicts.has(parts[at].verdict()) { models.push(model) }
+  }
+
+  models
+}
+
+fn payment_of(clauses: [Clause], filed: Claim, rule: Rule) -> Payment {
+  pay(policy_of(clauses), rule, Loss.of(filed))
+}
+
+// Half of the wordings have an open grant, so that more parts compete for the limits.
+fn in_priced_worlds<E>(seed: u64, check: fn(List<Clause>, Claim, edit random.Rng) fails E) {
+  in_random_worlds(seed, (clauses, filed, edit rng) => {
+    var priced = clauses + random_deductibles_and_limits(edit rng)
+    if rng.below(2) == 0 { priced.push(grant("open")) }
+    vague = with_facts_forgotten(edit rng, filed)
+    check(priced, vague, edit rng)
+  })
+}
+
+test "payments match the model, however the policy was endorsed" (seed: u64, rule: Rule) {
+  in_priced_worlds(seed, (clauses, filed, edit rng) => {
+    payment = pay(endorsed_policy_of(edit rng, clauses), rule, Loss.of(filed))
+    covered = models_with([:covered], clauses, filed, rule)
+    sheet = sheet_for(covered, clauses)
+    at_best = sheet_for(
+      models_with([:covered, :disputed], clauses, filed, rule),
+      clauses.filter(clause => unknown_to(clause, filed).is_empty()),
+    )
+    expect Figure.all.map(figure => payment.totals.amount(figure).units) == [
+      sheet.covered,
+      sheet.deductible,
+      sheet.covered - sheet.deductible - sheet.paid,
+      sheet.paid,
+      max(at_best.paid - sheet.paid, 0),
+    ]
+    expect payment.deducted_by == sheet.deducted_by and payment.limited_by == sheet.limited_by
+
+    in_play = clauses.filter(clause => {
+      clause.effect.value is :deductible(_) | :limit(_)
+        and covered.any(part => part.is_under(clause))
+    })
+
+    expect payment.unknown_facts
+      == Set.of(in_play.flat_map(clause => unknown_to(clause, filed))).keys().sorted()
+  })
+}
+
+test "no more is paid than a limit, and the covered parts that are outside it" (
+  seed: u64,
+  rule: Rule,
+) {
+  in_priced_worlds(seed, (clauses, filed, _) => {
+    covered = models_with([:covered], clauses, filed, rule)
+    cents = covered.map(part => part.item.amount.units)
+    paid = payment_of(clauses, filed, rule).totals.paid.units
+    for cap in caps_on(covered, clauses) { expect paid <= cents.sum() + cap.room(cents) }
+  })
+}
+
+test "the order of clauses, causes, items and shares changes no payment" (seed: u64, rule: Rule) {
+  in_priced_worlds(seed, (clauses, filed, edit rng) => {
+    var other_clauses = copy clauses, other = copy filed
+    rng.shuffle(edit other_clauses)
+    rng.shuffle(edit other.causes)
+    rng.shuffle(edit other.items)
+    for edit item in other.items {
+      item.shares = Map.of(item.shares.entry_list().reversed(), entry => (entry.key, entry.value))
+    }
+
+    expect payment_of(other_clauses, other, rule) == payment_of(clauses, filed, rule)
   })
 }
