@@ -1,10 +1,14 @@
 // Reports for other programs to read.
+import format
 import json { Json }
 import ./coverage/causation { Ground, Reason, Rule, Verdict }
 import ./coverage/amounts { Money }
 import ./coverage/comparison { ClauseDifference, Comparison }
 import ./coverage/decision { Part }
+import ./coverage/ledger { Ledger }
 import ./coverage/names { Id, Term }
+import ./coverage/payment { Payment }
+import ./coverage/payout { Payout }
 import ./coverage/policy { Policy, Removal }
 import ./coverage/portfolio { Portfolio, UnnamedTerms }
 import ./coverage/review { Review }
@@ -28,6 +32,8 @@ data ComparisonReport is Json {
   changes: List<ChangeEntry>,
 }
 
+data LedgerReport is Json { rule: Rule, summary: PaidSummary, claims: List<PaidClaimEntry> }
+
 data Summary { documents: List<Id>, totals: Totals, unnamed: UnnamedTerms }
 data ClaimEntry { claim_id: Id, totals: Totals, parts: List<PartEntry> }
 data ChangeEntry { claim_id: Id, before: PartEntry, after: PartEntry }
@@ -41,6 +47,24 @@ data PartEntry {
   grounds: List<Ground>,
   outweighed: List<Id>,
   unknown_facts: List<Term>,
+}
+
+data PaidSummary { documents: List<Id>, totals: PayoutEntry, unnamed: UnnamedTerms }
+data PaidClaimEntry { claim_id: Id, payment: format.Flat<PaymentEntry> }
+
+data PaymentEntry {
+  totals: PayoutEntry,
+  deductibles: List<Id>,
+  limits: List<Id>,
+  unknown_facts: List<Term>,
+}
+
+data PayoutEntry {
+  covered: Money,
+  deductible: Money,
+  over_limit: Money,
+  paid: Money,
+  at_stake: Money,
 }
 
 pub fn of_policy(policy: Policy) -> Text {
@@ -78,6 +102,17 @@ pub fn of_comparison(comparison: Comparison, portfolio: Portfolio) -> Text {
   })
 }
 
+pub fn of_ledger(ledger: Ledger, portfolio: Portfolio) -> Text {
+  line_of(LedgerReport {
+    rule: ledger.rule,
+    summary: paid_summary(ledger.policy, ledger.totals, portfolio),
+    claims: ledger.payments.map(payment => PaidClaimEntry {
+      claim_id: payment.claim_id,
+      payment: format.Flat(payment_entry(payment)),
+    }),
+  })
+}
+
 fn summary(policy: Policy, totals: Totals, portfolio: Portfolio) -> Summary {
   Summary { documents: policy.documents, totals, unnamed: portfolio.unnamed_terms(policy.clauses) }
 }
@@ -93,6 +128,28 @@ fn part_entry(part: Part) -> PartEntry {
     outweighed: part.ruling.outweighed,
     unknown_facts: part.ruling.unknown_facts,
   }
+}
+
+fn paid_summary(policy: Policy, totals: Payout, portfolio: Portfolio) -> PaidSummary {
+  PaidSummary {
+    documents: policy.documents,
+    totals: payout_entry(totals),
+    unnamed: portfolio.unnamed_terms(policy.clauses),
+  }
+}
+
+fn payment_entry(payment: Payment) -> PaymentEntry {
+  PaymentEntry {
+    totals: payout_entry(payment.totals),
+    deductibles: if payment.deducted_by is some(id) { [id] } else { [] },
+    limits: payment.limited_by,
+    unknown_facts: payment.unknown_facts,
+  }
+}
+
+fn payout_entry(payout: Payout) -> PayoutEntry {
+  Payout { covered, deductible, over_limit, paid, at_stake, .. } = payout
+  PayoutEntry { covered, deductible, over_limit, paid, at_stake }
 }
 
 fn line_of<T: Json>(report: T) -> Text { json.encode(report) + "\n" }

@@ -4,16 +4,18 @@ import io
 import system
 import ./coverage/causation { Rule }
 import ./coverage/comparison { Comparison }
+import ./coverage/ledger { Ledger }
 import ./coverage/review { Review }
 import ./input { BadInput, read_claims, read_policy }
 import ./json_report
 import ./text_report
 
-// Decides which parts of household losses a policy covers.
+// Decides which parts of household losses a policy covers, and what it would pay.
 type Command =
   | policy(PolicyOptions)  // show the policy that a wording and its endorsements make
   | decide(claims: cli.FileOrDash, DecideOptions)  // decide each claim under one policy
   | compare(claims: cli.FileOrDash, CompareOptions)  // show what a new policy would change
+  | pay(claims: cli.FileOrDash, DecideOptions)  // say what each claim would be paid
 
 data PolicyOptions {
   wording: cli.File,
@@ -63,11 +65,19 @@ fn compare(claims: cli.FileOrDash, options: CompareOptions) -> Text {
   text_report.of_comparison(comparison, portfolio)
 }
 
+fn pay(claims: cli.FileOrDash, options: DecideOptions) -> Text {
+  var ledger = Ledger(read_policy(options.wording, options.endorsement), options.rule)
+  portfolio = read_claims(claims, loss => ledger.add(loss))
+  if options.json { return json_report.of_ledger(ledger, portfolio) }
+  text_report.of_ledger(ledger, portfolio)
+}
+
 fn report_for(command: Command) -> Text {
   match command {
     :policy(options) => show_policy(options)
     :decide(claims, options) => decide(claims, options)
     :compare(claims, options) => compare(claims, options)
+    :pay(claims, options) => pay(claims, options)
   }
 }
 

@@ -844,13 +844,104 @@ test "decide pays no heed to a deductible or a limit, even one that's in doubt" 
 
 test "an exception to a deductible or a limit is refused" with scenarios {
   to = each("jewels", "excess")
+  command = each("policy", "pay - --rule proximate")
   with_capped_home(() => {
     write_endorsement("Safe", [
       `{"add": {"id": "in-safe", "kind": "exception", "to": "`
         + to
         + `", "when": {"in_safe": true}}}`,
     ])
-    expect run_command("policy --wording home --endorsement Safe")
+    expect run_command("{command} --wording home --endorsement Safe", input: claims_called("ring"))
       == refusal("Safe: clause in-safe is an exception to something that isn't an exclusion")
+  })
+}
+
+test "pay gives each claim's payment, and why" with scenarios {
+  expected = """
+    Policy: Home
+    Rule: proximate
+
+    Claim       Covered  Deductible  Over limit      Paid  At stake  Why
+    ring       9,000.00      500.00    7,000.00  1,500.00      0.00  deductible [excess]; limited by [jewels]
+    burglary   3,700.00      500.00        0.00  3,200.00      0.00  deductible [excess]
+    small        120.50      120.50        0.00      0.00      0.00  deductible [excess]
+    gale       2,450.75    2,000.00        0.00    450.75      0.00  deductible [storm]
+    twig       3,500.00      500.00        0.00  3,000.00      0.00  deductible [excess]
+    haul      17,000.00      500.00    8,500.00  8,000.00      0.00  deductible [excess]; limited by [article, jewels]
+    river          0.00        0.00        0.00      0.00      0.00
+
+    Total          Amount
+    covered     35,771.25
+    deductible   4,120.50
+    over limit  15,500.00
+    paid        16,150.75
+    at stake         0.00
+
+    Perils that the policy never names: fire, rain
+
+    """
+  expect_on_capped_home(
+    "pay - --rule proximate --wording home",
+    "ring burglary small gale twig haul river",
+    expected,
+  )
+}
+
+test "pay shows limits that overlap, and what's at stake" with scenarios {
+  expected = """
+    Policy: Home + Plus
+    Rule: proximate
+
+    Claim    Covered  Deductible  Over limit       Paid  At stake  Why
+    drain   6,900.00      500.00    1,400.00   5,000.00      0.00  deductible [excess]; limited by [backup-cap]
+    cross  27,000.00      500.00    2,500.00  24,000.00      0.00  deductible [excess]; limited by [backup-cap, house]
+    away    3,000.00    1,000.00        0.00   2,000.00    500.00  deductible [vacancy]; unknown: vacant
+    porch       0.00        0.00        0.00       0.00  2,500.00
+    full   19,000.00      500.00        0.00  18,500.00  1,500.00  deductible [excess]
+
+    Total          Amount
+    covered     55,900.00
+    deductible   2,500.00
+    over limit   3,900.00
+    paid        49,500.00
+    at stake     4,500.00
+
+    Perils that the policy never names: fire
+
+    """
+  expect_on_capped_home(
+    "pay - --rule proximate --wording home --endorsement plus",
+    "drain cross away porch full",
+    expected,
+  )
+}
+
+test "pay prints JSON, and counts an item's shares together" with scenarios {
+  expected = `{"rule":"apportioned","summary":{"documents":["Home","Lock"],`
+    + `"totals":{"covered":10500.01,"deductible":3000.00,"over_limit":3500.00,`
+    + `"paid":4000.01,"at_stake":2500.00},"unnamed":{"perils":["fire"],"property":[]}},`
+    + `"claims":[{"claim_id":"studio","totals":{"covered":7500.01,"deductible":2000.00,`
+    + `"over_limit":1500.00,"paid":4000.01,"at_stake":0.00},"deductibles":["storm"],`
+    + `"limits":["article"],"unknown_facts":[]},{"claim_id":"away",`
+    + `"totals":{"covered":3000.00,"deductible":1000.00,"over_limit":2000.00,"paid":0.00,`
+    + `"at_stake":2500.00},"deductibles":["vacancy"],"limits":["no-alarm"],`
+    + `"unknown_facts":["alarmed","vacant"]}]}`
+  expect_on_capped_home(
+    "pay - --rule apportioned --wording home --endorsement lock --json",
+    "studio away",
+    expected + "\n",
+  )
+}
+
+test "pay refuses just what decide does, even a total that's mostly excluded" with scenarios {
+  input = each(
+    claims_called("ring gale ring"),
+    claims_called("ring gale").replace(`["rain"]`, `["hail"]`),
+    claims_called("ring river").replace("6000", "92233720368547758"),
+  )
+  with_capped_home(() => {
+    refused = run_command("decide - --rule proximate --wording home", input: input)
+    expect refused.exit_code == 1
+    expect run_command("pay - --rule proximate --wording home", input: input) == refused
   })
 }

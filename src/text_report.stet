@@ -1,9 +1,12 @@
 // Reports for people to read.
 import unicode
 import ./coverage/amounts { Amount }
-import ./coverage/causation { Ground, Ruling, Verdict }
+import ./coverage/causation { Ground, Rule, Ruling, Verdict }
 import ./coverage/comparison { Change, Comparison }
 import ./coverage/decision { Part }
+import ./coverage/ledger { Ledger }
+import ./coverage/payment { Payment }
+import ./coverage/payout { Figure }
 import ./coverage/policy { Policy }
 import ./coverage/portfolio { Portfolio }
 import ./coverage/review { Review }
@@ -40,7 +43,7 @@ pub fn of_review(review: Review, portfolio: Portfolio) -> Text {
     Verdict.all.map(verdict => [verdict.name, money(review.totals.amount(verdict))])
   totals.push(["claimed", money(review.totals.claimed)])
   sections([
-    "Policy: {title(review.policy)}\nRule: {review.rule.name}\n",
+    heading(review.policy, review.rule),
     titled_table(["Claim", "Item", "Amount", "Verdict", "Why"], parts, [:left, :left, :right]),
     titled_table(["Total", "Amount"], totals, [:left, :right]),
     unnamed_terms(portfolio, review.policy, "the policy"),
@@ -69,6 +72,20 @@ pub fn of_comparison(comparison: Comparison, portfolio: Portfolio) -> Text {
   ])
 }
 
+pub fn of_ledger(ledger: Ledger, portfolio: Portfolio) -> Text {
+  payments = ledger.payments.map(payment => payment_row([payment.claim_id], payment))
+  totals: List<Row> =
+    Figure.all.map(figure => [figure_name(figure), money(ledger.totals.amount(figure))])
+  sections([
+    heading(ledger.policy, ledger.rule),
+    payment_table(["Claim"], payments),
+    titled_table(["Total", "Amount"], totals, [:left, :right]),
+    unnamed_terms(portfolio, ledger.policy, "the policy"),
+  ])
+}
+
+fn heading(policy: Policy, rule: Rule) -> Text { "Policy: {title(policy)}\nRule: {rule.name}\n" }
+
 fn change_rows(change: Change) -> List<Row> {
   Change { claim_id, before, after } = change
   [
@@ -82,6 +99,18 @@ fn change_rows(change: Change) -> List<Row> {
     ["", "", "", "now {after.verdict().name}", why(after.ruling)],
   ]
 }
+
+fn payment_table(labels: Row, take rows: List<Row>) -> Text {
+  headings: Row = ["Covered", "Deductible", "Over limit", "Paid", "At stake", "Why"]
+  alignments = labels.map(_ => unicode.Align.left) + Figure.all.map(_ => unicode.Align.right)
+  titled_table(labels + headings, rows, alignments)
+}
+
+fn payment_row(take labels: Row, payment: Payment) -> Row {
+  labels + Figure.all.map(figure => money(payment.totals.amount(figure))) + [why_paid(payment)]
+}
+
+fn figure_name(figure: Figure) -> Text { figure.name.replace("_", " ") }
 
 fn total_row(name: Str, before: Amount, after: Amount) -> Row {
   [
@@ -103,6 +132,20 @@ fn why(ruling: Ruling) -> Text {
   if not ruling.outweighed.is_empty() { reasons.push("outweighs [{ruling.outweighed.join(", ")}]") }
   if not ruling.unknown_facts.is_empty() {
     reasons.push("unknown: {ruling.unknown_facts.join(", ")}")
+  }
+
+  reasons.join("; ")
+}
+
+fn why_paid(payment: Payment) -> Text {
+  var reasons = List<Text>()
+  if payment.deducted_by is some(id) { reasons.push("deductible [{id}]") }
+  if not payment.limited_by.is_empty() {
+    reasons.push("limited by [{payment.limited_by.join(", ")}]")
+  }
+
+  if not payment.unknown_facts.is_empty() {
+    reasons.push("unknown: {payment.unknown_facts.join(", ")}")
   }
 
   reasons.join("; ")
