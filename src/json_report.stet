@@ -11,6 +11,7 @@ import ./coverage/payment { Payment }
 import ./coverage/payout { Payout }
 import ./coverage/policy { Policy, Removal }
 import ./coverage/portfolio { Portfolio, UnnamedTerms }
+import ./coverage/pricing { Pricing }
 import ./coverage/review { Review }
 import ./coverage/totals { Totals }
 import ./coverage/wording { Clause }
@@ -34,6 +35,14 @@ data ComparisonReport is Json {
 
 data LedgerReport is Json { rule: Rule, summary: PaidSummary, claims: List<PaidClaimEntry> }
 
+data PricingReport is Json {
+  rule: Rule,
+  before: PaidSummary,
+  after: PaidSummary,
+  clauses: List<ClauseDifference>,
+  changes: List<PaymentChangeEntry>,
+}
+
 data Summary { documents: List<Id>, totals: Totals, unnamed: UnnamedTerms }
 data ClaimEntry { claim_id: Id, totals: Totals, parts: List<PartEntry> }
 data ChangeEntry { claim_id: Id, before: PartEntry, after: PartEntry }
@@ -51,6 +60,7 @@ data PartEntry {
 
 data PaidSummary { documents: List<Id>, totals: PayoutEntry, unnamed: UnnamedTerms }
 data PaidClaimEntry { claim_id: Id, payment: format.Flat<PaymentEntry> }
+data PaymentChangeEntry { claim_id: Id, before: PaymentEntry, after: PaymentEntry }
 
 data PaymentEntry {
   totals: PayoutEntry,
@@ -109,6 +119,20 @@ pub fn of_ledger(ledger: Ledger, portfolio: Portfolio) -> Text {
     claims: ledger.payments.map(payment => PaidClaimEntry {
       claim_id: payment.claim_id,
       payment: format.Flat(payment_entry(payment)),
+    }),
+  })
+}
+
+pub fn of_pricing(pricing: Pricing, portfolio: Portfolio) -> Text {
+  line_of(PricingReport {
+    rule: pricing.rule,
+    before: paid_summary(pricing.old_policy, pricing.old_totals, portfolio),
+    after: paid_summary(pricing.new_policy, pricing.new_totals, portfolio),
+    clauses: pricing.clause_differences(),
+    changes: pricing.changes.map(change => PaymentChangeEntry {
+      claim_id: change.before.claim_id,
+      before: payment_entry(change.before),
+      after: payment_entry(change.after),
     }),
   })
 }

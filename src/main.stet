@@ -5,6 +5,7 @@ import system
 import ./coverage/causation { Rule }
 import ./coverage/comparison { Comparison }
 import ./coverage/ledger { Ledger }
+import ./coverage/pricing { Pricing }
 import ./coverage/review { Review }
 import ./input { BadInput, read_claims, read_policy }
 import ./json_report
@@ -16,6 +17,7 @@ type Command =
   | decide(claims: cli.FileOrDash, DecideOptions)  // decide each claim under one policy
   | compare(claims: cli.FileOrDash, CompareOptions)  // show what a new policy would change
   | pay(claims: cli.FileOrDash, DecideOptions)  // say what each claim would be paid
+  | price(claims: cli.FileOrDash, CompareOptions)  // show which payments a new policy would change
 
 data PolicyOptions {
   wording: cli.File,
@@ -72,12 +74,22 @@ fn pay(claims: cli.FileOrDash, options: DecideOptions) -> Text {
   text_report.of_ledger(ledger, portfolio)
 }
 
+fn price(claims: cli.FileOrDash, options: CompareOptions) -> Text {
+  old_policy = read_policy(options.old_wording, options.old_endorsement)
+  new_policy = read_policy(options.new_wording, options.new_endorsement)
+  var pricing = Pricing(old_policy, new_policy, options.rule)
+  portfolio = read_claims(claims, loss => pricing.add(loss))
+  if options.json { return json_report.of_pricing(pricing, portfolio) }
+  text_report.of_pricing(pricing, portfolio)
+}
+
 fn report_for(command: Command) -> Text {
   match command {
     :policy(options) => show_policy(options)
     :decide(claims, options) => decide(claims, options)
     :compare(claims, options) => compare(claims, options)
     :pay(claims, options) => pay(claims, options)
+    :price(claims, options) => price(claims, options)
   }
 }
 

@@ -933,7 +933,9 @@ test "pay prints JSON, and counts an item's shares together" with scenarios {
   )
 }
 
-test "pay refuses just what decide does, even a total that's mostly excluded" with scenarios {
+const price_home = "price - --rule proximate --old-wording home --new-wording home"
+
+test "pay and price refuse what decide does, even a total that's mostly excluded" with scenarios {
   input = each(
     claims_called("ring gale ring"),
     claims_called("ring gale").replace(`["rain"]`, `["hail"]`),
@@ -943,5 +945,94 @@ test "pay refuses just what decide does, even a total that's mostly excluded" wi
     refused = run_command("decide - --rule proximate --wording home", input: input)
     expect refused.exit_code == 1
     expect run_command("pay - --rule proximate --wording home", input: input) == refused
+    expect run_command(price_home, input: input) == refused
   })
+}
+
+test "price shows the clauses, payments and totals that differ" with scenarios {
+  expected = """
+    Old: Home
+    New: Home + Plus
+    Rule: proximate
+
+    Clause      Difference
+    storm       removed
+    jewels      changed
+    backup      added
+    backup-cap  added
+
+    Claim  Policy   Covered  Deductible  Over limit      Paid  At stake  Why
+    ring   old     9,000.00      500.00    7,000.00  1,500.00      0.00  deductible [excess]; limited by [jewels]
+           new     9,000.00      500.00    5,500.00  3,000.00      0.00  deductible [excess]; limited by [jewels]
+    gale   old     2,450.75    2,000.00        0.00    450.75      0.00  deductible [storm]
+           new     2,450.75      500.00        0.00  1,950.75      0.00  deductible [excess]
+    drain  old         0.00        0.00        0.00      0.00      0.00
+           new     6,900.00      500.00    1,400.00  5,000.00      0.00  deductible [excess]; limited by [backup-cap]
+    eaves  old         0.00        0.00        0.00      0.00  1,000.00
+           new         0.00        0.00        0.00      0.00  2,500.00
+
+    Total             Old        New     Change
+    covered     41,571.25  48,471.25  +6,900.00
+    deductible   4,620.50   2,120.50  -2,500.00
+    over limit  15,000.00  16,400.00  +1,400.00
+    paid        21,950.75  29,950.75  +8,000.00
+    at stake     1,000.00   2,500.00  +1,500.00
+
+    Perils that the old policy never names: fire, rain
+    Perils that the new policy never names: fire, rain, wind
+
+    """
+  expect_on_capped_home(
+    "{price_home} --new-endorsement plus",
+    "ring small gale drain river eaves tornado",
+    expected,
+  )
+}
+
+test "price prints JSON" with scenarios {
+  expected = `{"rule":"concurrent","before":{"documents":["Home"],"totals":{"covered":9000.00,`
+    + `"deductible":500.00,"over_limit":7000.00,"paid":1500.00,"at_stake":0.00},`
+    + `"unnamed":{"perils":[],"property":[]}},"after":{"documents":["Home","Plus"],`
+    + `"totals":{"covered":9000.00,"deductible":500.00,"over_limit":5500.00,"paid":3000.00,`
+    + `"at_stake":0.00},"unnamed":{"perils":[],"property":[]}},`
+    + `"clauses":[{"clause":"storm","revision":"removed"},{"clause":"jewels",`
+    + `"revision":"changed"},{"clause":"backup","revision":"added"},{"clause":"backup-cap",`
+    + `"revision":"added"}],"changes":[{"claim_id":"ring",`
+    + `"before":{"totals":{"covered":9000.00,"deductible":500.00,"over_limit":7000.00,`
+    + `"paid":1500.00,"at_stake":0.00},"deductibles":["excess"],"limits":["jewels"],`
+    + `"unknown_facts":[]},"after":{"totals":{"covered":9000.00,"deductible":500.00,`
+    + `"over_limit":5500.00,"paid":3000.00,"at_stake":0.00},"deductibles":["excess"],`
+    + `"limits":["jewels"],"unknown_facts":[]}}]}`
+  expect_on_capped_home(
+    "price - --rule concurrent --old-wording home --new-wording home --new-endorsement plus --json",
+    "ring river",
+    expected + "\n",
+  )
+}
+
+test "price lists no claim whose deductible alone changes, but counts it" with scenarios {
+  expected = """
+    Old: Home + Plus
+    New: Home
+    Rule: proximate
+
+    Clause      Difference
+    jewels      changed
+    backup      removed
+    backup-cap  removed
+    storm       added
+
+    No payment changes.
+
+    Total             Old        New     Change
+    covered     30,000.00  30,000.00       0.00
+    deductible     500.00   2,000.00  +1,500.00
+    over limit   9,500.00   8,000.00  -1,500.00
+    paid        20,000.00  20,000.00       0.00
+    at stake         0.00       0.00       0.00
+
+    Perils that the old policy never names: wind
+
+    """
+  expect_on_capped_home("{price_home} --old-endorsement plus", "tornado", expected)
 }

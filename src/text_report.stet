@@ -2,13 +2,14 @@
 import unicode
 import ./coverage/amounts { Amount }
 import ./coverage/causation { Ground, Rule, Ruling, Verdict }
-import ./coverage/comparison { Change, Comparison }
+import ./coverage/comparison { Change, ClauseDifference, Comparison }
 import ./coverage/decision { Part }
 import ./coverage/ledger { Ledger }
 import ./coverage/payment { Payment }
 import ./coverage/payout { Figure }
 import ./coverage/policy { Policy }
 import ./coverage/portfolio { Portfolio }
+import ./coverage/pricing { PaymentChange, Pricing }
 import ./coverage/review { Review }
 import ./coverage/wording { Clause }
 
@@ -51,8 +52,6 @@ pub fn of_review(review: Review, portfolio: Portfolio) -> Text {
 }
 
 pub fn of_comparison(comparison: Comparison, portfolio: Portfolio) -> Text {
-  differences: List<Row> =
-    comparison.clause_differences().map(each => [each.clause, each.revision.name])
   changes = comparison.changes.flat_map(change_rows)
   before = comparison.old_totals
   after = comparison.new_totals
@@ -61,14 +60,12 @@ pub fn of_comparison(comparison: Comparison, portfolio: Portfolio) -> Text {
   )
   totals.push(total_row("claimed", before.claimed, after.claimed))
   sections([
-    "Old: {title(comparison.old_policy)}\nNew: {title(comparison.new_policy)}\n"
-      + "Rule: {comparison.rule.name}\n",
-    titled_table(["Clause", "Difference"], differences),
+    heading_for_both(comparison.old_policy, comparison.new_policy, comparison.rule),
+    difference_table(comparison.clause_differences()),
     if changes.is_empty() { "No verdict changes.\n" } else { "" },
     titled_table(["Claim", "Item", "Amount", "Verdict", "Why"], changes, [:left, :left, :right]),
     titled_table(["Total", "Old", "New", "Change"], totals, [:left, :right, :right, :right]),
-    unnamed_terms(portfolio, comparison.old_policy, "the old policy")
-      + unnamed_terms(portfolio, comparison.new_policy, "the new policy"),
+    unnamed_by_each(portfolio, comparison.old_policy, comparison.new_policy),
   ])
 }
 
@@ -84,7 +81,33 @@ pub fn of_ledger(ledger: Ledger, portfolio: Portfolio) -> Text {
   ])
 }
 
+pub fn of_pricing(pricing: Pricing, portfolio: Portfolio) -> Text {
+  changes = pricing.changes.flat_map(payment_change_rows)
+  before = pricing.old_totals
+  after = pricing.new_totals
+  totals = Figure.all.map(
+    figure => total_row(figure_name(figure), before.amount(figure), after.amount(figure))
+  )
+  sections([
+    heading_for_both(pricing.old_policy, pricing.new_policy, pricing.rule),
+    difference_table(pricing.clause_differences()),
+    if changes.is_empty() { "No payment changes.\n" } else { "" },
+    payment_table(["Claim", "Policy"], changes),
+    titled_table(["Total", "Old", "New", "Change"], totals, [:left, :right, :right, :right]),
+    unnamed_by_each(portfolio, pricing.old_policy, pricing.new_policy),
+  ])
+}
+
 fn heading(policy: Policy, rule: Rule) -> Text { "Policy: {title(policy)}\nRule: {rule.name}\n" }
+
+fn heading_for_both(old_policy: Policy, new_policy: Policy, rule: Rule) -> Text {
+  "Old: {title(old_policy)}\nNew: {title(new_policy)}\nRule: {rule.name}\n"
+}
+
+fn difference_table(differences: [ClauseDifference]) -> Text {
+  rows: List<Row> = differences.map(each => [each.clause, each.revision.name])
+  titled_table(["Clause", "Difference"], rows)
+}
 
 fn change_rows(change: Change) -> List<Row> {
   Change { claim_id, before, after } = change
@@ -98,6 +121,11 @@ fn change_rows(change: Change) -> List<Row> {
     ],
     ["", "", "", "now {after.verdict().name}", why(after.ruling)],
   ]
+}
+
+fn payment_change_rows(change: PaymentChange) -> List<Row> {
+  PaymentChange { before, after } = change
+  [payment_row([before.claim_id, "old"], before), payment_row(["", "new"], after)]
 }
 
 fn payment_table(labels: Row, take rows: List<Row>) -> Text {
@@ -176,6 +204,11 @@ fn unnamed_terms(portfolio: Portfolio, policy: Policy, called: Str) -> Text {
   }
 
   note
+}
+
+fn unnamed_by_each(portfolio: Portfolio, old_policy: Policy, new_policy: Policy) -> Text {
+  unnamed_terms(portfolio, old_policy, "the old policy")
+    + unnamed_terms(portfolio, new_policy, "the new policy")
 }
 
 fn title(policy: Policy) -> Text { policy.documents.join(" + ") }

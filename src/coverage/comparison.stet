@@ -123,12 +123,16 @@ fn changes_between(claim_id: Id, before: [Part], after: [Part]) -> List<Change> 
   changes
 }
 
-// Clauses are paired by their ids.
 pub fn Comparison.clause_differences(self) -> List<ClauseDifference> {
-  ids = Set.of((@old_policy.clauses + @new_policy.clauses).map(clause => clause.id))
+  differences_between(@old_policy, @new_policy)
+}
+
+// Clauses are paired by their ids.
+pub fn differences_between(old_policy: Policy, new_policy: Policy) -> List<ClauseDifference> {
+  ids = Set.of((old_policy.clauses + new_policy.clauses).map(clause => clause.id))
   ids.filter_map(id => ClauseDifference {
     clause: id,
-    revision: try revision_of(id, @old_policy, @new_policy),
+    revision: try revision_of(id, old_policy, new_policy),
   })
 }
 
