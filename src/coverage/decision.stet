@@ -4,8 +4,8 @@ import ./causation { Rule, Ruling, Verdict }
 import ./doubt { credits_only_insured, is_granted, is_surely_excluded, rule_on_facts }
 import ./loss { Damage, Facts, Loss }
 import ./meaning {
-  are_borne_out, are_same_clauses, at_worst, more_facts_only_settle_disputes, order_is_ignored,
-  verdict_given,
+  are_borne_out, are_same_clauses, at_worst, deductibles_and_limits_are_ignored, give_same_cover,
+  more_facts_only_settle_disputes, order_is_ignored, verdict_given,
 }
 import ./names { Id }
 import ./policy { Endorsement, Policy }
@@ -172,5 +172,26 @@ pub proof fn clause_order_changes_no_verdict(one: Policy, other: Policy, rule: R
       == verdict_given(other.clauses, loss.facts, damage, rule)
   } by {
     order_is_ignored(one.clauses, other.clauses, loss.facts, damage, rule)
+  }
+}
+
+pub proof fn deductibles_and_limits_change_no_verdict(
+  one: Policy,
+  other: Policy,
+  rule: Rule,
+  loss: Loss,
+) {
+  require give_same_cover(one.clauses, other.clauses)
+  claim if decide(one, rule, loss) returns first and decide(other, rule, loss) returns second {
+    first.parts.size == second.parts.size and every at, part in first.parts {
+      part.verdict() == second.parts[at].verdict() and part.amount == second.parts[at].amount
+    }
+  }
+
+  prove every damage: Damage {
+    verdict_given(one.clauses, loss.facts, damage, rule)
+      == verdict_given(other.clauses, loss.facts, damage, rule)
+  } by {
+    deductibles_and_limits_are_ignored(one.clauses, other.clauses, loss.facts, damage, rule)
   }
 }

@@ -268,6 +268,30 @@ pub proof fn order_is_ignored(
   require are_same_clauses(one, other)
   claim verdict_given(one, facts, damage, rule) == verdict_given(other, facts, damage, rule)
 
+  deductibles_and_limits_are_ignored(one, other, facts, damage, rule)
+}
+
+// Both lists have the same clauses, apart from deductibles and limits.
+pub spec fn give_same_cover(one: [Clause], other: [Clause]) -> Bool {
+  has_the_cover_of(one, other) and has_the_cover_of(other, one)
+}
+
+spec fn has_the_cover_of(one: [Clause], other: [Clause]) -> Bool {
+  every clause in other {
+    clause.effect.value is :deductible(_) | :limit(_) or any each in one { identical(each, clause) }
+  }
+}
+
+pub proof fn deductibles_and_limits_are_ignored(
+  one: [Clause],
+  other: [Clause],
+  facts: Facts,
+  damage: Damage,
+  rule: Rule,
+) {
+  require give_same_cover(one, other)
+  claim verdict_given(one, facts, damage, rule) == verdict_given(other, facts, damage, rule)
+
   kinder_never_hurts(at_best(one, facts), at_best(other, facts), damage, rule)
   kinder_never_hurts(at_best(other, facts), at_best(one, facts), damage, rule)
   kinder_never_hurts(at_worst(one, facts), at_worst(other, facts), damage, rule)

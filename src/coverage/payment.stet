@@ -1,13 +1,15 @@
 // Works out what one claim would be paid under one policy.
 import ./causation { Rule, Verdict }
-import ./decision { Decision, Part, decide }
+import ./decision { Decision, Part, amount_with, decide }
 import ./doubt { might_apply, unrecorded_facts }
+import ./findings { applies }
 import ./loss { Damage, Facts, Loss }
+import ./meaning { is_ruled_out }
 import ./names { Id, Term }
 import ./payout { Payout }
 import ./policy { Policy }
 import ./portions { divide }
-import ./settlement { Bound, Payable, settle }
+import ./settlement { Bound, Payable, cents_of, heeds_the_limits, is_the_deductible, settle }
 import ./wording { Clause }
 
 // The lists are sorted, and have no repeats.
@@ -19,12 +21,87 @@ pub data Payment {
   unknown_facts: List<Term>,  // what the covered parts' deductibles and limits need to know
 }
 
+// The clause applies to a cause of the damage, or would but for facts that the claim leaves out.
+spec fn bears_on(clause: Clause, facts: Facts, damage: Damage) -> Bool {
+  not is_ruled_out(clause, facts) and any link in damage.links { applies(clause, damage, link) }
+}
+
+spec fn is_bound_for(bound: Bound, clause: Clause, item: Id, facts: Facts) -> Bool {
+  bound.clause == clause.id
+    and bound.unknown_facts
+      == clause.when.keys().filter(fact => facts.get(fact) is not some(some(_)))
+    and match clause.effect.value {
+      :deductible(deductible) => bound.amount == deductible.amount and bound.item is none
+      :limit(limit) => bound.amount == limit.amount
+        and if limit.per_item { bound.item == item } else { bound.item is none }
+      :grant | :exclusion(_) | :exception(_) => false
+    }
+}
+
+// Each deductible and limit that bears on the part is there, and no other.
+spec fn has_its_bounds(part: Payable, clauses: [Clause], facts: Facts, damage: Damage) -> Bool {
+  (every clause in clauses {
+    if bears_on(clause, facts, damage) {
+      match clause.effect.value {
+        :deductible(_) => any bound in part.deductibles {
+          is_bound_for(bound, clause, part.item, facts)
+        }
+        :limit(_) => any bound in part.limits { is_bound_for(bound, clause, part.item, facts) }
+        :grant | :exclusion(_) | :exception(_) => true
+      }
+    }
+  })
+    and (every bound in part.deductibles {
+      any clause in clauses {
+        clause.effect.value is :deductible(_)
+          and bears_on(clause, facts, damage)
+          and is_bound_for(bound, clause, part.item, facts)
+      }
+    })
+    and every bound in part.limits {
+      any clause in clauses {
+        clause.effect.value is :limit(_)
+          and bears_on(clause, facts, damage)
+          and is_bound_for(bound, clause, part.item, facts)
+      }
+    }
+}
+
+spec fn is_same_part(one: Payable, other: Part) -> Bool {
+  one.item == other.item and one.share == other.share and one.amount == other.amount
+}
+
 pub fn pay(policy: Policy, rule: Rule, loss: Loss) -> Payment {
+  claim fails == (loss.items.sum(item => item.amount.units) > Int.max_value())
+  claim if succeeds {
+    result.claim_id == loss.id
+      and result.totals.claimed.units == loss.items.sum(item => item.amount.units)
+  }
+
+  // Only covered parts are paid for, under the deductibles and limits that bear on them.
+  claim if succeeds {
+    decided = decide(policy, rule, loss)
+    parts = payables(:covered, policy.clauses, rule, loss, decided)
+    result.totals.covered == decided.totals.covered
+      and is_the_deductible(result.deducted_by, result.totals.deductible.units, parts)
+      and heeds_the_limits(result.totals.paid.units, result.totals.over_limit.units, parts)
+  }
+
+  // Nothing is at stake but what's disputed or was held back.
+  claim if succeeds {
+    result.totals.at_stake.units
+      <= decide(policy, rule, loss).totals.disputed.units
+        + result.totals.deductible.units
+        + result.totals.over_limit.units
+  }
+
   decision = decide(policy, rule, loss)
   covered = payables(:covered, policy.clauses, rule, loss, decision)
   disputed = payables(:disputed, policy.clauses, rule, loss, decision)
   settlement = settle(covered)
   at_best = settle((covered + disputed).map(beyond_doubt))
+  prove at_best.covered.units
+    == decision.totals.amount(:covered).units + decision.totals.amount(:disputed).units
   Payment {
     claim_id: loss.id,
     totals: Payout.of(decision.totals.claimed, settlement, at_best.paid),
@@ -42,8 +119,28 @@ fn payables(
   loss: Loss,
   decision: Decision,
 ) -> List<Payable> {
+  proved require decision.parts.size == divide(loss, rule).size
+
+  spec positions =
+    range_list(0, decision.parts.size).filter(at => decision.parts[at].verdict() == verdict)
+
+  claim cents_of(result) == amount_with(verdict, decision.parts)
+  claim result.size == positions.size and every n, at in positions {
+    is_same_part(result[n], decision.parts[at])
+      and has_its_bounds(result[n], clauses, loss.facts, divide(loss, rule)[at].damage(loss))
+  }
+
   var found = List<Payable>()
   for at, portion in divide(loss, rule) {
+    invariant cents_of(found) == amount_with(verdict, decision.parts[..at])
+    invariant {
+      done = range_list(0, at).filter(each => decision.parts[each].verdict() == verdict)
+      found.size == done.size and every n, each in done {
+        is_same_part(found[n], decision.parts[each])
+          and has_its_bounds(found[n], clauses, loss.facts, divide(loss, rule)[each].damage(loss))
+      }
+    }
+
     part = decision.parts[at]
     if part.verdict() == verdict {
       found.push(payable(part, clauses, loss.facts, portion.damage(loss)))
@@ -54,6 +151,8 @@ fn payables(
 }
 
 fn payable(part: Part, clauses: [Clause], facts: Facts, damage: Damage) -> Payable {
+  claim is_same_part(result, part) and has_its_bounds(result, clauses, facts, damage)
+
   var deductibles = Set<Bound>(), limits = Set<Bound>()
   for clause in clauses {
     if clause.decides_cover() or not might_apply(clause, facts, damage) { continue }

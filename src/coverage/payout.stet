@@ -14,10 +14,16 @@ pub type Payout {
   pub readonly paid: Money = 0,
   pub readonly at_stake: Money = 0,  // how much more might be paid, once all doubts are settled
 }
+  claim @paid.units + @deductible.units + @over_limit.units == @covered.units
+  claim @covered <= @claimed and @paid.units + @at_stake.units <= @claimed.units
 
 pub fn Payout.new() -> Payout { Payout {} }
 
 pub fn Payout.of(claimed: Money, settlement: Settlement, paid_at_best: Money) -> Payout {
+  proved require settlement.paid.units + settlement.deductible.units + settlement.over_limit.units
+    == settlement.covered.units
+  proved require settlement.covered <= claimed and paid_at_best <= claimed
+
   Settlement { covered, deductible, over_limit, paid, .. } = settlement
   Payout { claimed, covered, deductible, over_limit, paid, at_stake: max(paid_at_best - paid, 0) }
 }
@@ -33,6 +39,13 @@ pub fn Payout.amount(self, figure: Figure) -> Money {
 }
 
 pub fn Payout.plus(self, other: Payout) -> Payout {
+  claim fails == (@claimed.units + other.claimed.units > Int.max_value())
+  claim if succeeds {
+    result.claimed == @claimed + other.claimed and every figure: Figure {
+      result.amount(figure).units == @amount(figure).units + other.amount(figure).units
+    }
+  }
+
   claimed = @claimed.checked_add(other.claimed) else fail TooLarge {}
   Payout {
     claimed,

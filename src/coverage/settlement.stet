@@ -30,14 +30,62 @@ pub data Settlement {
   limited_by: List<Id>,  // sorted, and empty if nothing is over limit
 }
 
+pub spec fn cents_of(parts: [Payable]) -> Int { parts.sum(part => part.amount.units) }
+
+pub spec fn cents_under(limit: Bound, parts: [Payable]) -> Int {
+  parts.sum(part => if part.limits.has(limit) { part.amount.units } else { 0 })
+}
+
+pub spec fn cents_outside(limit: Bound, parts: [Payable]) -> Int {
+  parts.sum(part => if part.limits.has(limit) { 0 } else { part.amount.units })
+}
+
+spec fn cents_subject_to(deductible: Bound, parts: [Payable]) -> Int {
+  parts.sum(part => if part.deductibles.has(deductible) { part.amount.units } else { 0 })
+}
+
+spec fn takes(deductible: Bound, parts: [Payable]) -> Int {
+  min(deductible.amount.units, cents_subject_to(deductible, parts))
+}
+
+// That clause takes this much, no other takes more, and none that sorts before it takes as much.
+pub spec fn is_the_deductible(clause: Id?, cents: Int, parts: [Payable]) -> Bool {
+  id = clause else return cents == 0 and every other: Bound { takes(other, parts) <= 0 }
+  cents > 0
+    and (any deductible: Bound {
+      deductible.clause == id and takes(deductible, parts) == cents
+    })
+    and every other: Bound {
+      takes(other, parts) < cents or (takes(other, parts) == cents and id <= other.clause)
+    }
+}
+
+// What's paid fits every limit. If no limit is exceeded, only the deductible is held back.
+pub spec fn heeds_the_limits(paid: Int, over_limit: Int, parts: [Payable]) -> Bool {
+  (every limit: Bound { paid <= limit.amount.units + cents_outside(limit, parts) })
+    and if over_limit > 0 {
+      any limit: Bound { cents_under(limit, parts) > limit.amount.units }
+    }
+}
+
 // The parts can't come to more than the largest amount.
 pub fn settle(parts: [Payable]) -> Settlement {
+  claim result.covered.units == cents_of(parts)
+  claim result.paid + result.deductible + result.over_limit == result.covered
+  claim is_the_deductible(result.deducted_by, result.deductible.units, parts)
+  claim heeds_the_limits(result.paid.units, result.over_limit.units, parts)
+
   covered = total_of(parts)
   deduction = largest_deduction(parts)
   deductible = deduction?.amount else 0
 
   asked = under_limits(parts)
-  allowed = ration(in_turn(parts, asked))
+  queue = in_turn(parts, asked)
+  allowed = ration(queue)
+  prove every limit: Bound {
+    cents_under(limit, queue) == cents_under(limit, parts)
+      and cents_outside(limit, queue) == cents_outside(limit, parts)
+  }
 
   // The deductible comes off the loss, so any loss above a limit absorbs it.
   paid = min(total_of(allowed), covered - deductible)
@@ -52,7 +100,11 @@ pub fn settle(parts: [Payable]) -> Settlement {
   }
 }
 
-fn total_of(parts: [Payable]) -> Money { parts.sum(part => part.amount) }
+fn total_of(parts: [Payable]) -> Money {
+  claim result.units == cents_of(parts)
+
+  parts.sum(part => part.amount)
+}
 
 // For each deductible or limit, what the parts under it come to.
 type Tally { totals: Map<Bound, Money> = Map() }
@@ -62,10 +114,17 @@ fn Tally.under(self, bound: Bound) -> Money { @totals.get(bound) else 0 }
 fn Tally.exceeds(self, limit: Bound) -> Bool { @under(limit) > limit.amount }
 
 fn Tally.add(edit self, bounds: Set<Bound>, amount: Money) {
+  claim every bound: Bound {
+    @under(bound).units
+      == (old self).under(bound).units + if bounds.has(bound) { amount.units } else { 0 }
+  }
+
   for bound in bounds { @totals.get_or_insert(bound, 0) += amount }
 }
 
 fn under_limits(parts: [Payable]) -> Tally {
+  claim every limit: Bound { result.under(limit).units == cents_under(limit, parts) }
+
   var tally = Tally {}
   for part in parts { tally.add(part.limits, part.amount) }
   tally
@@ -73,8 +132,13 @@ fn under_limits(parts: [Payable]) -> Tally {
 
 // The deductible that takes most, if any takes anything. A tie goes to the id that sorts first.
 fn largest_deduction(parts: [Payable]) -> Deduction? {
+  claim is_the_deductible(result?.clause, result?.amount.units else 0, parts)
+
   var tally = Tally {}
   for part in parts { tally.add(part.deductibles, part.amount) }
+  prove every deductible: Bound {
+    tally.under(deductible).units == cents_subject_to(deductible, parts)
+  }
 
   deductions = tally.totals.map((deductible, total) => Deduction {
     clause: deductible.clause,
@@ -87,6 +151,8 @@ fn largest_deduction(parts: [Payable]) -> Deduction? {
 
 // A part under several exceeded limits uses up room in each, so it waits for those under fewer.
 fn in_turn(parts: [Payable], asked: Tally) -> List<Payable> {
+  claim is_permutation(result, parts)
+
   parts.sorted_by(part => {
     exceeded = part.limits.count(limit => asked.exceeds(limit))
     share: Str = part.share else ""
@@ -95,17 +161,59 @@ fn in_turn(parts: [Payable], asked: Tally) -> List<Payable> {
 }
 
 // Cuts each part in turn to what all its limits still have room for.
-fn ration(take parts: List<Payable>) -> List<Payable> {
-  var given = Tally {}
-  for edit part in parts {
-    for limit in part.limits {
-      part.amount = min(part.amount, limit.amount - given.under(limit))
-    }
-
-    given.add(part.limits, part.amount)
+fn ration(parts: [Payable]) -> List<Payable> {
+  claim result.size == parts.size
+  claim every at, part in parts { is_rationed(result[at], part, result[..at]) }
+  claim every limit: Bound { cents_under(limit, result) <= limit.amount.units }
+  claim every limit: Bound {
+    cents_of(result) <= limit.amount.units + cents_outside(limit, parts)
   }
 
-  parts
+  claim cents_of(result) == cents_of(parts)
+    or any limit: Bound { cents_under(limit, parts) > limit.amount.units }
+
+  var given = Tally {}, allowed = List<Payable>()
+  for at, part in parts {
+    invariant allowed.size == at
+    invariant every done in 0..at { is_rationed(allowed[done], parts[done], allowed[..done]) }
+    invariant every limit: Bound {
+      given.under(limit).units == cents_under(limit, allowed) and given.under(limit) <= limit.amount
+    }
+
+    invariant every limit: Bound {
+      cents_of(allowed) <= given.under(limit).units + cents_outside(limit, parts[..at])
+        and given.under(limit).units <= cents_under(limit, parts[..at])
+    }
+
+    invariant cents_of(allowed) == cents_of(parts[..at])
+      or any limit: Bound { cents_under(limit, parts[..at]) > limit.amount.units }
+
+    amount = given.room_for(part)
+    given.add(part.limits, amount)
+    allowed.push(Payable { ..part, amount })
+  }
+
+  allowed
+}
+
+// The part keeps its whole amount, or as much as fills one of its limits after the earlier parts.
+spec fn is_rationed(allowed: Payable, part: Payable, earlier: [Payable]) -> Bool {
+  identical(allowed.limits, part.limits)
+    and allowed.amount <= part.amount
+    and (allowed.amount == part.amount or any limit in part.limits {
+      cents_under(limit, earlier) + allowed.amount.units == limit.amount.units
+    })
+}
+
+fn Tally.room_for(self, part: Payable) -> Money {
+  claim result <= part.amount
+  claim every limit in part.limits { @under(limit).units + result.units <= limit.amount.units }
+  claim result == part.amount
+    or any limit in part.limits { @under(limit).units + result.units == limit.amount.units }
+
+  var room = part.amount
+  for limit in part.limits { room = min(room, limit.amount - @under(limit)) }
+  room
 }
 
 // The limits that are exceeded, and have no room left.
