@@ -11,6 +11,10 @@ STANDARD = EXAMPLES / "standard.json"
 DECIDE = ["decide", "--wording", STANDARD]
 COMPARE = ["compare", "--old-wording", STANDARD, "--new-wording", STANDARD,
            "--new-endorsement", EXAMPLES / "plus.json"]
+HOME = EXAMPLES / "home.json"
+PAY = ["pay", "--wording", HOME]
+PRICE = ["price", "--old-wording", HOME, "--new-wording", HOME,
+         "--new-endorsement", EXAMPLES / "home-plus.json"]
 SIZE = 20_000
 
 
@@ -46,6 +50,7 @@ def test_too_many_chains_to_list():
     claim = {"id": "deep", "causes": causes[::-1], "items": [item(SIZE), item(SIZE - 1)]}
     parts = run(DECIDE, [claim])["claims"][0]["parts"]
     assert [part["verdict"] for part in parts] == ["covered", "excluded"]
+    assert run(PAY, [claim])["summary"]["totals"]["deductible"] == 2
 
 
 def test_many_items():
@@ -55,6 +60,26 @@ def test_many_items():
     assert totals["covered"] == totals["excluded"] == SIZE // 2
 
 
+def test_many_payments():
+    samples = [json.loads(line) for line in (EXAMPLES / "home-claims.jsonl").read_text().splitlines()]
+    samples = [claim for claim in samples if claim["id"] in ("ring", "haul", "drain", "porch")]
+    claims = [{**claim, "id": f"{claim['id']}-{n}"} for n in range(SIZE) for claim in samples]
+    totals = run(PAY, claims)["summary"]["totals"]
+    assert (totals["paid"], totals["at_stake"]) == (9_500 * SIZE, 2_500 * SIZE)
+    report = run(PRICE, claims)
+    assert report["after"]["totals"]["paid"] == 17_500 * SIZE
+    assert len(report["changes"]) == 3 * SIZE
+
+
+def test_a_limit_for_each_of_many_items():
+    items = [{**item(n), "property": ["art"], "amount": 2_000 + 1_000 * (n % 2)} for n in range(SIZE)]
+    claim = {"id": "gallery", "causes": [cause(n, "fire") for n in range(SIZE)], "items": items}
+    payment = run(PAY, [claim])["claims"][0]
+    assert payment["totals"]["paid"] == 2_250 * SIZE and payment["limits"] == ["article"]
+
+
 test_many_claims()
 test_too_many_chains_to_list()
 test_many_items()
+test_many_payments()
+test_a_limit_for_each_of_many_items()
