@@ -99,15 +99,21 @@ pub fn pay(policy: Policy, rule: Rule, loss: Loss) -> Payment {
   covered = payables(:covered, policy.clauses, rule, loss, decision)
   disputed = payables(:disputed, policy.clauses, rule, loss, decision)
   settlement = settle(covered)
-  at_best = settle((covered + disputed).map(beyond_doubt))
-  prove at_best.covered.units
-    == decision.totals.amount(:covered).units + decision.totals.amount(:disputed).units
+  unknown_facts = unknown_facts_of(covered)
+  var paid_at_best = settlement.paid
+  if not disputed.is_empty() or not unknown_facts.is_empty() {
+    at_best = settle((covered + disputed).map(beyond_doubt))
+    prove at_best.covered.units
+      == decision.totals.amount(:covered).units + decision.totals.amount(:disputed).units
+    paid_at_best = at_best.paid
+  }
+
   Payment {
     claim_id: loss.id,
-    totals: Payout.of(decision.totals.claimed, settlement, at_best.paid),
+    totals: Payout.of(decision.totals.claimed, settlement, paid_at_best),
     deducted_by: settlement.deducted_by,
     limited_by: settlement.limited_by,
-    unknown_facts: unknown_facts_of(covered),
+    unknown_facts,
   }
 }
 
