@@ -2,8 +2,9 @@
 
 Decides which parts of a household loss a policy covers. It applies endorsements to a wording,
 follows each damaged item's chains of causes through the clauses, and calls the item covered,
-excluded or disputed, with the clauses that decided it. It also shows which past claims a new
-wording would change. The library is in src/coverage/, and a small command drives it.
+excluded or disputed, with the clauses that decided it. It says what each claim would be paid after
+deductibles and limits, and which past claims a new wording would change. The library is in
+src/coverage/, and a small command drives it.
 
     stet build
     tmp/main policy --wording examples/standard.json --endorsement examples/plus.json
@@ -19,9 +20,10 @@ The last of those prints the clauses that differ, the old and new totals, and ea
 
 Each command takes `--json`, and `-` reads the claims from standard input. The exit code is 1 for a
 mistake in the input, 2 for a wrong option or an unreadable file, 3 if output was lost, and 141 if
-a pipe was closed. A million claims like the examples take about 6 seconds and 1 to 2 GB. The cost
-of one item grows with the square of the different perils in its chain, and of the ensuing
-exceptions that apply to it, which only matters when there are thousands.
+a pipe was closed. A million claims like the examples take about 6 seconds and 1 to 2 GB to decide.
+`pay` takes half as long again, and `price` two or three times as long. The cost of one item grows
+with the square of the different perils in its chain, and of the ensuing exceptions that apply to
+it, which only matters when there are thousands.
 
 ## Wordings and endorsements
 A [wording](examples/standard.json) has a `name` and `clauses`. Each clause has an `id`, optional
@@ -32,6 +34,8 @@ prose in `text`, and a `kind`:
 | `grant` | Covers it, unless an exclusion stands. |
 | `exclusion` | Excludes it. With `"anti_concurrent": true`, it excludes the damage regardless of other causes, under any rule. |
 | `exception` | Lifts the one exclusion named in `to`. With `"ensuing": true`, it also lifts it from earlier causes, as for a fire after an earthquake, but only sets them aside. |
+| `deductible` | Takes its `amount` off the claim's [payment](#payments). |
+| `limit` | Caps what's paid at its `amount`. With `"per_item": true`, it's a separate limit for each item, whose shares count together. |
 
 A clause applies if it meets all the conditions that it has:
 
@@ -43,7 +47,8 @@ A clause applies if it meets all the conditions that it has:
 | `"when": {"vacant": true}` | the claim has all of these facts |
 
 An [endorsement](examples/plus.json) has a `name` and `amendments`, which `add`, `replace` or
-`remove` clauses. Endorsements and their amendments apply in order.
+`remove` clauses. Endorsements and their amendments apply in order. An exception to a deductible or
+a limit is refused.
 
 Removing an exclusion takes along the exceptions that it has at that point, unless the same
 endorsement turns them to another exclusion. Replacing an exclusion keeps them. An amendment that
@@ -86,6 +91,41 @@ that are cited for such a cause get an entry of their own, just before (`has_exc
 
     both  floor  900.00  disputed  wind is covered [buildings]; sewer has an exception [backup]; sewer is excluded [vacancy]
 
+## Payments
+`pay` has the arguments of `decide`, and `price` those of `compare`:
+
+    tmp/main pay examples/home-claims.jsonl --rule proximate --wording examples/home.json
+    tmp/main price examples/home-claims.jsonl --rule proximate --old-wording examples/home.json \
+      --new-wording examples/home.json --new-endorsement examples/home-plus.json
+
+`pay` has a row for every claim. `price` has the old and new rows of those whose paid or at-stake
+amount changes, and the totals over all of them.
+
+    Claim   Covered  Deductible  Over limit      Paid  At stake  Why
+    ring   9,000.00      500.00    7,000.00  1,500.00      0.00  deductible [excess]; limited by [jewels]
+    away   3,000.00    1,000.00        0.00  2,000.00    500.00  deductible [vacancy]; unknown: vacant
+
+Each claim is worked out by itself, from its covered parts. A *part* is an item, or one of its
+shares. A deductible or a limit applies to a part if it applies to one of the part's direct causes,
+or to any that led to them, even one that's excluded or set aside. It never changes a verdict.
+
+1. A deductible takes its amount, or the total of its parts if that's less. Only the one that takes
+   most is taken, and in a tie, that's the one whose id sorts first.
+2. A limit is *exceeded* if its parts come to more than its amount.
+3. Each part in turn is allowed as much of its amount as all its limits still have room for. Parts
+   under the fewest exceeded limits go first, then by item id, then by share id. Where three or more
+   exceeded limits overlap, another order might allow more.
+4. *Paid* is what the limits allow, or the covered total less the deductible if that's smaller. So
+   loss above a limit absorbs the deductible. What's neither paid nor deductible is *over limit*.
+5. A deductible or a limit is *in doubt* if it would apply but for facts that the claim leaves out.
+   It counts in all the steps above.
+6. *At stake* is how much more would be paid, if anything, with every disputed part covered and
+   every deductible and limit that's in doubt dropped.
+
+"Why" names the deductible if it takes anything. If anything is over limit, it names the exceeded
+limits that have no room left. Last come the unknown facts of the deductibles and limits that are in
+doubt for a covered part.
+
 [NOTES.md](NOTES.md) has the finer points.
 
 ## The library
@@ -103,11 +143,13 @@ From a module in src/:
       decide(policy, :proximate, Loss.of(json.decode_strict<Claim>(filed)))
     }
 
-A `Review` adds up many claims under one policy, and a `Comparison` under two. They count a claim
-as often as it's added, so get each `Loss` from `Portfolio.admit`, which refuses a repeated id.
+A `Review` adds up many claims under one policy, and a `Comparison` under two. For payments, `pay`
+in coverage/payment takes the arguments of `decide`, a `Ledger` adds up many claims under one
+policy, and a `Pricing` under two. All four count a claim as often as it's added, so get each `Loss`
+from `Portfolio.admit`, which refuses a repeated id.
 
 ## What's proved
-These hold for every call of the library that returns. A *part* is an item, or one of its shares.
+These hold for every call of the library that returns.
 
 **Of `decide`**
 - Each part gets the verdict that the rules above give it. [meaning.stet](src/coverage/meaning.stet)
@@ -126,10 +168,20 @@ These hold for every call of the library that returns. A *part* is an item, or o
   that applies to it, or that only needs unknown facts to. On the recorded facts, none has an
   exception that applies to that cause. "Has no grant" cites no clause.
 - No fact that a claim leaves out could change a verdict of covered or excluded.
-- The order of a policy's clauses changes no verdict or amount.
+- The order of a policy's clauses changes no verdict or amount, and nor do its deductibles and
+  limits.
 - Covered, excluded and disputed amounts sum exactly to the loss claimed, and each is the sum of the
   parts with that verdict. An item's parts sum to its amount, and under `apportioned`, each share
   has a part that's less than a cent from exact.
+
+**Of `pay`**
+- It works from just the parts that `decide` calls covered, each with just the deductibles and
+  limits that apply to it or are in doubt for it.
+- Paid, deductible and over limit sum exactly to the covered amount.
+- The deductible and its amount are those of step 1.
+- For each limit, no more is paid than its amount plus the covered parts that aren't under it.
+  Nothing is over limit unless some limit is exceeded.
+- No more is at stake than the disputed amount, the deductible and what's over limit together.
 
 **Of a `Policy`**
 - No verdict cites a clause that an endorsement removed, as a ground or as outweighed, since no such
@@ -146,6 +198,12 @@ These hold for every call of the library that returns. A *part* is an item, or o
   and the changes account for every cent by which the new ones differ.
 - Both refuse a `Loss` only if the total would be too large, and are then left as they were.
 
+**Of a `Ledger` and a `Pricing`**
+- A ledger holds the payment on each claim, and each of its totals is the sum of theirs.
+- A pricing lists each claim whose paid or at-stake amount changes, once, and no other. Each side's
+  totals are the sums of its payments on all the claims.
+- They too refuse a `Loss` only if the total claimed would be too large, and are left as they were.
+
 ## What's only tested
 The generated tests draw wordings, endorsements and claims, and most compare with a slow model.
 - That meaning.stet says what's intended. The code that's proved to follow it also has to match the
@@ -154,6 +212,10 @@ The generated tests draw wordings, endorsements and claims, and most compare wit
   clause, which exceptions it cites, that no entry is repeated, what it lists as outweighed, and
   which facts a dispute asks for. Also that the clauses cited are enough to reach a verdict of
   covered or excluded, if an exclusion still counts for any cause that it sets aside.
+- That deductibles and limits change no verdict's explanation.
+- The order of step 3, and so the exact amount that's paid when a limit is exceeded. Also the exact
+  amount at stake, the limits and facts that a payment names, and that the order of clauses, causes
+  and items changes no payment.
 - That an excluded cause which sets off all the others never helps a claim, whatever ensues.
 - That the order of causes and shares doesn't matter, and which share gets an odd cent.
 - That assembling a policy lists each clause that it removes, and keeps every other in its latest
@@ -165,4 +227,5 @@ The generated tests draw wordings, endorsements and claims, and most compare wit
 ## What's checked at run time
 Nothing is proved never to panic. Indexes are checked, and so is that a loss's causes are known and
 in order, and that its shares can be split. `Loss.of` is meant to ensure those, which is only
-tested. If a check fails, the command stops with no report.
+tested. That no amount in a payment is negative is checked on every call too. If a check fails, the
+command stops with no report.
