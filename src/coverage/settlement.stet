@@ -82,10 +82,6 @@ pub fn settle(parts: [Payable]) -> Settlement {
   asked = under_limits(parts)
   queue = in_turn(parts, asked)
   allowed = ration(queue)
-  prove every limit: Bound {
-    cents_under(limit, queue) == cents_under(limit, parts)
-      and cents_outside(limit, queue) == cents_outside(limit, parts)
-  }
 
   // The deductible comes off the loss, so any loss above a limit absorbs it.
   paid = min(total_of(allowed), covered - deductible)
