@@ -1,7 +1,11 @@
 # Notes
 
 ## Open questions about the spec
-None.
+- Should a waiver ever pay past a limit? Its ticket says that whatever a waiver takes off the
+  deductible, "the household is paid that much more". Where loss above a limit was already absorbing
+  the deductible, that would break rule 11, so the rule is kept. The household gets as much more as
+  the limits allow, and the rest is over limit. With a limit of 200,000 and a deductible of 500, a
+  waiver adds 500 to a loss of 200,000, 300 to one of 200,200, and nothing to one of 250,000.
 
 ## Rules that must always hold
 1. An exception to one exclusion never cancels a different exclusion.
@@ -21,6 +25,8 @@ None.
 12. Paid, deductible and over limit sum exactly to the covered amount, and none is negative.
 13. A deductible or a limit never changes a verdict or its explanation.
 14. `price` lists every claim whose paid or at-stake amount the new wording changes, and no other.
+15. Giving a deductible a waiver never lowers what a claim is paid.
+16. A claim on which nothing is waived is paid exactly as it would be without the waivers.
 
 ## Other rules
 - Damage that no grant reaches counts as excluded, with the reason `no_grant` and no clause.
@@ -62,7 +68,12 @@ None.
 - No name can begin or end with a space or an invisible character.
 - A comparison pairs clauses by id, and calls one reworded if only its prose differs. It leaves out
   a part that keeps its verdict on different grounds.
-- Amounts are in one currency, with at most two decimal places. A deductible or a limit may be 0.
+- Amounts are in one currency, with at most two decimal places. A deductible or a limit may be 0,
+  and so may `waived_above`, which needn't be as large as its deductible.
+- `waived_above` is refused on a clause that isn't a deductible, even if it's null.
+- A part counts towards a waiver at its whole covered amount, before any limit.
+- A payment lists a deductible as waived by its covered parts alone. One that only disputed parts
+  would waive isn't listed, though it raises what's at stake.
 - Ids and facts sort by their code points, so `Z` comes before `a`, and `item10` before `item2`.
 - A payment names the unknown facts of every deductible and limit that's in doubt for a covered
   part, even if that part is worth 0, or the clause takes nothing.
