@@ -1036,3 +1036,86 @@ test "price lists no claim whose deductible alone changes, but counts it" with s
     """
   expect_on_capped_home("{price_home} --old-endorsement plus", "tornado", expected)
 }
+
+const roomy_home = `{"name": "Home", "clauses": [{"id": "all", "kind": "grant"}, `
+  + `{"id": "wear", "kind": "exclusion", "perils": ["rot"]}, `
+  + `{"id": "excess", "kind": "deductible", "amount": 500}, `
+  + `{"id": "storm", "kind": "deductible", "amount": 2000, "perils": ["wind"]}, `
+  + `{"id": "vacancy", "kind": "deductible", "amount": 1000, "perils": ["theft"], `
+  + `"when": {"vacant": true}, "waived_above": null}, `
+  + `{"id": "house", "kind": "limit", "amount": 200000, "property": ["dwelling"]}, `
+  + `{"id": "goods", "kind": "limit", "amount": 80000, "property": ["contents"]}]}`
+
+const waive_excess =
+  `{"replace": {"id": "excess", "kind": "deductible", "amount": 500, "waived_above": 10000}}`
+
+fn with_waivers(scene: fn()) {
+  scenarios.run(main, autostart: false, files: [("home", roomy_home)], () => {
+    write_endorsement("Large", [waive_excess])
+    write_endorsement("Wide", [
+      `{"replace": {"id": "storm", "kind": "deductible", "amount": 2000, "perils": ["wind"], `
+        + `"waived_above": 25000}}`,
+      `{"replace": {"id": "vacancy", "kind": "deductible", "amount": 1000, "perils": ["theft"], `
+        + `"when": {"vacant": true}, "waived_above": 5000}}`,
+    ])
+    scene()
+  })
+}
+
+fn expect_with_waivers(arguments: Str, filed: [Claim], expected: Str) {
+  input = filed.map(one => json.encode(one)).join("\n")
+  with_waivers(() => {
+    expect run_command(arguments, input: input) == CommandResult { stdout: expected }
+  })
+}
+
+test "policy ends a deductible's meaning with its waiver" with scenarios {
+  expected = """
+    Policy: Home + Large + Wide
+
+    Clause   From   Meaning
+    all      Home   covers any peril
+    wear     Home   excludes rot
+    excess   Large  deducts 500.00 for any peril, waived above 10,000.00
+    storm    Wide   deducts 2,000.00 for wind, waived above 25,000.00
+    vacancy  Wide   deducts 1,000.00 for theft, when vacant, waived above 5,000.00
+    house    Home   pays at most 200,000.00 for any peril, to dwelling
+    goods    Home   pays at most 80,000.00 for any peril, to contents
+
+    """
+  expect_with_waivers("policy --wording home --endorsement Large --endorsement Wide", [], expected)
+}
+
+test "policy gives a waiver in JSON, only for a clause that has one" with scenarios {
+  expected = `{"documents":["Home","Large"],"clauses":[{"kind":"grant","id":"all",`
+    + `"when":{}},{"kind":"exclusion","id":"wear","perils":["rot"],"when":{},`
+    + `"anti_concurrent":false},{"kind":"deductible","id":"excess","when":{},`
+    + `"amount":500.00,"waived_above":10000.00},{"kind":"deductible","id":"storm",`
+    + `"perils":["wind"],"when":{},"amount":2000.00},{"kind":"deductible","id":"vacancy",`
+    + `"perils":["theft"],"when":{"vacant":true},"amount":1000.00},{"kind":"limit",`
+    + `"id":"house","property":["dwelling"],"when":{},"amount":200000.00,`
+    + `"per_item":false},{"kind":"limit","id":"goods","property":["contents"],"when":{},`
+    + `"amount":80000.00,"per_item":false}],"sources":{"all":"Home","wear":"Home",`
+    + `"excess":"Large","storm":"Home","vacancy":"Home","house":"Home","goods":"Home"},`
+    + `"removals":[]}`
+  expect_with_waivers("policy --wording home --endorsement Large --json", [], expected + "\n")
+}
+
+test "a waiver on a limit is refused, and so is a negative one" with scenarios {
+  command = each("policy", "pay - --rule proximate")
+  (amendment, problem): (Text, Str) = each(
+    (
+      `{"replace": {"id": "house", "kind": "limit", "amount": 200000, "property": ["dwelling"], `
+        + `"waived_above": 10000}}`,
+      `"amendments[0].replace": line 1: the name at column 121 isn't allowed here`,
+    ),
+    (
+      waive_excess.replace("10000", "-1"),
+      `"amendments[0].replace.waived_above": can't be negative`,
+    ),
+  )
+  with_waivers(() => {
+    write_endorsement("Bad", [amendment])
+    expect run_command("{command} --wording home --endorsement Bad") == refusal("Bad: {problem}")
+  })
+}

@@ -233,6 +233,10 @@ fn meaning(clause: Clause) -> Text {
   if clause.property is some(kinds) { text.add(", to {kinds.join(" or ")}") }
   facts = clause.when.map((fact, needed) => if needed { "{fact}" } else { "not {fact}" })
   if not facts.is_empty() { text.add(", when {facts.join(" and ")}") }
+  if clause.effect.value is :deductible(deductible) and deductible.waived_above is some(threshold) {
+    text.add(", waived above {money(threshold)}")
+  }
+
   text
 }
 

@@ -75,6 +75,13 @@ test "a limit is changed by its amount, its kind, or being per item" {
   expect revisions(after, after).is_empty()
 }
 
+test "a deductible is changed by its waiver alone" {
+  before = deductible("D", 5, waived_above: 100)
+  after = deductible("D", 5, waived_above: each(none, 0, 100.01))
+  expect revisions(before, after) == [:changed] and revisions(after, before) == [:changed]
+  expect revisions(after, after).is_empty()
+}
+
 test "the changes account for every cent by which the totals differ" (seed: u64, rule: Rule) {
   var rng = random.new(seed)
   old_policy = endorsed_policy_of(edit rng, random_clauses(edit rng))

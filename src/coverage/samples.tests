@@ -18,8 +18,8 @@ pub fn exception(id: Id, to: Id, perils: Str = "", ensuing: Bool = false) -> Cla
   clause(id, :exception(Exception { to, ensuing }), perils)
 }
 
-pub fn deductible(id: Id, amount: Money, perils: Str = "") -> Clause {
-  clause(id, :deductible(Deductible { amount }), perils)
+pub fn deductible(id: Id, amount: Money, perils: Str = "", waived_above: Money? = none) -> Clause {
+  clause(id, :deductible(Deductible { amount, waived_above }), perils)
 }
 
 pub fn limit(id: Id, amount: Money, perils: Str = "", per_item: Bool = false) -> Clause {

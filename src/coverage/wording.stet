@@ -33,7 +33,8 @@ pub data Exclusion { anti_concurrent: Bool = false }
 pub data Exception { to: Id, ensuing: Bool = false }
 
 // What the household bears of the parts that it applies to. A claim has at most one taken.
-pub data Deductible { amount: Money }
+// It's waived on a claim if its covered parts come to more than `waived_above`.
+pub data Deductible { amount: Money, waived_above: Money? = none }
 
 // The most that's paid on one claim for the parts that it applies to, or for each item among them.
 pub data Limit { amount: Money, per_item: Bool = false }
