@@ -1,5 +1,6 @@
 // Checks decisions and payments against a slow model, which lists every chain of causes and calls
 // none of the library's code, and against laws that should hold between one decision and another.
+import format
 import random
 import ./amounts { Amount }
 import ./causation { Ground, Rule, Ruling, Verdict }
@@ -10,7 +11,7 @@ import ./names { Id, Term }
 import ./payment { Payment, pay }
 import ./payout { Figure }
 import ./samples { exception, exclusion, grant }
-import ./wording { Clause }
+import ./wording { Clause, Deductible }
 import ./worlds {
   endorsed_policy_of, fact_names, policy_of, random_claim, random_clauses,
   random_deductibles_and_limits, with_facts_forgotten,
@@ -433,15 +434,28 @@ fn caps_on(parts: [Model], clauses: [Clause]) -> List<Cap> {
   })
 }
 
-data Sheet { covered: Int, deductible: Int, paid: Int, deducted_by: Id?, limited_by: List<Id> }
+data Sheet {
+  covered: Int,
+  deductible: Int,
+  paid: Int,
+  deducted_by: Id?,
+  waived: List<Id>,
+  limited_by: List<Id>,
+}
 
 // Follows the steps in README.md, but hands out what the limits allow a cent at a time.
 fn sheet_for(parts: [Model], clauses: [Clause]) -> Sheet {
   cents = parts.map(part => part.item.amount.units)
-  var deductible = 0, deducted_by: Id? = none
+  var deductible = 0, deducted_by: Id? = none, waived = List<Id>()
   for clause in clauses.sorted_by(clause => clause.id) {
     :deductible(terms) = clause.effect.value else continue
-    taken = min(terms.amount.units, positions_under(clause, parts).sum(at => cents[at]))
+    loss = positions_under(clause, parts).sum(at => cents[at])
+    if terms.waived_above is some(threshold) and loss > threshold.units {
+      waived.push(clause.id)
+      continue
+    }
+
+    taken = min(terms.amount.units, loss)
     if taken > deductible {
       deductible = taken
       deducted_by = clause.id
@@ -466,7 +480,7 @@ fn sheet_for(parts: [Model], clauses: [Clause]) -> Sheet {
   paid = min(allowed.sum(), cents.sum() - deductible)
   spent = exceeded.filter(cap => cap.room(allowed) == 0 and paid + deductible < cents.sum())
   limited_by = Set.of(spent.map(cap => cap.id)).keys().sorted()
-  Sheet { covered: cents.sum(), deductible, paid, deducted_by, limited_by }
+  Sheet { covered: cents.sum(), deductible, paid, deducted_by, waived, limited_by }
 }
 
 // The model knows nothing of verdicts on unknown facts, so it takes them from the library.
@@ -511,6 +525,7 @@ test "payments match the model, however the policy was endorsed" (seed: u64, rul
       max(at_best.paid - sheet.paid, 0),
     ]
     expect payment.deducted_by == sheet.deducted_by and payment.limited_by == sheet.limited_by
+    expect payment.waived == sheet.waived
 
     in_play = clauses.filter(clause => {
       clause.effect.value is :deductible(_) | :limit(_)
@@ -545,5 +560,42 @@ test "the order of clauses, causes, items and shares changes no payment" (seed: 
     }
 
     expect payment_of(other_clauses, other, rule) == payment_of(clauses, filed, rule)
+  })
+}
+
+fn without_waiver(clause: Clause) -> Clause {
+  :deductible(terms) = clause.effect.value else return clause
+  Clause { ..clause, effect: format.Flat(:deductible(Deductible { amount: terms.amount })) }
+}
+
+test "waivers never lower a payment, and pay what they save unless a limit stops them" (
+  seed: u64,
+  rule: Rule,
+) {
+  in_priced_worlds(seed, (clauses, filed, edit rng) => {
+    fewer = clauses.map(clause => if rng.below(3) == 0 { clause } else { without_waiver(clause) })
+    before = payment_of(fewer, filed, rule).totals
+    after = payment_of(clauses, filed, rule)
+    expect after.totals.paid >= before.paid
+    if after.limited_by.is_empty() {
+      expect after.totals.paid - before.paid == before.deductible - after.totals.deductible
+    }
+  })
+}
+
+test "a claim on which nothing is waived is paid as it would be without the waivers" (
+  seed: u64,
+  rule: Rule,
+) {
+  in_priced_worlds(seed, (clauses, filed, _) => {
+    payment = payment_of(clauses, filed, rule)
+    if not payment.waived.is_empty() { return }
+    plain = payment_of(clauses.map(without_waiver), filed, rule)
+    expect Payment { ..plain, totals: payment.totals } == payment
+
+    // Disputed parts may still put a waiver at stake.
+    for figure in Figure.all.filter(each => each != :at_stake) {
+      expect payment.totals.amount(figure) == plain.totals.amount(figure)
+    }
   })
 }

@@ -17,6 +17,7 @@ pub data Payment {
   claim_id: Id,
   totals: Payout,
   deducted_by: Id?,           // the deductible, if it takes anything
+  waived: List<Id>,           // the waived deductibles, even those that wouldn't have been taken
   limited_by: List<Id>,       // if anything is over limit, the exceeded limits with no room left
   unknown_facts: List<Term>,  // what the covered parts' deductibles and limits need to know
 }
@@ -31,8 +32,11 @@ spec fn is_bound_for(bound: Bound, clause: Clause, item: Id, facts: Facts) -> Bo
     and bound.unknown_facts
       == clause.when.keys().filter(fact => facts.get(fact) is not some(some(_)))
     and match clause.effect.value {
-      :deductible(deductible) => bound.amount == deductible.amount and bound.item is none
+      :deductible(deductible) => bound.amount == deductible.amount
+        and bound.waived_above == deductible.waived_above
+        and bound.item is none
       :limit(limit) => bound.amount == limit.amount
+        and bound.waived_above is none
         and if limit.per_item { bound.item == item } else { bound.item is none }
       :grant | :exclusion(_) | :exception(_) => false
     }
@@ -112,6 +116,7 @@ pub fn pay(policy: Policy, rule: Rule, loss: Loss) -> Payment {
     claim_id: loss.id,
     totals: Payout.of(decision.totals.claimed, settlement, paid_at_best),
     deducted_by: settlement.deducted_by,
+    waived: settlement.waived,
     limited_by: settlement.limited_by,
     unknown_facts,
   }
@@ -164,8 +169,12 @@ fn payable(part: Part, clauses: [Clause], facts: Facts, damage: Damage) -> Payab
     if clause.decides_cover() or not might_apply(clause, facts, damage) { continue }
     unknown_facts = unrecorded_facts(clause, facts)
     match clause.effect.value {
-      :deductible(deductible) =>
-        deductibles.put(Bound { clause: clause.id, amount: deductible.amount, unknown_facts })
+      :deductible(deductible) => deductibles.put(Bound {
+        clause: clause.id,
+        amount: deductible.amount,
+        waived_above: deductible.waived_above,
+        unknown_facts,
+      })
       :limit(limit) => limits.put(Bound {
         clause: clause.id,
         amount: limit.amount,

@@ -1,4 +1,4 @@
-import ./amounts { Amount }
+import ./amounts { Amount, Money }
 import ./loss { Item }
 import ./samples { deductible, exception, exclusion, floor, grant, limit, loss_of }
 import ./totals { TooLarge }
@@ -63,4 +63,50 @@ test "the largest claim is paid, and a larger one is refused even if little of i
   expect paid_for(clauses, loss_of("wind", [floor("wind", most)])).totals.paid == most - 0.01
   too_large = loss_of("wind rot", [floor("rot", most), Item { ..floor("wind", 0.01), id: "roof" }])
   expect paid_for(clauses, too_large) fails TooLarge {}
+}
+
+test "a deductible is waived by a cent more than its threshold, and not by that amount" {
+  threshold: Money = each(0, 5, 100, Amount.units(Int.max_value() - 1))
+  clauses = [deductible("D", 10, waived_above: threshold)]
+  even = paid_for(clauses, loss_of("wind", [floor("wind", threshold)]))
+  expect even.waived.is_empty() and even.totals.deductible == min(threshold, 10)
+  over = paid_for(clauses, loss_of("wind", [floor("wind", threshold + 0.01)]))
+  expect over.waived == ["D"] and over.deducted_by is none and over.totals.paid == threshold + 0.01
+}
+
+test "every waived deductible is listed in order, and the largest of the rest is taken" {
+  clauses = [
+    deductible("a", 50, waived_above: 99),
+    deductible("small", 10),
+    deductible("Z", 0, waived_above: 0),
+    deductible("kept", 20, waived_above: 100),
+    deductible("fire", 90, "fire", waived_above: 0),
+  ]
+  payment = paid_for(clauses, loss_of("wind", [floor("wind")]))
+  expect payment.waived == ["Z", "a"] and payment.deducted_by == "kept"
+  expect payment.totals.paid == 80
+}
+
+test "a waiver pays no more than the limit, and goes by the loss before that limit" {
+  (amount, gained, over_limit): (Money, Money, Money) =
+    each((200_000, 500, 0), (200_200, 300, 200), (200_500, 0, 500), (250_000, 0, 50_000))
+  loss = loss_of("wind", [floor("wind", amount)])
+  before = paid_for([limit("L", 200_000), deductible("D", 500)], loss)
+  after = paid_for([limit("L", 200_000), deductible("D", 500, waived_above: amount - 1)], loss)
+  expect after.waived == ["D"] and after.totals.paid == 200_000
+  expect after.totals.paid - before.totals.paid == gained and after.totals.over_limit == over_limit
+}
+
+test "a deductible that's in doubt is waived, and its unknown facts are still named" {
+  clauses = [if_vacant(deductible("D", 10, waived_above: 50))]
+  payment = paid_for(clauses, loss_of("wind", [floor("wind")]))
+  expect payment.waived == ["D"] and payment.unknown_facts == ["vacant"]
+  expect payment.totals.paid == 100 and payment.totals.at_stake == 0
+}
+
+test "a disputed part counts towards a waiver only in what's at stake" {
+  clauses = [exclusion("X", "rot"), deductible("D", 10, waived_above: 100)]
+  loss = loss_of("wind rot", [floor("wind"), Item { ..floor("wind rot", 1), id: "porch" }])
+  payment = paid_for(clauses, loss)
+  expect payment.waived.is_empty() and payment.totals.paid == 90 and payment.totals.at_stake == 11
 }

@@ -6,6 +6,7 @@ import ./names { Id, Term }
 pub data Bound {
   clause: Id,
   amount: Money,
+  waived_above: Money? = none,     // only a deductible can be waived
   item: Id? = none,                // a per-item limit is a separate one for each item
   unknown_facts: List<Term> = [],  // it's in doubt if there are any
 }
@@ -27,6 +28,7 @@ pub data Settlement {
   over_limit: Money,
   paid: Money,
   deducted_by: Id?,      // none if nothing is taken
+  waived: List<Id>,      // sorted
   limited_by: List<Id>,  // sorted, and empty if nothing is over limit
 }
 
@@ -44,7 +46,13 @@ spec fn cents_subject_to(deductible: Bound, parts: [Payable]) -> Int {
   parts.sum(part => if part.deductibles.has(deductible) { part.amount.units } else { 0 })
 }
 
+spec fn is_waived(deductible: Bound, parts: [Payable]) -> Bool {
+  deductible.waived_above is some(threshold)
+    and cents_subject_to(deductible, parts) > threshold.units
+}
+
 spec fn takes(deductible: Bound, parts: [Payable]) -> Int {
+  if is_waived(deductible, parts) { return 0 }
   min(deductible.amount.units, cents_subject_to(deductible, parts))
 }
 
@@ -76,7 +84,8 @@ pub fn settle(parts: [Payable]) -> Settlement {
   claim heeds_the_limits(result.paid.units, result.over_limit.units, parts)
 
   covered = total_of(parts)
-  deduction = largest_deduction(parts)
+  subject = under_deductibles(parts)
+  deduction = largest_deduction(subject)
   deductible = deduction?.amount else 0
 
   asked = under_limits(parts)
@@ -92,6 +101,7 @@ pub fn settle(parts: [Payable]) -> Settlement {
     over_limit,
     paid,
     deducted_by: deduction?.clause,
+    waived: waived_deductibles(subject),
     limited_by: if over_limit > 0 { spent_limits(asked, under_limits(allowed)) } else { [] },
   }
 }
@@ -108,6 +118,10 @@ type Tally { totals: Map<Bound, Money> = Map() }
 fn Tally.under(self, bound: Bound) -> Money { @totals.get(bound) else 0 }
 
 fn Tally.exceeds(self, limit: Bound) -> Bool { @under(limit) > limit.amount }
+
+fn Tally.waives(self, deductible: Bound) -> Bool {
+  deductible.waived_above is some(threshold) and @under(deductible) > threshold
+}
 
 fn Tally.add(edit self, bounds: Set<Bound>, amount: Money) {
   claim every bound: Bound {
@@ -126,23 +140,34 @@ fn under_limits(parts: [Payable]) -> Tally {
   tally
 }
 
-// The deductible that takes most, if any takes anything. A tie goes to the id that sorts first.
-fn largest_deduction(parts: [Payable]) -> Deduction? {
-  claim is_the_deductible(result?.clause, result?.amount.units else 0, parts)
+fn under_deductibles(parts: [Payable]) -> Tally {
+  claim every deductible: Bound {
+    result.under(deductible).units == cents_subject_to(deductible, parts)
+  }
 
   var tally = Tally {}
   for part in parts { tally.add(part.deductibles, part.amount) }
-  prove every deductible: Bound {
-    tally.under(deductible).units == cents_subject_to(deductible, parts)
-  }
+  tally
+}
 
-  deductions = tally.totals.map((deductible, total) => Deduction {
+// The deductible that takes most, if any takes anything. A tie goes to the id that sorts first.
+fn largest_deduction(subject: Tally) -> Deduction? {
+  deductions = subject.totals.map((deductible, total) => Deduction {
     clause: deductible.clause,
-    amount: min(deductible.amount, total),
+    amount: if subject.waives(deductible) { 0 } else { min(deductible.amount, total) },
   })
 
   largest = try deductions.min_by(deduction => (-deduction.amount.units, deduction.clause[..]))
   if largest.amount > 0 { largest } else { none }
+}
+
+fn waived_deductibles(subject: Tally) -> List<Id> {
+  var waived = List<Id>()
+  for deductible, _ in subject.totals {
+    if subject.waives(deductible) { waived.push(deductible.clause) }
+  }
+
+  waived.sorted()
 }
 
 // A part under several exceeded limits uses up room in each, so it waits for those under fewer.

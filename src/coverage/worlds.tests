@@ -68,8 +68,14 @@ pub fn random_clauses(edit rng: random.Rng) -> List<Clause> {
 
 // The amounts are round, so that they often tie.
 pub fn random_deductibles_and_limits(edit rng: random.Rng) -> List<Clause> {
-  var clauses =
-    List.filled_by(rng.below(4), n => deductible("D{n}", Amount.units(rng.below(4) * 100)))
+  var clauses = List.filled_by(
+    rng.below(4),
+    n => deductible(
+      "D{n}",
+      Amount.units(rng.below(4) * 100),
+      waived_above: if rng.below(2) == 0 { none } else { Amount.units(rng.below(15) * 100) },
+    ),
+  )
   for n in 0..rng.below(6) {
     clauses.push(limit("L{n}", Amount.units(rng.below(10) * 100), per_item: rng.below(3) == 0))
   }
