@@ -65,6 +65,7 @@ data PaymentChangeEntry { claim_id: Id, before: PaymentEntry, after: PaymentEntr
 data PaymentEntry {
   totals: PayoutEntry,
   deductibles: List<Id>,
+  waived: List<Id>,
   limits: List<Id>,
   unknown_facts: List<Term>,
 }
@@ -166,6 +167,7 @@ fn payment_entry(payment: Payment) -> PaymentEntry {
   PaymentEntry {
     totals: payout_entry(payment.totals),
     deductibles: if payment.deducted_by is some(id) { [id] } else { [] },
+    waived: payment.waived,
     limits: payment.limited_by,
     unknown_facts: payment.unknown_facts,
   }

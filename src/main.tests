@@ -922,9 +922,9 @@ test "pay prints JSON, and counts an item's shares together" with scenarios {
     + `"paid":4000.01,"at_stake":2500.00},"unnamed":{"perils":["fire"],"property":[]}},`
     + `"claims":[{"claim_id":"studio","totals":{"covered":7500.01,"deductible":2000.00,`
     + `"over_limit":1500.00,"paid":4000.01,"at_stake":0.00},"deductibles":["storm"],`
-    + `"limits":["article"],"unknown_facts":[]},{"claim_id":"away",`
+    + `"waived":[],"limits":["article"],"unknown_facts":[]},{"claim_id":"away",`
     + `"totals":{"covered":3000.00,"deductible":1000.00,"over_limit":2000.00,"paid":0.00,`
-    + `"at_stake":2500.00},"deductibles":["vacancy"],"limits":["no-alarm"],`
+    + `"at_stake":2500.00},"deductibles":["vacancy"],"waived":[],"limits":["no-alarm"],`
     + `"unknown_facts":["alarmed","vacant"]}]}`
   expect_on_capped_home(
     "pay - --rule apportioned --wording home --endorsement lock --json",
@@ -999,10 +999,10 @@ test "price prints JSON" with scenarios {
     + `"revision":"changed"},{"clause":"backup","revision":"added"},{"clause":"backup-cap",`
     + `"revision":"added"}],"changes":[{"claim_id":"ring",`
     + `"before":{"totals":{"covered":9000.00,"deductible":500.00,"over_limit":7000.00,`
-    + `"paid":1500.00,"at_stake":0.00},"deductibles":["excess"],"limits":["jewels"],`
+    + `"paid":1500.00,"at_stake":0.00},"deductibles":["excess"],"waived":[],"limits":["jewels"],`
     + `"unknown_facts":[]},"after":{"totals":{"covered":9000.00,"deductible":500.00,`
     + `"over_limit":5500.00,"paid":3000.00,"at_stake":0.00},"deductibles":["excess"],`
-    + `"limits":["jewels"],"unknown_facts":[]}}]}`
+    + `"waived":[],"limits":["jewels"],"unknown_facts":[]}}]}`
   expect_on_capped_home(
     "price - --rule concurrent --old-wording home --new-wording home --new-endorsement plus --json",
     "ring river",
@@ -1118,4 +1118,156 @@ test "a waiver on a limit is refused, and so is a negative one" with scenarios {
     write_endorsement("Bad", [amendment])
     expect run_command("{command} --wording home --endorsement Bad") == refusal("Bad: {problem}")
   })
+}
+
+fn lost(id: Id, property: Term, amount: Money, caused_by: Str) -> Item {
+  Item { ..floor(caused_by, amount), id, property: [property] }
+}
+
+// Each of the items' causes is named for its peril.
+fn claim_for(id: Id, items: [Item]) -> Claim {
+  Claim { id, causes: causes(items.flat_map(item => item.caused_by).join(" ")), items }
+}
+
+fn kitchen(amount: Money) -> Item { lost("kitchen", "dwelling", amount, "fire") }
+
+fn roof(amount: Money) -> Item { lost("roof", "dwelling", amount, "wind") }
+
+const pan_claim = claim_for("pan", [lost("hob", "contents", 3000, "fire")])
+const both_claim = claim_for("both", [kitchen(7000), lost("sofa", "contents", 4000, "fire")])
+const gale_claim = claim_for("gale", [roof(15_000)])
+const porch_claim = claim_for("porch", [kitchen(9000), lost("porch", "dwelling", 3000, "fire rot")])
+
+const pay_large = "pay - --wording home --endorsement Large"
+
+test "pay waives a deductible if the covered parts come to more than its threshold" with scenarios {
+  filed = [
+    pan_claim,
+    claim_for("even", [kitchen(10_000)]),
+    claim_for("over", [kitchen(10_000.01)]),
+    both_claim,
+    claim_for("rotten", [kitchen(7000), lost("sill", "dwelling", 4000, "rot")]),
+    gale_claim,
+    porch_claim,
+  ]
+  expected = """
+    Policy: Home + Large
+    Rule: proximate
+
+    Claim     Covered  Deductible  Over limit       Paid  At stake  Why
+    pan      3,000.00      500.00        0.00   2,500.00      0.00  deductible [excess]
+    even    10,000.00      500.00        0.00   9,500.00      0.00  deductible [excess]
+    over    10,000.01        0.00        0.00  10,000.01      0.00  waived [excess]
+    both    11,000.00        0.00        0.00  11,000.00      0.00  waived [excess]
+    rotten   7,000.00      500.00        0.00   6,500.00      0.00  deductible [excess]
+    gale    15,000.00    2,000.00        0.00  13,000.00      0.00  deductible [storm]; waived [excess]
+    porch    9,000.00      500.00        0.00   8,500.00  3,500.00  deductible [excess]
+
+    Total          Amount
+    covered     65,000.01
+    deductible   4,000.00
+    over limit       0.00
+    paid        61,000.01
+    at stake     3,500.00
+
+    Perils that the policy never names: fire
+
+    """
+  expect_with_waivers("{pay_large} --rule proximate", filed, expected)
+}
+
+test "pay waives each deductible by its own parts, even one that's in doubt" with scenarios {
+  filed = [
+    claim_for("tornado", [roof(30_000)]),
+    claim_for("mixed", [roof(20_000), kitchen(10_000)]),
+    claim_for("twig", [lost("gate", "dwelling", 300, "wind"), kitchen(12_000)]),
+    claim_for("away", [lost("piano", "contents", 6000, "theft")]),
+    Claim {
+      ..claim_for("empty", [lost("tv", "contents", 3000, "theft")]),
+      facts: Map.of_pairs([("vacant", true)]),
+    },
+  ]
+  expected = """
+    Policy: Home + Large + Wide
+    Rule: proximate
+
+    Claim      Covered  Deductible  Over limit       Paid  At stake  Why
+    tornado  30,000.00        0.00        0.00  30,000.00      0.00  waived [excess, storm]
+    mixed    30,000.00    2,000.00        0.00  28,000.00      0.00  deductible [storm]; waived [excess]
+    twig     12,300.00      300.00        0.00  12,000.00      0.00  deductible [storm]; waived [excess]
+    away      6,000.00      500.00        0.00   5,500.00      0.00  deductible [excess]; waived [vacancy]; unknown: vacant
+    empty     3,000.00    1,000.00        0.00   2,000.00      0.00  deductible [vacancy]
+
+    Total          Amount
+    covered     81,300.00
+    deductible   3,800.00
+    over limit       0.00
+    paid        77,500.00
+    at stake         0.00
+
+    Perils that the policy never names: fire
+
+    """
+  expect_with_waivers("{pay_large} --endorsement Wide --rule proximate", filed, expected)
+}
+
+fn partly_rotten(id: Id, amount: Money, fire_share: Size) -> Claim {
+  var item = lost(id, "dwelling", amount, "fire rot")
+  item.shares["fire"] = fire_share
+  item.shares["rot"] = 1
+  claim_for(id, [item])
+}
+
+test "pay lists what's waived in JSON, and counts only an item's covered shares" with scenarios {
+  filed = [partly_rotten("beam", 15_000, 2), partly_rotten("joist", 16_000, 3)]
+  expected = `{"rule":"apportioned","summary":{"documents":["Home","Large"],`
+    + `"totals":{"covered":22000.00,"deductible":500.00,"over_limit":0.00,"paid":21500.00,`
+    + `"at_stake":0.00},"unnamed":{"perils":["fire"],"property":[]}},`
+    + `"claims":[{"claim_id":"beam","totals":{"covered":10000.00,"deductible":500.00,`
+    + `"over_limit":0.00,"paid":9500.00,"at_stake":0.00},"deductibles":["excess"],`
+    + `"waived":[],"limits":[],"unknown_facts":[]},{"claim_id":"joist",`
+    + `"totals":{"covered":12000.00,"deductible":0.00,"over_limit":0.00,"paid":12000.00,`
+    + `"at_stake":0.00},"deductibles":[],"waived":["excess"],"limits":[],`
+    + `"unknown_facts":[]}]}`
+  expect_with_waivers("{pay_large} --rule apportioned --json", filed, expected + "\n")
+}
+
+test "pay names what's waived after the deductible, and before the limits" with scenarios {
+  filed = claim_for("ruin", [roof(250_000), lost("tv", "contents", 100, "theft")])
+  with_waivers(() => {
+    report = run_command("{pay_large} --rule proximate", input: json.encode(filed)).stdout
+    expect report.lines()[4]
+      == "ruin   250,100.00    2,000.00   48,000.00  200,100.00      0.00  "
+        + "deductible [storm]; waived [excess]; limited by [house]; unknown: vacant"
+  })
+}
+
+test "price shows what a waiver adds to what's paid, and to what's at stake" with scenarios {
+  filed = [pan_claim, both_claim, gale_claim, porch_claim]
+  expected = """
+    Old: Home
+    New: Home + Large
+    Rule: proximate
+
+    Clause  Difference
+    excess  changed
+
+    Claim  Policy    Covered  Deductible  Over limit       Paid  At stake  Why
+    both   old     11,000.00      500.00        0.00  10,500.00      0.00  deductible [excess]
+           new     11,000.00        0.00        0.00  11,000.00      0.00  waived [excess]
+    porch  old      9,000.00      500.00        0.00   8,500.00  3,000.00  deductible [excess]
+           new      9,000.00      500.00        0.00   8,500.00  3,500.00  deductible [excess]
+
+    Total             Old        New   Change
+    covered     38,000.00  38,000.00     0.00
+    deductible   3,500.00   3,000.00  -500.00
+    over limit       0.00       0.00     0.00
+    paid        34,500.00  35,000.00  +500.00
+    at stake     3,000.00   3,500.00  +500.00
+
+    Perils that the old policy never names: fire
+    Perils that the new policy never names: fire
+
+    """
+  expect_with_waivers("{price_home} --new-endorsement Large", filed, expected)
 }

@@ -168,6 +168,7 @@ fn why(ruling: Ruling) -> Text {
 fn why_paid(payment: Payment) -> Text {
   var reasons = List<Text>()
   if payment.deducted_by is some(id) { reasons.push("deductible [{id}]") }
+  if not payment.waived.is_empty() { reasons.push("waived [{payment.waived.join(", ")}]") }
   if not payment.limited_by.is_empty() {
     reasons.push("limited by [{payment.limited_by.join(", ")}]")
   }
