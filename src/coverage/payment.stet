@@ -9,7 +9,9 @@ import ./names { Id, Term }
 import ./payout { Payout }
 import ./policy { Policy }
 import ./portions { divide }
-import ./settlement { Bound, Payable, cents_of, heeds_the_limits, is_the_deductible, settle }
+import ./settlement {
+  Bound, Payable, are_the_waived, cents_of, heeds_the_limits, is_the_deductible, settle,
+}
 import ./wording { Clause }
 
 // The lists are sorted, and have no repeats.
@@ -88,6 +90,7 @@ pub fn pay(policy: Policy, rule: Rule, loss: Loss) -> Payment {
     parts = payables(:covered, policy.clauses, rule, loss, decided)
     result.totals.covered == decided.totals.covered
       and is_the_deductible(result.deducted_by, result.totals.deductible.units, parts)
+      and are_the_waived(result.waived, parts)
       and heeds_the_limits(result.totals.paid.units, result.totals.over_limit.units, parts)
   }
 

@@ -68,6 +68,16 @@ pub spec fn is_the_deductible(clause: Id?, cents: Int, parts: [Payable]) -> Bool
     }
 }
 
+// Each deductible that's waived is listed, and no other.
+pub spec fn are_the_waived(ids: [Id], parts: [Payable]) -> Bool {
+  (every deductible: Bound {
+    if is_waived(deductible, parts) { ids.has(deductible.clause) }
+  })
+    and every id in ids {
+      any deductible: Bound { deductible.clause == id and is_waived(deductible, parts) }
+    }
+}
+
 // What's paid fits every limit. If no limit is exceeded, only the deductible is held back.
 pub spec fn heeds_the_limits(paid: Int, over_limit: Int, parts: [Payable]) -> Bool {
   (every limit: Bound { paid <= limit.amount.units + cents_outside(limit, parts) })
@@ -81,6 +91,7 @@ pub fn settle(parts: [Payable]) -> Settlement {
   claim result.covered.units == cents_of(parts)
   claim result.paid + result.deductible + result.over_limit == result.covered
   claim is_the_deductible(result.deducted_by, result.deductible.units, parts)
+  claim are_the_waived(result.waived, parts)
   claim heeds_the_limits(result.paid.units, result.over_limit.units, parts)
 
   covered = total_of(parts)
@@ -140,10 +151,14 @@ fn under_limits(parts: [Payable]) -> Tally {
   tally
 }
 
-fn under_deductibles(parts: [Payable]) -> Tally {
-  claim every deductible: Bound {
-    result.under(deductible).units == cents_subject_to(deductible, parts)
+spec fn is_tally_of(subject: Tally, parts: [Payable]) -> Bool {
+  every deductible: Bound {
+    subject.under(deductible).units == cents_subject_to(deductible, parts)
   }
+}
+
+fn under_deductibles(parts: [Payable]) -> Tally {
+  claim is_tally_of(result, parts)
 
   var tally = Tally {}
   for part in parts { tally.add(part.deductibles, part.amount) }
@@ -152,6 +167,12 @@ fn under_deductibles(parts: [Payable]) -> Tally {
 
 // The deductible that takes most, if any takes anything. A tie goes to the id that sorts first.
 fn largest_deduction(subject: Tally) -> Deduction? {
+  claim every parts: List<Payable> {
+    if is_tally_of(subject, parts) {
+      is_the_deductible(result?.clause, result?.amount.units else 0, parts)
+    }
+  }
+
   deductions = subject.totals.map((deductible, total) => Deduction {
     clause: deductible.clause,
     amount: if subject.waives(deductible) { 0 } else { min(deductible.amount, total) },
@@ -162,12 +183,13 @@ fn largest_deduction(subject: Tally) -> Deduction? {
 }
 
 fn waived_deductibles(subject: Tally) -> List<Id> {
-  var waived = List<Id>()
-  for deductible, _ in subject.totals {
-    if subject.waives(deductible) { waived.push(deductible.clause) }
+  claim result.is_sorted()
+  claim every parts: List<Payable> {
+    if is_tally_of(subject, parts) { are_the_waived(result, parts) }
   }
 
-  waived.sorted()
+  waived = subject.totals.filter((deductible, _) => subject.waives(deductible))
+  waived.map((deductible, _) => deductible.clause).sorted()
 }
 
 // A part under several exceeded limits uses up room in each, so it waits for those under fewer.
