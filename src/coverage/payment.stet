@@ -1,18 +1,22 @@
 // Works out what one claim would be paid under one policy.
 import ./causation { Rule, Verdict }
-import ./decision { Decision, Part, amount_with, decide }
+import ./decision { Decision, Part, amount_with, decide, deductibles_and_limits_change_no_verdict }
 import ./doubt { might_apply, unrecorded_facts }
 import ./findings { applies }
 import ./loss { Damage, Facts, Loss }
-import ./meaning { is_ruled_out }
+import ./meaning { give_same_cover, is_ruled_out }
 import ./names { Id, Term }
 import ./payout { Payout }
 import ./policy { Policy }
 import ./portions { divide }
 import ./settlement {
-  Bound, Payable, are_the_waived, cents_of, heeds_the_limits, is_the_deductible, settle,
+  Bound, Payable, Settlement, all_have_twins, are_the_waived, are_twins, cents_of, cents_subject_to,
+  have_same_limits, heeds_the_limits, is_the_deductible, settle, subject_to_as_much,
+  subject_to_something, waivers_only_help,
 }
 import ./wording { Clause }
+
+part proofs/payment
 
 // The lists are sorted, and have no repeats.
 pub data Payment {
@@ -77,6 +81,13 @@ spec fn is_same_part(one: Payable, other: Part) -> Bool {
   one.item == other.item and one.share == other.share and one.amount == other.amount
 }
 
+spec fn is_settled_as(payment: Payment, settlement: Settlement) -> Bool {
+  payment.totals.paid == settlement.paid
+    and payment.totals.deductible == settlement.deductible
+    and payment.totals.over_limit == settlement.over_limit
+    and payment.waived == settlement.waived
+}
+
 pub fn pay(policy: Policy, rule: Rule, loss: Loss) -> Payment {
   claim fails == (loss.items.sum(item => item.amount.units) > Int.max_value())
   claim if succeeds {
@@ -92,6 +103,15 @@ pub fn pay(policy: Policy, rule: Rule, loss: Loss) -> Payment {
       and is_the_deductible(result.deducted_by, result.totals.deductible.units, parts)
       and are_the_waived(result.waived, parts)
       and heeds_the_limits(result.totals.paid.units, result.totals.over_limit.units, parts)
+  }
+
+  // What's paid is the settlement of the covered parts.
+  claim if succeeds {
+    parts = payables(:covered, policy.clauses, rule, loss, decide(policy, rule, loss))
+    decide(policy, rule, loss) returns _
+      and payables(:covered, policy.clauses, rule, loss, decide(policy, rule, loss)) returns _
+      and settle(parts) returns _
+      and is_settled_as(result, settle(parts))
   }
 
   // Nothing is at stake but what's disputed or was held back.
@@ -142,6 +162,7 @@ fn payables(
   claim result.size == positions.size and every n, at in positions {
     is_same_part(result[n], decision.parts[at])
       and has_its_bounds(result[n], clauses, loss.facts, divide(loss, rule)[at].damage(loss))
+      and has_limits_in_order(result[n], clauses, loss.facts, divide(loss, rule)[at].damage(loss))
   }
 
   var found = List<Payable>()
@@ -152,6 +173,12 @@ fn payables(
       found.size == done.size and every n, each in done {
         is_same_part(found[n], decision.parts[each])
           and has_its_bounds(found[n], clauses, loss.facts, divide(loss, rule)[each].damage(loss))
+          and has_limits_in_order(
+            found[n],
+            clauses,
+            loss.facts,
+            divide(loss, rule)[each].damage(loss),
+          )
       }
     }
 
@@ -166,9 +193,27 @@ fn payables(
 
 fn payable(part: Part, clauses: [Clause], facts: Facts, damage: Damage) -> Payable {
   claim is_same_part(result, part) and has_its_bounds(result, clauses, facts, damage)
+  claim has_limits_in_order(result, clauses, facts, damage)
 
   var deductibles = Set<Bound>(), limits = Set<Bound>()
-  for clause in clauses {
+  for at, clause in clauses {
+    invariant has_its_bounds(
+      Payable { item: part.item, amount: part.amount, deductibles, limits },
+      clauses[..at],
+      facts,
+      damage,
+    )
+    invariant every bound in limits {
+      any done in clauses[..at] { done.id == bound.clause }
+    }
+
+    invariant if clauses.all_distinct(each => each.id) {
+      identical(
+        limits.keys(),
+        clauses[..at].filter_map(each => limit_from(each, part.item, facts, damage)),
+      )
+    }
+
     if clause.decides_cover() or not might_apply(clause, facts, damage) { continue }
     unknown_facts = unrecorded_facts(clause, facts)
     match clause.effect.value {
@@ -208,4 +253,52 @@ fn unknown_facts_of(parts: [Payable]) -> List<Term> {
   }
 
   unknown.keys().sorted()
+}
+
+// The clauses are the same, except that any of the deductibles may have been given a waiver.
+pub spec fn adds_only_waivers(one: [Clause], other: [Clause]) -> Bool {
+  one.size == other.size and every at, clause in one {
+    identical(clause, other[at]) or gains_a_waiver(clause, other[at])
+  }
+}
+
+spec fn gains_a_waiver(before: Clause, after: Clause) -> Bool {
+  before.effect.value is :deductible(was)
+    and after.effect.value is :deductible(now)
+    and was.waived_above is none
+    and was.amount == now.amount
+    and identical(Clause { ..before, effect: after.effect }, after)
+}
+
+pub proof fn waivers_never_lower_a_payment(one: Policy, other: Policy, rule: Rule, loss: Loss) {
+  require adds_only_waivers(one.clauses, other.clauses)
+  claim if pay(one, rule, loss) returns before and pay(other, rule, loss) returns after {
+    saving = before.totals.deductible.units - after.totals.deductible.units
+    gain = after.totals.paid.units - before.totals.paid.units
+
+    never_pays_less = gain >= 0
+    changes_nothing_unless_waived = if after.waived.is_empty() { gain == 0 and saving == 0 }
+
+    // All that's saved is paid, unless some of the claim is over limit.
+    passes_on_the_saving = gain == saving or (gain < saving and after.totals.over_limit > 0)
+    never_pays_less and changes_nothing_unless_waived and passes_on_the_saving
+  }
+
+  if pay(one, rule, loss) returns before and pay(other, rule, loss) returns after {
+    prove decide(one, rule, loss) returns _
+    prove decide(other, rule, loss) returns _
+    first = decide(one, rule, loss)
+    second = decide(other, rule, loss)
+    was = payables(:covered, one.clauses, rule, loss, first)
+    now = payables(:covered, other.clauses, rule, loss, second)
+    covered_parts_correspond(one, other, rule, loss)
+    prove was.size == now.size
+    prove every n, part in was {
+      correspond(part, one.clauses, now[n], other.clauses, loss.facts)
+    }
+
+    deductibles_have_twins(was, one.clauses, now, other.clauses, loss.facts)
+    waivers_only_help(was, now)
+    prove is_settled_as(before, settle(was)) and is_settled_as(after, settle(now))
+  }
 }

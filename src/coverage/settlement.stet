@@ -2,6 +2,8 @@
 import ./amounts { Money }
 import ./names { Id, Term }
 
+part proofs/settlement
+
 // A deductible or a limit, as it bears on one claim.
 pub data Bound {
   clause: Id,
@@ -42,7 +44,7 @@ pub spec fn cents_outside(limit: Bound, parts: [Payable]) -> Int {
   parts.sum(part => if part.limits.has(limit) { 0 } else { part.amount.units })
 }
 
-spec fn cents_subject_to(deductible: Bound, parts: [Payable]) -> Int {
+pub spec fn cents_subject_to(deductible: Bound, parts: [Payable]) -> Int {
   parts.sum(part => if part.deductibles.has(deductible) { part.amount.units } else { 0 })
 }
 
@@ -99,8 +101,16 @@ pub fn settle(parts: [Payable]) -> Settlement {
   deduction = largest_deduction(subject)
   deductible = deduction?.amount else 0
 
-  asked = under_limits(parts)
-  queue = in_turn(parts, asked)
+  // What the limits allow doesn't depend on the deductibles.
+  bare = parts.map(without_deductibles)
+  prove every limit: Bound { cents_under(limit, bare) == cents_under(limit, parts) }
+  prove every limit: Bound { cents_outside(limit, bare) == cents_outside(limit, parts) }
+  prove cents_of(bare) == cents_of(parts)
+  asked = under_limits(bare)
+  queue = in_turn(bare, asked)
+  prove every limit: Bound { cents_under(limit, queue) == cents_under(limit, parts) }
+  prove every limit: Bound { cents_outside(limit, queue) == cents_outside(limit, parts) }
+  prove cents_of(queue) == cents_of(parts)
   allowed = ration(queue)
 
   // The deductible comes off the loss, so any loss above a limit absorbs it.
@@ -115,6 +125,10 @@ pub fn settle(parts: [Payable]) -> Settlement {
     waived: waived_deductibles(subject),
     limited_by: if over_limit > 0 { spent_limits(asked, under_limits(allowed)) } else { [] },
   }
+}
+
+fn without_deductibles(part: Payable) -> Payable {
+  Payable { item: part.item, share: part.share, amount: part.amount, limits: part.limits }
 }
 
 fn total_of(parts: [Payable]) -> Money {
@@ -193,8 +207,8 @@ fn waived_deductibles(subject: Tally) -> List<Id> {
 }
 
 // A part under several exceeded limits uses up room in each, so it waits for those under fewer.
-fn in_turn(parts: [Payable], asked: Tally) -> List<Payable> {
-  claim is_permutation(result, parts)
+fn in_turn(take parts: List<Payable>, asked: Tally) -> List<Payable> {
+  claim is_permutation(result, old parts)
 
   parts.sorted_by(part => {
     exceeded = part.limits.count(limit => asked.exceeds(limit))
