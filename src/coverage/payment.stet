@@ -11,8 +11,7 @@ import ./policy { Policy }
 import ./portions { divide }
 import ./settlement {
   Bound, Payable, Settlement, all_have_twins, are_the_waived, are_twins, cents_of, cents_subject_to,
-  have_same_limits, heeds_the_limits, is_the_deductible, settle, subject_to_as_much,
-  subject_to_something, waivers_only_help,
+  have_same_limits, heeds_the_limits, is_the_deductible, settle, waivers_only_help,
 }
 import ./wording { Clause }
 
@@ -129,6 +128,8 @@ pub fn pay(policy: Policy, rule: Rule, loss: Loss) -> Payment {
   unknown_facts = unknown_facts_of(covered)
   var paid_at_best = settlement.paid
   if not disputed.is_empty() or not unknown_facts.is_empty() {
+    // Dropping what's in doubt changes no part's amount.
+    prove cents_of((covered + disputed).map(beyond_doubt)) == cents_of(covered) + cents_of(disputed)
     at_best = settle((covered + disputed).map(beyond_doubt))
     prove at_best.covered.units
       == decision.totals.amount(:covered).units + decision.totals.amount(:disputed).units
@@ -285,18 +286,11 @@ pub proof fn waivers_never_lower_a_payment(one: Policy, other: Policy, rule: Rul
   }
 
   if pay(one, rule, loss) returns before and pay(other, rule, loss) returns after {
-    prove decide(one, rule, loss) returns _
-    prove decide(other, rule, loss) returns _
     first = decide(one, rule, loss)
     second = decide(other, rule, loss)
     was = payables(:covered, one.clauses, rule, loss, first)
     now = payables(:covered, other.clauses, rule, loss, second)
     covered_parts_correspond(one, other, rule, loss)
-    prove was.size == now.size
-    prove every n, part in was {
-      correspond(part, one.clauses, now[n], other.clauses, loss.facts)
-    }
-
     deductibles_have_twins(was, one.clauses, now, other.clauses, loss.facts)
     waivers_only_help(was, now)
     prove is_settled_as(before, settle(was)) and is_settled_as(after, settle(now))

@@ -96,10 +96,6 @@ proof fn parts_correspond(
   claim correspond(was, one, now, other, facts)
 
   prove every at, clause in one {
-    bears_on(clause, facts, damage) == bears_on(other[at], facts, damage)
-  }
-
-  prove every at, clause in one {
     identical(
       limit_from(clause, was.item, facts, damage),
       limit_from(other[at], was.item, facts, damage),
@@ -108,6 +104,7 @@ proof fn parts_correspond(
 
   prove identical(was.limits.keys(), now.limits.keys())
 
+  // Each side has the deductibles that bear on the part, and a waiver doesn't change which do.
   deductibles_are_those_that_bear(was, one, facts, damage)
   deductibles_are_those_that_bear(now, other, facts, damage)
 }
@@ -123,37 +120,23 @@ proof fn deductibles_have_twins(
   require every n, part in was { correspond(part, one, now[n], other, facts) }
   claim have_same_limits(was, now), all_have_twins(was, now)
 
-  prove have_same_limits(was, now)
   prove every at, clause in one {
     if deductible_from(clause, facts) is some(before)
         and deductible_from(other[at], facts) is some(after) {
       are_twins(before, was, after, now)
     }
-  } by {
-    if deductible_from(clause, facts) is some(before)
-        and deductible_from(other[at], facts) is some(after) {
-      subject_to_as_much(before, was, after, now)
-    }
-  }
-
-  prove every at, clause in one {
-    (deductible_from(clause, facts) is none) == (deductible_from(other[at], facts) is none)
   }
 
   prove every bound: Bound {
     if cents_subject_to(bound, was) > 0 {
       any clause in one { deductible_from(clause, facts) == bound }
     }
-  } by {
-    subject_to_something(bound, was)
   }
 
   prove every bound: Bound {
     if cents_subject_to(bound, now) > 0 {
       any clause in other { deductible_from(clause, facts) == bound }
     }
-  } by {
-    subject_to_something(bound, now)
   }
 }
 

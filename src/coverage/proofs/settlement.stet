@@ -31,18 +31,6 @@ pub spec fn all_have_twins(one: [Payable], other: [Payable]) -> Bool {
     }
 }
 
-pub proof fn subject_to_something(deductible: Bound, parts: [Payable]) {
-  claim if cents_subject_to(deductible, parts) > 0 {
-    any part in parts { part.deductibles.has(deductible) }
-  }
-}
-
-pub proof fn subject_to_as_much(was: Bound, one: [Payable], now: Bound, other: [Payable]) {
-  require have_same_limits(one, other)
-  require every at, part in one { part.deductibles.has(was) == other[at].deductibles.has(now) }
-  claim cents_subject_to(was, one) == cents_subject_to(now, other)
-}
-
 proof fn twins_take_no_more(
   one: [Payable],
   before: Settlement,
@@ -57,9 +45,6 @@ proof fn twins_take_no_more(
   claim if after.waived.is_empty() { after.deductible == before.deductible }
 
   prove every now: Bound { takes(now, other) <= before.deductible.units }
-  prove if after.waived.is_empty() {
-    every was: Bound { takes(was, one) <= after.deductible.units }
-  }
 }
 
 proof fn savings_are_passed_on(one: [Payable], other: [Payable]) {
