@@ -15,6 +15,7 @@ HOME = EXAMPLES / "home.json"
 PAY = ["pay", "--wording", HOME]
 PRICE = ["price", "--old-wording", HOME, "--new-wording", HOME,
          "--new-endorsement", EXAMPLES / "home-plus.json"]
+WAIVER = EXAMPLES / "home-waiver.json"
 SIZE = 20_000
 
 
@@ -78,8 +79,21 @@ def test_a_limit_for_each_of_many_items():
     assert payment["totals"]["paid"] == 2_250 * SIZE and payment["limits"] == ["article"]
 
 
+def test_a_waiver_that_takes_many_items_to_reach():
+    causes = [cause(n, "fire") for n in range(SIZE)]
+    claims = [{"id": f"of-{count}", "causes": causes, "items": [item(n) for n in range(count)]}
+              for count in (10_000, 10_001)]
+    payments = run([*PAY, "--endorsement", WAIVER], claims)["claims"]
+    assert [(each["totals"]["paid"], each["waived"]) for each in payments] == [
+        (9_500, []), (10_001, ["excess"])]
+    report = run(["price", "--old-wording", HOME, "--new-wording", HOME,
+                  "--new-endorsement", WAIVER], claims)
+    assert [change["claim_id"] for change in report["changes"]] == ["of-10001"]
+
+
 test_many_claims()
 test_too_many_chains_to_list()
 test_many_items()
 test_many_payments()
 test_a_limit_for_each_of_many_items()
+test_a_waiver_that_takes_many_items_to_reach()
