@@ -73,7 +73,7 @@
 - `waived_above` is refused on a clause that isn't a deductible, even if it's null.
 - A part counts towards a waiver at its whole covered amount, before any limit.
 - A payment lists a deductible as waived by its covered parts alone. One that only disputed parts
-  would waive isn't listed, though it raises what's at stake.
+  would waive isn't listed, though it may raise what's at stake.
 - Ids and facts sort by their code points, so `Z` comes before `a`, and `item10` before `item2`.
 - A payment names the unknown facts of every deductible and limit that's in doubt for a covered
   part, even if that part is worth 0, or the clause takes nothing.

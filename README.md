@@ -34,7 +34,7 @@ prose in `text`, and a `kind`:
 | `grant` | Covers it, unless an exclusion stands. |
 | `exclusion` | Excludes it. With `"anti_concurrent": true`, it excludes the damage regardless of other causes, under any rule. |
 | `exception` | Lifts the one exclusion named in `to`. With `"ensuing": true`, it also lifts it from earlier causes, as for a fire after an earthquake, but only sets them aside. |
-| `deductible` | Takes its `amount` off the claim's [payment](#payments). |
+| `deductible` | Takes its `amount` off the claim's [payment](#payments). With `"waived_above": 10000`, it's [waived](#waivers) on a larger loss. No other kind can have that. |
 | `limit` | Caps what's paid at its `amount`. With `"per_item": true`, it's a separate limit for each item, whose shares count together. |
 
 A clause applies if it meets all the conditions that it has:
@@ -109,8 +109,9 @@ Each claim is worked out by itself, from its covered parts. A *part* is an item,
 shares. A deductible or a limit applies to a part if it applies to one of the part's direct causes,
 or to any that led to them, even one that's excluded or set aside. It never changes a verdict.
 
-1. A deductible takes its amount, or the total of its parts if that's less. Only the one that takes
-   most is taken, and in a tie, that's the one whose id sorts first.
+1. A deductible is *waived* if its parts come to more than its `waived_above`, and then takes
+   nothing. Otherwise it takes its amount, or the total of its parts if that's less. Only the one
+   that takes most is taken, and in a tie, that's the one whose id sorts first.
 2. A limit is *exceeded* if its parts come to more than its amount.
 3. Each part in turn is allowed as much of its amount as all its limits still have room for. Parts
    under the fewest exceeded limits go first, then by item id, then by share id. Where three or more
@@ -120,11 +121,24 @@ or to any that led to them, even one that's excluded or set aside. It never chan
 5. A deductible or a limit is *in doubt* if it would apply but for facts that the claim leaves out.
    It counts in all the steps above.
 6. *At stake* is how much more would be paid, if anything, with every disputed part covered and
-   every deductible and limit that's in doubt dropped.
+   every deductible and limit that's in doubt dropped. So disputed parts count towards a waiver
+   here.
 
-"Why" names the deductible if it takes anything. If anything is over limit, it names the exceeded
-limits that have no room left. Last come the unknown facts of the deductibles and limits that are in
-doubt for a covered part.
+"Why" names the deductible if it takes anything, and then every one that's waived, even if it
+wouldn't have been taken. If anything is over limit, it names the exceeded limits that have no room
+left. Last come the unknown facts of the deductibles and limits that are in doubt for a covered
+part.
+
+### Waivers
+A deductible whose `waived_above` is left out or null is never waived.
+[This endorsement](examples/home-waiver.json) waives `excess` above 10,000:
+
+    tmp/main price examples/home-claims.jsonl --rule proximate --old-wording examples/home.json \
+      --new-wording examples/home.json --new-endorsement examples/home-waiver.json
+
+What a waiver takes off the claim's deductible is paid to the household, but never past a limit.
+Where loss above a limit was absorbing the deductible, the claim gains less, or nothing. `price`
+doesn't list one that gains nothing, unless what's at stake changes.
 
 [NOTES.md](NOTES.md) has the finer points.
 
@@ -146,7 +160,8 @@ From a module in src/:
 A `Review` adds up many claims under one policy, and a `Comparison` under two. For payments, `pay`
 in coverage/payment takes the arguments of `decide`, a `Ledger` adds up many claims under one
 policy, and a `Pricing` under two. All four count a claim as often as it's added, so get each `Loss`
-from `Portfolio.admit`, which refuses a repeated id.
+from `Portfolio.admit`, which refuses a repeated id. A `Deductible` has an optional `waived_above`,
+and a `Payment` lists those that are `waived`.
 
 ## What's proved
 These hold for every call of the library that returns.
@@ -178,7 +193,11 @@ These hold for every call of the library that returns.
 - It works from just the parts that `decide` calls covered, each with just the deductibles and
   limits that apply to it or are in doubt for it.
 - Paid, deductible and over limit sum exactly to the covered amount.
-- The deductible and its amount are those of step 1.
+- The deductible and its amount are those of step 1, and the payment lists just the deductibles that
+  are waived there.
+- Giving any of a policy's deductibles a waiver never lowers what a claim is paid. The claim gains
+  all that comes off its deductible, or less only if some of it is over limit. If nothing is waived
+  on it, it's paid exactly as much as without the waivers.
 - For each limit, no more is paid than its amount plus the covered parts that aren't under it.
   Nothing is over limit unless some limit is exceeded.
 - No more is at stake than the disputed amount, the deductible and what's over limit together.
@@ -214,8 +233,8 @@ The generated tests draw wordings, endorsements and claims, and most compare wit
   covered or excluded, if an exclusion still counts for any cause that it sets aside.
 - That deductibles and limits change no verdict's explanation.
 - The order of step 3, and so the exact amount that's paid when a limit is exceeded. Also the exact
-  amount at stake, the limits and facts that a payment names, and that the order of clauses, causes
-  and items changes no payment.
+  amount at stake, the limits and facts that a payment names, the order of its lists, and that the
+  order of clauses, causes and items changes no payment.
 - That an excluded cause which sets off all the others never helps a claim, whatever ensues.
 - That the order of causes and shares doesn't matter, and which share gets an odd cent.
 - That assembling a policy lists each clause that it removes, and keeps every other in its latest
