@@ -164,7 +164,8 @@ from `Portfolio.admit`, which refuses a repeated id. A `Deductible` has an optio
 and a `Payment` lists those that are `waived`.
 
 ## What's proved
-These hold for every call of the library that returns.
+These hold for every call of the library that returns. Reading the files and printing the reports
+are only tested.
 
 **Of `decide`**
 - Each part gets the verdict that the rules above give it. [meaning.stet](src/coverage/meaning.stet)
@@ -172,35 +173,42 @@ These hold for every call of the library that returns.
 - A part is judged by its direct causes and all that led to them, and by no others. A clause applies
   to a cause just when it meets the conditions above.
 - Nothing is covered unless a grant applies to one of its causes, on the recorded facts.
-- An exclusion holds against a cause if the recorded facts establish it and none of its own
-  exceptions might lift it, whatever exceptions the others have. The part is then excluded if that
-  exclusion is anti-concurrent, or if such exclusions meet any cause under `anti-concurrent`, every
-  cause under `concurrent`, or the start of every chain under the other two rules.
-- A verdict of covered calls at least one cause covered, and each that it calls so is covered in its
-  own right, and not set aside. On the recorded facts, it has a grant, and every exclusion that
-  might apply to it has an exception that applies to that very cause.
-- A cause that's called excluded has at least one clause cited for that, and each is an exclusion
-  that applies to it, or that only needs unknown facts to. On the recorded facts, none has an
-  exception that applies to that cause. "Has no grant" cites no clause.
+- Only an exclusion's own exceptions can lift it. It *stands* against a cause if it applies on the
+  recorded facts, and none of them might lift it. A part is excluded if an anti-concurrent exclusion
+  stands. Other exclusions exclude it if they stand against:
+  - any cause, under `anti-concurrent`
+  - every cause, under `concurrent`
+  - the start of every chain, under the other two rules.
+
+  Short of that, a covered cause may outweigh them, even one that an exception rescued.
+- A covered part names at least one cause as covered. On the recorded facts, each such cause has a
+  grant, and an exception of its own to every exclusion that might apply to it. So it's never one
+  that was only set aside.
+- "Is excluded" cites at least one clause, and only exclusions that apply to that cause, or might if
+  more facts were known. On the recorded facts, none of them has an exception for that cause. "Has
+  no grant" cites no clause.
 - No fact that a claim leaves out could change a verdict of covered or excluded.
-- The order of a policy's clauses changes no verdict or amount, and nor do its deductibles and
-  limits.
+- The order of a policy's clauses changes no part's verdict or amount. Deductibles and limits change
+  no verdict.
 - Covered, excluded and disputed amounts sum exactly to the loss claimed, and each is the sum of the
   parts with that verdict. An item's parts sum to its amount, and under `apportioned`, each share
   has a part that's less than a cent from exact.
 
 **Of `pay`**
-- It works from just the parts that `decide` calls covered, each with just the deductibles and
-  limits that apply to it or are in doubt for it.
+- Only the parts that `decide` calls covered are paid for. Each is under just the deductibles and
+  limits that apply to it, or are in doubt for it.
 - Paid, deductible and over limit sum exactly to the covered amount.
-- The deductible and its amount are those of step 1, and the payment lists just the deductibles that
-  are waived there.
-- Giving any of a policy's deductibles a waiver never lowers what a claim is paid. The claim gains
-  all that comes off its deductible, or less only if some of it is over limit. If nothing is waived
-  on it, it's paid exactly as much as without the waivers.
-- For each limit, no more is paid than its amount plus the covered parts that aren't under it.
-  Nothing is over limit unless some limit is exceeded.
+- A payment lists just the deductibles that are waived. Of the rest, the one that takes most is
+  taken, as step 1 of [Payments](#payments) says.
+- If no limit is exceeded, a claim is paid its covered amount less that deductible.
+- For each limit, a claim is paid no more than that limit plus the covered parts outside it.
+- Giving deductibles waivers never lowers what a claim is paid, and doesn't change it if nothing is
+  waived. The claim gains all that comes off its deductible, unless some of the claim is then over
+  limit, when it may gain less or nothing.
 - No more is at stake than the disputed amount, the deductible and what's over limit together.
+
+So what's at stake, and what's paid when a limit is exceeded, are only proved not to be above those
+bounds. Their exact amounts are only tested, in a `Ledger` and a `Pricing` too.
 
 **Of a `Policy`**
 - No verdict cites a clause that an endorsement removed, as a ground or as outweighed, since no such
@@ -232,9 +240,8 @@ The generated tests draw wordings, endorsements and claims, and most compare wit
   which facts a dispute asks for. Also that the clauses cited are enough to reach a verdict of
   covered or excluded, if an exclusion still counts for any cause that it sets aside.
 - That deductibles and limits change no verdict's explanation.
-- The order of step 3, and so the exact amount that's paid when a limit is exceeded. Also the exact
-  amount at stake, the limits and facts that a payment names, the order of its lists, and that the
-  order of clauses, causes and items changes no payment.
+- The order in which parts use up their limits, the limits and facts that a payment names, the order
+  of its lists, and that the order of clauses, causes and items changes no payment.
 - That an excluded cause which sets off all the others never helps a claim, whatever ensues.
 - That the order of causes and shares doesn't matter, and which share gets an odd cent.
 - That assembling a policy lists each clause that it removes, and keeps every other in its latest
