@@ -1271,3 +1271,96 @@ test "price shows what a waiver adds to what's paid, and to what's at stake" wit
     """
   expect_with_waivers("{price_home} --new-endorsement Large", filed, expected)
 }
+
+// Runs a command on these claims, where the file "home" is a wording with these clauses.
+fn expect_on_wording(clauses: [Str], arguments: Str, filed: [Claim], expected: Str) {
+  wording = `{"name": "Home", "clauses": [` + clauses.join(", ") + "]}"
+  input = filed.map(one => json.encode(one)).join("\n")
+  scenarios.run(main, autostart: false, files: [("home", wording)], () => {
+    expect run_command(arguments, input: input) == CommandResult { stdout: expected }
+  })
+}
+
+const pay_home = "pay - --rule proximate --wording home"
+
+const five_perils =
+  `{"id": "all", "kind": "grant", "perils": ["fire", "wind", "mold", "theft", "rain"]}`
+
+const jewel_limit = `{"id": "jewels", "kind": "limit", "amount": 1500, "property": ["jewelry"]}`
+
+fn burnt_roof(amount: Money) -> Item { lost("roof", "dwelling", amount, "fire") }
+
+fn ring(amount: Money) -> Item { lost("ring", "jewelry", amount, "fire") }
+
+test "a ring that's over its limit doesn't absorb the roof's deductible" with scenarios {
+  clauses = [
+    five_perils,
+    `{"id": "building", "kind": "deductible", "amount": 2000, "property": ["dwelling"]}`,
+    `{"id": "storm", "kind": "deductible", "amount": 3000, "perils": ["wind"]}`,
+    `{"id": "house", "kind": "limit", "amount": 20000, "property": ["dwelling"]}`,
+    jewel_limit,
+  ]
+  filed = [
+    claim_for("roof", [burnt_roof(5000)]),
+    claim_for("ring", [ring(9000)]),
+    claim_for("both", [burnt_roof(5000), ring(9000)]),
+    claim_for("gutted", [burnt_roof(20_500), ring(9000)]),
+    claim_for("razed", [burnt_roof(30_000), ring(9000)]),
+    claim_for("shared", [roof(15_000), lost("wall", "dwelling", 10_000, "fire")]),
+  ]
+  expected = """
+    Policy: Home
+    Rule: proximate
+
+    Claim     Covered  Deductible  Over limit       Paid  At stake  Why
+    roof     5,000.00    2,000.00        0.00   3,000.00      0.00  deductible [building]
+    ring     9,000.00        0.00    7,500.00   1,500.00      0.00  limited by [jewels]
+    both    14,000.00    2,000.00    7,500.00   4,500.00      0.00  deductible [building]; limited by [jewels]
+    gutted  29,500.00    2,000.00    7,500.00  20,000.00      0.00  deductible [building]; limited by [house, jewels]
+    razed   39,000.00    2,000.00   15,500.00  21,500.00      0.00  deductible [building]; limited by [house, jewels]
+    shared  25,000.00    3,000.00    2,000.00  20,000.00      0.00  deductible [storm]; limited by [house]
+
+    Total           Amount
+    covered     121,500.00
+    deductible   11,000.00
+    over limit   40,000.00
+    paid         70,500.00
+    at stake          0.00
+
+    """
+  expect_on_wording(clauses, pay_home, filed, expected)
+}
+
+test "the deductible that leaves least is taken, though another would take more" with scenarios {
+  clauses = [
+    five_perils,
+    `{"id": "building", "kind": "deductible", "amount": 500, "property": ["dwelling"]}`,
+    `{"id": "valuables", "kind": "deductible", "amount": 2000, "property": ["jewelry"]}`,
+    jewel_limit,
+  ]
+  filed = [
+    claim_for("ring", [ring(9000)]),
+    claim_for("both", [burnt_roof(5000), ring(9000)]),
+    claim_for("tie", [burnt_roof(5000), ring(3000)]),
+    claim_for("small", [burnt_roof(5000), ring(2500)]),
+  ]
+  expected = """
+    Policy: Home
+    Rule: proximate
+
+    Claim    Covered  Deductible  Over limit      Paid  At stake  Why
+    ring    9,000.00    2,000.00    5,500.00  1,500.00      0.00  deductible [valuables]; limited by [jewels]
+    both   14,000.00      500.00    7,500.00  6,000.00      0.00  deductible [building]; limited by [jewels]
+    tie     8,000.00    2,000.00        0.00  6,000.00      0.00  deductible [valuables]
+    small   7,500.00    2,000.00        0.00  5,500.00      0.00  deductible [valuables]
+
+    Total          Amount
+    covered     38,500.00
+    deductible   6,500.00
+    over limit  13,000.00
+    paid        19,000.00
+    at stake         0.00
+
+    """
+  expect_on_wording(clauses, pay_home, filed, expected)
+}
