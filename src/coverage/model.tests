@@ -14,7 +14,7 @@ import ./samples { exception, exclusion, grant }
 import ./wording { Clause, Deductible }
 import ./worlds {
   endorsed_policy_of, fact_names, policy_of, random_claim, random_clauses,
-  random_deductibles_and_limits, with_facts_forgotten,
+  random_deductibles_and_limits, random_scattered_claim, with_facts_forgotten,
 }
 
 const worlds_per_seed = 20
@@ -506,6 +506,14 @@ fn in_priced_worlds<E>(seed: u64, check: fn(List<Clause>, Claim, edit random.Rng
     vague = with_facts_forgotten(edit rng, filed)
     check(priced, vague, edit rng)
   })
+
+  // Here every part is covered, and they're often under different deductibles and limits.
+  var rng = random.new(seed)
+  for _ in 0..worlds_per_seed {
+    priced = [grant("open")] + random_deductibles_and_limits(edit rng)
+    scattered = with_facts_forgotten(edit rng, random_scattered_claim(edit rng))
+    check(priced, scattered, edit rng)
+  }
 }
 
 test "payments match the model, however the policy was endorsed" (seed: u64, rule: Rule) {
@@ -546,6 +554,28 @@ test "no more is paid than a limit, and the covered parts that are outside it" (
     cents = covered.map(part => part.item.amount.units)
     paid = payment_of(clauses, filed, rule).totals.paid.units
     for cap in caps_on(covered, clauses) { expect paid <= cents.sum() + cap.room(cents) }
+  })
+}
+
+test "a deductible comes off in full, however much is lost over the limits on other parts" (
+  seed: u64,
+  rule: Rule,
+) {
+  in_priced_worlds(seed, (clauses, filed, _) => {
+    covered = models_with([:covered], clauses, filed, rule)
+    cents = covered.map(part => part.item.amount.units)
+    exceeded = caps_on(covered, clauses).filter(cap => cap.room(cents) < 0)
+    payment = payment_of(clauses, filed, rule)
+    undeducted =
+      payment_of(clauses.filter(clause => clause.effect.value is not :deductible(_)), filed, rule)
+    for clause in clauses {
+      :deductible(terms) = clause.effect.value else continue
+      own = positions_under(clause, covered)
+      is_capped = exceeded.any(cap => cap.parts.any(at => own.has(at)))
+      if is_capped or payment.waived.has(clause.id) { continue }
+      due = min(terms.amount.units, own.sum(at => cents[at]))
+      expect payment.totals.paid.units <= undeducted.totals.paid.units - due
+    }
   })
 }
 

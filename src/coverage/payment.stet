@@ -11,7 +11,8 @@ import ./policy { Policy }
 import ./portions { divide }
 import ./settlement {
   Bound, Payable, Settlement, all_have_twins, are_the_waived, are_twins, cents_of, cents_subject_to,
-  have_same_limits, heeds_the_limits, is_the_deductible, settle, waivers_only_help,
+  have_same_limits, heeds_the_limits, is_the_deductible, keeps_every_deductible, settle,
+  waivers_only_help,
 }
 import ./wording { Clause }
 
@@ -102,6 +103,7 @@ pub fn pay(policy: Policy, rule: Rule, loss: Loss) -> Payment {
       and is_the_deductible(result.deducted_by, result.totals.deductible.units, parts)
       and are_the_waived(result.waived, parts)
       and heeds_the_limits(result.totals.paid.units, result.totals.over_limit.units, parts)
+      and keeps_every_deductible(result.totals.paid.units, parts)
   }
 
   // What's paid is the settlement of the covered parts.

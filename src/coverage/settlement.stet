@@ -88,6 +88,23 @@ pub spec fn heeds_the_limits(paid: Int, over_limit: Int, parts: [Payable]) -> Bo
     }
 }
 
+spec fn share_no_part(deductible: Bound, limit: Bound, parts: [Payable]) -> Bool {
+  every part in parts {
+    not (part.deductibles.has(deductible) and part.limits.has(limit))
+  }
+}
+
+// Loss over a limit never absorbs a deductible on other parts. Both are held back in full.
+pub spec fn keeps_every_deductible(paid: Int, parts: [Payable]) -> Bool {
+  every deductible: Bound {
+    every limit: Bound {
+      if share_no_part(deductible, limit, parts) {
+        paid + takes(deductible, parts) <= limit.amount.units + cents_outside(limit, parts)
+      }
+    }
+  }
+}
+
 // The parts can't come to more than the largest amount.
 pub fn settle(parts: [Payable]) -> Settlement {
   claim result.covered.units == cents_of(parts)
@@ -95,6 +112,7 @@ pub fn settle(parts: [Payable]) -> Settlement {
   claim is_the_deductible(result.deducted_by, result.deductible.units, parts)
   claim are_the_waived(result.waived, parts)
   claim heeds_the_limits(result.paid.units, result.over_limit.units, parts)
+  claim keeps_every_deductible(result.paid.units, parts)
 
   covered = total_of(parts)
   subject = under_deductibles(parts)

@@ -111,6 +111,16 @@ pub fn random_claim(edit rng: random.Rng, id: Id = "C1") -> Claim {
   Claim { id, causes, items, facts }
 }
 
+// No cause leads to another, and each item has one of them, so that the items have little in common.
+pub fn random_scattered_claim(edit rng: random.Rng) -> Claim {
+  causes = perils.map(peril => Cause { id: peril, peril })
+  items = List.filled_by(
+    2 + rng.below(4),
+    n => random_item(edit rng, "i{n}", [one_of(edit rng, causes)]),
+  )
+  Claim { ..random_claim(edit rng), causes, items }
+}
+
 // An unknown fact may be null, or left out.
 pub fn with_facts_forgotten(edit rng: random.Rng, take filed: Claim) -> Claim {
   for fact in fact_names {
