@@ -1,11 +1,11 @@
 # Notes
 
 ## Open questions about the spec
-- Should a waiver ever pay past a limit? Its ticket says that whatever a waiver takes off the
-  deductible, "the household is paid that much more". Where loss above a limit was already absorbing
-  the deductible, that would break rule 11, so the rule is kept. The household gets as much more as
-  the limits allow, and the rest is over limit. With a limit of 200,000 and a deductible of 500, a
-  waiver adds 500 to a loss of 200,000, 300 to one of 200,200, and nothing to one of 250,000.
+- Should a deductible ever cost more than it takes? Where three or more exceeded limits overlap, the
+  parts outside it may take their turns in a worse order by themselves. Say that `art`, `away` and
+  `silver` are limited to 1,000 and `work` to 1,500. Items of 1,000 are `a` (art, away, silver), `b`
+  (art, work) and `c` (away, work), and `d` (silver) is worth 1. The limits allow 1,501, but a
+  deductible of 1 on `d` leaves 1,000, and even one of 0 leaves 1,001. The rule is kept as written.
 
 ## Rules that must always hold
 1. An exception to one exclusion never cancels a different exclusion.
@@ -27,6 +27,7 @@
 14. `price` lists every claim whose paid or at-stake amount the new wording changes, and no other.
 15. Giving a deductible a waiver never lowers what a claim is paid.
 16. A claim on which nothing is waived is paid exactly as it would be without the waivers.
+17. Loss over a limit that applies to none of a deductible's parts never absorbs that deductible.
 
 ## Other rules
 - Damage that no grant reaches counts as excluded, with the reason `no_grant` and no clause.

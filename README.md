@@ -23,7 +23,8 @@ mistake in the input, 2 for a wrong option or an unreadable file, 3 if output wa
 a pipe was closed. A million claims like the examples take about 6 seconds and 1 to 2 GB to decide.
 `pay` takes half as long again, and `price` two or three times as long. The cost of one item grows
 with the square of the different perils in its chain, and of the ensuing exceptions that apply to
-it, which only matters when there are thousands.
+it, which only matters when there are thousands. A claim that exceeds a limit is worked through
+again for each of its deductibles, so 20,000 items under 500 different ones take about 3 seconds.
 
 ## Wordings and endorsements
 A [wording](examples/standard.json) has a `name` and `clauses`. Each clause has an `id`, optional
@@ -110,14 +111,17 @@ shares. A deductible or a limit applies to a part if it applies to one of the pa
 or to any that led to them, even one that's excluded or set aside. It never changes a verdict.
 
 1. A deductible is *waived* if its parts come to more than its `waived_above`, and then takes
-   nothing. Otherwise it takes its amount, or the total of its parts if that's less. Only the one
-   that takes most is taken, and in a tie, that's the one whose id sorts first.
+   nothing. Otherwise it would take its amount, or the total of its parts if that's less.
 2. A limit is *exceeded* if its parts come to more than its amount.
 3. Each part in turn is allowed as much of its amount as all its limits still have room for. Parts
    under the fewest exceeded limits go first, then by item id, then by share id. Where three or more
    exceeded limits overlap, another order might allow more.
-4. *Paid* is what the limits allow, or the covered total less the deductible if that's smaller. So
-   loss above a limit absorbs the deductible. What's neither paid nor deductible is *over limit*.
+4. A deductible *leaves* the smaller of two amounts: what the limits allow, and its own parts, less
+   what it takes, plus what the limits would allow the other parts by themselves. So loss above a
+   limit can only absorb it if that limit applies to one of its parts. Of those that aren't waived,
+   just the one that leaves least is taken. In a tie, that's the one that takes most, and then the
+   first id. *Paid* is what it leaves, or with none, what the limits allow. What's neither paid nor
+   deductible is *over limit*.
 5. A deductible or a limit is *in doubt* if it would apply but for facts that the claim leaves out.
    It counts in all the steps above.
 6. *At stake* is how much more would be paid, if anything, with every disputed part covered and
@@ -138,7 +142,8 @@ A deductible whose `waived_above` is left out or null is never waived.
 
 What a waiver takes off the claim's deductible is paid to the household, but never past a limit.
 Where loss above a limit was absorbing the deductible, the claim gains less, or nothing. `price`
-doesn't list one that gains nothing, unless what's at stake changes.
+doesn't list one that gains nothing, unless what's at stake changes. The deductible that's taken in
+place of a waived one may be larger, if such loss absorbs it.
 
 [NOTES.md](NOTES.md) has the finer points.
 
@@ -198,13 +203,15 @@ are only tested.
 - Only the parts that `decide` calls covered are paid for. Each is under just the deductibles and
   limits that apply to it, or are in doubt for it.
 - Paid, deductible and over limit sum exactly to the covered amount.
-- A payment lists just the deductibles that are waived. Of the rest, the one that takes most is
-  taken, as step 1 of [Payments](#payments) says.
+- A payment lists just the deductibles that are waived. Of the rest, the one that leaves least is
+  taken, and what it leaves is paid, as step 4 of [Payments](#payments) says. Where a limit is
+  exceeded, that goes by the code's own answer for what the limits allow.
 - If no limit is exceeded, a claim is paid its covered amount less that deductible.
-- For each limit, a claim is paid no more than that limit plus the covered parts outside it.
+- For each limit, a claim is paid no more than that limit plus the covered parts outside it, less
+  what any one deductible would take that has no part under that limit.
 - Giving deductibles waivers never lowers what a claim is paid, and doesn't change it if nothing is
-  waived. The claim gains all that comes off its deductible, unless some of the claim is then over
-  limit, when it may gain less or nothing.
+  waived. The claim gains just what comes off its deductible, except that it may gain less if some
+  of it is then over limit, and more if some was before.
 - No more is at stake than the disputed amount, the deductible and what's over limit together.
 
 So what's at stake, and what's paid when a limit is exceeded, are only proved not to be above those

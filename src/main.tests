@@ -1237,8 +1237,8 @@ test "pay names what's waived after the deductible, and before the limits" with 
   with_waivers(() => {
     report = run_command("{pay_large} --rule proximate", input: json.encode(filed)).stdout
     expect report.lines()[4]
-      == "ruin   250,100.00    2,000.00   48,000.00  200,100.00      0.00  "
-        + "deductible [storm]; waived [excess]; limited by [house]; unknown: vacant"
+      == "ruin   250,100.00      100.00   50,000.00  200,000.00    100.00  "
+        + "deductible [vacancy]; waived [excess]; limited by [house]; unknown: vacant"
   })
 }
 

@@ -443,25 +443,9 @@ data Sheet {
   limited_by: List<Id>,
 }
 
-// Follows the steps in README.md, but hands out what the limits allow a cent at a time.
-fn sheet_for(parts: [Model], clauses: [Clause]) -> Sheet {
+// What the limits allow each part. It's handed out a cent at a time.
+fn cents_allowed(parts: [Model], clauses: [Clause]) -> List<Int> {
   cents = parts.map(part => part.item.amount.units)
-  var deductible = 0, deducted_by: Id? = none, waived = List<Id>()
-  for clause in clauses.sorted_by(clause => clause.id) {
-    :deductible(terms) = clause.effect.value else continue
-    loss = positions_under(clause, parts).sum(at => cents[at])
-    if terms.waived_above is some(threshold) and loss > threshold.units {
-      waived.push(clause.id)
-      continue
-    }
-
-    taken = min(terms.amount.units, loss)
-    if taken > deductible {
-      deductible = taken
-      deducted_by = clause.id
-    }
-  }
-
   caps = caps_on(parts, clauses)
   exceeded = caps.filter(cap => cap.room(cents) < 0)
   queue = List
@@ -477,8 +461,36 @@ fn sheet_for(parts: [Model], clauses: [Clause]) -> Sheet {
     }
   }
 
-  paid = min(allowed.sum(), cents.sum() - deductible)
-  spent = exceeded.filter(cap => cap.room(allowed) == 0 and paid + deductible < cents.sum())
+  allowed
+}
+
+// Follows the steps in README.md.
+fn sheet_for(parts: [Model], clauses: [Clause]) -> Sheet {
+  cents = parts.map(part => part.item.amount.units)
+  allowed = cents_allowed(parts, clauses)
+  var paid = allowed.sum(), deductible = 0, deducted_by: Id? = none, waived = List<Id>()
+  for clause in clauses.sorted_by(clause => clause.id) {
+    :deductible(terms) = clause.effect.value else continue
+    loss = positions_under(clause, parts).sum(at => cents[at])
+    if terms.waived_above is some(threshold) and loss > threshold.units {
+      waived.push(clause.id)
+      continue
+    }
+
+    taken = min(terms.amount.units, loss)
+    others = parts.filter(part => not part.is_under(clause))
+    left = min(allowed.sum(), loss - taken + cents_allowed(others, clauses).sum())
+    if left < paid or (left == paid and taken > deductible) {
+      paid = left
+      deductible = taken
+      deducted_by = if taken > 0 { clause.id } else { none }
+    }
+  }
+
+  spent = caps_on(parts, clauses).filter(cap => {
+    cap.room(cents) < 0 and cap.room(allowed) == 0 and paid + deductible < cents.sum()
+  })
+
   limited_by = Set.of(spent.map(cap => cap.id)).keys().sorted()
   Sheet { covered: cents.sum(), deductible, paid, deducted_by, waived, limited_by }
 }
@@ -607,9 +619,10 @@ test "waivers never lower a payment, and pay what they save unless a limit stops
     before = payment_of(fewer, filed, rule).totals
     after = payment_of(clauses, filed, rule)
     expect after.totals.paid >= before.paid
-    if after.limited_by.is_empty() {
-      expect after.totals.paid - before.paid == before.deductible - after.totals.deductible
-    }
+    gain = after.totals.paid - before.paid
+    saving = before.deductible - after.totals.deductible
+    if after.limited_by.is_empty() { expect gain >= saving }
+    if before.over_limit == 0 { expect gain <= saving }
   })
 }
 

@@ -10,7 +10,7 @@ import ./payout { Payout }
 import ./policy { Policy }
 import ./portions { divide }
 import ./settlement {
-  Bound, Payable, Settlement, all_have_twins, are_the_waived, are_twins, cents_of, cents_subject_to,
+  Bound, Payable, Settlement, all_have_twins, are_the_waived, are_twins, cents_of, has_a_part,
   have_same_limits, heeds_the_limits, is_the_deductible, keeps_every_deductible, settle,
   waivers_only_help,
 }
@@ -100,7 +100,9 @@ pub fn pay(policy: Policy, rule: Rule, loss: Loss) -> Payment {
     decided = decide(policy, rule, loss)
     parts = payables(:covered, policy.clauses, rule, loss, decided)
     result.totals.covered == decided.totals.covered
-      and is_the_deductible(result.deducted_by, result.totals.deductible.units, parts)
+      and is_the_deductible(
+        result.deducted_by, result.totals.deductible.units, result.totals.paid.units, parts,
+      )
       and are_the_waived(result.waived, parts)
       and heeds_the_limits(result.totals.paid.units, result.totals.over_limit.units, parts)
       and keeps_every_deductible(result.totals.paid.units, parts)
@@ -282,8 +284,10 @@ pub proof fn waivers_never_lower_a_payment(one: Policy, other: Policy, rule: Rul
     never_pays_less = gain >= 0
     changes_nothing_unless_waived = if after.waived.is_empty() { gain == 0 and saving == 0 }
 
-    // All that's saved is paid, unless some of the claim is over limit.
-    passes_on_the_saving = gain == saving or (gain < saving and after.totals.over_limit > 0)
+    // Just what's saved is paid, unless some of the claim is over limit, or was.
+    passes_on_the_saving = gain == saving
+      or (gain < saving and after.totals.over_limit > 0)
+      or (gain > saving and before.totals.over_limit > 0)
     never_pays_less and changes_nothing_unless_waived and passes_on_the_saving
   }
 

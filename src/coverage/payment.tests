@@ -110,3 +110,19 @@ test "a disputed part counts towards a waiver only in what's at stake" {
   payment = paid_for(clauses, loss)
   expect payment.waived.is_empty() and payment.totals.paid == 90 and payment.totals.at_stake == 11
 }
+
+test "a waiver may hand over to a deductible that takes more, and still pays more" {
+  others = [deductible("E", 20, "fire"), limit("L", 15, "fire")]
+  loss = loss_of("wind fire", [floor("wind", 50), Item { ..floor("fire", 33), id: "ring" }])
+  before = paid_for(others + [deductible("D", 5, "wind")], loss)
+  after = paid_for(others + [deductible("D", 5, "wind", waived_above: 0)], loss)
+  expect before.deducted_by == "D" and before.totals.paid == 60
+  expect after.deducted_by == "E" and after.totals.paid == 63
+}
+
+test "what's at stake doesn't count on loss over another part's limit to absorb a deductible" {
+  clauses = [exclusion("X", "rot"), deductible("D", 20, "wind"), limit("L", 15, "fire")]
+  items = [floor("wind", 50), Item { ..floor("fire rot", 90), id: "ring" }]
+  payment = paid_for(clauses, loss_of("wind fire rot", items))
+  expect payment.totals.paid == 30 and payment.totals.at_stake == 15
+}

@@ -22,7 +22,8 @@ pub data Payable {
   limits: Set<Bound> = Set(),
 }
 
-pub data Deduction { clause: Id, amount: Money }
+// What a deductible would take, and what it would leave to be paid.
+data Deduction { clause: Id, amount: Money, leaves: Money }
 
 pub data Settlement {
   covered: Money,
@@ -58,16 +59,68 @@ spec fn takes(deductible: Bound, parts: [Payable]) -> Int {
   min(deductible.amount.units, cents_subject_to(deductible, parts))
 }
 
-// That clause takes this much, no other takes more, and none that sorts before it takes as much.
-pub spec fn is_the_deductible(clause: Id?, cents: Int, parts: [Payable]) -> Bool {
-  id = clause else return cents == 0 and every other: Bound { takes(other, parts) <= 0 }
-  cents > 0
-    and (any deductible: Bound {
-      deductible.clause == id and takes(deductible, parts) == cents
-    })
-    and every other: Bound {
-      takes(other, parts) < cents or (takes(other, parts) == cents and id <= other.clause)
+spec fn exceeds_a_limit(parts: [Payable]) -> Bool {
+  any limit: Bound { cents_under(limit, parts) > limit.amount.units }
+}
+
+spec fn cents_allowed(parts: [Payable]) -> Int {
+  opaque
+
+  if exceeds_a_limit(parts) {
+    cents_of(allow(parts.map(without_deductibles)))
+  } else {
+    cents_of(parts)
+  }
+}
+
+pub spec fn has_a_part(deductible: Bound, parts: [Payable]) -> Bool {
+  any part in parts { part.deductibles.has(deductible) }
+}
+
+spec fn is_in_play(deductible: Bound, parts: [Payable]) -> Bool {
+  has_a_part(deductible, parts) and not is_waived(deductible, parts)
+}
+
+spec fn others_than(deductible: Bound, parts: [Payable]) -> [Payable] {
+  parts.filter(part => not part.deductibles.has(deductible))
+}
+
+// What the limits allow, or if it's less, the deductible's own parts less what it takes, plus what
+// the limits would allow the other parts by themselves.
+spec fn leaves(deductible: Bound, parts: [Payable]) -> Int {
+  own = cents_subject_to(deductible, parts) - takes(deductible, parts)
+  min(cents_allowed(parts), own + cents_allowed(others_than(deductible, parts)))
+}
+
+// No deductible leaves less than is paid. Of those that leave as much, none takes more, and none
+// that sorts before the one that's named takes as much.
+spec fn is_unbeaten(clause: Id?, cents: Int, paid: Int, parts: [Payable]) -> Bool {
+  every other: Bound {
+    if is_in_play(other, parts) {
+      paid <= leaves(other, parts)
+        and if paid == leaves(other, parts) {
+          takes(other, parts) <= cents
+            and if takes(other, parts) == cents and clause is some(id) { id <= other.clause }
+        }
     }
+  }
+}
+
+// The deductible that leaves least takes this much, and what it leaves is paid. With none to take,
+// that's what the limits allow.
+pub spec fn is_the_deductible(clause: Id?, cents: Int, paid: Int, parts: [Payable]) -> Bool {
+  allowed = cents_allowed(parts)
+  is_taken = any deductible: Bound {
+    is_in_play(deductible, parts)
+      and takes(deductible, parts) == cents
+      and leaves(deductible, parts) == paid
+      and if clause is some(id) { deductible.clause == id }
+  }
+
+  (clause is none) == (cents == 0)
+    and paid <= allowed
+    and (is_taken or (cents == 0 and paid == allowed))
+    and is_unbeaten(clause, cents, paid, parts)
 }
 
 // Each deductible that's waived is listed, and no other.
@@ -83,9 +136,7 @@ pub spec fn are_the_waived(ids: [Id], parts: [Payable]) -> Bool {
 // What's paid fits every limit. If no limit is exceeded, only the deductible is held back.
 pub spec fn heeds_the_limits(paid: Int, over_limit: Int, parts: [Payable]) -> Bool {
   (every limit: Bound { paid <= limit.amount.units + cents_outside(limit, parts) })
-    and if over_limit > 0 {
-      any limit: Bound { cents_under(limit, parts) > limit.amount.units }
-    }
+    and if over_limit > 0 { exceeds_a_limit(parts) }
 }
 
 spec fn share_no_part(deductible: Bound, limit: Bound, parts: [Payable]) -> Bool {
@@ -94,57 +145,65 @@ spec fn share_no_part(deductible: Bound, limit: Bound, parts: [Payable]) -> Bool
   }
 }
 
-// Loss over a limit never absorbs a deductible on other parts. Both are held back in full.
-pub spec fn keeps_every_deductible(paid: Int, parts: [Payable]) -> Bool {
-  every deductible: Bound {
-    every limit: Bound {
-      if share_no_part(deductible, limit, parts) {
-        paid + takes(deductible, parts) <= limit.amount.units + cents_outside(limit, parts)
-      }
+// Loss over a limit on other parts doesn't absorb the deductible. Both are held back in full.
+spec fn holds_back(deductible: Bound, paid: Int, parts: [Payable]) -> Bool {
+  every limit: Bound {
+    if share_no_part(deductible, limit, parts) {
+      paid + takes(deductible, parts) <= limit.amount.units + cents_outside(limit, parts)
     }
   }
+}
+
+pub spec fn keeps_every_deductible(paid: Int, parts: [Payable]) -> Bool {
+  every deductible: Bound { holds_back(deductible, paid, parts) }
 }
 
 // The parts can't come to more than the largest amount.
 pub fn settle(parts: [Payable]) -> Settlement {
   claim result.covered.units == cents_of(parts)
   claim result.paid + result.deductible + result.over_limit == result.covered
-  claim is_the_deductible(result.deducted_by, result.deductible.units, parts)
+  claim is_the_deductible(result.deducted_by, result.deductible.units, result.paid.units, parts)
   claim are_the_waived(result.waived, parts)
   claim heeds_the_limits(result.paid.units, result.over_limit.units, parts)
   claim keeps_every_deductible(result.paid.units, parts)
 
   covered = total_of(parts)
   subject = under_deductibles(parts)
-  deduction = largest_deduction(subject)
+  rationed = allow(parts.map(without_deductibles))
+  allowed = total_of(rationed)
+  proof deductibles_change_no_total(parts)
+  prove allowed.units == cents_allowed(parts)
+  prove (allowed < covered) == exceeds_a_limit(parts) by { totals_split(parts) }
+
+  deduction = harshest_deduction(parts, subject, covered, allowed)
   deductible = deduction?.amount else 0
+  paid = deduction?.leaves else allowed
+  prove paid <= allowed
+  prove every limit: Bound {
+    paid.units <= limit.amount.units + cents_outside(limit, parts)
+  }
 
-  // What the limits allow doesn't depend on the deductibles.
-  bare = parts.map(without_deductibles)
-  prove every limit: Bound { cents_under(limit, bare) == cents_under(limit, parts) }
-  prove every limit: Bound { cents_outside(limit, bare) == cents_outside(limit, parts) }
-  prove cents_of(bare) == cents_of(parts)
-  asked = under_limits(bare)
-  queue = in_turn(bare, asked)
-  prove every limit: Bound { cents_under(limit, queue) == cents_under(limit, parts) }
-  prove every limit: Bound { cents_outside(limit, queue) == cents_outside(limit, parts) }
-  prove cents_of(queue) == cents_of(parts)
-  allowed = ration(queue)
+  prove every bound: Bound {
+    if not is_in_play(bound, parts) { takes(bound, parts) == 0 }
+  }
 
-  // The deductible comes off the loss, so any loss above a limit absorbs it.
-  paid = min(total_of(allowed), covered - deductible)
   over_limit = covered - deductible - paid
   Settlement {
     covered,
     deductible,
     over_limit,
     paid,
-    deducted_by: deduction?.clause,
+    deducted_by: if deductible > 0 { deduction?.clause } else { none },
     waived: waived_deductibles(subject),
-    limited_by: if over_limit > 0 { spent_limits(asked, under_limits(allowed)) } else { [] },
+    limited_by: if over_limit > 0 {
+      spent_limits(under_limits(parts), under_limits(rationed))
+    } else {
+      []
+    },
   }
 }
 
+// What the limits allow doesn't depend on the deductibles.
 fn without_deductibles(part: Payable) -> Payable {
   Payable { item: part.item, share: part.share, amount: part.amount, limits: part.limits }
 }
@@ -172,6 +231,10 @@ fn Tally.add(edit self, bounds: Set<Bound>, amount: Money) {
       == (old self).under(bound).units + if bounds.has(bound) { amount.units } else { 0 }
   }
 
+  claim every bound: Bound {
+    @totals.has(bound) == (old @totals.has(bound) or bounds.has(bound))
+  }
+
   for bound in bounds { @totals.get_or_insert(bound, 0) += amount }
 }
 
@@ -186,6 +249,7 @@ fn under_limits(parts: [Payable]) -> Tally {
 spec fn is_tally_of(subject: Tally, parts: [Payable]) -> Bool {
   every deductible: Bound {
     subject.under(deductible).units == cents_subject_to(deductible, parts)
+      and subject.totals.has(deductible) == has_a_part(deductible, parts)
   }
 }
 
@@ -197,21 +261,85 @@ fn under_deductibles(parts: [Payable]) -> Tally {
   tally
 }
 
-// The deductible that takes most, if any takes anything. A tie goes to the id that sorts first.
-fn largest_deduction(subject: Tally) -> Deduction? {
-  claim every parts: List<Payable> {
-    if is_tally_of(subject, parts) {
-      is_the_deductible(result?.clause, result?.amount.units else 0, parts)
-    }
+// Of the deductibles that aren't waived, the one that leaves least. A tie goes to the one that
+// takes most, and then to the id that sorts first.
+fn harshest_deduction(
+  parts: [Payable],
+  subject: Tally,
+  covered: Money,
+  allowed: Money,
+) -> Deduction? {
+  proved require is_tally_of(subject, parts), are_totals_of(covered, allowed, parts)
+  claim (result is none) == every deductible: Bound { not is_in_play(deductible, parts) }
+  claim if result is some(chosen) {
+    (any deductible: Bound {
+      is_in_play(deductible, parts) and chosen.is_by(deductible, parts)
+    })
+      and is_unbeaten(chosen.clause, chosen.amount.units, chosen.leaves.units, parts)
+      and (exceeds_a_limit(parts) or chosen.leaves.units + chosen.amount.units == covered.units)
+      and every deductible: Bound {
+        if is_in_play(deductible, parts) { holds_back(deductible, chosen.leaves.units, parts) }
+      }
   }
 
-  deductions = subject.totals.map((deductible, total) => Deduction {
-    clause: deductible.clause,
-    amount: if subject.waives(deductible) { 0 } else { min(deductible.amount, total) },
-  })
+  in_play = subject.totals.keys().filter(deductible => not subject.waives(deductible))
+  deductions = in_play.map(
+    deductible => deduct(deductible, parts, subject.under(deductible), covered, allowed)
+  )
+  prove every deductible: Bound { is_in_play(deductible, parts) == in_play.has(deductible) }
+  prove every at, deductible in in_play { deductions[at].is_by(deductible, parts) }
+  prove every at, deductible in in_play {
+    holds_back(deductible, deductions[at].leaves.units, parts)
+  }
 
-  largest = try deductions.min_by(deduction => (-deduction.amount.units, deduction.clause[..]))
-  if largest.amount > 0 { largest } else { none }
+  prove every deductible in in_play { holds_back(deductible, leaves(deductible, parts), parts) }
+  deductions.min_by(each => (each.leaves.units, -each.amount.units, each.clause[..]))
+}
+
+spec fn are_totals_of(covered: Money, allowed: Money, parts: [Payable]) -> Bool {
+  covered.units == cents_of(parts)
+    and allowed.units == cents_allowed(parts)
+    and (allowed < covered) == exceeds_a_limit(parts)
+}
+
+spec fn Deduction.is_by(self, deductible: Bound, parts: [Payable]) -> Bool {
+  @clause == deductible.clause
+    and @amount.units == takes(deductible, parts)
+    and @leaves.units == leaves(deductible, parts)
+}
+
+// The deductible comes off its own parts, so only loss above their limits can absorb it.
+fn deduct(
+  deductible: Bound,
+  parts: [Payable],
+  own: Money,
+  covered: Money,
+  allowed: Money,
+) -> Deduction {
+  proved require own.units == cents_subject_to(deductible, parts), not is_waived(deductible, parts)
+  proved require are_totals_of(covered, allowed, parts)
+  claim result.is_by(deductible, parts)
+  claim holds_back(deductible, result.leaves.units, parts)
+  claim exceeds_a_limit(parts) or result.leaves.units + result.amount.units == covered.units
+
+  proof totals_without(deductible, parts)
+  proof totals_split(others_than(deductible, parts))
+  amount = min(deductible.amount, own)
+  for_others = if allowed < covered { allowed_outside(deductible, parts) } else { covered - own }
+  Deduction { clause: deductible.clause, amount, leaves: min(allowed, own - amount + for_others) }
+}
+
+// What the limits would allow the parts that the deductible doesn't apply to, by themselves.
+fn allowed_outside(deductible: Bound, parts: [Payable]) -> Money {
+  claim result.units == cents_allowed(others_than(deductible, parts))
+  claim every limit: Bound {
+    result.units <= limit.amount.units + cents_outside(limit, others_than(deductible, parts))
+  }
+
+  others = parts.filter(part => not part.deductibles.has(deductible))
+  prove identical(others, others_than(deductible, parts))
+  proof deductibles_change_no_total(others)
+  total_of(allow(others.map(without_deductibles)))
 }
 
 fn waived_deductibles(subject: Tally) -> List<Id> {
@@ -223,6 +351,9 @@ fn waived_deductibles(subject: Tally) -> List<Id> {
   waived = subject.totals.filter((deductible, _) => subject.waives(deductible))
   waived.map((deductible, _) => deductible.clause).sorted()
 }
+
+// The parts, each cut to what the limits would allow it if there were no others but these.
+fn allow(parts: [Payable]) -> List<Payable> { ration(in_turn(parts, under_limits(parts))) }
 
 // A part under several exceeded limits uses up room in each, so it waits for those under fewer.
 fn in_turn(take parts: List<Payable>, asked: Tally) -> List<Payable> {

@@ -46,6 +46,30 @@ test "loss above a limit absorbs the deductible" {
   expect settled([payable("a", amount, "L=100", "D=10")]) == expected
 }
 
+test "only loss above a limit on its own parts absorbs a deductible" {
+  (amount, expected): (Money, Str) = each(
+    (100, "95.00, less 10.00 [D], over 45.00 [M]"),
+    (104, "99.00, less 10.00 [D], over 45.00 [L M]"),
+    (120, "105.00, less 10.00 [D], over 55.00 [L M]"),
+  )
+  expect settled([payable("a", amount, "L=100", "D=10"), payable("b", 50, "M=5")]) == expected
+}
+
+// Without "d", silver isn't exceeded, so "a" goes first and leaves no room for "b" or "c".
+test "the other parts take their turns by themselves, even if that allows them less" {
+  (deductibles, expected): (Str, Str) = each(
+    ("", "1501.00, less 0.00 [], over 1500.00 [art work]"),
+    ("D=1", "1000.00, less 1.00 [D], over 2000.00 [art work]"),
+    ("D=0", "1001.00, less 0.00 [], over 2000.00 [art work]"),
+  )
+  expect settled([
+    payable("a", 1000, "art=1000 away=1000 silver=1000"),
+    payable("b", 1000, "art=1000 work=1500"),
+    payable("c", 1000, "away=1000 work=1500"),
+    payable("d", 1, "silver=1000", deductibles),
+  ]) == expected
+}
+
 test "a part under two exceeded limits waits for those under one" {
   expect settled([
     payable("a", 10, "L=10 M=10"),

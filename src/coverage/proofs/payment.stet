@@ -128,13 +128,13 @@ proof fn deductibles_have_twins(
   }
 
   prove every bound: Bound {
-    if cents_subject_to(bound, was) > 0 {
+    if has_a_part(bound, was) {
       any clause in one { deductible_from(clause, facts) == bound }
     }
   }
 
   prove every bound: Bound {
-    if cents_subject_to(bound, now) > 0 {
+    if has_a_part(bound, now) {
       any clause in other { deductible_from(clause, facts) == bound }
     }
   }

@@ -11,71 +11,147 @@ pub spec fn have_same_limits(one: [Payable], other: [Payable]) -> Bool {
   }
 }
 
-// The two deductibles would take as much from their parts, but the second may have gained a waiver.
+// The two deductibles are as large and on the same parts, but the second may have gained a waiver.
 pub spec fn are_twins(was: Bound, one: [Payable], now: Bound, other: [Payable]) -> Bool {
   was.amount == now.amount
     and (was.waived_above is none or was.waived_above == now.waived_above)
-    and cents_subject_to(was, one) == cents_subject_to(now, other)
+    and one.size == other.size
+    and every at, part in one { part.deductibles.has(was) == other[at].deductibles.has(now) }
 }
 
 pub spec fn all_have_twins(one: [Payable], other: [Payable]) -> Bool {
   (every was: Bound {
-    if cents_subject_to(was, one) > 0 {
+    if has_a_part(was, one) {
       any now: Bound { are_twins(was, one, now, other) }
     }
   })
     and every now: Bound {
-      if cents_subject_to(now, other) > 0 {
+      if has_a_part(now, other) {
         any was: Bound { are_twins(was, one, now, other) }
       }
     }
 }
 
-proof fn twins_take_no_more(
+proof fn as_much_is_allowed(one: [Payable], other: [Payable]) {
+  require have_same_limits(one, other)
+  claim cents_allowed(one) == cents_allowed(other), cents_of(one) == cents_of(other)
+
+  maps_go_by_entries()
+  prove every at, part in one { identical(part.limits, other[at].limits) }
+  prove identical(one.map(without_deductibles), other.map(without_deductibles))
+  prove every limit: Bound { cents_under(limit, one) == cents_under(limit, other) }
+}
+
+spec fn are_alike(was: Bound, one: [Payable], now: Bound, other: [Payable]) -> Bool {
+  (if is_in_play(now, other) {
+    is_in_play(was, one)
+      and takes(was, one) == takes(now, other)
+      and leaves(was, one) == leaves(now, other)
+  }) and if is_in_play(was, one) { is_in_play(now, other) or is_waived(now, other) }
+}
+
+proof fn twins_are_alike(was: Bound, one: [Payable], now: Bound, other: [Payable]) {
+  require have_same_limits(one, other), are_twins(was, one, now, other)
+  claim are_alike(was, one, now, other)
+
+  prove cents_subject_to(was, one) == cents_subject_to(now, other)
+  prove has_a_part(was, one) == has_a_part(now, other)
+
+  as_much_is_allowed(one, other)
+  twins_have_the_same_others(was, one, now, other)
+  as_much_is_allowed(others_than(was, one), others_than(now, other))
+}
+
+proof fn twins_have_the_same_others(was: Bound, one: [Payable], now: Bound, other: [Payable]) {
+  require have_same_limits(one, other), are_twins(was, one, now, other)
+  decreases one.size
+  claim have_same_limits(others_than(was, one), others_than(now, other))
+
+  if one.size > 0 {
+    twins_have_the_same_others(was, one[..one.size - 1], now, other[..one.size - 1])
+  }
+}
+
+proof fn twins_leave_no_less(
   one: [Payable],
   before: Settlement,
   other: [Payable],
   after: Settlement,
 ) {
-  require all_have_twins(one, other)
-  require is_the_deductible(before.deducted_by, before.deductible.units, one)
-  require is_the_deductible(after.deducted_by, after.deductible.units, other)
+  require have_same_limits(one, other), all_have_twins(one, other)
+  require is_the_deductible(before.deducted_by, before.deductible.units, before.paid.units, one)
+  require is_the_deductible(after.deducted_by, after.deductible.units, after.paid.units, other)
   require are_the_waived(after.waived, other)
-  claim after.deductible <= before.deductible
-  claim if after.waived.is_empty() { after.deductible == before.deductible }
-
-  prove every now: Bound { takes(now, other) <= before.deductible.units }
-}
-
-proof fn savings_are_passed_on(one: [Payable], other: [Payable]) {
-  require have_same_limits(one, other)
-  claim if settle(one) returns before and settle(other) returns after {
-    saving = before.deductible.units - after.deductible.units
-    gain = after.paid.units - before.paid.units
-    before.covered == after.covered
-      and if saving >= 0 {
-        0 <= gain <= saving and (gain == saving or after.over_limit > 0)
-      }
+  claim after.paid >= before.paid
+  claim if after.waived.is_empty() {
+    after.paid == before.paid and after.deductible == before.deductible
   }
 
-  maps_go_by_entries()
-  prove every at, part in one { identical(part.limits, other[at].limits) }
-  prove identical(one.map(without_deductibles), other.map(without_deductibles))
+  as_much_is_allowed(one, other)
+  prove every was: Bound {
+    every now: Bound {
+      if are_twins(was, one, now, other) { are_alike(was, one, now, other) }
+    }
+  } by {
+    twins_are_alike(was, one, now, other)
+  }
+
+  prove every now: Bound {
+    if is_in_play(now, other) {
+      before.paid.units <= leaves(now, other)
+        and if before.paid.units == leaves(now, other) {
+          takes(now, other) <= before.deductible.units
+        }
+    }
+  }
+
+  prove every was: Bound {
+    if is_in_play(was, one) and after.waived.is_empty() {
+      after.paid.units <= leaves(was, one)
+        and if after.paid.units == leaves(was, one) { takes(was, one) <= after.deductible.units }
+    }
+  }
 }
 
 pub proof fn waivers_only_help(one: [Payable], other: [Payable]) {
   require have_same_limits(one, other), all_have_twins(one, other)
   claim if settle(one) returns before and settle(other) returns after {
-    saving = before.deductible.units - after.deductible.units
-    gain = after.paid.units - before.paid.units
     before.covered == after.covered
-      and 0 <= gain <= saving
-      and (gain == saving or after.over_limit > 0)
-      and if after.waived.is_empty() { saving == 0 }
+      and after.paid >= before.paid
+      and if after.waived.is_empty() {
+        after.paid == before.paid and after.deductible == before.deductible
+      }
   }
 
-  savings_are_passed_on(one, other)
+  as_much_is_allowed(one, other)
   if settle(one) returns before and settle(other) returns after {
-    twins_take_no_more(one, before, other, after)
+    twins_leave_no_less(one, before, other, after)
+  }
+}
+
+proof fn deductibles_change_no_total(parts: [Payable]) {
+  spec bare = parts.map(without_deductibles)
+
+  claim every limit: Bound { cents_under(limit, bare) == cents_under(limit, parts) }
+  claim every limit: Bound { cents_outside(limit, bare) == cents_outside(limit, parts) }
+  claim cents_of(bare) == cents_of(parts)
+}
+
+proof fn totals_split(parts: [Payable]) {
+  claim every limit: Bound {
+    cents_under(limit, parts) + cents_outside(limit, parts) == cents_of(parts)
+  }
+}
+
+proof fn totals_without(deductible: Bound, parts: [Payable]) {
+  spec others = others_than(deductible, parts)
+  spec own = cents_subject_to(deductible, parts)
+
+  claim cents_of(others) + own == cents_of(parts)
+  claim every limit: Bound { cents_under(limit, others) <= cents_under(limit, parts) }
+  claim every limit: Bound {
+    if share_no_part(deductible, limit, parts) {
+      cents_outside(limit, others) + own == cents_outside(limit, parts)
+    }
   }
 }
