@@ -1063,10 +1063,7 @@ fn with_waivers(scene: fn()) {
 }
 
 fn expect_with_waivers(arguments: Str, filed: [Claim], expected: Str) {
-  input = filed.map(one => json.encode(one)).join("\n")
-  with_waivers(() => {
-    expect run_command(arguments, input: input) == CommandResult { stdout: expected }
-  })
+  with_waivers(() => expect_report(arguments, filed, expected))
 }
 
 test "policy ends a deductible's meaning with its waiver" with scenarios {
@@ -1272,13 +1269,19 @@ test "price shows what a waiver adds to what's paid, and to what's at stake" wit
   expect_with_waivers("{price_home} --new-endorsement Large", filed, expected)
 }
 
-// Runs a command on these claims, where the file "home" is a wording with these clauses.
-fn expect_on_wording(clauses: [Str], arguments: Str, filed: [Claim], expected: Str) {
+// The file "home" is a wording with these clauses.
+fn with_wording(clauses: [Str], scene: fn()) {
   wording = `{"name": "Home", "clauses": [` + clauses.join(", ") + "]}"
+  scenarios.run(main, autostart: false, files: [("home", wording)], scene)
+}
+
+fn expect_report(arguments: Str, filed: [Claim], expected: Str) {
   input = filed.map(one => json.encode(one)).join("\n")
-  scenarios.run(main, autostart: false, files: [("home", wording)], () => {
-    expect run_command(arguments, input: input) == CommandResult { stdout: expected }
-  })
+  expect run_command(arguments, input: input) == CommandResult { stdout: expected }
+}
+
+fn expect_on_wording(clauses: [Str], arguments: Str, filed: [Claim], expected: Str) {
+  with_wording(clauses, () => expect_report(arguments, filed, expected))
 }
 
 const pay_home = "pay - --rule proximate --wording home"
@@ -1363,4 +1366,103 @@ test "the deductible that leaves least is taken, though another would take more"
 
     """
   expect_on_wording(clauses, pay_home, filed, expected)
+}
+
+const five_perils_to_dwelling = five_perils.replace("]}", `], "property": ["dwelling"]}`)
+const mold_cap = `{"id": "mold-cap", "kind": "limit", "amount": 1000, "perils": ["mold"]}`
+
+// A claim for one item of the dwelling, which the causes in `direct` damaged.
+fn dwelling_claim(
+  id: Id,
+  chains: Str,
+  item: Id,
+  amount: Money,
+  direct: Str,
+  dominant: Id? = none,
+) -> Claim {
+  Claim {
+    id,
+    causes: causes(chains),
+    items: [Item { ..floor(direct, amount), id: item, dominant }],
+  }
+}
+
+const blaze_claim = dwelling_claim("blaze", "fire>mold", "house", 200_000, "fire mold", "fire")
+
+test "capped cover for mold doesn't cap a fire that's dominant and direct" with scenarios {
+  clauses = [five_perils_to_dwelling, `{"id": "mold", "kind": "exclusion", "perils": ["mold"]}`]
+  filed = [
+    blaze_claim,
+    dwelling_claim("damp", "fire>mold", "wall", 8000, "mold", "fire"),
+    dwelling_claim("unsaid", "fire>mold", "wall", 8000, "fire mold"),
+    dwelling_claim("spores", "mold", "wall", 3000, "mold"),
+  ]
+  expected = """
+    Old: Home
+    New: Home + Capped
+    Rule: proximate
+
+    Clause    Difference
+    mold      removed
+    mold-cap  added
+
+    Claim   Policy   Covered  Deductible  Over limit      Paid  At stake  Why
+    damp    old     8,000.00        0.00        0.00  8,000.00      0.00
+            new     8,000.00        0.00    7,000.00  1,000.00      0.00  limited by [mold-cap]
+    unsaid  old     8,000.00        0.00        0.00  8,000.00      0.00
+            new     8,000.00        0.00    7,000.00  1,000.00      0.00  limited by [mold-cap]
+    spores  old         0.00        0.00        0.00      0.00      0.00
+            new     3,000.00        0.00    2,000.00  1,000.00      0.00  limited by [mold-cap]
+
+    Total              Old         New      Change
+    covered     216,000.00  219,000.00   +3,000.00
+    deductible        0.00        0.00        0.00
+    over limit        0.00   16,000.00  +16,000.00
+    paid        216,000.00  203,000.00  -13,000.00
+    at stake          0.00        0.00        0.00
+
+    """
+  capped = [`{"remove": "mold"}`, `{"add": ` + mold_cap + "}"]
+  with_wording(clauses, () => {
+    write_endorsement("Capped", capped)
+    expect_report("{price_home} --new-endorsement Capped", filed, expected)
+  })
+}
+
+test "deductibles and limits go by a direct dominant cause, and all that led to it" with scenarios {
+  clauses = [
+    five_perils_to_dwelling,
+    `{"id": "excess", "kind": "deductible", "amount": 500}`,
+    `{"id": "storm", "kind": "deductible", "amount": 2000, "perils": ["wind"]}`,
+    mold_cap,
+  ]
+  var split = Claim { ..blaze_claim, id: "split" }
+  split.items[0].shares = Map.of_pairs([("fire", 9), ("mold", 1)])
+  filed = [
+    blaze_claim,
+    split,
+    dwelling_claim("gust", "fire wind", "roof", 9000, "fire wind", "fire"),
+    dwelling_claim("sparks", "wind>fire", "roof", 9000, "fire wind", "fire"),
+    dwelling_claim("moldy", "fire>mold", "wall", 8000, "fire mold", "mold"),
+  ]
+  expected = """
+    Policy: Home
+    Rule: apportioned
+
+    Claim      Covered  Deductible  Over limit        Paid  At stake  Why
+    blaze   200,000.00      500.00        0.00  199,500.00      0.00  deductible [excess]
+    split   200,000.00      500.00   18,500.00  181,000.00      0.00  deductible [excess]; limited by [mold-cap]
+    gust      9,000.00      500.00        0.00    8,500.00      0.00  deductible [excess]
+    sparks    9,000.00    2,000.00        0.00    7,000.00      0.00  deductible [storm]
+    moldy     8,000.00      500.00    6,500.00    1,000.00      0.00  deductible [excess]; limited by [mold-cap]
+
+    Total           Amount
+    covered     426,000.00
+    deductible    4,000.00
+    over limit   25,000.00
+    paid        397,000.00
+    at stake          0.00
+
+    """
+  expect_on_wording(clauses, "pay - --rule apportioned --wording home", filed, expected)
 }
