@@ -10,7 +10,7 @@ import ./loss { Cause, Claim, Item, Loss }
 import ./names { Id, Term }
 import ./payment { Payment, pay }
 import ./payout { Figure }
-import ./samples { exception, exclusion, grant }
+import ./samples { deductible, exception, exclusion, grant, limit }
 import ./wording { Clause, Deductible }
 import ./worlds {
   endorsed_policy_of, fact_names, policy_of, random_claim, random_clauses,
@@ -409,6 +409,13 @@ test "deductibles and limits change no verdict or explanation, whatever facts ar
   })
 }
 
+// For deductibles and limits, a dominant cause that's direct may be all that damaged the item.
+fn Model.as_paid(self, rule: Rule) -> Model {
+  dominant = @item.dominant else return self
+  if rule is :concurrent | :anti_concurrent or not @item.caused_by.has(dominant) { return self }
+  Model { ..self, item: Item { ..@item, caused_by: [dominant] } }
+}
+
 fn Model.is_under(self, clause: Clause) -> Bool { @causes().any(id => @might_apply(clause, id)) }
 
 fn unknown_to(clause: Clause, filed: Claim) -> List<Term> {
@@ -426,9 +433,9 @@ fn positions_under(clause: Clause, parts: [Model]) -> List<Int> {
 
 fn caps_on(parts: [Model], clauses: [Clause]) -> List<Cap> {
   clauses.flat_map(clause => {
-    :limit(limit) = clause.effect.value else return List<Cap>()
-    whole = Cap { id: clause.id, cents: limit.amount.units, parts: positions_under(clause, parts) }
-    if not limit.per_item { return [whole] }
+    :limit(terms) = clause.effect.value else return List<Cap>()
+    whole = Cap { id: clause.id, cents: terms.amount.units, parts: positions_under(clause, parts) }
+    if not terms.per_item { return [whole] }
     Set.of(parts.map(part => part.item.id))
       .map(id => Cap { ..whole, parts: whole.parts.filter(at => parts[at].item.id == id) })
   })
@@ -500,7 +507,7 @@ fn models_with(verdicts: [Verdict], clauses: [Clause], filed: Claim, rule: Rule)
   parts = parts_of(clauses, filed, rule)
   var models = List<Model>()
   for at, model in models_of_parts(clauses, filed, rule) {
-    if verdicts.has(parts[at].verdict()) { models.push(model) }
+    if verdicts.has(parts[at].verdict()) { models.push(model.as_paid(rule)) }
   }
 
   models
@@ -588,6 +595,29 @@ test "a deductible comes off in full, however much is lost over the limits on ot
       due = min(terms.amount.units, own.sum(at => cents[at]))
       expect payment.totals.paid.units <= undeducted.totals.paid.units - due
     }
+  })
+}
+
+test "no deductible or limit on a lesser cause touches what a dominant one damaged directly" (
+  seed: u64,
+) {
+  rule: Rule = each(:proximate, :apportioned)
+  in_priced_worlds(seed, (clauses, filed, edit rng) => {
+    // The mold may follow any of the causes, but leads to none.
+    var moldy = copy filed
+    caused_by = filed.causes.map(cause => cause.id).filter(_ => rng.below(2) == 0)
+    moldy.causes.push(Cause { id: "mold", peril: "mold", caused_by })
+    for edit item in moldy.items {
+      item.dominant = item.caused_by[rng.below(item.caused_by.size)]
+      item.caused_by.push("mold")
+      item.shares = Map()
+    }
+
+    on_mold = [
+      deductible("MD", Amount.units(rng.below(1000)), "mold"),
+      limit("ML", Amount.units(rng.below(1000)), "mold", per_item: rng.below(2) == 0),
+    ]
+    expect payment_of(clauses + on_mold, moldy, rule) == payment_of(clauses, moldy, rule)
   })
 }
 

@@ -111,12 +111,15 @@ pub fn random_claim(edit rng: random.Rng, id: Id = "C1") -> Claim {
   Claim { id, causes, items, facts }
 }
 
-// No cause leads to another, and each item has one of them, so that the items have little in
-// common.
+// No cause leads to another, and each item has one or two, so the items have little in common.
 pub fn random_scattered_claim(edit rng: random.Rng) -> Claim {
   causes = perils.map(peril => Cause { id: peril, peril })
-  items =
+  var items =
     List.filled_by(2 + rng.below(4), n => random_item(edit rng, "i{n}", [one_of(edit rng, causes)]))
+  for edit item in items {
+    if item.shares.is_empty() and rng.below(2) == 0 { item.caused_by.push(one_of(edit rng, perils)) }
+  }
+
   Claim { ..random_claim(edit rng), causes, items }
 }
 
