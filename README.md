@@ -110,6 +110,11 @@ Each claim is worked out by itself, from its covered parts. A *part* is an item,
 shares. A deductible or a limit applies to a part if it applies to one of the part's direct causes,
 or to any that led to them, even one that's excluded or set aside. It never changes a verdict.
 
+Under `proximate` and `apportioned`, if a part's dominant cause is one of its direct causes, only
+that cause and those that led to it count. So a limit on mold doesn't cap a house that a dominant
+fire and its mold both damaged. Without such a dominant cause, or shares under `apportioned`, a
+limit on one cause caps the whole item.
+
 1. A deductible is *waived* if its parts come to more than its `waived_above`, and then takes
    nothing. Otherwise it would take its amount, or the total of its parts if that's less.
 2. A limit is *exceeded* if its parts come to more than its amount.

@@ -249,7 +249,7 @@ fn reason_for(rule: Rule, links: [Link], findings: [Finding], is_weighed: [Bool]
 }
 
 // The rules that follow chains have no way to choose between two that disagree.
-table follows_chains(rule: Rule) -> Bool {
+pub table follows_chains(rule: Rule) -> Bool {
   :proximate or :apportioned      => true
   :concurrent or :anti_concurrent => false
 }

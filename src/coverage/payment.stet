@@ -81,6 +81,18 @@ spec fn is_same_part(one: Payable, other: Part) -> Bool {
   one.item == other.item and one.share == other.share and one.amount == other.amount
 }
 
+spec fn is_payable_for(
+  found: Payable,
+  part: Part,
+  clauses: [Clause],
+  facts: Facts,
+  damage: Damage,
+) -> Bool {
+  is_same_part(found, part)
+    and has_its_bounds(found, clauses, facts, damage)
+    and has_limits_in_order(found, clauses, facts, damage)
+}
+
 spec fn is_settled_as(payment: Payment, settlement: Settlement) -> Bool {
   payment.totals.paid == settlement.paid
     and payment.totals.deductible == settlement.deductible
@@ -165,9 +177,15 @@ fn payables(
 
   claim cents_of(result) == amount_with(verdict, decision.parts)
   claim result.size == positions.size and every n, at in positions {
-    is_same_part(result[n], decision.parts[at])
-      and has_its_bounds(result[n], clauses, loss.facts, divide(loss, rule)[at].damage(loss))
-      and has_limits_in_order(result[n], clauses, loss.facts, divide(loss, rule)[at].damage(loss))
+    portion = divide(loss, rule)[at]
+    portion.damage_to_pay(loss, rule) returns _
+      and is_payable_for(
+        result[n],
+        decision.parts[at],
+        clauses,
+        loss.facts,
+        portion.damage_to_pay(loss, rule),
+      )
   }
 
   var found = List<Payable>()
@@ -176,20 +194,21 @@ fn payables(
     invariant {
       done = range_list(0, at).filter(each => decision.parts[each].verdict() == verdict)
       found.size == done.size and every n, each in done {
-        is_same_part(found[n], decision.parts[each])
-          and has_its_bounds(found[n], clauses, loss.facts, divide(loss, rule)[each].damage(loss))
-          and has_limits_in_order(
+        earlier = divide(loss, rule)[each]
+        earlier.damage_to_pay(loss, rule) returns _
+          and is_payable_for(
             found[n],
+            decision.parts[each],
             clauses,
             loss.facts,
-            divide(loss, rule)[each].damage(loss),
+            earlier.damage_to_pay(loss, rule),
           )
       }
     }
 
     part = decision.parts[at]
     if part.verdict() == verdict {
-      found.push(payable(part, clauses, loss.facts, portion.damage(loss)))
+      found.push(payable(part, clauses, loss.facts, portion.damage_to_pay(loss, rule)))
     }
   }
 
@@ -197,8 +216,7 @@ fn payables(
 }
 
 fn payable(part: Part, clauses: [Clause], facts: Facts, damage: Damage) -> Payable {
-  claim is_same_part(result, part) and has_its_bounds(result, clauses, facts, damage)
-  claim has_limits_in_order(result, clauses, facts, damage)
+  claim is_payable_for(result, part, clauses, facts, damage)
 
   var deductibles = Set<Bound>(), limits = Set<Bound>()
   for at, clause in clauses {

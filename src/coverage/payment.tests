@@ -29,6 +29,13 @@ test "a share is only under the limits of its own causes" {
   expect paid_for([limit("L", 10, "wind")], loss, :proximate).totals.paid == 10
 }
 
+test "only the rules that follow chains let a dominant cause escape another's limit" {
+  (rule, paid): (Rule, Money) =
+    each((:proximate, 100), (:apportioned, 100), (:concurrent, 10), (:anti_concurrent, 10))
+  loss = loss_of("fire>mold", [Item { ..floor("fire mold"), dominant: "fire" }])
+  expect paid_for([limit("L", 10, "mold")], loss, rule).totals.paid == paid
+}
+
 test "a doubt is named for a covered part, even if nothing turns on it" {
   payment = paid_for([if_vacant(limit("L", 500))], loss_of("wind", [floor("wind", each(0, 100))]))
   expect payment.unknown_facts == ["vacant"] and payment.totals.at_stake == 0

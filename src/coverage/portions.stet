@@ -1,6 +1,6 @@
 // Divides a claim into the portions that each get a verdict. No policy has a say in that.
 import ./amounts { Money }
-import ./causation { Rule }
+import ./causation { Rule, follows_chains }
 import ./loss { Damage, Item, Loss }
 import ./names { Id }
 import ./tracing { is_traced }
@@ -88,4 +88,31 @@ pub fn Portion.damage(self, loss: Loss) -> Damage {
 
   item = loss.items[@item]
   if @share is some(cause) { loss.damage(item, [cause]) } else { loss.damage(item, item.caused_by) }
+}
+
+// Deductibles and limits go by these causes, and all that led to them.
+pub spec fn Portion.paying_causes(self, item: Item, rule: Rule) -> [Id] {
+  direct = @direct_causes(item)
+  if rule is :proximate | :apportioned and item.dominant is some(cause) and direct.has(cause) {
+    [cause]
+  } else {
+    direct
+  }
+}
+
+// The damage as deductibles and limits see it. Where the rule heeds a dominant cause that did the
+// damage directly, the other direct causes don't count.
+pub fn Portion.damage_to_pay(self, loss: Loss, rule: Rule) -> Damage {
+  claim 0 <= @item < loss.items.size
+    and is_traced(loss.causes, result, loss.items[@item], @paying_causes(loss.items[@item], rule))
+
+  item = loss.items[@item]
+  if @share is none
+      and follows_chains(rule)
+      and item.dominant is some(cause)
+      and item.caused_by.has(cause) {
+    return loss.damage(item, [cause])
+  }
+
+  @damage(loss)
 }

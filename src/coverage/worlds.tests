@@ -117,7 +117,9 @@ pub fn random_scattered_claim(edit rng: random.Rng) -> Claim {
   var items =
     List.filled_by(2 + rng.below(4), n => random_item(edit rng, "i{n}", [one_of(edit rng, causes)]))
   for edit item in items {
-    if item.shares.is_empty() and rng.below(2) == 0 { item.caused_by.push(one_of(edit rng, perils)) }
+    if item.shares.is_empty() and rng.below(2) == 0 {
+      item.caused_by.push(one_of(edit rng, perils))
+    }
   }
 
   Claim { ..random_claim(edit rng), causes, items }

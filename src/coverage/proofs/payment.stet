@@ -173,7 +173,7 @@ proof fn covered_parts_correspond(one: Policy, other: Policy, rule: Rule, loss: 
         now[n],
         other.clauses,
         loss.facts,
-        divide(loss, rule)[at].damage(loss),
+        divide(loss, rule)[at].damage_to_pay(loss, rule),
       )
     }
   }
