@@ -2,7 +2,7 @@
 import json
 import server/scenarios { CommandResult, run_command, start_command, write_file }
 import ./coverage/amounts { Money }
-import ./coverage/loss { Claim, Item }
+import ./coverage/loss { Claim, Facts, Item }
 import ./coverage/names { Id, Term }
 import ./coverage/samples { causes, floor }
 
@@ -1465,4 +1465,89 @@ test "deductibles and limits go by a direct dominant cause, and all that led to 
 
     """
   expect_on_wording(clauses, "pay - --rule apportioned --wording home", filed, expected)
+}
+
+const contents_grant = `{"id": "all", "kind": "grant", "property": ["contents"]}`
+
+const vacancy =
+  `{"id": "vacancy", "kind": "exclusion", "perils": ["theft"], "when": {"vacant": true}}`
+
+const stolen_tv = lost("tv", "contents", 9000, "theft")
+
+fn theft_claim(id: Id, facts: Str = "\{}") -> Claim {
+  Claim { ..claim_for(id, [stolen_tv]), facts: json.decode<Facts>(facts) }
+}
+
+test "price names the misspelled fact that puts money at stake" with scenarios {
+  filed = [
+    theft_claim("lived", `{"vacant": false}`),
+    theft_claim("empty", `{"vacant": true}`),
+    theft_claim("unsaid"),
+  ]
+  expected = """
+    Old: Home
+    New: Home + Typo
+    Rule: proximate
+
+    Clause   Difference
+    vacancy  changed
+
+    Claim  Policy   Covered  Deductible  Over limit      Paid  At stake  Why
+    lived  old     9,000.00        0.00        0.00  9,000.00      0.00
+           new         0.00        0.00        0.00      0.00  9,000.00  unknown: vacnat
+    empty  old         0.00        0.00        0.00      0.00      0.00
+           new         0.00        0.00        0.00      0.00  9,000.00  unknown: vacnat
+
+    Total            Old        New      Change
+    covered     9,000.00       0.00   -9,000.00
+    deductible      0.00       0.00        0.00
+    over limit      0.00       0.00        0.00
+    paid        9,000.00       0.00   -9,000.00
+    at stake    9,000.00  27,000.00  +18,000.00
+
+    """
+  with_wording([contents_grant, vacancy], () => {
+    write_endorsement("Typo", [`{"replace": ` + vacancy.replace("vacant", "vacnat") + "}"])
+    expect_report("{price_home} --new-endorsement Typo", filed, expected)
+  })
+}
+
+test "pay names the facts behind disputes, deductibles and limits in one list" with scenarios {
+  clauses = [
+    contents_grant,
+    vacancy,
+    `{"id": "wear", "kind": "exclusion", "perils": ["rot"]}`,
+    `{"id": "excess", "kind": "deductible", "amount": 500, "when": {"insured": true}}`,
+    `{"id": "fire-cap", "kind": "limit", "amount": 2000, "perils": ["fire"], `
+      + `"when": {"alarmed": false, "vacant": true}}`,
+  ]
+  filed = [
+    claim_for("both", [stolen_tv, lost("sofa", "contents", 3000, "fire")]),
+    theft_claim("theft"),
+    claim_for("rotten", [lost("sofa", "contents", 1500, "rot fire")]),
+    theft_claim("known", `{"vacant": false, "insured": true}`),
+  ]
+  expected = """
+    Policy: Home
+    Rule: proximate
+
+    Claim    Covered  Deductible  Over limit      Paid   At stake  Why
+    both    3,000.00      500.00      500.00  2,000.00  10,000.00  deductible [excess]; limited by [fire-cap]; unknown: alarmed, insured, vacant
+    theft       0.00        0.00        0.00      0.00   9,000.00  unknown: vacant
+    rotten      0.00        0.00        0.00      0.00   1,500.00
+    known   9,000.00      500.00        0.00  8,500.00       0.00  deductible [excess]
+
+    Total          Amount
+    covered     12,000.00
+    deductible   1,000.00
+    over limit     500.00
+    paid        10,500.00
+    at stake    20,500.00
+
+    """
+  with_wording(clauses, () => {
+    expect_report(pay_home, filed, expected)
+    report = run_command("{pay_home} --json", input: json.encode(theft_claim("theft"))).stdout
+    expect report.contains(`"unknown_facts":["vacant"]`)
+  })
 }
