@@ -559,8 +559,9 @@ test "payments match the model, however the policy was endorsed" (seed: u64, rul
         and covered.any(part => part.is_under(clause))
     })
 
-    expect payment.unknown_facts
-      == Set.of(in_play.flat_map(clause => unknown_to(clause, filed))).keys().sorted()
+    unknown = in_play.flat_map(clause => unknown_to(clause, filed))
+      + parts_of(clauses, filed, rule).flat_map(part => part.ruling.unknown_facts)
+    expect payment.unknown_facts == Set.of(unknown).keys().sorted()
   })
 }
 

@@ -129,6 +129,15 @@ pub fn pay(policy: Policy, rule: Rule, loss: Loss) -> Payment {
       and is_settled_as(result, settle(parts))
   }
 
+  // Every fact that `decide` names for a dispute is named here too.
+  claim if succeeds {
+    every part in decide(policy, rule, loss).parts {
+      every fact in part.ruling.unknown_facts {
+        if part.verdict() == :disputed { result.unknown_facts.has(fact) }
+      }
+    }
+  }
+
   // Nothing is at stake but what's disputed or was held back.
   claim if succeeds {
     result.totals.at_stake.units
