@@ -28,6 +28,7 @@
 15. Giving a deductible a waiver never lowers what a claim is paid.
 16. A claim on which nothing is waived is paid exactly as it would be without the waivers.
 17. Loss over a limit that applies to none of a deductible's parts never absorbs that deductible.
+18. Every fact that `decide` names for a dispute, `pay` names too.
 
 ## Other rules
 - Damage that no grant reaches counts as excluded, with the reason `no_grant` and no clause.

@@ -135,8 +135,8 @@ limit on one cause caps the whole item.
 
 "Why" names the deductible if it takes anything, and then every one that's waived, even if it
 wouldn't have been taken. If anything is over limit, it names the exceeded limits that have no room
-left. Last come the unknown facts of the deductibles and limits that are in doubt for a covered
-part.
+left. Last comes one sorted list of unknown facts: all that `decide` names for the disputed parts,
+and those of the deductibles and limits that are in doubt for a covered part.
 
 ### Waivers
 A deductible whose `waived_above` is left out or null is never waived.
@@ -217,6 +217,7 @@ are only tested.
 - Giving deductibles waivers never lowers what a claim is paid, and doesn't change it if nothing is
   waived. The claim gains just what comes off its deductible, except that it may gain less if some
   of it is then over limit, and more if some was before.
+- Every fact that `decide` names for a dispute is among the payment's unknown facts.
 - No more is at stake than the disputed amount, the deductible and what's over limit together.
 
 So what's at stake, and what's paid when a limit is exceeded, are only proved not to be above those
@@ -252,8 +253,8 @@ The generated tests draw wordings, endorsements and claims, and most compare wit
   which facts a dispute asks for. Also that the clauses cited are enough to reach a verdict of
   covered or excluded, if an exclusion still counts for any cause that it sets aside.
 - That deductibles and limits change no verdict's explanation.
-- The order in which parts use up their limits, the limits and facts that a payment names, the order
-  of its lists, and that the order of clauses, causes and items changes no payment.
+- The order in which parts use up their limits, the limits and other facts that a payment names, the
+  order of its lists, and that the order of clauses, causes and items changes no payment.
 - That an excluded cause which sets off all the others never helps a claim, whatever ensues.
 - That the order of causes and shares doesn't matter, and which share gets an odd cent.
 - That assembling a policy lists each clause that it removes, and keeps every other in its latest

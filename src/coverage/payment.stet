@@ -25,7 +25,7 @@ pub data Payment {
   deducted_by: Id?,           // the deductible, if it takes anything
   waived: List<Id>,           // the waived deductibles, even those that wouldn't have been taken
   limited_by: List<Id>,       // if anything is over limit, the exceeded limits with no room left
-  unknown_facts: List<Term>,  // what the covered parts' deductibles and limits need to know
+  unknown_facts: List<Term>,  // what disputes, and the covered parts' bounds, need to know
 }
 
 // The clause applies to a cause of the damage, or would but for facts that the claim leaves out.
@@ -150,7 +150,7 @@ pub fn pay(policy: Policy, rule: Rule, loss: Loss) -> Payment {
   covered = payables(:covered, policy.clauses, rule, loss, decision)
   disputed = payables(:disputed, policy.clauses, rule, loss, decision)
   settlement = settle(covered)
-  unknown_facts = unknown_facts_of(covered)
+  unknown_facts = unknown_facts_of(decision.parts, covered)
   var paid_at_best = settlement.paid
   if not disputed.is_empty() or not unknown_facts.is_empty() {
     // Dropping what's in doubt changes no part's amount.
@@ -277,11 +277,27 @@ fn beyond_doubt(part: Payable) -> Payable {
   }
 }
 
-fn unknown_facts_of(parts: [Payable]) -> List<Term> {
+fn unknown_facts_of(decided: [Part], covered: [Payable]) -> List<Term> {
+  claim every part in decided {
+    every fact in part.ruling.unknown_facts { result.has(fact) }
+  }
+
   var unknown = Set<Term>()
-  for part in parts {
+  for part in covered {
     for deductible in part.deductibles { unknown.extend(deductible.unknown_facts) }
     for limit in part.limits { unknown.extend(limit.unknown_facts) }
+  }
+
+  for at, part in decided {
+    invariant every done in decided[..at] {
+      every fact in done.ruling.unknown_facts { unknown.has(fact) }
+    }
+
+    unknown.extend(part.ruling.unknown_facts)
+  }
+
+  prove every fact: Term {
+    if unknown.has(fact) { unknown.keys().sorted().has(fact) }
   }
 
   unknown.keys().sorted()

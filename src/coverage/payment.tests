@@ -41,7 +41,7 @@ test "a doubt is named for a covered part, even if nothing turns on it" {
   expect payment.unknown_facts == ["vacant"] and payment.totals.at_stake == 0
 }
 
-test "a doubt isn't named for a disputed part, and doesn't lessen what's at stake" {
+test "a disputed part's doubtful limit isn't named, and doesn't lessen what's at stake" {
   clauses = [exclusion("X", "rot"), if_vacant(limit("L", 5)), deductible("D", 10)]
   payment = paid_for(clauses, loss_of("wind rot", [floor("wind rot")]))
   expect payment.unknown_facts.is_empty() and payment.totals.at_stake == 90
