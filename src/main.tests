@@ -386,7 +386,7 @@ fn expect_on_home(arguments: Str, input: Str, stdout: Str) {
   })
 }
 
-test "an excluded item doesn't cite a cause that's set aside" with scenarios {
+test "an item with an excluded cause doesn't cite one that's set aside" with scenarios {
   input = chain_claim("leak", "rain>fire", "kitchen", 9000)
     + chain_claim("tremor", "earthquake>rain>fire", "kitchen", 9000)
   expected = """
@@ -418,7 +418,7 @@ test "a fire after an earthquake needs a grant of its own" with scenarios {
     Claim   Item        Amount  Verdict   Why
     blaze   kitchen   9,000.00  covered   earthquake is set aside [quake-fire]; fire is covered [buildings]
     crack   wall     12,000.00  excluded  earthquake is excluded [quake]
-    blaze2  sofa        900.00  excluded  fire has no grant
+    blaze2  sofa        900.00  excluded  earthquake is set aside [quake]; fire has no grant
 
     Total        Amount
     covered    9,000.00
@@ -1550,4 +1550,31 @@ test "pay names the facts behind disputes, deductibles and limits in one list" w
     report = run_command("{pay_home} --json", input: json.encode(theft_claim("theft"))).stdout
     expect report.contains(`"unknown_facts":["vacant"]`)
   })
+}
+
+const quake_fire =
+  `{"id": "quake-fire", "kind": "exception", "to": "quake", "perils": ["fire"], "ensuing": true}`
+
+test "an item with no grant names the exclusion that set its granted cause aside" with scenarios {
+  clauses = [
+    `{"id": "contents", "kind": "grant", "property": ["contents"], `
+      + `"perils": ["earthquake", "wind"]}`,
+    `{"id": "art", "kind": "grant", "property": ["art"], "perils": ["wind"]}`,
+    `{"id": "quake", "kind": "exclusion", "perils": ["earthquake"]}`,
+    quake_fire,
+  ]
+  items = [sofa("fire"), lost("vase", "art", 300, "fire")]
+  filed = [Claim { id: "blaze", causes: causes("earthquake>fire"), items }]
+  expected = `{"rule":"concurrent","summary":{"documents":["Home"],"totals":{"claimed":1200.00,`
+    + `"covered":0.00,"excluded":1200.00,"disputed":0.00},"unnamed":{"perils":[],`
+    + `"property":[]}},"claims":[{"claim_id":"blaze","totals":{"claimed":1200.00,`
+    + `"covered":0.00,"excluded":1200.00,"disputed":0.00},"parts":[{"item":"sofa",`
+    + `"amount":900.00,"verdict":"excluded","reason":"no_grant",`
+    + `"grounds":[{"cause":"earthquake","status":"set_aside","clauses":["quake"]},`
+    + `{"cause":"fire","status":"unaddressed","clauses":[]}],"outweighed":[],`
+    + `"unknown_facts":[]},{"item":"vase","amount":300.00,"verdict":"excluded",`
+    + `"reason":"no_grant","grounds":[{"cause":"fire","status":"unaddressed","clauses":[]}],`
+    + `"outweighed":[],"unknown_facts":[]}]}]}`
+  arguments = "decide - --rule concurrent --wording home --json"
+  expect_on_wording(clauses, arguments, filed, expected + "\n")
 }
