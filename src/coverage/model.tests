@@ -14,7 +14,7 @@ import ./samples { deductible, exception, exclusion, grant, limit }
 import ./wording { Clause, Deductible }
 import ./worlds {
   endorsed_policy_of, fact_names, policy_of, random_claim, random_clauses,
-  random_deductibles_and_limits, random_scattered_claim, with_facts_forgotten,
+  random_deductibles_and_limits, random_ensuing_world, random_scattered_claim, with_facts_forgotten,
 }
 
 const worlds_per_seed = 20
@@ -161,6 +161,16 @@ fn in_random_worlds<E>(seed: u64, check: fn(List<Clause>, Claim, edit random.Rng
   for _ in 0..worlds_per_seed {
     clauses = random_clauses(edit rng)
     filed = random_claim(edit rng)
+    check(clauses, filed, edit rng)
+  }
+}
+
+// Goes on to worlds in which causes are often set aside.
+fn in_ensuing_worlds<E>(seed: u64, check: fn(List<Clause>, Claim, edit random.Rng) fails E) {
+  in_random_worlds(seed, check)
+  var rng = random.new(seed)
+  for _ in 0..worlds_per_seed {
+    (clauses, filed) = random_ensuing_world(edit rng)
     check(clauses, filed, edit rng)
   }
 }
@@ -317,6 +327,70 @@ test "the clauses that are cited are enough to win against all the others" (seed
       }
 
       expect models[at].held_to_citations(part.ruling).verdict(rule) == part.verdict()
+    }
+  })
+}
+
+test "an item with no grant names each exclusion whose removal would help it" (
+  seed: u64,
+  rule: Rule,
+) {
+  in_ensuing_worlds(seed, (clauses, filed, edit rng) => {
+    vague = with_facts_forgotten(edit rng, filed)
+    parts = parts_of(clauses, vague, rule)
+    for removed in clauses.filter(clause => clause.is_exclusion()) {
+      rest =
+        clauses.filter(clause => clause.id != removed.id and not clause.is_exception_to(removed.id))
+      for at, helped in parts_of(rest, vague, rule) {
+        if parts[at].ruling.reason != :no_grant or helped.verdict() == :excluded { continue }
+        expect parts[at].ruling.grounds.any(ground => ground.clauses.has(removed.id))
+      }
+    }
+  })
+}
+
+// Gives the household the benefit of every doubt.
+fn Model.at_best(self) -> Model {
+  var clauses = copy @clauses
+  for edit clause in clauses {
+    if clause.is_exclusion() { continue }
+    clause.when.retain((fact, _) => @filed.facts.get(fact) is some(some(_)))
+  }
+
+  Model { ..self, clauses }
+}
+
+// What an item with no grant says of the causes that are set aside, in the order of their ids.
+fn Model.lost_grants(self, rule: Rule) -> List<Ground> {
+  weighed = if rule is :proximate | :apportioned and @item.dominant is some(id) {
+    Set.of(@chains_from(id).flat_map(chain => chain)).keys()
+  } else {
+    @causes()
+  }
+
+  weighed.sorted().filter_map(id => {
+    is_granted = @clauses.any(clause => clause.effect.value is :grant and @applies(clause, id))
+    clauses = @clauses.filter(clause => @sets_aside(clause, id)).map(clause => clause.id)
+    if not is_granted or clauses.is_empty() { return none }
+    Ground { cause: id, status: :set_aside, clauses }
+  })
+}
+
+test "only an item with no grant names the exclusions that set its causes aside" (
+  seed: u64,
+  rule: Rule,
+) {
+  in_ensuing_worlds(seed, (clauses, filed, edit rng) => {
+    vague = with_facts_forgotten(edit rng, filed)
+    models = models_of_parts(clauses, vague, rule)
+    exclusions = clauses.filter(clause => clause.is_exclusion()).map(clause => clause.id)
+    for at, Part { ruling, .. } in parts_of(clauses, vague, rule) {
+      set_aside = ruling.grounds.filter(ground => ground.status == :set_aside)
+      if ruling.reason == :no_grant {
+        expect set_aside.sorted_by(ground => ground.cause) == models[at].at_best().lost_grants(rule)
+      } else {
+        expect set_aside.all(ground => not ground.clauses.any(id => exclusions.has(id)))
+      }
     }
   })
 }
