@@ -39,6 +39,9 @@
 - A report cites the exceptions for a cause that's set aside where it would for one with no grant,
   and names no grant there. So an excluded item never cites them, and under `concurrent`, a covered
   one needn't, unless the exclusion is anti-concurrent.
+- An item with no grant names only those exclusions of a set-aside cause that apply on the recorded
+  facts, and that no exception might lift at that cause itself. A cause that no chain reaches, as
+  before a dominant one, isn't passed over, and so isn't named. A dispute has no such entry.
 - A part never shows the same entry twice. The first one stays.
 - "Has an exception" is followed by "has no grant" if that's so of the cause, even for a covered
   item. It's followed by "is excluded" only if there's an exclusion to cite.

@@ -87,6 +87,11 @@ rule passes over it, even if it's dominant, so the cover has to come from anothe
 
     tremor  kitchen   9,000.00  covered   earthquake is set aside [quake-fire]; fire is covered [buildings]
 
+A part that's excluded with the reason `no_grant` names each such cause that the rule passed over,
+if it has a grant or might. There the bracket holds the exclusions that set it aside:
+
+    blaze  sofa  900.00  excluded  earthquake is set aside [quake]; fire has no grant
+
 The bracket after "is excluded" holds only exclusions, and "has no grant" has none. The exceptions
 that are cited for such a cause get an entry of their own, just before (`has_exception` in JSON):
 
@@ -251,7 +256,8 @@ The generated tests draw wordings, endorsements and claims, and most compare wit
 - A verdict's explanation, beyond what's proved above: its reason, what it says of each cause and
   clause, which exceptions it cites, that no entry is repeated, what it lists as outweighed, and
   which facts a dispute asks for. Also that the clauses cited are enough to reach a verdict of
-  covered or excluded, if an exclusion still counts for any cause that it sets aside.
+  covered or excluded, if an exclusion still counts for any cause that it sets aside, and that a
+  part with no grant names each exclusion whose removal would help it.
 - That deductibles and limits change no verdict's explanation.
 - The order in which parts use up their limits, the limits and other facts that a payment names, the
   order of its lists, and that the order of clauses, causes and items changes no payment.

@@ -302,8 +302,7 @@ fn grounds_for(
     for objection in objections { exclusions.add(objection.exclusion) }
     mattered.push(exclusions)
 
-    ends_lost_chain = links[at].is_direct and reason is :no_grant | :competing_causes
-    grounds.append(grounds_on(links[at].cause, finding, objections, is_deciding, ends_lost_chain))
+    grounds.append(grounds_on(links[at], finding, objections, is_deciding, reason))
   }
 
   grounds
@@ -326,15 +325,15 @@ fn deciding_objections(verdict: Verdict, finding: Finding, cause_matters: Bool) 
 
 // What's said of one cause. Its exceptions only share an entry with its status if they cleared it.
 fn grounds_on(
-  cause: Id,
+  link: Link,
   finding: Finding,
   objections: [Objection],
   is_deciding: Bool,
-  ends_lost_chain: Bool,
+  reason: Reason,
 ) -> List<Ground> {
   proved require every objection in objections { finding.objections.has(objection) }
   claim every ground in result {
-    ground.cause == cause
+    ground.cause == link.cause
       and ground.fits(finding)
       and every id in ground.clauses { finding.mentions(id) }
   }
@@ -352,12 +351,17 @@ fn grounds_on(
     exceptions.extend(objection.lifted_by)
   }
 
+  cause = link.cause
   match finding.status() {
     :covered =>
       citing(cause, :covered, if is_deciding { finding.grants + exceptions } else { exceptions })
-    :set_aside => citing(cause, :set_aside, exceptions)
+    :set_aside => {
+      has_lost_grant = is_deciding and reason == :no_grant and not finding.grants.is_empty()
+      citing(cause, :set_aside, if has_lost_grant { finding.set_aside_by() } else { exceptions })
+    }
     :excluded => citing(cause, :has_exception, exceptions) + citing(cause, :excluded, exclusions)
     :unaddressed => {
+      ends_lost_chain = link.is_direct and reason is :no_grant | :competing_causes
       if exceptions.is_empty() and not (is_deciding and ends_lost_chain) { return [] }
       citing(cause, :has_exception, exceptions)
         + [Ground { cause, status: :unaddressed, clauses: [] }]

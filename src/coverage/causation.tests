@@ -96,7 +96,7 @@ test "the clauses that decide whether an ensuing exception counts are cited" {
   expect ruled(clauses, "quake>fire", "fire", rule).ends_with(": quake Q, fire Y")
 
   cleared = clauses[..] + [exception("F", "Y")]
-  expect ruled(cleared, "quake>fire", "fire", rule) == "no_grant: fire"
+  expect ruled(cleared, "quake>fire", "fire", rule) == "no_grant: quake Q, fire"
 
   // Under the concurrent rule, the smoke would win even if an ordinary exclusion stood.
   exceptions = if anti_concurrent or rule != :concurrent { "quake E, fire F, fire, " } else { "" }

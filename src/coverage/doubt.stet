@@ -123,9 +123,12 @@ pub fn rule_on_facts(clauses: [Clause], facts: Facts, damage: Damage, rule: Rule
   // A verdict cites the reading that's least kind to it, whose clauses are beyond doubt.
   worst = rule_for(:insurer, clauses, facts, damage, rule)
   if worst.reason.verdict == :covered { return Ruling { ..worst, outweighed: best.outweighed } }
+
+  // Only an excluded part names the exclusions that set its causes aside.
+  against = worst.grounds.filter(ground => worst.reason != :no_grant or ground.status != :set_aside)
   Ruling {
     reason: if best.reason == worst.reason { :competing_causes } else { :unknown_facts },
-    grounds: Set.of(best.grounds + worst.grounds).keys(),
+    grounds: Set.of(best.grounds + against).keys(),
     unknown_facts: facts_in_doubt(clauses, facts, damage),
   }
 }

@@ -60,3 +60,19 @@ test "a dispute doesn't ask about a clause that another fact rules out" {
   expect rule_on_facts(clauses, facts, damage_of("wind", floor("wind")), :proximate).unknown_facts
     == ["vacant"]
 }
+
+test "an item with no grant names a cause that's set aside, if it might have had one" {
+  clauses = [
+    needing("rider", grant("G", "quake")),
+    exclusion("Q", "quake"),
+    exception("E", "Q", "fire", ensuing: true),
+  ]
+  (facts, expected): (Str, Str) = each(
+    (`{"rider": true}`, "no_grant: quake Q, fire"),
+    (`{}`, "no_grant: quake Q, fire"),
+    (`{"rider": false}`, "no_grant: fire"),
+  )
+  damage = damage_of("quake>fire", floor("fire"))
+  expect summary(rule_on_facts(clauses, json.decode<Facts>(facts), damage, each(Rule.all)))
+    == expected
+}

@@ -49,6 +49,15 @@ pub fn Finding.status(self) -> Status {
   if @grants.is_empty() { :unaddressed } else { :covered }
 }
 
+// The exclusions that have no exception for the cause itself.
+pub fn Finding.set_aside_by(self) -> List<Id> {
+  claim every id in result { @mentions(id) }
+
+  @objections
+    .filter(objection => not objection.has_own_exception)
+    .map(objection => objection.exclusion)
+}
+
 pub fn applies(clause: Clause, damage: Damage, link: Link) -> Bool {
   // Each condition that the clause has is met by one of its terms.
   spec is_the_peril = if clause.perils is some(terms) {

@@ -416,7 +416,14 @@ test "all that a ruling says of a cause or a clause is true" (seed: u64, rule: R
       expect not part.ruling.grounds.is_empty()
       for Ground { cause, status, clauses: cited } in part.ruling.grounds {
         expect model.causes().has(cause)
-        expect cited.all(id => clauses.any(each => each.id == id and model.bears_on(each, cause)))
+        if status == :set_aside and part.ruling.reason == :no_grant {
+          expect cited.all(
+            id => clauses.any(each => each.id == id and model.sets_aside(each, cause))
+          )
+        } else {
+          expect cited.all(id => clauses.any(each => each.id == id and model.bears_on(each, cause)))
+        }
+
         if status == :has_exception {
           expect model.status(cause) is :excluded | :unaddressed and not cited.is_empty()
           expect clauses.all(each => each.effect.value is :exception(_) or not cited.has(each.id))

@@ -125,8 +125,8 @@ pub fn random_scattered_claim(edit rng: random.Rng) -> Claim {
   Claim { ..random_claim(edit rng), causes, items }
 }
 
-// Long chains that often fork and join, which begin with excluded causes and end with ones that have
-// ensuing exceptions. Every fact is recorded.
+// Long chains that often fork and join, which begin with excluded causes and end with ones that
+// have ensuing exceptions. Every fact is recorded.
 pub fn random_ensuing_world(edit rng: random.Rng) -> (List<Clause>, Claim) {
   early: List<Term> = ["quake", "quake", "flood"]
   late: List<Term> = ["fire", "fire", "blast"]
@@ -138,21 +138,31 @@ pub fn random_ensuing_world(edit rng: random.Rng) -> (List<Clause>, Claim) {
     exception("E00", "X0", "fire blast", ensuing: true),
     exclusion("X1", one_of(edit rng, ["flood", "quake flood", "rain"].map(Text))),
     exception("E10", "X1", one_of(edit rng, ["fire", "fire blast"].map(Text)), ensuing: true),
-  ] + some_of(edit rng, [
-    exclusion("X2", "rain"),
-    exception("E01", "X0", "wind", ensuing: true),
-    Clause { ..exception("E02", "X0"), after: Terms.of([one_of(edit rng, all_perils)]) },
-    exception("E11", "X1", "flood"),
-  ])
+  ]
+    + some_of(edit rng, [
+      exclusion("X2", "rain"),
+      exception("E01", "X0", "wind", ensuing: true),
+      Clause { ..exception("E02", "X0"), after: Terms.of([one_of(edit rng, all_perils)]) },
+      exception("E11", "X1", "flood"),
+    ])
   for edit clause in clauses {
-    if rng.below(8) == 0 { clause.when[one_of(edit rng, fact_names)] = rng.below(2) == 0 }
+    if rng.below(8) == 0 {
+      clause.when[one_of(edit rng, fact_names)] = rng.below(2) == 0
+    }
   }
 
   count = 3 + rng.below(4)
   var causes = List<Cause>()
   for n in 0..count {
     is_first = n == 0 or (n < count - 1 and rng.below(5) == 0)
-    choices = if is_first { early } else if n == count - 1 { late } else { all_perils + ["collapse", "collapse"] }
+    choices = if is_first {
+      early
+    } else if n == count - 1 {
+      late
+    } else {
+      all_perils + ["collapse", "collapse"]
+    }
+
     var caused_by = List<Id>()
     if not is_first {
       caused_by = causes.map(cause => cause.id).filter(id => id == "c{n - 1}" or rng.below(4) == 0)
