@@ -1578,3 +1578,51 @@ test "an item with no grant names the exclusion that set its granted cause aside
   arguments = "decide - --rule concurrent --wording home --json"
   expect_on_wording(clauses, arguments, filed, expected + "\n")
 }
+
+test "what an earthquake does before the fire is set aside with it" with scenarios {
+  clauses = [
+    `{"id": "buildings", "kind": "grant", "property": ["dwelling"]}`,
+    `{"id": "contents", "kind": "grant", "property": ["contents"], "perils": ["collapse", "wind"]}`,
+    `{"id": "quake", "kind": "exclusion", "perils": ["earthquake"], "anti_concurrent": true}`,
+    quake_fire,
+    `{"id": "rain", "kind": "exclusion", "perils": ["rain"]}`,
+  ]
+  soaking = "earthquake>collapse>rain>fire"
+  filed = [
+    dwelling_claim("soaked", soaking, "kitchen", 9000, "fire"),
+    Claim {
+      id: "blaze",
+      causes: causes("earthquake>collapse>fire"),
+      items: [kitchen(9000), sofa("fire")],
+    },
+    dwelling_claim("ruled", soaking, "kitchen", 9000, "fire", "collapse"),
+    Claim {
+      id: "later",
+      causes: causes("earthquake>fire>collapse"),
+      items: [
+        lost("wall", "dwelling", 5000, "collapse"),
+        lost("desk", "contents", 400, "collapse"),
+      ],
+    },
+  ]
+  expected = """
+    Policy: Home
+    Rule: proximate
+
+    Claim   Item       Amount  Verdict   Why
+    soaked  kitchen  9,000.00  excluded  rain is excluded [rain]
+    blaze   kitchen  9,000.00  covered   earthquake is set aside [quake-fire]; collapse is set aside [quake-fire]; fire is covered [buildings]
+    blaze   sofa       900.00  excluded  collapse is set aside [quake]; fire has no grant
+    ruled   kitchen  9,000.00  covered   earthquake is set aside [quake-fire]; collapse is covered [buildings]; outweighs [rain]
+    later   wall     5,000.00  covered   earthquake is set aside [quake-fire]; fire is covered [buildings]
+    later   desk       400.00  covered   earthquake is set aside [quake-fire]; collapse is covered [contents]
+
+    Total        Amount
+    covered   23,400.00
+    excluded   9,900.00
+    disputed       0.00
+    claimed   33,300.00
+
+    """
+  expect_on_wording(clauses, "decide - --rule proximate --wording home", filed, expected)
+}
