@@ -102,6 +102,53 @@ pub spec fn starts_chains(links: [Link], link: Link) -> Bool {
   if any each in links { each.is_dominant } { link.is_dominant } else { link.caused_by.is_empty() }
 }
 
+pub spec fn is_on_a_chain(links: [Link], at: Int) -> Bool {
+  require 0 <= at < links.size
+  decreases at
+
+  starts_chains(links, links[at]) or any earlier in 0..at {
+    links[at].caused_by.has(earlier) and is_on_a_chain(links, earlier)
+  }
+}
+
+pub spec fn has_objection(exclusion: Id, clauses: [Clause], damage: Damage, link: Link) -> Bool {
+  any clause in clauses {
+    clause.id == exclusion and objects(clause, clauses, damage, link)
+  }
+}
+
+// Every chain to this cause has come to one that the exclusion objects to, and has met no ensuing
+// exception to it since. That includes the chains that were won or lost on the way.
+pub spec fn is_carried(exclusion: Id, clauses: [Clause], damage: Damage, at: Int) -> Bool {
+  require 0 <= at < damage.links.size
+  decreases at
+
+  link = damage.links[at]
+  if has_objection(exclusion, clauses, damage, link) { return true }
+  if starts_chains(damage.links, link) or has_ensuing_exception(exclusion, clauses, damage, link) {
+    return false
+  }
+
+  every earlier in 0..at {
+    if link.caused_by.has(earlier) and is_on_a_chain(damage.links, earlier) {
+      is_carried(exclusion, clauses, damage, earlier)
+    }
+  }
+}
+
+// The status of a cause that a chain reaches. A covered one is set aside too, if the chains carry
+// an exclusion to it.
+pub spec fn status_on_chain(clauses: [Clause], damage: Damage, at: Int) -> Status {
+  require 0 <= at < damage.links.size
+
+  status = status_at(clauses, damage, at)
+  if status == :covered and any exclusion: Id { is_carried(exclusion, clauses, damage, at) } {
+    return :set_aside
+  }
+
+  status
+}
+
 // Some chain gets as far as this cause without meeting one that's covered or excluded.
 pub spec fn is_reached(clauses: [Clause], damage: Damage, at: Int) -> Bool {
   require 0 <= at < damage.links.size
@@ -110,13 +157,13 @@ pub spec fn is_reached(clauses: [Clause], damage: Damage, at: Int) -> Bool {
   starts_chains(damage.links, damage.links[at]) or any earlier in 0..at {
     damage.links[at].caused_by.has(earlier)
       and is_reached(clauses, damage, earlier)
-      and status_at(clauses, damage, earlier) is :set_aside | :unaddressed
+      and status_on_chain(clauses, damage, earlier) is :set_aside | :unaddressed
   }
 }
 
 pub spec fn wins_a_chain(clauses: [Clause], damage: Damage) -> Bool {
   any at in 0..damage.links.size {
-    is_reached(clauses, damage, at) and status_at(clauses, damage, at) == :covered
+    is_reached(clauses, damage, at) and status_on_chain(clauses, damage, at) == :covered
   }
 }
 

@@ -26,6 +26,7 @@ data Model {
   item: Item,
   share: Id? = none,
   switched_off: List<(Id, Id)> = [],  // a clause, and a cause that it's kept from applying to
+  followers: List<Id>? = none,  // if it's given, just these are set aside with an earlier cause
 }
 
 fn Model.cause(self, id: Id) -> Cause {
@@ -80,16 +81,20 @@ fn Model.stands(self, exclusion: Clause, id: Id) -> Bool {
 
 fn Model.is_excluded(self, id: Id) -> Bool { @clauses.any(clause => @stands(clause, id)) }
 
-// The exclusion would stand against the cause, but for an exception that applies to a later one.
-fn Model.sets_aside(self, exclusion: Clause, id: Id) -> Bool {
+// The clause is an exclusion that applies to the cause, with no exception of that cause's own.
+fn Model.objects(self, exclusion: Clause, id: Id) -> Bool {
   exclusion.effect.value is :exclusion(_)
     and @applies(exclusion, id)
-    and not @is_excluded(id)
     and not @clauses.any(clause => {
       clause.effect.value is :exception(exception)
         and exception.to == exclusion.id
         and @applies(clause, id)
     })
+}
+
+// The exclusion would stand against the cause, but for an exception that applies to a later one.
+fn Model.sets_aside(self, exclusion: Clause, id: Id) -> Bool {
+  @objects(exclusion, id) and not @is_excluded(id)
 }
 
 fn Model.is_covered(self, id: Id) -> Bool {
@@ -98,15 +103,55 @@ fn Model.is_covered(self, id: Id) -> Bool {
     and @clauses.any(clause => clause.effect.value is :grant and @applies(clause, id))
 }
 
-fn Model.status(self, id: Id) -> Status {
+// Every chain to this cause, from the dominant one if there's one.
+fn Model.ways_to(self, id: Id) -> List<List<Id>> {
+  dominant = @item.dominant else return @chains_to(id)
+  @chains_to(id).filter_map(chain => copy chain[(try chain.find(dominant))..])
+}
+
+// Every chain to the cause has passed one that the exclusion objects to, and has met no ensuing
+// exception to it since.
+fn Model.trails(self, exclusion: Clause, id: Id) -> Bool {
+  ensuing = @clauses.filter(clause => {
+    clause.effect.value is :exception(terms) and terms.ensuing and terms.to == exclusion.id
+  })
+
+  @ways_to(id).all(chain => {
+    passed = chain.find_last_where(each => @objects(exclusion, each)) else return false
+    not chain[passed..].any(later => ensuing.any(clause => @applies(clause, later)))
+  })
+}
+
+fn Model.wins_chains(self, id: Id) -> Bool {
+  if not @is_covered(id) { return false }
+  if @followers is some(ids) {
+    not ids.has(id)
+  } else {
+    not @clauses.any(clause => @trails(clause, id))
+  }
+}
+
+// It would be covered, but a chain reaches it and sets it aside with an earlier cause.
+fn Model.is_follower(self, id: Id, rule: Rule) -> Bool {
+  rule is :proximate | :apportioned
+    and @is_covered(id)
+    and not @wins_chains(id)
+    and @ways_to(id).any(chain => not chain.any(each => @wins_chains(each) or @is_excluded(each)))
+}
+
+fn Model.is_set_aside_by(self, exclusion: Clause, id: Id, rule: Rule) -> Bool {
+  @sets_aside(exclusion, id) or (@trails(exclusion, id) and @is_follower(id, rule))
+}
+
+fn Model.status(self, id: Id, rule: Rule) -> Status {
   if @is_excluded(id) { return :excluded }
-  if @is_covered(id) { return :covered }
-  if @clauses.any(clause => @sets_aside(clause, id)) { :set_aside } else { :unaddressed }
+  if @clauses.any(clause => @is_set_aside_by(clause, id, rule)) { return :set_aside }
+  if @is_covered(id) { :covered } else { :unaddressed }
 }
 
 fn Model.covers_chain(self, chain: [Id]) -> Bool {
   for id in chain {
-    if @is_covered(id) { return true }
+    if @wins_chains(id) { return true }
     if @is_excluded(id) { return false }
   }
 
@@ -185,7 +230,7 @@ test "verdicts and amounts match the model, however the policy was endorsed" (
   seed: u64,
   rule: Rule,
 ) {
-  in_random_worlds(seed, (clauses, filed, edit rng) => {
+  in_ensuing_worlds(seed, (clauses, filed, edit rng) => {
     parts = decide(endorsed_policy_of(edit rng, clauses), rule, Loss.of(filed)).parts
     expected = models_of_parts(clauses, filed, rule)
       .map(model => (model.item.id, model.share, model.item.amount, model.verdict(rule)))
@@ -219,7 +264,7 @@ test "a verdict cites no clause that's in doubt, and only a dispute asks for fac
 }
 
 test "no unknown fact could change a verdict that isn't put down to one" (seed: u64, rule: Rule) {
-  in_random_worlds(seed, (clauses, filed, edit rng) => {
+  in_ensuing_worlds(seed, (clauses, filed, edit rng) => {
     vague = with_facts_forgotten(edit rng, filed)
     informed = parts_of(clauses, filed, rule)
     for at, part in parts_of(clauses, vague, rule) {
@@ -240,7 +285,7 @@ test "the order of clauses, causes and shares changes no verdict or amount" (
   seed: u64,
   rule: Rule,
 ) {
-  in_random_worlds(seed, (clauses, filed, edit rng) => {
+  in_ensuing_worlds(seed, (clauses, filed, edit rng) => {
     var other_clauses = copy clauses, other = copy filed
     rng.shuffle(edit other_clauses)
     rng.shuffle(edit other.causes)
@@ -265,6 +310,21 @@ test "exceptions never hurt, and give no more than deleting their exclusion" (
     most = parts_of(strict.filter(clause => clause.id != "X0"), filed, rule)
     for at, part in parts_of(clauses, filed, rule) {
       expect rank(least[at].verdict()) <= rank(part.verdict()) <= rank(most[at].verdict())
+    }
+  })
+}
+
+test "adding any one exception never makes a verdict worse, whatever facts are unknown" (
+  seed: u64,
+  rule: Rule,
+) {
+  in_ensuing_worlds(seed, (clauses, filed, edit rng) => {
+    vague = with_facts_forgotten(edit rng, filed)
+    parts = parts_of(clauses, vague, rule)
+    for added in clauses.filter(clause => clause.effect.value is :exception(_)) {
+      for at, before in parts_of(clauses.filter(clause => clause.id != added.id), vague, rule) {
+        expect rank(before.verdict()) <= rank(parts[at].verdict())
+      }
     }
   })
 }
@@ -296,9 +356,38 @@ test "an excluded cause that sets off all the others never helps a claim" (seed:
   })
 }
 
+test "what an excluded cause does before anything ensues never helps a claim" (seed: u64) {
+  rule: Rule = each(:proximate, :apportioned)
+  in_random_worlds(seed, (clauses, filed, edit rng) => {
+    with_quake = clauses + [
+      grant("QG", "quake debris"),
+      exclusion("Q", "quake", anti_concurrent: rng.below(2) == 0),
+      exception("QE", "Q", filed.causes[rng.below(filed.causes.size)].peril, ensuing: true),
+    ]
+
+    // The quake leads to debris, which may fork and join, and that sets off all the other causes.
+    var added = [Cause { id: "quake", peril: "quake" }] + List<Cause>()
+    for n in 0..=rng.below(3) {
+      caused_by = List.filled_by(2, _ => added[rng.below(added.size)].id)
+      added.push(Cause { id: "debris{n}", peril: "debris", caused_by })
+    }
+
+    var shaken = copy filed
+    for edit cause in shaken.causes {
+      if cause.caused_by.is_empty() { cause.caused_by = [added[rng.below(added.size)].id] }
+    }
+
+    shaken.causes.append(added)
+    unshaken = parts_of(with_quake, filed, rule)
+    for at, part in parts_of(with_quake, shaken, rule) {
+      expect rank(part.verdict()) <= rank(unshaken[at].verdict())
+    }
+  })
+}
+
 // Switches off whatever is on the winning side and isn't cited. A grant or an exclusion has to be
 // cited for the very cause, but an ensuing exception is cited for an earlier one.
-fn Model.held_to_citations(self, ruling: Ruling) -> Model {
+fn Model.held_to_citations(self, ruling: Ruling, rule: Rule) -> Model {
   var switched_off = List<(Id, Id)>()
   for clause in @clauses {
     if clause.is_exclusion() != (ruling.reason.verdict == :excluded) { continue }
@@ -311,11 +400,12 @@ fn Model.held_to_citations(self, ruling: Ruling) -> Model {
     }
   }
 
-  Model { ..self, switched_off }
+  // Which causes are set aside with an earlier one may turn on chains that were decided sooner.
+  Model { ..self, switched_off, followers: @causes().filter(id => @is_follower(id, rule)) }
 }
 
 test "the clauses that are cited are enough to win against all the others" (seed: u64, rule: Rule) {
-  in_random_worlds(seed, (clauses, filed, _) => {
+  in_ensuing_worlds(seed, (clauses, filed, _) => {
     models = models_of_parts(clauses, filed, rule)
     for at, part in parts_of(clauses, filed, rule) {
       if part.verdict() == :disputed { continue }
@@ -326,7 +416,7 @@ test "the clauses that are cited are enough to win against all the others" (seed
         }
       }
 
-      expect models[at].held_to_citations(part.ruling).verdict(rule) == part.verdict()
+      expect models[at].held_to_citations(part.ruling, rule).verdict(rule) == part.verdict()
     }
   })
 }
@@ -370,7 +460,7 @@ fn Model.lost_grants(self, rule: Rule) -> List<Ground> {
 
   weighed.sorted().filter_map(id => {
     is_granted = @clauses.any(clause => clause.effect.value is :grant and @applies(clause, id))
-    clauses = @clauses.filter(clause => @sets_aside(clause, id)).map(clause => clause.id)
+    clauses = @clauses.filter(clause => @is_set_aside_by(clause, id, rule)).map(clause => clause.id)
     if not is_granted or clauses.is_empty() { return none }
     Ground { cause: id, status: :set_aside, clauses }
   })
@@ -395,21 +485,23 @@ test "only an item with no grant names the exclusions that set its causes aside"
   })
 }
 
-fn Model.bears_on(self, clause: Clause, id: Id) -> Bool {
+fn Model.bears_on(self, clause: Clause, id: Id, rule: Rule) -> Bool {
   match clause.effect.value {
     :grant => @applies(clause, id) and @is_covered(id)
     :exclusion(_) => @stands(clause, id)
     :exception(exception) => {
       reach = if exception.ensuing { @chains_from(id).flat_map(chain => chain) } else { [id] }
-      reach.any(later => @applies(clause, later))
-        and @clauses.any(to => to.id == exception.to and @applies(to, id) and not @stands(to, id))
+      reach.any(later => @applies(clause, later)) and @clauses.any(to => {
+        to.id == exception.to
+          and ((@applies(to, id) and not @stands(to, id)) or @is_set_aside_by(to, id, rule))
+      })
     }
     :deductible(_) | :limit(_) => false
   }
 }
 
 test "all that a ruling says of a cause or a clause is true" (seed: u64, rule: Rule) {
-  in_random_worlds(seed, (clauses, filed, _) => {
+  in_ensuing_worlds(seed, (clauses, filed, _) => {
     models = models_of_parts(clauses, filed, rule)
     for at, part in parts_of(clauses, filed, rule) {
       model = models[at]
@@ -418,17 +510,19 @@ test "all that a ruling says of a cause or a clause is true" (seed: u64, rule: R
         expect model.causes().has(cause)
         if status == :set_aside and part.ruling.reason == :no_grant {
           expect cited.all(
-            id => clauses.any(each => each.id == id and model.sets_aside(each, cause))
+            id => clauses.any(each => each.id == id and model.is_set_aside_by(each, cause, rule))
           )
         } else {
-          expect cited.all(id => clauses.any(each => each.id == id and model.bears_on(each, cause)))
+          expect cited.all(
+            id => clauses.any(each => each.id == id and model.bears_on(each, cause, rule))
+          )
         }
 
         if status == :has_exception {
-          expect model.status(cause) is :excluded | :unaddressed and not cited.is_empty()
+          expect model.status(cause, rule) is :excluded | :unaddressed and not cited.is_empty()
           expect clauses.all(each => each.effect.value is :exception(_) or not cited.has(each.id))
         } else {
-          expect status.name == model.status(cause).name
+          expect status.name == model.status(cause, rule).name
         }
       }
 
