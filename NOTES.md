@@ -29,6 +29,7 @@
 16. A claim on which nothing is waived is paid exactly as it would be without the waivers.
 17. Loss over a limit that applies to none of a deductible's parts never absorbs that deductible.
 18. Every fact that `decide` names for a dispute, `pay` names too.
+19. Adding an exception never makes a verdict worse for the household.
 
 ## Other rules
 - Damage that no grant reaches counts as excluded, with the reason `no_grant` and no clause.
@@ -36,6 +37,9 @@
   to the item passes through a cause that has such an exception and isn't itself excluded.
 - One exclusion that only a later cause lifts is enough to set a cause aside, even if its others
   have exceptions that apply to the cause itself.
+- In setting a covered cause aside with an earlier one, every chain to it counts, even one that was
+  won or lost on the way, or rule 19 would break. The cause is reported as if those exclusions
+  applied to it, so it cites the ensuing exceptions that come after it.
 - A report cites the exceptions for a cause that's set aside where it would for one with no grant,
   and names no grant there. So an excluded item never cites them, and under `concurrent`, a covered
   one needn't, unless the exclusion is anti-concurrent.

@@ -87,6 +87,15 @@ rule passes over it, even if it's dominant, so the cover has to come from anothe
 
     tremor  kitchen   9,000.00  covered   earthquake is set aside [quake-fire]; fire is covered [buildings]
 
+Under `proximate` and `apportioned`, a covered cause that a chain reaches is set aside too, if for
+some one exclusion, every chain to it:
+- has passed a cause that the exclusion applies to, with no exception of that cause's own, and
+- has met no ensuing exception to the exclusion since, not even at this cause.
+
+Those chains too start at a dominant cause. So what an earthquake does before the fire wins nothing:
+
+    earthquake is set aside [quake-fire]; collapse is set aside [quake-fire]; fire is covered [buildings]
+
 A part that's excluded with the reason `no_grant` names each such cause that the rule passed over,
 if it has a grant or might. There the bracket holds the exclusions that set it aside:
 
@@ -202,6 +211,7 @@ are only tested.
 - "Is excluded" cites at least one clause, and only exclusions that apply to that cause, or might if
   more facts were known. On the recorded facts, none of them has an exception for that cause. "Has
   no grant" cites no clause.
+- Adding exceptions to a policy never makes a part's verdict worse for the household.
 - No fact that a claim leaves out could change a verdict of covered or excluded.
 - The order of a policy's clauses changes no part's verdict or amount. Deductibles and limits change
   no verdict.
@@ -256,12 +266,13 @@ The generated tests draw wordings, endorsements and claims, and most compare wit
 - A verdict's explanation, beyond what's proved above: its reason, what it says of each cause and
   clause, which exceptions it cites, that no entry is repeated, what it lists as outweighed, and
   which facts a dispute asks for. Also that the clauses cited are enough to reach a verdict of
-  covered or excluded, if an exclusion still counts for any cause that it sets aside, and that a
-  part with no grant names each exclusion whose removal would help it.
+  covered or excluded, taking as given which causes are set aside, and that a part with no grant
+  names each exclusion whose removal would help it.
 - That deductibles and limits change no verdict's explanation.
 - The order in which parts use up their limits, the limits and other facts that a payment names, the
   order of its lists, and that the order of clauses, causes and items changes no payment.
-- That an excluded cause which sets off all the others never helps a claim, whatever ensues.
+- That an excluded cause which sets off all the others never helps a claim, whatever ensues. Nor,
+  under the rules that follow chains, does what it causes before that.
 - That the order of causes and shares doesn't matter, and which share gets an odd cent.
 - That assembling a policy lists each clause that it removes, and keeps every other in its latest
   form, and which clauses a comparison calls different.
@@ -272,5 +283,6 @@ The generated tests draw wordings, endorsements and claims, and most compare wit
 ## What's checked at run time
 Nothing is proved never to panic. Indexes are checked, and so is that a loss's causes are known and
 in order, and that its shares can be split. `Loss.of` is meant to ensure those, which is only
-tested. That no amount in a payment is negative is checked on every call too. If a check fails, the
-command stops with no report.
+tested. That no amount in a payment is negative is checked on every call too, and so is that a cause
+which is set aside with an earlier one has an exception to cite. If a check fails, the command stops
+with no report.

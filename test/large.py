@@ -51,6 +51,7 @@ def test_too_many_chains_to_list():
     claim = {"id": "deep", "causes": causes[::-1], "items": [item(SIZE), item(SIZE - 1)]}
     parts = run(DECIDE, [claim])["claims"][0]["parts"]
     assert [part["verdict"] for part in parts] == ["covered", "excluded"]
+    assert [ground["status"] for ground in parts[0]["grounds"]] == ["set_aside"] * SIZE + ["covered"]
     assert run(PAY, [claim])["summary"]["totals"]["deductible"] == 2
 
 

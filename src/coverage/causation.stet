@@ -3,7 +3,8 @@ import ./findings { Finding, Objection, Status, applies, examine, is_insured }
 import ./loss { Damage, Link }
 import ./meaning {
   is_anti_concurrent, is_ensuing_exception_to, is_excluded, is_fatal, is_reached, is_relieved,
-  starts_chains, status_at, verdict_on, has_ensuing_exception, is_kinder, objects,
+  starts_chains, status_at, status_on_chain, is_carried, is_on_a_chain, verdict_on,
+  has_ensuing_exception, is_kinder, objects,
 }
 import ./names { Id, Term }
 import ./wording { Clause }
@@ -135,16 +136,15 @@ pub fn rule_on(clauses: [Clause], damage: Damage, rule: Rule) -> Ruling {
   }
 
   proof exclusions_hold(clauses, damage, rule)
-  findings = examine(clauses, damage)
-  prove every id: Id {
-    if any finding in findings { finding.mentions(id) } {
-      any clause in clauses { clause.id == id }
-    }
+  var findings = examine(clauses, damage)
+  is_weighed = match rule {
+    :proximate | :apportioned => follow_chains(clauses, damage, edit findings)
+    :concurrent => preferring(:covered, findings)
+    :anti_concurrent => preferring(:excluded, findings)
   }
 
-  is_weighed = weighed_causes(rule, damage.links, findings)
-  proof if follows_chains(rule) {
-    heads_are_reached(clauses, damage, findings, is_weighed, findings.size)
+  prove every at, finding in findings { is_citable(finding, clauses, damage, at) } by {
+    if not follows_chains(rule) { examined_is_citable(finding, clauses, damage, at) }
   }
 
   reason = reason_for(rule, damage.links, findings, is_weighed)
@@ -155,51 +155,91 @@ pub fn rule_on(clauses: [Clause], damage: Damage, rule: Rule) -> Ruling {
   }
 }
 
-// Flags the causes that the rule goes by.
-fn weighed_causes(rule: Rule, links: [Link], findings: [Finding]) -> List<Bool> {
-  proved require links.size == findings.size
-
-  match rule {
-    :proximate | :apportioned => heads_of_chains(links, findings)
-    :concurrent => preferring(:covered, findings)
-    :anti_concurrent => preferring(:excluded, findings)
-  }
-}
-
 // Flags the causes that have this status, or all of them if none has.
 fn preferring(status: Status, findings: [Finding]) -> List<Bool> {
   is_present = findings.any(finding => finding.status() == status)
   findings.map(finding => finding.status() == status or not is_present)
 }
 
-// Flags each chain's causes as far as the first that's covered or excluded. If one cause was found
-// to be dominant, the chains start there.
-fn heads_of_chains(links: [Link], findings: [Finding]) -> List<Bool> {
-  proved require links.size == findings.size
-  claim are_heads(result, links, findings) and result.size == links.size
+// Flags each chain's causes as far as the first that's covered or excluded. On the way, it sets
+// aside the covered causes that an exclusion is carried to.
+fn follow_chains(clauses: [Clause], damage: Damage, edit findings: List<Finding>) -> List<Bool> {
+  proved require are_examined(findings, clauses, damage)
+  claim result.size == damage.links.size and findings.size == damage.links.size
+  claim every at, finding in findings { is_citable(finding, clauses, damage, at) }
+  claim are_heads(result, findings, clauses, damage)
 
-  has_dominant = links.any(link => link.is_dominant)
+  carried = carried_exclusions(clauses, damage, findings)
+  starts = chain_starts(damage.links)
   var is_head = List<Bool>()
-  for link in links {
-    starts = if has_dominant { link.is_dominant } else { link.caused_by.is_empty() }
-    continues =
-      link.caused_by.any(at => is_head[at] and findings[at].status() is :set_aside | :unaddressed)
-    is_head.push(starts or continues)
+  for at, link in damage.links {
+    invariant is_head.size == at and findings.size == damage.links.size
+    invariant every later in at..findings.size { identical(findings[later], (old findings)[later]) }
+    invariant every done in 0..at { is_citable(findings[done], clauses, damage, done) }
+    invariant are_heads(is_head, findings, clauses, damage)
+
+    continues = link.caused_by.any(
+      earlier => is_head[earlier] and findings[earlier].status() is :set_aside | :unaddressed
+    )
+    is_head.push(starts[at] or continues)
+    prove is_head[at] == is_reached(clauses, damage, at)
+    prove if is_head[at] { is_on_a_chain(damage.links, at) }
+    proof examined_is_citable(findings[at], clauses, damage, at)
+    prove is_carried_to(carried[at], clauses, damage, at)
+    if continues
+        and findings[at].status() == :covered
+        and carried[at] is some(exclusions)
+        and not exclusions.is_empty() {
+      prove are_exclusions(exclusions, clauses)
+      prove exclusions.has(exclusions.keys()[0])
+      findings[at] = findings[at].set_aside(exclusions, clauses, damage, link)
+    }
+
+    prove is_citable(findings[at], clauses, damage, at)
+    prove if is_head[at] {
+      findings[at].status() == status_on_chain(clauses, damage, at)
+    }
   }
 
   is_head
 }
 
-// Each flag follows from those before it.
-spec fn are_heads(is_head: [Bool], links: [Link], findings: [Finding]) -> Bool {
-  is_head.size <= links.size and links.size == findings.size and every at in 0..is_head.size {
-    is_head[at]
-      == (starts_chains(links, links[at]) or any earlier in 0..at {
-        links[at].caused_by.has(earlier)
-          and is_head[earlier]
-          and findings[earlier].status() is :set_aside | :unaddressed
-      })
+// If one cause was found to be dominant, the chains start there.
+fn chain_starts(links: [Link]) -> List<Bool> {
+  claim result.size == links.size
+    and every at, link in links { result[at] == starts_chains(links, link) }
+
+  has_dominant = links.any(link => link.is_dominant)
+  links.map(link => if has_dominant { link.is_dominant } else { link.caused_by.is_empty() })
+}
+
+// For each cause that's on a chain, the exclusions that all its chains carry.
+fn carried_exclusions(clauses: [Clause], damage: Damage, findings: [Finding]) -> List<Set<Id>?> {
+  proved require are_examined(findings, clauses, damage)
+  claim result.size == damage.links.size
+  claim every at, exclusions in result { is_carried_to(exclusions, clauses, damage, at) }
+
+  starts = chain_starts(damage.links)
+  var carried = List<Set<Id>?>()
+  for at, link in damage.links {
+    invariant carried.size == at
+    invariant every done, exclusions in carried { is_carried_to(exclusions, clauses, damage, done) }
+
+    var common: Set<Id>? = if starts[at] { Set() } else { none }
+    for step, earlier in link.caused_by {
+      invariant is_common_to(common, link.caused_by[..step], clauses, damage, at)
+
+      if carried[earlier] is some(theirs) { common = (common else theirs).intersection(theirs) }
+    }
+
+    prove is_common_to(common, link.caused_by, clauses, damage, at)
+    prove findings[at].knows_what_to_carry(clauses, damage, link)
+    onward: Set<Id>? = common.map(exclusions => findings[at].carry_on(exclusions))
+    proof carried_on(common, onward, findings[at], clauses, damage, at)
+    carried.push(onward)
   }
+
+  carried
 }
 
 // The cause is excluded, or ends a chain with no grant.

@@ -102,3 +102,52 @@ test "the clauses that decide whether an ensuing exception counts are cited" {
   exceptions = if anti_concurrent or rule != :concurrent { "quake E, fire F, fire, " } else { "" }
   expect ruled(cleared, "quake>fire>smoke", "smoke", rule) == "covered_cause: {exceptions}smoke G"
 }
+
+fn quake_clauses() -> List<Clause> {
+  [
+    grant("G"),
+    exclusion("Q", "quake"),
+    exception("E", "Q", "fire", ensuing: true),
+    exclusion("R", "rain"),
+  ]
+}
+
+test "only the rules that follow chains set aside what an excluded cause did" {
+  (rule, expected): (Rule, Str) = each(
+    (:proximate, "covered_cause: quake E, collapse E, fire G"),
+    (:apportioned, "covered_cause: quake E, collapse E, fire G"),
+    (:concurrent, "covered_cause: collapse G, fire G"),
+    (:anti_concurrent, "covered_cause: quake E, collapse G, fire G"),
+  )
+  expect ruled(quake_clauses(), "quake>collapse>fire", "fire", rule) == expected
+}
+
+test "a cause isn't set aside if another chain comes to it, even one that's already won" {
+  expect ruled(quake_clauses(), "quake>collapse>rain>fire wind>collapse", "fire", :proximate)
+    == "covered_cause: quake E, wind G, collapse G"
+}
+
+test "one exclusion has to be on every chain to a cause to set it aside" {
+  clauses = quake_clauses() + [exclusion("W", "flood"), exception("F", "W", "fire", ensuing: true)]
+  expect ruled(clauses, "quake>collapse>fire flood>collapse", "fire", :proximate)
+    == "covered_cause: quake E, flood F, collapse G"
+  expect ruled(clauses, "quake>flood>collapse>fire", "fire", :proximate)
+    == "covered_cause: quake E, flood F, collapse E F, fire G"
+}
+
+test "a cause that's set aside with an earlier one cites the exceptions that ensue from it" {
+  clauses = quake_clauses() + [exception("B", "Q", "blast", ensuing: true)]
+  expect ruled(clauses, "quake>collapse>fire quake>blast", "fire blast", :proximate)
+    == "covered_cause: quake E B, collapse E, fire G, blast G"
+}
+
+test "a plain exception doesn't stop the exclusion that a chain carries" {
+  clauses = [
+    grant("G"),
+    exclusion("Q", "quake slide"),
+    exception("S", "Q", "slide"),
+    exception("E", "Q", "fire", ensuing: true),
+  ]
+  expect ruled(clauses, "quake>slide>fire", "fire", :proximate)
+    == "covered_cause: quake E, slide S E, fire G"
+}

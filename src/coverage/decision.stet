@@ -4,8 +4,9 @@ import ./causation { Rule, Ruling, Verdict }
 import ./doubt { credits_only_insured, is_granted, is_surely_excluded, rule_on_facts }
 import ./loss { Damage, Facts, Loss }
 import ./meaning {
-  are_borne_out, are_same_clauses, at_worst, deductibles_and_limits_are_ignored, give_same_cover,
-  more_facts_only_settle_disputes, order_is_ignored, verdict_given,
+  are_borne_out, are_same_clauses, at_best, at_worst, kinder_never_hurts,
+  deductibles_and_limits_are_ignored, give_same_cover, more_facts_only_settle_disputes,
+  order_is_ignored, verdict_given,
 }
 import ./names { Id }
 import ./policy { Endorsement, Policy }
@@ -194,4 +195,57 @@ pub proof fn deductibles_and_limits_change_no_verdict(
   } by {
     deductibles_and_limits_are_ignored(one.clauses, other.clauses, loss.facts, damage, rule)
   }
+}
+
+// The second list has all the first one's clauses, and any others are exceptions.
+pub spec fn adds_only_exceptions(one: [Clause], other: [Clause]) -> Bool {
+  (every clause in one {
+    any each in other { identical(each, clause) }
+  })
+    and every clause in other {
+      clause.effect.value is :exception(_) or any each in one { identical(each, clause) }
+    }
+}
+
+pub proof fn exceptions_never_make_a_verdict_worse(
+  one: Policy,
+  other: Policy,
+  rule: Rule,
+  loss: Loss,
+) {
+  require adds_only_exceptions(one.clauses, other.clauses)
+  claim if decide(one, rule, loss) returns first and decide(other, rule, loss) returns second {
+    first.parts.size == second.parts.size
+      and every at, part in first.parts { is_no_worse(second.parts[at].verdict(), part.verdict()) }
+  }
+
+  prove every damage: Damage {
+    is_no_worse(
+      verdict_given(other.clauses, loss.facts, damage, rule),
+      verdict_given(one.clauses, loss.facts, damage, rule),
+    )
+  } by {
+    kinder_never_hurts(
+      at_best(other.clauses, loss.facts),
+      at_best(one.clauses, loss.facts),
+      damage,
+      rule,
+    )
+    kinder_never_hurts(
+      at_worst(other.clauses, loss.facts),
+      at_worst(one.clauses, loss.facts),
+      damage,
+      rule,
+    )
+    kinder_never_hurts(
+      at_best(one.clauses, loss.facts),
+      at_worst(one.clauses, loss.facts),
+      damage,
+      rule,
+    )
+  }
+}
+
+pub spec fn is_no_worse(now: Verdict, was: Verdict) -> Bool {
+  now == was or now == :covered or was == :excluded
 }

@@ -2,8 +2,8 @@
 // left to causation.stet.
 import ./loss { Damage, Link }
 import ./meaning {
-  has_ensuing_exception, has_own_grant, is_anti_concurrent, is_fatal, is_relieved, leads_on,
-  objects, relieves, status_at,
+  has_ensuing_exception, has_objection, has_own_grant, is_anti_concurrent, is_fatal, is_relieved,
+  leads_on, objects, relieves, status_at,
 }
 import ./names { Id }
 import ./wording { Clause }
@@ -13,6 +13,7 @@ pub data Finding {
   grants: List<Id> = [],
   objections: List<Objection> = [],
   ensuing: List<Relief> = [],
+  relief: List<Relief> = [],  // what the chains from this cause to the damage meet after it
 }
 
 // An exclusion that applies to a cause, and the exceptions that lift it there.
@@ -20,7 +21,7 @@ pub data Objection {
   exclusion: Id,
   anti_concurrent: Bool,
   lifted_by: List<Id>,
-  has_own_exception: Bool,  // one of those applies to this cause, and not just to a later one
+  has_own_exception: Bool,  // one of those clears this cause, and not just a later one
 }
 
 pub type Status =
@@ -51,7 +52,7 @@ pub fn Finding.status(self) -> Status {
 
 // The exclusions that have no exception for the cause itself.
 pub fn Finding.set_aside_by(self) -> List<Id> {
-  claim every id in result { @mentions(id) }
+  claim every id: Id { result.has(id) == @is_set_aside_by(id) }
 
   @objections
     .filter(objection => not objection.has_own_exception)
@@ -159,6 +160,25 @@ pub spec fn Finding.has_only_real_exclusions(
   }
 }
 
+// It says just which exclusions start out along a chain from this cause, and which stop here.
+pub spec fn Finding.knows_what_to_carry(
+  self,
+  clauses: [Clause],
+  damage: Damage,
+  link: Link,
+) -> Bool {
+  is_real(@relief, clauses) and every exclusion: Id {
+    @is_set_aside_by(exclusion) == has_objection(exclusion, clauses, damage, link)
+      and lifts(@ensuing, exclusion) == has_ensuing_exception(exclusion, clauses, damage, link)
+  }
+}
+
+pub spec fn Finding.is_set_aside_by(self, exclusion: Id) -> Bool {
+  any objection in @objections {
+    objection.exclusion == exclusion and not objection.has_own_exception
+  }
+}
+
 pub spec fn Finding.is_sound(self, clauses: [Clause], damage: Damage, link: Link) -> Bool {
   @has_only_real_grants(clauses, damage, link)
     and @has_only_real_exclusions(clauses, damage, link)
@@ -174,6 +194,7 @@ pub spec fn Finding.is_right(self, clauses: [Clause], damage: Damage, at: Int) -
 
   @status() == status_at(clauses, damage, at)
     and @overrides_every_rule() == is_fatal(clauses, damage, at)
+    and @knows_what_to_carry(clauses, damage, damage.links[at])
 }
 
 spec fn lifts(relief: [Relief], exclusion: Id) -> Bool {
@@ -276,6 +297,7 @@ pub fn examine(clauses: [Clause], damage: Damage) -> List<Finding> {
 fn examine_cause(clauses: [Clause], damage: Damage, link: Link, relief: [Relief]) -> Finding {
   proved require is_real(relief, clauses)
   claim result.is_sound(clauses, damage, link)
+  claim result.knows_what_to_carry(clauses, damage, link)
   claim result.grants.is_empty() != has_own_grant(clauses, damage, link)
   claim (any objection in result.objections { not objection.has_own_exception })
     == any clause in clauses { objects(clause, clauses, damage, link) }
@@ -294,8 +316,14 @@ fn examine_cause(clauses: [Clause], damage: Damage, link: Link, relief: [Relief]
     lifts(result.ensuing, exclusion) == has_ensuing_exception(exclusion, clauses, damage, link)
   }
 
-  var finding = Finding {}
-  for clause in clauses {
+  var finding = Finding { relief }
+  for at, clause in clauses {
+    invariant identical(finding.relief, relief)
+    invariant every id: Id {
+      finding.is_set_aside_by(id)
+        == any done in clauses[..at] { done.id == id and objects(done, clauses, damage, link) }
+    }
+
     if not applies(clause, damage, link) { continue }
     match clause.effect.value {
       :grant => finding.grants.push(clause.id)
@@ -315,6 +343,68 @@ fn examine_cause(clauses: [Clause], damage: Damage, link: Link, relief: [Relief]
   }
 
   finding
+}
+
+// The exclusions that a chain carries on from this cause. It drops those that have an ensuing
+// exception here, and picks up those that apply with no exception of the cause's own.
+pub fn Finding.carry_on(self, exclusions: Set<Id>) -> Set<Id> {
+  claim @carries_on(exclusions, result)
+
+  var onward = exclusions.filter(id => not @ensuing.any(each => each.exclusion == id))
+  onward.extend(@set_aside_by())
+  onward
+}
+
+pub spec fn Finding.carries_on(self, before: Set<Id>, after: Set<Id>) -> Bool {
+  every id: Id {
+    after.has(id) == (@is_set_aside_by(id) or (before.has(id) and not lifts(@ensuing, id)))
+  }
+}
+
+// The finding on a covered cause, once it's set aside by exclusions that are carried to it from
+// earlier causes. They object to it as if they applied, and only an ensuing exception helps.
+pub fn Finding.set_aside(
+  self,
+  carried: Set<Id>,
+  clauses: [Clause],
+  damage: Damage,
+  link: Link,
+) -> Finding {
+  proved require @knows_what_to_carry(clauses, damage, link)
+  proved require any clause in clauses { clause.is_exclusion() and carried.has(clause.id) }
+  claim result.status() == :set_aside and result.grants == @grants
+  claim every objection in result.objections {
+    objection.comes_from(clauses) and not objection.stands()
+  }
+
+  var objections = List<Objection>()
+  for at, clause in clauses {
+    invariant every objection in objections {
+      objection.comes_from(clauses) and not objection.stands()
+    }
+
+    invariant every done in clauses[..at] {
+      if done.is_exclusion() and carried.has(done.id) {
+        any objection in objections { not objection.has_own_exception }
+      }
+    }
+
+    :exclusion(exclusion) = clause.effect.value else continue
+    if not carried.has(clause.id) and not applies(clause, damage, link) { continue }
+    lifted_by = exceptions_to(clause.id, clauses, damage, link, @relief)
+    if lifted_by.is_empty() {
+      panic("what lifted it from the earlier cause is still to come")
+    }
+
+    objections.push(Objection {
+      exclusion: clause.id,
+      anti_concurrent: exclusion.anti_concurrent,
+      lifted_by,
+      has_own_exception: not carried.has(clause.id),
+    })
+  }
+
+  Finding { ..self, objections }
 }
 
 fn exceptions_to(

@@ -260,6 +260,8 @@ pub proof fn kinder_never_hurts(kind: [Clause], harsh: [Clause], damage: Damage,
   }
 
   relief_only_grows(kind, harsh, damage, 0)
+  less_is_carried(kind, harsh, damage, damage.links.size)
+  what_is_carried_is_relieved(harsh, damage, damage.links.size)
   chains_are_better_off(kind, harsh, damage, damage.links.size)
 }
 
