@@ -269,6 +269,14 @@ pub fn examine(clauses: [Clause], damage: Damage) -> List<Finding> {
       for each in findings[at].ensuing { relief.push_unique(each) }
     }
 
+    // This spares the next steps a long search.
+    prove every exclusion: Id {
+      if lifts(relief, exclusion) {
+        lifts(findings[at].relief, exclusion)
+          or (findings[at].status() != :excluded and lifts(findings[at].ensuing, exclusion))
+      }
+    }
+
     prove is_real(relief, clauses)
     prove every exclusion: Id {
       lifts(relief, exclusion) == relieves(exclusion, clauses, damage, at)
@@ -311,6 +319,7 @@ fn examine_cause(clauses: [Clause], damage: Damage, link: Link, relief: [Relief]
       and not lifts(relief, clause.id)
   }
 
+  claim identical(result.relief, relief)
   claim is_real(result.ensuing, clauses)
   claim every exclusion: Id {
     lifts(result.ensuing, exclusion) == has_ensuing_exception(exclusion, clauses, damage, link)
@@ -318,7 +327,6 @@ fn examine_cause(clauses: [Clause], damage: Damage, link: Link, relief: [Relief]
 
   var finding = Finding { relief }
   for at, clause in clauses {
-    invariant identical(finding.relief, relief)
     invariant every id: Id {
       finding.is_set_aside_by(id)
         == any done in clauses[..at] { done.id == id and objects(done, clauses, damage, link) }
@@ -379,10 +387,6 @@ pub fn Finding.set_aside(
 
   var objections = List<Objection>()
   for at, clause in clauses {
-    invariant every objection in objections {
-      objection.comes_from(clauses) and not objection.stands()
-    }
-
     invariant every done in clauses[..at] {
       if done.is_exclusion() and carried.has(done.id) {
         any objection in objections { not objection.has_own_exception }

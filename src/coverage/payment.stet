@@ -296,10 +296,6 @@ fn unknown_facts_of(decided: [Part], covered: [Payable]) -> List<Term> {
     unknown.extend(part.ruling.unknown_facts)
   }
 
-  prove every fact: Term {
-    if unknown.has(fact) { unknown.keys().sorted().has(fact) }
-  }
-
   unknown.keys().sorted()
 }
 

@@ -38,12 +38,6 @@ proof fn less_is_carried(kind: [Clause], harsh: [Clause], damage: Damage, count:
       has_objection(exclusion, harsh, damage, link)
     }
   }
-
-  prove every exclusion: Id {
-    if has_ensuing_exception(exclusion, harsh, damage, link) {
-      has_ensuing_exception(exclusion, kind, damage, link)
-    }
-  }
 }
 
 // An exclusion that's carried as far as a chain gets still has its ensuing exception to come. So no

@@ -106,7 +106,7 @@ proof fn parts_correspond(
 
   // Each side has the deductibles that bear on the part, and a waiver doesn't change which do.
   deductibles_are_those_that_bear(was, one, facts, damage)
-  deductibles_are_those_that_bear(now, other, facts, damage)
+  deductibles_are_those_that_bear(now, other, facts, damage)  // The same holds after the waivers.
 }
 
 proof fn deductibles_have_twins(
@@ -124,18 +124,6 @@ proof fn deductibles_have_twins(
     if deductible_from(clause, facts) is some(before)
         and deductible_from(other[at], facts) is some(after) {
       are_twins(before, was, after, now)
-    }
-  }
-
-  prove every bound: Bound {
-    if has_a_part(bound, was) {
-      any clause in one { deductible_from(clause, facts) == bound }
-    }
-  }
-
-  prove every bound: Bound {
-    if has_a_part(bound, now) {
-      any clause in other { deductible_from(clause, facts) == bound }
     }
   }
 }

@@ -39,7 +39,6 @@ proof fn as_much_is_allowed(one: [Payable], other: [Payable]) {
   maps_go_by_entries()
   prove every at, part in one { identical(part.limits, other[at].limits) }
   prove identical(one.map(without_deductibles), other.map(without_deductibles))
-  prove every limit: Bound { cents_under(limit, one) == cents_under(limit, other) }
 }
 
 spec fn are_alike(was: Bound, one: [Payable], now: Bound, other: [Payable]) -> Bool {
@@ -54,11 +53,10 @@ proof fn twins_are_alike(was: Bound, one: [Payable], now: Bound, other: [Payable
   require have_same_limits(one, other), are_twins(was, one, now, other)
   claim are_alike(was, one, now, other)
 
-  prove cents_subject_to(was, one) == cents_subject_to(now, other)
-  prove has_a_part(was, one) == has_a_part(now, other)
-
   as_much_is_allowed(one, other)
   twins_have_the_same_others(was, one, now, other)
+
+  // So the limits would allow those other parts as much, by themselves.
   as_much_is_allowed(others_than(was, one), others_than(now, other))
 }
 
@@ -123,7 +121,6 @@ pub proof fn waivers_only_help(one: [Payable], other: [Payable]) {
       }
   }
 
-  as_much_is_allowed(one, other)
   if settle(one) returns before and settle(other) returns after {
     twins_leave_no_less(one, before, other, after)
   }
