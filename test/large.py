@@ -92,9 +92,20 @@ def test_a_waiver_that_takes_many_items_to_reach():
     assert [change["claim_id"] for change in report["changes"]] == ["of-10001"]
 
 
+def test_many_items_over_their_limits_absorb_no_other_deductible():
+    pictures = [{**item(0), "id": f"i{n}", "property": ["art"], "amount": 3_000} for n in range(SIZE)]
+    roof = {**item(1), "id": "roof", "amount": 5_000, "caused_by": ["c1", "c0"], "dominant": "c1"}
+    wall = {**item(0), "id": "wall", "amount": 1_000, "caused_by": ["c1", "c0"], "dominant": "c0"}
+    claim = {"id": "gallery", "causes": [cause(0, "fire"), cause(1, "wind")],
+             "items": [*pictures, roof, wall]}
+    payment = run(PAY, [claim])["claims"][0]
+    assert payment["totals"]["paid"] == 2_500 * SIZE + 4_000 and payment["deductibles"] == ["storm"]
+
+
 test_many_claims()
 test_too_many_chains_to_list()
 test_many_items()
 test_many_payments()
 test_a_limit_for_each_of_many_items()
 test_a_waiver_that_takes_many_items_to_reach()
+test_many_items_over_their_limits_absorb_no_other_deductible()
