@@ -33,7 +33,7 @@ prose in `text`, and a `kind`:
 | Kind | What it does to a cause that it applies to |
 |-|-|
 | `grant` | Covers it, unless an exclusion stands. |
-| `exclusion` | Excludes it. With `"anti_concurrent": true`, it excludes the damage regardless of other causes, under any rule. |
+| `exclusion` | Excludes it. With `"anti_concurrent": true`, it excludes the damage regardless of other causes, even a dominant one, under any rule. |
 | `exception` | Lifts the one exclusion named in `to`. With `"ensuing": true`, it also lifts it from earlier causes, as for a fire after an earthquake, but only sets them aside. |
 | `deductible` | Takes its `amount` off the claim's [payment](#payments). With `"waived_above": 10000`, it's [waived](#waivers) on a larger loss. No other kind can have that. |
 | `limit` | Caps what's paid at its `amount`. With `"per_item": true`, it's a separate limit for each item, whose shares count together. |
@@ -80,6 +80,10 @@ is disputed, and the report names the fact. That has two limits:
 | `concurrent` | Any covered cause covers the item. |
 | `anti-concurrent` | Any excluded cause excludes it. Otherwise any covered cause covers it. |
 | `apportioned` | The amount is split by `shares`, which are whole numbers, and each share goes by `proximate`. So does an item with no shares. An anti-concurrent exclusion takes only the shares that its cause led to, since shares are damage that the adjuster could tell apart. |
+
+Damage that no grant reaches counts as excluded, with the reason `no_grant`. A cause that's rescued
+by exceptions of its own is weighed like any covered cause, so an excepted sewer backup may outweigh
+the mold that follows. A wording prevents that by making the mold exclusion anti-concurrent.
 
 A cause that would be excluded, but for an ensuing exception that applies to a later cause, is *set
 aside* (`set_aside` in JSON). It's neither covered nor excluded, whatever grants apply to it. Every
@@ -134,7 +138,9 @@ limit on one cause caps the whole item.
 2. A limit is *exceeded* if its parts come to more than its amount.
 3. Each part in turn is allowed as much of its amount as all its limits still have room for. Parts
    under the fewest exceeded limits go first, then by item id, then by share id. Where three or more
-   exceeded limits overlap, another order might allow more.
+   exceeded limits overlap, another order might allow more, and a deductible, even one of 0, may
+   cost more than it takes. That's because step 4 has the other parts take their turns by
+   themselves, which may be in a worse order.
 4. A deductible *leaves* the smaller of two amounts: what the limits allow, and its own parts, less
    what it takes, plus what the limits would allow the other parts by themselves. So loss above a
    limit can only absorb it if that limit applies to one of its parts. Of those that aren't waived,
