@@ -6,6 +6,21 @@ import ./coverage/loss { Claim, Facts, Item }
 import ./coverage/names { Id, Term }
 import ./coverage/samples { causes, floor }
 
+pub data File { name: Text, text: Text }
+
+// Plays the scene on a machine that has just these files. There `run_command` runs the real main.
+// Call this once in a test, since a thorough run only damages the input of the first scene.
+pub fn with_files(files: [File], scene: fn()) {
+  on_disk = files.map(file => (file.name[..], file.text.bytes))
+  scenarios.run(main, autostart: false, files: on_disk, scene)
+}
+
+pub fn printed(stdout: Str) -> CommandResult { CommandResult { stdout } }
+
+pub fn refusal(message: Str) -> CommandResult {
+  CommandResult { exit_code: 1, stderr: "coverage: {message}\n" }
+}
+
 const standard: Str = embed "../examples/standard.json"
 const plus: Str = embed "../examples/plus.json"
 const claims: Str = embed "../examples/claims.jsonl"
@@ -17,35 +32,6 @@ fn with_examples(scene: fn()) {
     files: [("standard", standard), ("plus", plus), ("claims", claims)],
     scene,
   )
-}
-
-fn refusal(message: Str) -> CommandResult {
-  CommandResult { exit_code: 1, stderr: "coverage: {message}\n" }
-}
-
-test "policy shows the clauses in force, and those removed" with scenarios {
-  expected = """
-    Policy: Standard + Plus
-
-    Clause        From      Meaning
-    buildings     Standard  covers any peril, to dwelling
-    contents      Standard  covers fire or wind or theft or sewer_backup, to contents
-    water         Standard  excludes (anti-concurrent) flood or sewer_backup
-    rain          Standard  excludes rain
-    rain-opening  Standard  lifts rain for any peril, after wind or hail
-    wear          Standard  excludes wear or rot
-    freezing      Plus      excludes freezing, when not heated
-    backup        Plus      lifts water for sewer_backup
-
-    Removed     By
-    quake       Plus
-    quake-fire  Plus
-
-    """
-  with_examples(() => {
-    expect run_command("policy --wording standard --endorsement plus")
-      == CommandResult { stdout: expected }
-  })
 }
 
 test "a policy that can't be read or assembled is refused" with scenarios {
@@ -309,23 +295,7 @@ test "compare goes by each side's wording, and by the rule that's chosen" with s
   })
 }
 
-test "policy says which exceptions are ensuing" with scenarios {
-  with_examples(() => {
-    expect run_command("policy --wording standard").stdout.lines()[7]
-      == "quake-fire    Standard  lifts quake (ensuing) for fire"
-  })
-}
-
 fn json_from(arguments: Str) -> json.Doc { json.parse(run_command("{arguments} --json").stdout) }
-
-test "policy prints JSON" with scenarios {
-  with_examples(() => {
-    report = json_from("policy --wording standard --endorsement plus")
-    expect report.at("clauses").item(7).at("to").text() == "water"
-    expect report.at("sources").at("freezing").text() == "Plus"
-    expect report.at("removals").item(1).json() == `{"clause":"quake-fire","endorsement":"Plus"}`
-  })
-}
 
 test "decide prints JSON" with scenarios {
   with_examples(() => {
@@ -709,49 +679,6 @@ test "an endorsement can't write an exception to a clause that it has removed" w
   })
 }
 
-test "an endorsement that reissues an exclusion can turn its exceptions to it" with scenarios {
-  expected = """
-    Policy: Home + Reissue
-
-    Clause     From     Meaning
-    buildings  Home     covers any peril, to dwelling
-    contents   Home     covers wind, to contents
-    backup     Reissue  lifts water2 for sewer
-    vacancy    Home     excludes sewer, when vacant
-    water2     Reissue  excludes (anti-concurrent) flood or sewer
-
-    Removed  By
-    water    Reissue
-
-    """
-  with_sewer_home(() => {
-    write_endorsement("Reissue", [reissue_water, replace_backup("water2")])
-    expect run_command("policy --wording home --endorsement Reissue")
-      == CommandResult { stdout: expected }
-  })
-}
-
-test "removing an exclusion takes along an exception that was added earlier" with scenarios {
-  expected = """
-    Policy: Base + Plus + Wet
-
-    Clause     From  Meaning
-    buildings  Base  covers any peril, to dwelling
-
-    Removed  By
-    water    Wet
-    backup   Wet
-
-    """
-  with_sewer_home(() => {
-    write_file("base", base)
-    write_endorsement("Plus", [add_backup])
-    write_endorsement("Wet", [`{"remove": "water"}`])
-    expect run_command("policy --wording base --endorsement Plus --endorsement Wet")
-      == CommandResult { stdout: expected }
-  })
-}
-
 const capped_home: Str = embed "../examples/home.json"
 const capped_plus: Str = embed "../examples/home-plus.json"
 const capped_claims: Str = embed "../examples/home-claims.jsonl"
@@ -783,39 +710,6 @@ fn expect_on_capped_home(arguments: Str, claim_ids: Str, expected: Str) {
   with_capped_home(() => {
     expect run_command(arguments, input: claims_called(claim_ids))
       == CommandResult { stdout: expected }
-  })
-}
-
-test "policy shows deductibles and limits, as endorsed" with scenarios {
-  expected = """
-    Policy: Home + Plus
-
-    Clause      From  Meaning
-    all         Home  covers any peril
-    water       Home  excludes (anti-concurrent) flood or sewer
-    wear        Home  excludes rot
-    excess      Home  deducts 500.00 for any peril
-    vacancy     Home  deducts 1,000.00 for theft, when vacant
-    house       Home  pays at most 20,000.00 for any peril, to dwelling
-    goods       Home  pays at most 10,000.00 for any peril, to contents
-    jewels      Plus  pays at most 3,000.00 for theft, to jewelry
-    article     Home  pays at most 2,500.00 per item for any peril, to art
-    backup      Plus  lifts water for sewer
-    backup-cap  Plus  pays at most 5,000.00 for sewer
-
-    Removed  By
-    storm    Plus
-
-    """
-  expect_on_capped_home("policy --wording home --endorsement plus", "", expected)
-}
-
-test "policy gives the amounts of deductibles and limits in JSON" with scenarios {
-  with_capped_home(() => {
-    report = json_from("policy --wording home")
-    expect report.at("clauses").item(3).json()
-      == `{"kind":"deductible","id":"excess","when":{},"amount":500.00}`
-    expect report.at("clauses").item(9).at("per_item").bool()
   })
 }
 
@@ -1064,38 +958,6 @@ fn with_waivers(scene: fn()) {
 
 fn expect_with_waivers(arguments: Str, filed: [Claim], expected: Str) {
   with_waivers(() => expect_report(arguments, filed, expected))
-}
-
-test "policy ends a deductible's meaning with its waiver" with scenarios {
-  expected = """
-    Policy: Home + Large + Wide
-
-    Clause   From   Meaning
-    all      Home   covers any peril
-    wear     Home   excludes rot
-    excess   Large  deducts 500.00 for any peril, waived above 10,000.00
-    storm    Wide   deducts 2,000.00 for wind, waived above 25,000.00
-    vacancy  Wide   deducts 1,000.00 for theft, when vacant, waived above 5,000.00
-    house    Home   pays at most 200,000.00 for any peril, to dwelling
-    goods    Home   pays at most 80,000.00 for any peril, to contents
-
-    """
-  expect_with_waivers("policy --wording home --endorsement Large --endorsement Wide", [], expected)
-}
-
-test "policy gives a waiver in JSON, only for a clause that has one" with scenarios {
-  expected = `{"documents":["Home","Large"],"clauses":[{"kind":"grant","id":"all",`
-    + `"when":{}},{"kind":"exclusion","id":"wear","perils":["rot"],"when":{},`
-    + `"anti_concurrent":false},{"kind":"deductible","id":"excess","when":{},`
-    + `"amount":500.00,"waived_above":10000.00},{"kind":"deductible","id":"storm",`
-    + `"perils":["wind"],"when":{},"amount":2000.00},{"kind":"deductible","id":"vacancy",`
-    + `"perils":["theft"],"when":{"vacant":true},"amount":1000.00},{"kind":"limit",`
-    + `"id":"house","property":["dwelling"],"when":{},"amount":200000.00,`
-    + `"per_item":false},{"kind":"limit","id":"goods","property":["contents"],"when":{},`
-    + `"amount":80000.00,"per_item":false}],"sources":{"all":"Home","wear":"Home",`
-    + `"excess":"Large","storm":"Home","vacancy":"Home","house":"Home","goods":"Home"},`
-    + `"removals":[]}`
-  expect_with_waivers("policy --wording home --endorsement Large --json", [], expected + "\n")
 }
 
 test "a waiver on a limit is refused, and so is a negative one" with scenarios {
