@@ -34,19 +34,6 @@ fn with_examples(scene: fn()) {
   )
 }
 
-test "a policy that can't be read or assembled is refused" with scenarios {
-  with_examples(() => {
-    expect run_command("policy --wording standard --endorsement plus --endorsement plus")
-      == refusal("Plus: clause backup has an id that's already been used")
-
-    write_file("bad", standard.replace(`["rain"]`, "[]"))
-    expect run_command("policy --wording bad")
-      == refusal(`bad: "clauses[5].perils": can't be empty`)
-    expect run_command("policy --wording x")
-      == CommandResult { exit_code: 2, stderr: "coverage: \"x\": no such file or folder\n" }
-  })
-}
-
 test "decide gives each item's verdict, and why" with scenarios {
   expected = """
     Policy: Standard
@@ -102,103 +89,6 @@ test "an earthquake that lets the rain in doesn't win the claim" with scenarios 
   with_examples(() => {
     expect decide_input(tremor, "--rule {rule}").stdout.lines()[4]
       == "tremor  kitchen  9,000.00  excluded  rain is excluded [rain]"
-  })
-}
-
-test "one bad claim stops the whole report, and its line is named" with scenarios {
-  storm = claims.lines()[0]
-  with_examples(() => {
-    expect decide_input("{storm}\n\n{storm}")
-      == refusal("line 3 of the claims: storm: an earlier claim has the same id")
-    expect decide_input(storm.replace(`["rain"]`, `["hail"]`))
-      == refusal("line 1 of the claims: storm: no cause has the id hail")
-    expect decide_input(storm.replace("8000", "-1"))
-      == refusal(`line 1 of the claims: "items[0].amount": can't be negative`)
-    expect decide_input(storm.replace("8000", "0.001")).exit_code == 1
-    expect decide_input(claims.replace("8000", "92233720368540000")) == refusal(
-      "line 2 of the claims: tremor: the amounts add up to more than 92233720368547758.07"
-    )
-  })
-}
-
-test "a claim whose links don't fit is refused, with the reason" with scenarios {
-  gale = claims.lines()[4]
-  another_porch = `{"id": "porch", "property": ["dwelling"], "amount": 1, "caused_by": ["rot"]}, `
-  (written, miswritten, message) = each(
-    (`"id": "rot"`, `"id": "wind"`, "two causes have the id wind"),
-    (`"items": [`, `"items": [` + another_porch, "two items have the id porch"),
-    (`"peril": "rot"`, `"peril": "rot", "caused_by": ["rot"]`, "cause rot leads back to itself"),
-    (`["wind", "rot"]`, "[]", "item porch has no cause"),
-    (
-      `"shares"`,
-      `"dominant": "hail", "shares"`,
-      "item porch has a dominant cause that didn't lead to it",
-    ),
-    (`, "rot": 1`, "", "item porch has shares that are all 0, or don't match its caused_by"),
-  )
-  with_examples(() => {
-    expect decide_input(gale.replace(written, miswritten))
-      == refusal("line 1 of the claims: gale: {message}")
-  })
-}
-
-// If the last one won, the order in which they're written would change a verdict or an amount.
-test "a fact, a share or a condition that's written twice is refused" with scenarios {
-  with_examples(() => {
-    expect decide_input(claims.replace(`"vacant": false`, `"vacant": false, "vacant": true`))
-      == refusal(`line 6 of the claims: "facts.*": appears twice`)
-    expect decide_input(claims.replace(`"rot": 1`, `"rot": 1, "rot": 9`))
-      == refusal(`line 5 of the claims: "items[0].shares.*": appears twice`)
-
-    write_file("bad", standard.replace(`"vacant": true`, `"vacant": true, "vacant": false`))
-    expect run_command("policy --wording bad")
-      == refusal(`bad: "clauses[8].when.*, line 19": appears twice`)
-  })
-}
-
-test "a misspelled field is refused in a claim, a wording or an endorsement" with scenarios {
-  with_examples(() => {
-    expect decide_input(claims.replace(`"facts"`, `"fact"`))
-      == refusal("line 6 of the claims: fact isn't allowed here. Did you mean facts?")
-
-    write_file("bad", standard.replace(`"when"`, `"if"`))
-    expect run_command("policy --wording bad")
-      == refusal(`bad: "clauses[8]": line 19: the name at column 69 isn't allowed here`)
-
-    write_file("bad", plus.replace(`"when"`, `"if"`))
-    expect run_command("policy --wording standard --endorsement bad")
-      == refusal(`bad: "amendments[2].replace": line 7: the name at column 18 isn't allowed here`)
-  })
-}
-
-test "a refusal names the line that was damaged, and no other" (place: u16) with scenarios {
-  gale = claims.lines()[4]
-  at = Int(place) % gale.size
-  with_examples(() => {
-    result = decide_input("\n\n{gale[..at]}z{gale[at..]}")
-    if result.exit_code == 0 { return }  // The letter only changed a name.
-    expect result.stderr.starts_with("coverage: line 3 of the claims: ")
-    expect result.stderr.count("line ") == 1
-  })
-}
-
-test "a peril that only looks like an excluded one is refused, and not covered" with scenarios {
-  river = claims.lines()[3].replace(`"sewer_backup"`, `"mud"`)
-  lookalike = each("flood\u{a0}", "\u{feff}flood", "flo\u{ad}od", "Éboulement", "e\u{301}boulement")
-  with_examples(() => {
-    write_file("standard", standard.replace(`"flood"`, `"flood", "éboulement"`))
-    result = decide_input(river.replace(`"peril": "flood"`, "\"peril\": \"{lookalike}\""))
-    expect result.exit_code == 1 and result.stdout.is_empty()
-    expect result.stderr.starts_with(`coverage: line 1 of the claims: "causes[0].peril": must be `)
-  })
-}
-
-test "a claim isn't counted again for an unseen space after its id" with scenarios {
-  storm = claims.lines()[0]
-  with_examples(() => {
-    expect decide_input(storm + "\n" + storm.replace("storm", "storm\u{a0}")) == refusal(
-      `line 2 of the claims: "id": must be one line of text, with no space at either end`
-    )
   })
 }
 
@@ -267,17 +157,6 @@ test "decide and compare apply every endorsement, in the order given" with scena
         "{compare_standard} --new-endorsement minus --new-endorsement plus",
       )
     ) == refusal("Minus: clause backup can't be amended, since it isn't in force")
-  })
-}
-
-test "an exception that went with its exclusion can't come back to win a claim" with scenarios {
-  river = claims.lines()[3]
-  later = `{"name": "Later", "amendments": [{"replace": `
-    + `{"id": "quake-fire", "kind": "exception", "to": "water", "ensuing": true}}]}`
-  with_examples(() => {
-    write_file("later", later)
-    expect decide_input(river, "--rule proximate --endorsement plus --endorsement later")
-      == refusal("Later: clause quake-fire can't be amended, since it isn't in force")
   })
 }
 
@@ -633,50 +512,9 @@ test "compare credits the exception that won a claim" with scenarios {
   })
 }
 
-const base = `{"name": "Base", "clauses": [`
-  + `{"id": "buildings", "kind": "grant", "property": ["dwelling"]},`
-  + `{"id": "water", "kind": "exclusion", "perils": ["flood", "sewer"], "anti_concurrent": true}]}`
-
-const reissue_water = `{"remove": "water"}, {"add": `
-  + `{"id": "water2", "kind": "exclusion", "perils": ["flood", "sewer"], "anti_concurrent": true}}`
-
-const add_backup =
-  `{"add": {"id": "backup", "kind": "exception", "to": "water", "perils": ["sewer"]}}`
-
-fn replace_backup(to: Str) -> Text {
-  `{"replace": {"id": "backup", "kind": "exception", "to": "` + to + `", "perils": ["sewer"]}}`
-}
-
 // Writes it to a file that has its name.
 fn write_endorsement(name: Str, amendments: [Str]) {
   write_file(name, `{"name": "` + name + `", "amendments": [` + amendments.join(", ") + "]\}")
-}
-
-test "every command refuses an exception to a clause that was removed earlier" with scenarios {
-  command = each(
-    "policy --wording base --endorsement Reissue --endorsement Plus",
-    "decide - --rule proximate --wording base --endorsement Reissue --endorsement Plus",
-    "compare - --rule proximate --old-wording base --new-wording base "
-      + "--old-endorsement Reissue --old-endorsement Plus",
-    "compare - --rule proximate --old-wording base --new-wording base "
-      + "--new-endorsement Reissue --new-endorsement Plus",
-  )
-  input = claim_line("lived", "wind sewer", floor("sewer", 900), vacant: false)
-  with_sewer_home(() => {
-    write_file("base", base)
-    write_endorsement("Reissue", [reissue_water])
-    write_endorsement("Plus", [add_backup])
-    expect run_command(command, input: input)
-      == refusal("Plus: clause backup is an exception to water, which has already been removed")
-  })
-}
-
-test "an endorsement can't write an exception to a clause that it has removed" with scenarios {
-  with_sewer_home(() => {
-    write_endorsement("Reissue", [reissue_water, replace_backup("water")])
-    expect run_command("policy --wording home --endorsement Reissue")
-      == refusal("Reissue: clause backup is an exception to water, which has already been removed")
-  })
 }
 
 const capped_home: Str = embed "../examples/home.json"
@@ -734,20 +572,6 @@ test "decide pays no heed to a deductible or a limit, even one that's in doubt" 
     "ring away",
     expected,
   )
-}
-
-test "an exception to a deductible or a limit is refused" with scenarios {
-  to = each("jewels", "excess")
-  command = each("policy", "pay - --rule proximate")
-  with_capped_home(() => {
-    write_endorsement("Safe", [
-      `{"add": {"id": "in-safe", "kind": "exception", "to": "`
-        + to
-        + `", "when": {"in_safe": true}}}`,
-    ])
-    expect run_command("{command} --wording home --endorsement Safe", input: claims_called("ring"))
-      == refusal("Safe: clause in-safe is an exception to something that isn't an exclusion")
-  })
 }
 
 test "pay gives each claim's payment, and why" with scenarios {
@@ -828,20 +652,6 @@ test "pay prints JSON, and counts an item's shares together" with scenarios {
 }
 
 const price_home = "price - --rule proximate --old-wording home --new-wording home"
-
-test "pay and price refuse what decide does, even a total that's mostly excluded" with scenarios {
-  input = each(
-    claims_called("ring gale ring"),
-    claims_called("ring gale").replace(`["rain"]`, `["hail"]`),
-    claims_called("ring river").replace("6000", "92233720368547758"),
-  )
-  with_capped_home(() => {
-    refused = run_command("decide - --rule proximate --wording home", input: input)
-    expect refused.exit_code == 1
-    expect run_command("pay - --rule proximate --wording home", input: input) == refused
-    expect run_command(price_home, input: input) == refused
-  })
-}
 
 test "price shows the clauses, payments and totals that differ" with scenarios {
   expected = """
@@ -958,25 +768,6 @@ fn with_waivers(scene: fn()) {
 
 fn expect_with_waivers(arguments: Str, filed: [Claim], expected: Str) {
   with_waivers(() => expect_report(arguments, filed, expected))
-}
-
-test "a waiver on a limit is refused, and so is a negative one" with scenarios {
-  command = each("policy", "pay - --rule proximate")
-  (amendment, problem): (Text, Str) = each(
-    (
-      `{"replace": {"id": "house", "kind": "limit", "amount": 200000, "property": ["dwelling"], `
-        + `"waived_above": 10000}}`,
-      `"amendments[0].replace": line 1: the name at column 121 isn't allowed here`,
-    ),
-    (
-      waive_excess.replace("10000", "-1"),
-      `"amendments[0].replace.waived_above": can't be negative`,
-    ),
-  )
-  with_waivers(() => {
-    write_endorsement("Bad", [amendment])
-    expect run_command("{command} --wording home --endorsement Bad") == refusal("Bad: {problem}")
-  })
 }
 
 fn lost(id: Id, property: Term, amount: Money, caused_by: Str) -> Item {

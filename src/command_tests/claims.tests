@@ -1,0 +1,41 @@
+// Claims for the command to read. They come from examples/, or from `claim_of`.
+import json
+import ../coverage/amounts { Money }
+import ../coverage/loss { Claim, Facts, Item }
+import ../coverage/names { Id, Term }
+import ../coverage/samples { causes, ids }
+import ./files { example }
+
+// The claims that go with the standard wording.
+pub const standard_claims = example("claims.jsonl")
+
+// The claims in examples/claims.jsonl that have these ids, in this order.
+pub fn standard_claims_called(names: Str) -> Text { lines_called(names, standard_claims) }
+
+// The same for examples/home-claims.jsonl, which goes with the home wording.
+pub fn home_claims_called(names: Str) -> Text { lines_called(names, example("home-claims.jsonl")) }
+
+fn lines_called(names: Str, file: Str) -> Text {
+  lines = file.lines()
+  names.words()
+    .map(
+      id => lines.first_where(line => line.starts_with(`{"id": "` + id + `"`))
+        else panic("no such claim")
+    )
+    .join("\n")
+}
+
+// Each cause is named for its peril. Those of the items stand alone, unless `chains` links them, as
+// in "wind>rain flood". The facts are in JSON.
+pub fn claim_of(id: Id, items: [Item], chains: Str = "", facts: Str = "\{}") -> Claim {
+  direct = items.flat_map(item => item.caused_by).join(" ")
+  Claim { id, causes: causes("{chains} {direct}"), items, facts: json.decode<Facts>(facts) }
+}
+
+// An item, which the causes in `caused_by` damaged directly.
+pub fn lost(id: Id, property: Term, amount: Money, caused_by: Str, dominant: Id? = none) -> Item {
+  Item { id, property: [property], amount, caused_by: ids(caused_by), dominant }
+}
+
+// The claims as the command reads them, with one on each line.
+pub fn lines_of(claims: [Claim]) -> Text { claims.map(filed => json.encode(filed)).join("\n") }
