@@ -34,69 +34,8 @@ fn with_examples(scene: fn()) {
   )
 }
 
-test "decide gives each item's verdict, and why" with scenarios {
-  expected = """
-    Policy: Standard
-    Rule: proximate
-
-    Claim   Item        Amount  Verdict   Why
-    storm   roof      8,000.00  covered   wind is covered [buildings]
-    storm   floor     2,450.75  covered   wind is covered [buildings]
-    tremor  wall     12,000.00  excluded  earthquake is excluded [quake]
-    tremor  kitchen   9,000.00  covered   earthquake is set aside [quake-fire]; fire is covered [buildings]
-    drain   sofa        900.00  excluded  sewer is excluded [water]
-    river   cellar    6,000.00  excluded  flood is excluded [water]; sewer is excluded [water]
-    gale    porch     3,000.00  disputed  wind is covered [buildings]; rot is excluded [wear]
-    frost   ceiling   1,800.00  covered   cold is covered [buildings]
-
-    Total        Amount
-    covered   21,250.75
-    excluded  18,900.00
-    disputed   3,000.00
-    claimed   43,150.75
-
-    Perils that the policy never names: burst_pipe
-
-    """
-  with_examples(() => {
-    expect run_command("decide claims --wording standard --rule proximate")
-      == CommandResult { stdout: expected }
-  })
-}
-
 fn decide_input(input: Str, options: Str = "--rule proximate") -> CommandResult {
   run_command("decide - --wording standard {options}", input: input)
-}
-
-test "decide shows an item's shares, and an exclusion that the rule outweighs" with scenarios {
-  gale = claims.lines()[4]
-  with_examples(() => {
-    expect decide_input(gale, "--rule apportioned").stdout
-      .contains("porch (wind share)  2,000.00  covered")
-    expect decide_input(gale, "--rule concurrent").stdout.contains("[buildings]; outweighs [wear]")
-    expect decide_input(gale, "--rule anti-concurrent").stdout
-      .contains("excluded  rot is excluded [wear]")
-    expect decide_input(gale, "").exit_code == 2
-  })
-}
-
-test "an earthquake that lets the rain in doesn't win the claim" with scenarios {
-  tremor = `{"id": "tremor", "causes": [{"id": "earthquake", "peril": "earthquake"}, `
-    + `{"id": "rain", "peril": "rain", "caused_by": ["earthquake"]}, `
-    + `{"id": "fire", "peril": "fire", "caused_by": ["rain"]}], "items": [`
-    + `{"id": "kitchen", "property": ["dwelling"], "amount": 9000, "caused_by": ["fire"]}]}`
-  rule = each("proximate", "apportioned")
-  with_examples(() => {
-    expect decide_input(tremor, "--rule {rule}").stdout.lines()[4]
-      == "tremor  kitchen  9,000.00  excluded  rain is excluded [rain]"
-  })
-}
-
-test "a misspelled kind of property is pointed out" with scenarios {
-  with_examples(() => {
-    expect decide_input(claims.lines()[2].replace("contents", "content")).stdout
-      .ends_with("\n\nProperty that the policy never names: content\n")
-  })
 }
 
 const compare_standard =
@@ -176,18 +115,6 @@ test "compare goes by each side's wording, and by the rule that's chosen" with s
 
 fn json_from(arguments: Str) -> json.Doc { json.parse(run_command("{arguments} --json").stdout) }
 
-test "decide prints JSON" with scenarios {
-  with_examples(() => {
-    report = json_from("decide claims --wording standard --rule apportioned")
-    expect report.at("summary").at("totals").json()
-      == `{"claimed":43150.75,"covered":23250.75,"excluded":19900.00,"disputed":0.00}`
-    expect report.at("claims").item(4).at("parts").item(0).json()
-      == `{"item":"porch","share":"rot","amount":1000.00,"verdict":"excluded",`
-        + `"reason":"excluded_cause","grounds":[{"cause":"rot","status":"excluded",`
-        + `"clauses":["wear"]}],"outweighed":[],"unknown_facts":[]}`
-  })
-}
-
 test "compare prints JSON" with scenarios {
   with_examples(() => {
     report = json_from("{compare_standard} --new-endorsement plus")
@@ -235,115 +162,6 @@ fn expect_on_home(arguments: Str, input: Str, stdout: Str) {
   })
 }
 
-test "an item with an excluded cause doesn't cite one that's set aside" with scenarios {
-  input = chain_claim("leak", "rain>fire", "kitchen", 9000)
-    + chain_claim("tremor", "earthquake>rain>fire", "kitchen", 9000)
-  expected = """
-    Policy: Home
-    Rule: proximate
-
-    Claim   Item       Amount  Verdict   Why
-    leak    kitchen  9,000.00  excluded  rain is excluded [rain]
-    tremor  kitchen  9,000.00  excluded  rain is excluded [rain]
-
-    Total        Amount
-    covered        0.00
-    excluded  18,000.00
-    disputed       0.00
-    claimed   18,000.00
-
-    """
-  expect_on_home("decide - --wording home --rule proximate", input, expected)
-}
-
-test "a fire after an earthquake needs a grant of its own" with scenarios {
-  input = chain_claim("blaze", "earthquake>fire", "kitchen", 9000)
-    + chain_claim("crack", "earthquake", "wall", 12000)
-    + chain_claim("blaze2", "earthquake>fire", "sofa", 900, "contents")
-  expected = """
-    Policy: Home
-    Rule: proximate
-
-    Claim   Item        Amount  Verdict   Why
-    blaze   kitchen   9,000.00  covered   earthquake is set aside [quake-fire]; fire is covered [buildings]
-    crack   wall     12,000.00  excluded  earthquake is excluded [quake]
-    blaze2  sofa        900.00  excluded  earthquake is set aside [quake]; fire has no grant
-
-    Total        Amount
-    covered    9,000.00
-    excluded  12,900.00
-    disputed       0.00
-    claimed   21,900.00
-
-    """
-  expect_on_home("decide - --wording home --rule proximate", input, expected)
-}
-
-test "a cause that's set aside is passed over even if it's dominant" with scenarios {
-  input = `{"id": "tremor", "causes": [{"id": "earthquake", "peril": "earthquake"}, `
-    + `{"id": "rain", "peril": "rain", "caused_by": ["earthquake"]}, `
-    + `{"id": "fire", "peril": "fire", "caused_by": ["rain"]}, {"id": "wind", "peril": "wind"}], `
-    + `"items": [{"id": "kitchen", "property": ["dwelling"], "amount": 9000, `
-    + `"caused_by": ["fire", "wind"], "dominant": "earthquake", `
-    + `"shares": {"fire": 2, "wind": 1}}]}`
-  expected = """
-    Policy: Home
-    Rule: apportioned
-
-    Claim   Item                    Amount  Verdict   Why
-    tremor  kitchen (fire share)  6,000.00  excluded  rain is excluded [rain]
-    tremor  kitchen (wind share)  3,000.00  covered   wind is covered [buildings]
-
-    Total       Amount
-    covered   3,000.00
-    excluded  6,000.00
-    disputed      0.00
-    claimed   9,000.00
-
-    """
-  expect_on_home("decide - --wording home --rule apportioned", input, expected)
-}
-
-test "under the concurrent rule, the fire's own grant outweighs the rain" with scenarios {
-  input = chain_claim("tremor", "earthquake>rain>fire", "kitchen", 9000)
-  expected = """
-    Policy: Home
-    Rule: concurrent
-
-    Claim   Item       Amount  Verdict  Why
-    tremor  kitchen  9,000.00  covered  earthquake is set aside [quake-fire]; fire is covered [buildings]; outweighs [rain]
-
-    Total       Amount
-    covered   9,000.00
-    excluded      0.00
-    disputed      0.00
-    claimed   9,000.00
-
-    """
-  expect_on_home("decide - --wording home --rule concurrent", input, expected)
-}
-
-test "an excepted backup, or an ensuing fire, outweighs the mold that follows" with scenarios {
-  input = chain_claim("drain", "sewer>mold", "wall", 5000)
-    + chain_claim("damp", "earthquake>fire>mold", "wall", 5000)
-  expected = """
-    Policy: Home
-    Rule: proximate
-
-    Claim  Item    Amount  Verdict  Why
-    drain  wall  5,000.00  covered  sewer is covered [buildings, backup]; outweighs [mold]
-    damp   wall  5,000.00  covered  earthquake is set aside [quake-fire]; fire is covered [buildings]; outweighs [mold]
-
-    Total        Amount
-    covered   10,000.00
-    excluded       0.00
-    disputed       0.00
-    claimed   10,000.00
-
-    """
-  expect_on_home("decide - --wording home --rule proximate", input, expected)
-}
-
 test "adding an ensuing exception doesn't win a claim that rain loses" with scenarios {
   input = chain_claim("tremor", "earthquake>rain>fire", "kitchen", 9000)
     + chain_claim("blaze", "earthquake>fire", "kitchen", 4000)
@@ -375,19 +193,6 @@ test "adding an ensuing exception doesn't win a claim that rain loses" with scen
   )
 }
 
-test "JSON gives a cause the status set_aside" with scenarios {
-  input = chain_claim("blaze", "earthquake>fire", "kitchen", 9000)
-  expected = `{"rule":"proximate","summary":{"documents":["Home"],`
-    + `"totals":{"claimed":9000.00,"covered":9000.00,"excluded":0.00,"disputed":0.00},`
-    + `"unnamed":{"perils":[],"property":[]}},"claims":[{"claim_id":"blaze",`
-    + `"totals":{"claimed":9000.00,"covered":9000.00,"excluded":0.00,"disputed":0.00},`
-    + `"parts":[{"item":"kitchen","amount":9000.00,"verdict":"covered","reason":"covered_cause",`
-    + `"grounds":[{"cause":"earthquake","status":"set_aside","clauses":["quake-fire"]},`
-    + `{"cause":"fire","status":"covered","clauses":["buildings"]}],`
-    + `"outweighed":[],"unknown_facts":[]}]}]}`
-  expect_on_home("decide - --wording home --rule proximate --json", input, expected + "\n")
-}
-
 // Sewer backup has an exception to one exclusion, and meets another if the home is vacant.
 const sewer_home = `{"name": "Home", "clauses": [`
   + `{"id": "buildings", "kind": "grant", "property": ["dwelling"]},`
@@ -405,81 +210,6 @@ fn claim_line(id: Id, chains: Str, item: Item, vacant: Bool?) -> Text {
   var filed = Claim { id, causes: causes(chains), items: [item] }
   if vacant is not none { filed.facts["vacant"] = vacant }
   json.encode(filed) + "\n"
-}
-
-fn sofa(caused_by: Str) -> Item {
-  Item { ..floor(caused_by, 900), id: "sofa", property: ["contents"] }
-}
-
-test "an exception is never said to exclude a cause" with scenarios {
-  input = claim_line("storm", "wind>sewer", floor("sewer", 900), vacant: true)
-    + claim_line("both", "wind sewer", floor("wind sewer", 900), vacant: true)
-    + claim_line("drain", "wind sewer", floor("sewer", 900), vacant: true)
-    + claim_line("lived", "wind sewer", floor("sewer", 900), vacant: false)
-  expected = """
-    Policy: Home
-    Rule: proximate
-
-    Claim  Item   Amount  Verdict   Why
-    storm  floor  900.00  covered   wind is covered [buildings]; sewer has an exception [backup]; outweighs [vacancy]
-    both   floor  900.00  disputed  wind is covered [buildings]; sewer has an exception [backup]; sewer is excluded [vacancy]
-    drain  floor  900.00  excluded  sewer is excluded [vacancy]
-    lived  floor  900.00  covered   sewer is covered [buildings, backup]
-
-    Total       Amount
-    covered   1,800.00
-    excluded    900.00
-    disputed    900.00
-    claimed   3,600.00
-
-    """
-  with_sewer_home(() => {
-    expect run_command("decide - --rule proximate --wording home", input: input)
-      == CommandResult { stdout: expected }
-  })
-}
-
-test "a cause with no grant has its exception in an entry of its own, once" with scenarios {
-  input = claim_line("storm", "wind>sewer", sofa("sewer"), vacant: false)
-    + claim_line("both", "wind sewer", sofa("wind sewer"), vacant: false)
-    + claim_line("unsaid", "wind sewer", sofa("wind sewer"), vacant: none)
-  expected = """
-    Policy: Home
-    Rule: proximate
-
-    Claim   Item  Amount  Verdict   Why
-    storm   sofa  900.00  covered   wind is covered [contents]; sewer has an exception [backup]; sewer has no grant
-    both    sofa  900.00  disputed  wind is covered [contents]; sewer has an exception [backup]; sewer has no grant
-    unsaid  sofa  900.00  disputed  wind is covered [contents]; sewer has an exception [backup]; sewer has no grant; sewer is excluded [vacancy]; unknown: vacant
-
-    Total       Amount
-    covered     900.00
-    excluded      0.00
-    disputed  1,800.00
-    claimed   2,700.00
-
-    """
-  with_sewer_home(() => {
-    expect run_command("decide - --rule proximate --wording home", input: input)
-      == CommandResult { stdout: expected }
-  })
-}
-
-test "JSON gives an exception a ground with the status has_exception" with scenarios {
-  input = claim_line("both", "wind sewer", floor("wind sewer", 900), vacant: true)
-  expected = `{"rule":"proximate","summary":{"documents":["Home"],`
-    + `"totals":{"claimed":900.00,"covered":0.00,"excluded":0.00,"disputed":900.00},`
-    + `"unnamed":{"perils":[],"property":[]}},"claims":[{"claim_id":"both",`
-    + `"totals":{"claimed":900.00,"covered":0.00,"excluded":0.00,"disputed":900.00},`
-    + `"parts":[{"item":"floor","amount":900.00,"verdict":"disputed","reason":"competing_causes",`
-    + `"grounds":[{"cause":"wind","status":"covered","clauses":["buildings"]},`
-    + `{"cause":"sewer","status":"has_exception","clauses":["backup"]},`
-    + `{"cause":"sewer","status":"excluded","clauses":["vacancy"]}],`
-    + `"outweighed":[],"unknown_facts":[]}]}]}`
-  with_sewer_home(() => {
-    expect run_command("decide - --rule proximate --wording home --json", input: input)
-      == CommandResult { stdout: expected + "\n" }
-  })
 }
 
 test "compare credits the exception that won a claim" with scenarios {
@@ -549,29 +279,6 @@ fn expect_on_capped_home(arguments: Str, claim_ids: Str, expected: Str) {
     expect run_command(arguments, input: claims_called(claim_ids))
       == CommandResult { stdout: expected }
   })
-}
-
-test "decide pays no heed to a deductible or a limit, even one that's in doubt" with scenarios {
-  expected = """
-    Policy: Home + Lock
-    Rule: proximate
-
-    Claim  Item    Amount  Verdict  Why
-    ring   ring  9,000.00  covered  theft is covered [all]
-    away   tv    3,000.00  covered  theft is covered [all]
-
-    Total        Amount
-    covered   12,000.00
-    excluded       0.00
-    disputed       0.00
-    claimed   12,000.00
-
-    """
-  expect_on_capped_home(
-    "decide - --rule proximate --wording home --endorsement lock",
-    "ring away",
-    expected,
-  )
 }
 
 test "pay gives each claim's payment, and why" with scenarios {
@@ -1203,79 +910,4 @@ test "pay names the facts behind disputes, deductibles and limits in one list" w
     report = run_command("{pay_home} --json", input: json.encode(theft_claim("theft"))).stdout
     expect report.contains(`"unknown_facts":["vacant"]`)
   })
-}
-
-const quake_fire =
-  `{"id": "quake-fire", "kind": "exception", "to": "quake", "perils": ["fire"], "ensuing": true}`
-
-test "an item with no grant names the exclusion that set its granted cause aside" with scenarios {
-  clauses = [
-    `{"id": "contents", "kind": "grant", "property": ["contents"], `
-      + `"perils": ["earthquake", "wind"]}`,
-    `{"id": "art", "kind": "grant", "property": ["art"], "perils": ["wind"]}`,
-    `{"id": "quake", "kind": "exclusion", "perils": ["earthquake"]}`,
-    quake_fire,
-  ]
-  items = [sofa("fire"), lost("vase", "art", 300, "fire")]
-  filed = [Claim { id: "blaze", causes: causes("earthquake>fire"), items }]
-  expected = `{"rule":"concurrent","summary":{"documents":["Home"],"totals":{"claimed":1200.00,`
-    + `"covered":0.00,"excluded":1200.00,"disputed":0.00},"unnamed":{"perils":[],`
-    + `"property":[]}},"claims":[{"claim_id":"blaze","totals":{"claimed":1200.00,`
-    + `"covered":0.00,"excluded":1200.00,"disputed":0.00},"parts":[{"item":"sofa",`
-    + `"amount":900.00,"verdict":"excluded","reason":"no_grant",`
-    + `"grounds":[{"cause":"earthquake","status":"set_aside","clauses":["quake"]},`
-    + `{"cause":"fire","status":"unaddressed","clauses":[]}],"outweighed":[],`
-    + `"unknown_facts":[]},{"item":"vase","amount":300.00,"verdict":"excluded",`
-    + `"reason":"no_grant","grounds":[{"cause":"fire","status":"unaddressed","clauses":[]}],`
-    + `"outweighed":[],"unknown_facts":[]}]}]}`
-  arguments = "decide - --rule concurrent --wording home --json"
-  expect_on_wording(clauses, arguments, filed, expected + "\n")
-}
-
-test "what an earthquake does before the fire is set aside with it" with scenarios {
-  clauses = [
-    `{"id": "buildings", "kind": "grant", "property": ["dwelling"]}`,
-    `{"id": "contents", "kind": "grant", "property": ["contents"], "perils": ["collapse", "wind"]}`,
-    `{"id": "quake", "kind": "exclusion", "perils": ["earthquake"], "anti_concurrent": true}`,
-    quake_fire,
-    `{"id": "rain", "kind": "exclusion", "perils": ["rain"]}`,
-  ]
-  soaking = "earthquake>collapse>rain>fire"
-  filed = [
-    dwelling_claim("soaked", soaking, "kitchen", 9000, "fire"),
-    Claim {
-      id: "blaze",
-      causes: causes("earthquake>collapse>fire"),
-      items: [kitchen(9000), sofa("fire")],
-    },
-    dwelling_claim("ruled", soaking, "kitchen", 9000, "fire", "collapse"),
-    Claim {
-      id: "later",
-      causes: causes("earthquake>fire>collapse"),
-      items: [
-        lost("wall", "dwelling", 5000, "collapse"),
-        lost("desk", "contents", 400, "collapse"),
-      ],
-    },
-  ]
-  expected = """
-    Policy: Home
-    Rule: proximate
-
-    Claim   Item       Amount  Verdict   Why
-    soaked  kitchen  9,000.00  excluded  rain is excluded [rain]
-    blaze   kitchen  9,000.00  covered   earthquake is set aside [quake-fire]; collapse is set aside [quake-fire]; fire is covered [buildings]
-    blaze   sofa       900.00  excluded  collapse is set aside [quake]; fire has no grant
-    ruled   kitchen  9,000.00  covered   earthquake is set aside [quake-fire]; collapse is covered [buildings]; outweighs [rain]
-    later   wall     5,000.00  covered   earthquake is set aside [quake-fire]; fire is covered [buildings]
-    later   desk       400.00  covered   earthquake is set aside [quake-fire]; collapse is covered [contents]
-
-    Total        Amount
-    covered   23,400.00
-    excluded   9,900.00
-    disputed       0.00
-    claimed   33,300.00
-
-    """
-  expect_on_wording(clauses, "decide - --rule proximate --wording home", filed, expected)
 }

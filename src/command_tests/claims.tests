@@ -4,13 +4,14 @@ import ../coverage/amounts { Money }
 import ../coverage/loss { Claim, Facts, Item }
 import ../coverage/names { Id, Term }
 import ../coverage/samples { causes, ids }
+import ../main { File }
 import ./files { example }
 
 // The claims that go with the standard wording.
-pub const standard_claims = example("claims.jsonl")
+pub const standard_claims = File { name: "claims", text: example("claims.jsonl") }
 
 // The claims in examples/claims.jsonl that have these ids, in this order.
-pub fn standard_claims_called(names: Str) -> Text { lines_called(names, standard_claims) }
+pub fn standard_claims_called(names: Str) -> Text { lines_called(names, standard_claims.text) }
 
 // The same for examples/home-claims.jsonl, which goes with the home wording.
 pub fn home_claims_called(names: Str) -> Text { lines_called(names, example("home-claims.jsonl")) }
@@ -36,6 +37,8 @@ pub fn claim_of(id: Id, items: [Item], chains: Str = "", facts: Str = "\{}") -> 
 pub fn lost(id: Id, property: Term, amount: Money, caused_by: Str, dominant: Id? = none) -> Item {
   Item { id, property: [property], amount, caused_by: ids(caused_by), dominant }
 }
+
+pub fn burnt_kitchen(amount: Money) -> Item { lost("kitchen", "dwelling", amount, "fire") }
 
 // The claims as the command reads them, with one on each line.
 pub fn lines_of(claims: [Claim]) -> Text { claims.map(filed => json.encode(filed)).join("\n") }

@@ -71,3 +71,24 @@ pub const waive_others = endorsement("Wide", [
   `{"replace": {"id": "vacancy", "kind": "deductible", "amount": 1000, "perils": ["theft"], `
     + `"when": {"vacant": true}, "waived_above": 5000}}`,
 ])
+
+// It caps theft at nothing in a home with no alarm.
+pub const lock = endorsement("Lock", [
+  `{"add": {"id": "no-alarm", "kind": "limit", "amount": 0, "perils": ["theft"], `
+    + `"when": {"alarmed": false}}}`,
+])
+
+pub const quake_fire =
+  `{"id": "quake-fire", "kind": "exception", "to": "quake", "perils": ["fire"], "ensuing": true}`
+
+// Earthquake is excluded, but not a fire that follows.
+pub const quake = wording("quake", [
+  `{"id": "buildings", "kind": "grant", "property": ["dwelling"]}`,
+  `{"id": "contents", "kind": "grant", "property": ["contents"], "perils": ["earthquake", "wind"]}`,
+  `{"id": "quake", "kind": "exclusion", "perils": ["earthquake"], "anti_concurrent": true}`,
+  quake_fire,
+  `{"id": "rain", "kind": "exclusion", "perils": ["rain"]}`,
+  `{"id": "water", "kind": "exclusion", "perils": ["sewer"]}`,
+  `{"id": "backup", "kind": "exception", "to": "water", "perils": ["sewer"]}`,
+  `{"id": "mold", "kind": "exclusion", "perils": ["mold"]}`,
+])

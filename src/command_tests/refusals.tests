@@ -25,8 +25,8 @@ test "a policy that can't be read or assembled is refused" with scenarios {
 
 // If the last one won, the order in which they're written would change a verdict or an amount.
 test "a fact, a share or a condition that's written twice is refused" with scenarios {
-  two_facts = standard_claims.replace(`"vacant": false`, `"vacant": false, "vacant": true`)
-  two_shares = standard_claims.replace(`"rot": 1`, `"rot": 1, "rot": 9`)
+  two_facts = standard_claims.text.replace(`"vacant": false`, `"vacant": false, "vacant": true`)
+  two_shares = standard_claims.text.replace(`"rot": 1`, `"rot": 1, "rot": 9`)
   with_files([standard], () => {
     expect run_command(decide_standard, input: two_facts)
       == refusal(`line 6 of the claims: "facts.*": appears twice`)
@@ -41,7 +41,7 @@ test "a fact, a share or a condition that's written twice is refused" with scena
 
 test "a misspelled field is refused in a claim, a wording or an endorsement" with scenarios {
   with_files([standard], () => {
-    expect run_command(decide_standard, input: standard_claims.replace(`"facts"`, `"fact"`))
+    expect run_command(decide_standard, input: standard_claims.text.replace(`"facts"`, `"fact"`))
       == refusal("line 6 of the claims: fact isn't allowed here. Did you mean facts?")
 
     write_file("bad", standard.text.replace(`"when"`, `"if"`))
@@ -132,7 +132,7 @@ test "a waiver on a limit is refused, and so is a negative one" with scenarios {
 
 test "one bad claim stops the whole report, and its line is named" with scenarios {
   storm = standard_claims_called("storm")
-  too_large = standard_claims.replace("8000", "92233720368540000")
+  too_large = standard_claims.text.replace("8000", "92233720368540000")
   with_files([standard], () => {
     expect run_command(decide_standard, input: "{storm}\n\n{storm}")
       == refusal("line 3 of the claims: storm: an earlier claim has the same id")
