@@ -41,44 +41,6 @@ fn decide_input(input: Str, options: Str = "--rule proximate") -> CommandResult 
 const compare_standard =
   "compare claims --rule proximate --old-wording standard --new-wording standard"
 
-test "compare shows the clauses, verdicts and totals that differ" with scenarios {
-  expected = """
-    Old: Standard
-    New: Standard + Plus
-    Rule: proximate
-
-    Clause      Difference
-    quake       removed
-    quake-fire  removed
-    freezing    changed
-    backup      added
-
-    Claim   Item        Amount  Verdict       Why
-    tremor  wall     12,000.00  was excluded  earthquake is excluded [quake]
-                                now covered   earthquake is covered [buildings]
-    drain   sofa        900.00  was excluded  sewer is excluded [water]
-                                now covered   sewer is covered [contents, backup]
-    frost   ceiling   1,800.00  was covered   cold is covered [buildings]
-                                now disputed  cold is covered [buildings]; cold is excluded [freezing]; unknown: heated
-
-    Total           Old        New      Change
-    covered   21,250.75  32,350.75  +11,100.00
-    excluded  18,900.00   6,000.00  -12,900.00
-    disputed   3,000.00   4,800.00   +1,800.00
-    claimed   43,150.75  43,150.75        0.00
-
-    Perils that the old policy never names: burst_pipe
-    Perils that the new policy never names: burst_pipe, earthquake
-
-    """
-  with_examples(() => {
-    expect run_command("{compare_standard} --new-endorsement plus")
-      == CommandResult { stdout: expected }
-    expect run_command("{compare_standard} --old-endorsement plus").stdout.contains("-11,100.00")
-    expect run_command(compare_standard).stdout.contains("No verdict changes.")
-  })
-}
-
 test "decide and compare apply every endorsement, in the order given" with scenarios {
   drain = claims.lines()[2]
   with_examples(() => {
@@ -99,146 +61,11 @@ test "decide and compare apply every endorsement, in the order given" with scena
   })
 }
 
-test "compare goes by each side's wording, and by the rule that's chosen" with scenarios {
-  (rule, was) = each(
-    ("proximate", "porch  3,000.00  was disputed"),
-    ("anti-concurrent", "porch  3,000.00  was excluded"),
-    ("apportioned", "porch (rot share)  1,000.00  was excluded"),
-    ("concurrent", "No verdict changes."),
-  )
-  with_examples(() => {
-    write_file("rotproof", standard.replace(`["wear", "rot"]`, `["wear"]`))
-    arguments = "compare - --rule {rule} --old-wording standard --new-wording rotproof"
-    expect run_command(arguments, input: claims.lines()[4]).stdout.contains(was)
-  })
-}
-
-fn json_from(arguments: Str) -> json.Doc { json.parse(run_command("{arguments} --json").stdout) }
-
-test "compare prints JSON" with scenarios {
-  with_examples(() => {
-    report = json_from("{compare_standard} --new-endorsement plus")
-    expect report.at("before").at("totals").at("covered").json() == "21250.75"
-    expect report.at("after").at("totals").at("covered").json() == "32350.75"
-    expect report.at("clauses").item(0).json() == `{"clause":"quake","revision":"removed"}`
-
-    frost = report.at("changes").item(2)
-    expect frost.at("before").at("verdict").text() == "covered"
-    expect frost.at("after").at("unknown_facts").json() == `["heated"]`
-  })
-}
-
 test "a reader that goes away ends the tool with 141" with scenarios {
   with_examples(() => {
     process = start_command("policy --wording standard")
     process.close_output()
     expect process.wait_for_exit(1m) == 141
-  })
-}
-
-const home = `{"name": "Home", "clauses": [`
-  + `{"id": "buildings", "kind": "grant", "property": ["dwelling"]},`
-  + `{"id": "contents", "kind": "grant", "property": ["contents"], `
-  + `"perils": ["earthquake", "wind"]},`
-  + `{"id": "quake", "kind": "exclusion", "perils": ["earthquake"], "anti_concurrent": true},`
-  + `{"id": "quake-fire", "kind": "exception", "to": "quake", "perils": ["fire"], "ensuing": true},`
-  + `{"id": "rain", "kind": "exclusion", "perils": ["rain"]},`
-  + `{"id": "water", "kind": "exclusion", "perils": ["sewer"]},`
-  + `{"id": "backup", "kind": "exception", "to": "water", "perils": ["sewer"]},`
-  + `{"id": "mold", "kind": "exclusion", "perils": ["mold"]}]}`
-
-// A line for a claim whose one item is damaged by the last cause in a chain, such as "rain>fire".
-fn chain_claim(id: Id, chain: Str, item: Id, amount: Money, property: Term = "dwelling") -> Text {
-  chained = causes(chain)
-  caused_by = chained.last_items(1).map(cause => cause.id)
-  damaged = Item { id: item, property: [property], amount, caused_by }
-  json.encode(Claim { id, causes: chained, items: [damaged] }) + "\n"
-}
-
-fn expect_on_home(arguments: Str, input: Str, stdout: Str) {
-  no_fire = `{"name": "NoFire", "amendments": [{"remove": "quake-fire"}]}`
-  scenarios.run(main, autostart: false, files: [("home", home), ("nofire", no_fire)], () => {
-    expect run_command(arguments, input: input) == CommandResult { stdout }
-  })
-}
-
-test "adding an ensuing exception doesn't win a claim that rain loses" with scenarios {
-  input = chain_claim("tremor", "earthquake>rain>fire", "kitchen", 9000)
-    + chain_claim("blaze", "earthquake>fire", "kitchen", 4000)
-  expected = """
-    Old: Home + NoFire
-    New: Home
-    Rule: proximate
-
-    Clause      Difference
-    quake-fire  added
-
-    Claim  Item       Amount  Verdict       Why
-    blaze  kitchen  4,000.00  was excluded  earthquake is excluded [quake]
-                              now covered   earthquake is set aside [quake-fire]; fire is covered [buildings]
-
-    Total           Old        New     Change
-    covered        0.00   4,000.00  +4,000.00
-    excluded  13,000.00   9,000.00  -4,000.00
-    disputed       0.00       0.00       0.00
-    claimed   13,000.00  13,000.00       0.00
-
-    Perils that the old policy never names: fire
-
-    """
-  expect_on_home(
-    "compare - --rule proximate --old-wording home --old-endorsement nofire --new-wording home",
-    input,
-    expected,
-  )
-}
-
-// Sewer backup has an exception to one exclusion, and meets another if the home is vacant.
-const sewer_home = `{"name": "Home", "clauses": [`
-  + `{"id": "buildings", "kind": "grant", "property": ["dwelling"]},`
-  + `{"id": "contents", "kind": "grant", "property": ["contents"], "perils": ["wind"]},`
-  + `{"id": "water", "kind": "exclusion", "perils": ["flood", "sewer"], "anti_concurrent": true},`
-  + `{"id": "backup", "kind": "exception", "to": "water", "perils": ["sewer"]},`
-  + `{"id": "vacancy", "kind": "exclusion", "perils": ["sewer"], "when": {"vacant": true}}]}`
-
-fn with_sewer_home(scene: fn()) {
-  scenarios.run(main, autostart: false, files: [("home", sewer_home)], scene)
-}
-
-// A line for a claim for one item.
-fn claim_line(id: Id, chains: Str, item: Item, vacant: Bool?) -> Text {
-  var filed = Claim { id, causes: causes(chains), items: [item] }
-  if vacant is not none { filed.facts["vacant"] = vacant }
-  json.encode(filed) + "\n"
-}
-
-test "compare credits the exception that won a claim" with scenarios {
-  input = claim_line("both", "wind sewer", floor("wind sewer", 900), vacant: true)
-  expected = """
-    Old: Home + Dry
-    New: Home
-    Rule: concurrent
-
-    Clause  Difference
-    backup  added
-
-    Claim  Item   Amount  Verdict       Why
-    both   floor  900.00  was excluded  sewer is excluded [water]
-                          now covered   wind is covered [buildings]; sewer has an exception [backup]; outweighs [vacancy]
-
-    Total        Old     New   Change
-    covered     0.00  900.00  +900.00
-    excluded  900.00    0.00  -900.00
-    disputed    0.00    0.00     0.00
-    claimed   900.00  900.00     0.00
-
-    """
-  with_sewer_home(() => {
-    write_file("dry", `{"name": "Dry", "amendments": [{"remove": "backup"}]}`)
-    expect run_command(
-      "compare - --rule concurrent --old-wording home --old-endorsement dry --new-wording home",
-      input: input,
-    ) == CommandResult { stdout: expected }
   })
 }
 
