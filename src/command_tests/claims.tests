@@ -40,5 +40,27 @@ pub fn lost(id: Id, property: Term, amount: Money, caused_by: Str, dominant: Id?
 
 pub fn burnt_kitchen(amount: Money) -> Item { lost("kitchen", "dwelling", amount, "fire") }
 
+pub fn torn_roof(amount: Money) -> Item { lost("roof", "dwelling", amount, "wind") }
+
+pub const stolen_tv = lost("tv", "contents", 9000, "theft")
+
 // The claims as the command reads them, with one on each line.
 pub fn lines_of(claims: [Claim]) -> Text { claims.map(filed => json.encode(filed)).join("\n") }
+
+// These four fall on either side of a waiver above 10,000. The porch itself is disputed.
+pub const pan_claim = claim_of("pan", [lost("hob", "contents", 3000, "fire")])
+
+pub const both_claim =
+  claim_of("both", [burnt_kitchen(7000), lost("sofa", "contents", 4000, "fire")])
+
+pub const gale_claim = claim_of("gale", [torn_roof(15_000)])
+
+pub const porch_claim =
+  claim_of("porch", [burnt_kitchen(9000), lost("porch", "dwelling", 3000, "fire rot")])
+
+// A dominant fire and the mold that it causes both damage the house.
+pub const blaze_claim = claim_of(
+  "blaze",
+  [lost("house", "dwelling", 200_000, "fire mold", dominant: "fire")],
+  "fire>mold",
+)

@@ -92,3 +92,14 @@ pub const quake = wording("quake", [
   `{"id": "backup", "kind": "exception", "to": "water", "perils": ["sewer"]}`,
   `{"id": "mold", "kind": "exclusion", "perils": ["mold"]}`,
 ])
+
+// Clauses that the tests of both `pay` and `price` use.
+
+pub const five_perils_to_dwelling = `{"id": "all", "kind": "grant", `
+  + `"perils": ["fire", "wind", "mold", "theft", "rain"], "property": ["dwelling"]}`
+
+pub const mold_cap = `{"id": "mold-cap", "kind": "limit", "amount": 1000, "perils": ["mold"]}`
+pub const contents_grant = `{"id": "all", "kind": "grant", "property": ["contents"]}`
+
+pub const vacancy =
+  `{"id": "vacancy", "kind": "exclusion", "perils": ["theft"], "when": {"vacant": true}}`
