@@ -47,6 +47,8 @@ pub const stolen_tv = lost("tv", "contents", 9000, "theft")
 // The claims as the command reads them, with one on each line.
 pub fn lines_of(claims: [Claim]) -> Text { claims.map(filed => json.encode(filed)).join("\n") }
 
+pub const leak_claim = claim_of("leak", [lost("floor", "dwelling", 800, "rain")])
+
 // These four fall on either side of a waiver above 10,000. The porch itself is disputed.
 pub const pan_claim = claim_of("pan", [lost("hob", "contents", 3000, "fire")])
 

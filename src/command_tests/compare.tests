@@ -2,8 +2,10 @@
 import json
 import server/scenarios { run_command, write_file }
 import ../main { printed, with_files }
-import ./claims { burnt_kitchen, claim_of, lines_of, lost, standard_claims, standard_claims_called }
-import ./files { endorsement, plus, quake, sewer, standard }
+import ./claims {
+  burnt_kitchen, claim_of, leak_claim, lines_of, lost, standard_claims, standard_claims_called,
+}
+import ./files { endorsement, plus, quake, rainy, sewer, standard, wording }
 
 const compare_standard =
   "compare claims --rule proximate --old-wording standard --new-wording standard"
@@ -56,6 +58,45 @@ test "compare goes by each side's wording, and by the rule that's chosen" with s
   with_files([standard], () => {
     write_file("rotproof", standard.text.replace(`["wear", "rot"]`, `["wear"]`))
     expect run_command(command, input: standard_claims_called("gale")).stdout.contains(was)
+  })
+}
+
+test "compare lists no part that keeps its verdict on different grounds" with scenarios {
+  before = [
+    `{"id": "buildings", "kind": "grant", "property": ["dwelling"], `
+      + `"text": "We insure the dwelling."}`,
+    `{"id": "wear", "kind": "exclusion", "perils": ["rot", "wear"]}`,
+    `{"id": "rain", "kind": "exclusion", "perils": ["rain"]}`,
+  ]
+  after = [
+    `{"id": "buildings", "kind": "grant", "property": ["dwelling"], `
+      + `"text": "We insure your home."}`,
+    `{"id": "wear", "kind": "exclusion", "perils": ["wear", "rot"]}`,
+    `{"id": "wet", "kind": "exclusion", "perils": ["rain"]}`,
+  ]
+  input = lines_of([leak_claim])
+  expected = """
+    Old: Old
+    New: New
+    Rule: proximate
+
+    Clause     Difference
+    buildings  reworded
+    rain       removed
+    wet        added
+
+    No verdict changes.
+
+    Total        Old     New  Change
+    covered     0.00    0.00    0.00
+    excluded  800.00  800.00    0.00
+    disputed    0.00    0.00    0.00
+    claimed   800.00  800.00    0.00
+
+    """
+  with_files([wording("old", before, name: "Old"), wording("new", after, name: "New")], () => {
+    expect run_command("compare - --rule proximate --old-wording old --new-wording new", input)
+      == printed(expected)
   })
 }
 
@@ -131,5 +172,25 @@ test "compare prints JSON" with scenarios {
     frost = report.at("changes").item(2)
     expect frost.at("before").at("verdict").text() == "covered"
     expect frost.at("after").at("unknown_facts").json() == `["heated"]`
+  })
+}
+
+test "JSON has both sides of a change, and each clause that was removed" with scenarios {
+  command = "compare - --rule proximate --old-wording rainy --new-wording rainy"
+  input = lines_of([leak_claim])
+  expected = `{"rule":"proximate","before":{"documents":["Home"],"totals":{"claimed":800.00,`
+    + `"covered":0.00,"excluded":800.00,"disputed":0.00},"unnamed":{"perils":[],`
+    + `"property":[]}},"after":{"documents":["Home","Wet"],"totals":{"claimed":800.00,`
+    + `"covered":800.00,"excluded":0.00,"disputed":0.00},"unnamed":{"perils":["rain"],`
+    + `"property":[]}},"clauses":[{"clause":"rain","revision":"removed"},`
+    + `{"clause":"opening","revision":"removed"}],"changes":[{"claim_id":"leak",`
+    + `"before":{"item":"floor","amount":800.00,"verdict":"excluded",`
+    + `"reason":"excluded_cause","grounds":[{"cause":"rain","status":"excluded",`
+    + `"clauses":["rain"]}],"outweighed":[],"unknown_facts":[]},"after":{"item":"floor",`
+    + `"amount":800.00,"verdict":"covered","reason":"covered_cause",`
+    + `"grounds":[{"cause":"rain","status":"covered","clauses":["buildings"]}],`
+    + `"outweighed":[],"unknown_facts":[]}}]}`
+  with_files([rainy, endorsement("Wet", [`{"remove": "rain"}`])], () => {
+    expect run_command("{command} --new-endorsement Wet --json", input) == printed(expected + "\n")
   })
 }

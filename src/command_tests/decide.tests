@@ -2,12 +2,12 @@
 import json
 import server/scenarios { run_command }
 import ../coverage/loss { Item }
-import ../main { printed, with_files }
+import ../main { File, printed, with_files }
 import ./claims {
-  burnt_kitchen, claim_of, home_claims_called, lines_of, lost, standard_claims,
+  burnt_kitchen, claim_of, home_claims_called, leak_claim, lines_of, lost, standard_claims,
   standard_claims_called,
 }
-import ./files { home, lock, quake, quake_fire, sewer, standard, wording }
+import ./files { home, lock, quake, quake_fire, rainy, sewer, standard, wording }
 
 // The report
 
@@ -51,6 +51,65 @@ test "decide shows an item's shares, and an exclusion that the rule outweighs" w
     expect run_command("{command} --rule anti-concurrent", input: gale).stdout
       .contains("excluded  rot is excluded [wear]")
     expect run_command(command, input: gale).exit_code == 2
+  })
+}
+
+test "under the anti-concurrent rule, an excluded cause beats a dominant one" with scenarios {
+  porch = lost("porch", "dwelling", 3000, "wind rot", dominant: "wind")
+  input = lines_of([
+    claim_of("storm", [lost("floor", "dwelling", 2450.75, "rain")], "wind>rain"),
+    leak_claim,
+    claim_of("gale", [porch, lost("shed", "outbuilding", 600, "wind")]),
+  ])
+  expected = """
+    Policy: Home
+    Rule: anti_concurrent
+
+    Claim  Item     Amount  Verdict   Why
+    storm  floor  2,450.75  covered   wind is covered [buildings]; rain is covered [buildings, opening]
+    leak   floor    800.00  excluded  rain is excluded [rain]
+    gale   porch  3,000.00  excluded  rot is excluded [wear]
+    gale   shed     600.00  excluded  wind has no grant
+
+    Total       Amount
+    covered   2,450.75
+    excluded  4,400.00
+    disputed      0.00
+    claimed   6,850.75
+
+    Property that the policy never names: outbuilding
+
+    """
+  with_files([rainy, File { name: "leaks", text: input }], () => {
+    expect run_command("decide leaks --rule anti-concurrent --wording rainy") == printed(expected)
+  })
+}
+
+test "each share has a row, even one of 0, and one of them gets the odd cent" with scenarios {
+  porch = Item {
+    ..lost("porch", "dwelling", 100.01, "wind rot rain"),
+    shares: Map.of_pairs([("wind", 1), ("rot", 1), ("rain", 0)]),
+  }
+
+  input = lines_of([claim_of("gale", [porch])])
+  expected = """
+    Policy: Home
+    Rule: apportioned
+
+    Claim  Item                Amount  Verdict   Why
+    gale   porch (rain share)    0.00  excluded  rain is excluded [rain]
+    gale   porch (rot share)    50.01  excluded  rot is excluded [wear]
+    gale   porch (wind share)   50.00  covered   wind is covered [buildings]
+
+    Total     Amount
+    covered    50.00
+    excluded   50.01
+    disputed    0.00
+    claimed   100.01
+
+    """
+  with_files([rainy], () => {
+    expect run_command("decide - --rule apportioned --wording rainy", input) == printed(expected)
   })
 }
 

@@ -1,4 +1,4 @@
-// Wordings and endorsements for the command to read. A file's name always means the same text.
+// Wordings and endorsements for the command to read. No two wordings share a file's name.
 import ../main { File }
 
 const examples = embed "../../examples/"
@@ -25,6 +25,14 @@ pub const plus = File { name: "plus", text: example("plus.json") }
 // These two have deductibles and limits.
 pub const home = File { name: "home", text: example("home.json") }
 pub const home_plus = File { name: "home-plus", text: example("home-plus.json") }
+
+// Rain is excluded, unless wind let it in.
+pub const rainy = wording("rainy", [
+  `{"id": "buildings", "kind": "grant", "property": ["dwelling"]}`,
+  `{"id": "rain", "kind": "exclusion", "perils": ["rain"]}`,
+  `{"id": "opening", "kind": "exception", "to": "rain", "after": ["wind"]}`,
+  `{"id": "wear", "kind": "exclusion", "perils": ["rot"]}`,
+])
 
 // Sewer backup has an exception to one exclusion, and meets another if the home is vacant.
 pub const sewer = wording("sewer", [

@@ -221,6 +221,38 @@ test "the deductible that leaves least is taken, though another would take more"
   })
 }
 
+test "where three exceeded limits overlap, the items' ids decide what's paid" with scenarios {
+  overlapping = wording("overlapping", [
+    `{"id": "all", "kind": "grant", "perils": ["fire"]}`,
+    `{"id": "art", "kind": "limit", "amount": 1000, "property": ["art"]}`,
+    `{"id": "away", "kind": "limit", "amount": 1000, "property": ["away"]}`,
+    `{"id": "work", "kind": "limit", "amount": 1500, "property": ["work"]}`,
+  ])
+  a = Item { id: "a", property: ["art", "away"], amount: 1000, caused_by: ["fire"] }
+  b = Item { ..a, id: "b", property: ["art", "work"] }
+  c = Item { ..a, id: "c", property: ["away", "work"] }
+  input = lines_of([claim_of("first", [a, b, c]), claim_of("last", [Item { ..a, id: "z" }, b, c])])
+  expected = """
+    Policy: Home
+    Rule: proximate
+
+    Claim   Covered  Deductible  Over limit      Paid  At stake  Why
+    first  3,000.00        0.00    2,000.00  1,000.00      0.00  limited by [art, away]
+    last   3,000.00        0.00    1,500.00  1,500.00      0.00  limited by [art, work]
+
+    Total         Amount
+    covered     6,000.00
+    deductible      0.00
+    over limit  3,500.00
+    paid        2,500.00
+    at stake        0.00
+
+    """
+  with_files([overlapping], () => {
+    expect run_command("pay - --rule proximate --wording overlapping", input) == printed(expected)
+  })
+}
+
 test "deductibles and limits go by a direct dominant cause, and all that led to it" with scenarios {
   capped = wording("mold-capped", [
     five_perils_to_dwelling,

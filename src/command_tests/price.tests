@@ -116,6 +116,37 @@ test "price shows what a waiver adds to what's paid, and to what's at stake" wit
   })
 }
 
+test "price lists no claim on which a limit takes all that a waiver saves" with scenarios {
+  fire_only = wording("fire-only", [
+    `{"id": "all", "kind": "grant", "perils": ["fire"]}`,
+    `{"id": "excess", "kind": "deductible", "amount": 500}`,
+    `{"id": "house", "kind": "limit", "amount": 200000, "property": ["dwelling"]}`,
+  ])
+  input = lines_of([claim_of("ruin", [lost("house", "dwelling", 250_000, "fire")])])
+  expected = """
+    Old: Home
+    New: Home + Large
+    Rule: proximate
+
+    Clause  Difference
+    excess  changed
+
+    No payment changes.
+
+    Total              Old         New   Change
+    covered     250,000.00  250,000.00     0.00
+    deductible      500.00        0.00  -500.00
+    over limit   49,500.00   50,000.00  +500.00
+    paid        200,000.00  200,000.00     0.00
+    at stake          0.00        0.00     0.00
+
+    """
+  with_files([fire_only, waive_excess], () => {
+    expect run_command("{price_on("fire-only")} --new-endorsement Large", input)
+      == printed(expected)
+  })
+}
+
 test "capped cover for mold doesn't cap a fire that's dominant and direct" with scenarios {
   excluding = wording("mold-excluded", [
     five_perils_to_dwelling,

@@ -2,7 +2,7 @@
 import server/scenarios { CommandResult, run_command, write_file }
 import ../main { refusal, with_files }
 import ./claims {
-  claim_of, home_claims_called, lines_of, lost, standard_claims, standard_claims_called,
+  claim_of, home_claims_called, leak_claim, lines_of, lost, standard_claims, standard_claims_called,
 }
 import ./files { add_backup, base, endorsement, home, plus, roomy, sewer, standard }
 
@@ -20,6 +20,16 @@ test "a policy that can't be read or assembled is refused" with scenarios {
       == refusal(`bad: "clauses[5].perils": can't be empty`)
     expect run_command("policy --wording x")
       == CommandResult { exit_code: 2, stderr: "coverage: \"x\": no such file or folder\n" }
+  })
+}
+
+test "a wording that's missing is named, though the claims are sound" with scenarios {
+  with_files([], () => {
+    expect run_command("pay - --rule proximate --wording missing.json", lines_of([leak_claim]))
+      == CommandResult {
+        exit_code: 2,
+        stderr: "coverage: \"missing.json\": no such file or folder\n",
+      }
   })
 }
 
