@@ -336,7 +336,7 @@ fn grounds_for(
     for earlier in links[at].caused_by { exclusions.add_all(mattered[earlier]) }
 
     // Whether an ensuing exception lifted one of those turned on whether this cause is excluded.
-    is_consulted = finding.ensuing.any(relief => exclusions.has(relief.exclusion))
+    is_consulted = finding.ensuing_here.any(relief => exclusions.has(relief.exclusion))
     is_deciding = is_weighed[at] and reason != :anti_concurrent_exclusion
     objections = deciding_objections(reason.verdict, finding, is_deciding or is_consulted)
     for objection in objections { exclusions.add(objection.exclusion) }

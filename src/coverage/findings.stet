@@ -8,12 +8,12 @@ import ./meaning {
 import ./names { Id }
 import ./wording { Clause }
 
-// The grants, exclusions and ensuing exceptions that apply to one cause.
+// What the clauses say of one cause.
 pub data Finding {
   grants: List<Id> = [],
   objections: List<Objection> = [],
-  ensuing: List<Relief> = [],
-  relief: List<Relief> = [],  // what the chains from this cause to the damage meet after it
+  ensuing_here: List<Relief> = [],   // these apply to this cause, and may relieve earlier ones
+  ensuing_later: List<Relief> = [],  // these apply to later causes, and relieve this one
 }
 
 // An exclusion that applies to a cause, and the exceptions that lift it there.
@@ -30,7 +30,7 @@ pub type Status =
   | set_aside    // it would be excluded, but for an ensuing exception that applies to a later cause
   | unaddressed  // no grant applies to it, and no exclusion stands
 
-// An ensuing exception, as it's carried back along a chain to the earlier causes.
+// An ensuing exception, and the exclusion that it lifts from earlier causes.
 pub data Relief { exception: Id, exclusion: Id }
 
 pub fn Objection.stands(self) -> Bool { @lifted_by.is_empty() }
@@ -167,9 +167,9 @@ pub spec fn Finding.knows_what_to_carry(
   damage: Damage,
   link: Link,
 ) -> Bool {
-  is_real(@relief, clauses) and every exclusion: Id {
+  is_real(@ensuing_later, clauses) and every exclusion: Id {
     @is_set_aside_by(exclusion) == has_objection(exclusion, clauses, damage, link)
-      and lifts(@ensuing, exclusion) == has_ensuing_exception(exclusion, clauses, damage, link)
+      and lifts(@ensuing_here, exclusion) == has_ensuing_exception(exclusion, clauses, damage, link)
   }
 }
 
@@ -266,14 +266,14 @@ pub fn examine(clauses: [Clause], damage: Damage) -> List<Finding> {
 
     // An ensuing cause that's itself excluded gives no relief.
     if findings[at].status() != :excluded {
-      for each in findings[at].ensuing { relief.push_unique(each) }
+      for each in findings[at].ensuing_here { relief.push_unique(each) }
     }
 
     // This spares the next steps a long search.
     prove every exclusion: Id {
       if lifts(relief, exclusion) {
-        lifts(findings[at].relief, exclusion)
-          or (findings[at].status() != :excluded and lifts(findings[at].ensuing, exclusion))
+        lifts(findings[at].ensuing_later, exclusion)
+          or (findings[at].status() != :excluded and lifts(findings[at].ensuing_here, exclusion))
       }
     }
 
@@ -319,13 +319,13 @@ fn examine_cause(clauses: [Clause], damage: Damage, link: Link, relief: [Relief]
       and not lifts(relief, clause.id)
   }
 
-  claim identical(result.relief, relief)
-  claim is_real(result.ensuing, clauses)
+  claim identical(result.ensuing_later, relief)
+  claim is_real(result.ensuing_here, clauses)
   claim every exclusion: Id {
-    lifts(result.ensuing, exclusion) == has_ensuing_exception(exclusion, clauses, damage, link)
+    lifts(result.ensuing_here, exclusion) == has_ensuing_exception(exclusion, clauses, damage, link)
   }
 
-  var finding = Finding { relief }
+  var finding = Finding { ensuing_later: relief }
   for at, clause in clauses {
     invariant every id: Id {
       finding.is_set_aside_by(id)
@@ -344,7 +344,7 @@ fn examine_cause(clauses: [Clause], damage: Damage, link: Link, relief: [Relief]
         ),
       })
       :exception(exception) => if exception.ensuing {
-        finding.ensuing.push(Relief { exception: clause.id, exclusion: exception.to })
+        finding.ensuing_here.push(Relief { exception: clause.id, exclusion: exception.to })
       }
       :deductible(_) | :limit(_) => {}
     }
@@ -358,14 +358,14 @@ fn examine_cause(clauses: [Clause], damage: Damage, link: Link, relief: [Relief]
 pub fn Finding.carry_on(self, exclusions: Set<Id>) -> Set<Id> {
   claim @carries_on(exclusions, result)
 
-  var onward = exclusions.filter(id => not @ensuing.any(each => each.exclusion == id))
+  var onward = exclusions.filter(id => not @ensuing_here.any(each => each.exclusion == id))
   onward.extend(@set_aside_by())
   onward
 }
 
 pub spec fn Finding.carries_on(self, before: Set<Id>, after: Set<Id>) -> Bool {
   every id: Id {
-    after.has(id) == (@is_set_aside_by(id) or (before.has(id) and not lifts(@ensuing, id)))
+    after.has(id) == (@is_set_aside_by(id) or (before.has(id) and not lifts(@ensuing_here, id)))
   }
 }
 
@@ -395,7 +395,7 @@ pub fn Finding.set_aside(
 
     :exclusion(exclusion) = clause.effect.value else continue
     if not carried.has(clause.id) and not applies(clause, damage, link) { continue }
-    lifted_by = exceptions_to(clause.id, clauses, damage, link, @relief)
+    lifted_by = exceptions_to(clause.id, clauses, damage, link, @ensuing_later)
     if lifted_by.is_empty() {
       panic("what lifted it from the earlier cause is still to come")
     }
