@@ -1,12 +1,13 @@
 // The rules for multiple causes, which weigh the findings on each cause and reach a verdict.
-import ./findings { Finding, Objection, Status, applies, examine, is_insured }
+import ./findings { Finding, Objection, applies, examine, is_insured }
+import ./followers { Follower }
 import ./loss { Damage, Link }
 import ./meaning {
   is_anti_concurrent, is_ensuing_exception_to, is_excluded, is_fatal, is_reached, is_relieved,
-  starts_chains, status_at, status_on_chain, is_carried, is_on_a_chain, verdict_on,
-  has_ensuing_exception, is_kinder, objects,
+  starts_chains, verdict_on, has_ensuing_exception, is_kinder, objects,
 }
 import ./names { Id, Term }
+import ./weighing { Role, follow_chains, preferring }
 import ./wording { Clause }
 
 part proofs/causation
@@ -136,110 +137,23 @@ pub fn rule_on(clauses: [Clause], damage: Damage, rule: Rule) -> Ruling {
   }
 
   proof exclusions_hold(clauses, damage, rule)
-  var findings = examine(clauses, damage)
-  is_weighed = match rule {
-    :proximate | :apportioned => follow_chains(clauses, damage, edit findings)
+  findings = examine(clauses, damage)
+  roles = match rule {
+    :proximate | :apportioned => follow_chains(clauses, damage, findings)
     :concurrent => preferring(:covered, findings)
     :anti_concurrent => preferring(:excluded, findings)
   }
 
   prove every at, finding in findings { is_citable(finding, clauses, damage, at) } by {
-    if not follows_chains(rule) { examined_is_citable(finding, clauses, damage, at) }
+    examined_is_citable(finding, clauses, damage, at)
   }
 
-  reason = reason_for(rule, damage.links, findings, is_weighed)
+  reason = reason_for(rule, damage.links, findings, roles)
   Ruling {
     reason,
-    grounds: grounds_for(reason, damage.links, findings, is_weighed),
+    grounds: grounds_for(reason, damage.links, findings, roles),
     outweighed: if reason.verdict == :covered { standing_exclusions(findings) } else { [] },
   }
-}
-
-// Flags the causes that have this status, or all of them if none has.
-fn preferring(status: Status, findings: [Finding]) -> List<Bool> {
-  is_present = findings.any(finding => finding.status() == status)
-  findings.map(finding => finding.status() == status or not is_present)
-}
-
-// Flags each chain's causes as far as the first that's covered or excluded. On the way, it sets
-// aside the covered causes that an exclusion is carried to.
-fn follow_chains(clauses: [Clause], damage: Damage, edit findings: List<Finding>) -> List<Bool> {
-  proved require are_examined(findings, clauses, damage)
-  claim result.size == damage.links.size and findings.size == damage.links.size
-  claim every at, finding in findings { is_citable(finding, clauses, damage, at) }
-  claim are_heads(result, findings, clauses, damage)
-
-  carried = carried_exclusions(clauses, damage, findings)
-  starts = chain_starts(damage.links)
-  var is_head = List<Bool>()
-  for at, link in damage.links {
-    invariant is_head.size == at and findings.size == damage.links.size
-    invariant every later in at..findings.size { identical(findings[later], (old findings)[later]) }
-    invariant every done in 0..at { is_citable(findings[done], clauses, damage, done) }
-    invariant are_heads(is_head, findings, clauses, damage)
-
-    continues = link.caused_by.any(
-      earlier => is_head[earlier] and findings[earlier].status() is :set_aside | :unaddressed
-    )
-    is_head.push(starts[at] or continues)
-    prove is_head[at] == is_reached(clauses, damage, at)
-    prove if is_head[at] { is_on_a_chain(damage.links, at) }
-    proof examined_is_citable(findings[at], clauses, damage, at)
-    prove is_carried_to(carried[at], clauses, damage, at)
-    if continues
-        and findings[at].status() == :covered
-        and carried[at] is some(exclusions)
-        and not exclusions.is_empty() {
-      prove are_exclusions(exclusions, clauses)
-      prove exclusions.has(exclusions.keys()[0])
-      findings[at] = findings[at].set_aside(exclusions, clauses, damage, link)
-    }
-
-    prove is_citable(findings[at], clauses, damage, at)
-    prove if is_head[at] {
-      findings[at].status() == status_on_chain(clauses, damage, at)
-    }
-  }
-
-  is_head
-}
-
-// If one cause was found to be dominant, the chains start there.
-fn chain_starts(links: [Link]) -> List<Bool> {
-  claim result.size == links.size
-    and every at, link in links { result[at] == starts_chains(links, link) }
-
-  has_dominant = links.any(link => link.is_dominant)
-  links.map(link => if has_dominant { link.is_dominant } else { link.caused_by.is_empty() })
-}
-
-// For each cause that's on a chain, the exclusions that all its chains carry.
-fn carried_exclusions(clauses: [Clause], damage: Damage, findings: [Finding]) -> List<Set<Id>?> {
-  proved require are_examined(findings, clauses, damage)
-  claim result.size == damage.links.size
-  claim every at, exclusions in result { is_carried_to(exclusions, clauses, damage, at) }
-
-  starts = chain_starts(damage.links)
-  var carried = List<Set<Id>?>()
-  for at, link in damage.links {
-    invariant carried.size == at
-    invariant every done, exclusions in carried { is_carried_to(exclusions, clauses, damage, done) }
-
-    var common: Set<Id>? = if starts[at] { Set() } else { none }
-    for step, earlier in link.caused_by {
-      invariant is_common_to(common, link.caused_by[..step], clauses, damage, at)
-
-      if carried[earlier] is some(theirs) { common = (common else theirs).intersection(theirs) }
-    }
-
-    prove is_common_to(common, link.caused_by, clauses, damage, at)
-    prove findings[at].knows_what_to_carry(clauses, damage, link)
-    onward: Set<Id>? = common.map(exclusions => findings[at].carry_on(exclusions))
-    proof carried_on(common, onward, findings[at], clauses, damage, at)
-    carried.push(onward)
-  }
-
-  carried
 }
 
 // The cause is excluded, or ends a chain with no grant.
@@ -247,13 +161,16 @@ spec fn counts_against(link: Link, finding: Finding) -> Bool {
   finding.status() == :excluded or (link.is_direct and finding.status() == :unaddressed)
 }
 
-fn reason_for(rule: Rule, links: [Link], findings: [Finding], is_weighed: [Bool]) -> Reason {
-  proved require links.size == findings.size and is_weighed.size == findings.size
+fn reason_for(rule: Rule, links: [Link], findings: [Finding], roles: [Role]) -> Reason {
+  proved require links.size == findings.size and roles.size == findings.size
 
   spec is_overridden = any finding in findings { finding.overrides_every_rule() }
-  spec has_for = any at, finding in findings { is_weighed[at] and finding.status() == :covered }
+  spec has_for = any at, finding in findings {
+    roles[at] is :weighed and finding.status() == :covered
+  }
+
   spec has_against = any at, finding in findings {
-    is_weighed[at] and counts_against(links[at], finding)
+    roles[at] is :weighed and counts_against(links[at], finding)
   }
 
   claim (result.verdict == :excluded) == (is_overridden or not has_for)
@@ -265,13 +182,15 @@ fn reason_for(rule: Rule, links: [Link], findings: [Finding], is_weighed: [Bool]
 
   var has_covered = false, has_excluded = false, has_ungranted_chain = false
   for at, finding in findings {
-    invariant has_covered
-      == any done in 0..at { is_weighed[done] and findings[done].status() == :covered }
-    invariant (has_excluded or has_ungranted_chain) == any done in 0..at {
-      is_weighed[done] and counts_against(links[done], findings[done])
+    invariant has_covered == any done in 0..at {
+      roles[done] is :weighed and findings[done].status() == :covered
     }
 
-    if not is_weighed[at] { continue }
+    invariant (has_excluded or has_ungranted_chain) == any done in 0..at {
+      roles[done] is :weighed and counts_against(links[done], findings[done])
+    }
+
+    if roles[at] is not :weighed { continue }
     match finding.status() {
       :covered => has_covered = true
       :excluded => has_excluded = true
@@ -295,34 +214,31 @@ pub table follows_chains(rule: Rule) -> Bool {
 }
 
 // What the ground says of a cause is what was found.
-spec fn Ground.fits(self, finding: Finding) -> Bool {
+spec fn Ground.fits(self, finding: Finding, role: Role) -> Bool {
   match @status {
-    :covered => finding.status() == :covered
+    :covered => role.status(finding) == :covered
     :excluded => not @clauses.is_empty() and every id in @clauses { finding.is_excluded_by(id) }
-    :set_aside => finding.status() == :set_aside
+    :set_aside => role.status(finding) == :set_aside
     :unaddressed => finding.status() == :unaddressed and @clauses.is_empty()
     :has_exception => finding.status() is :excluded | :unaddressed
   }
 }
 
-fn grounds_for(
-  reason: Reason,
-  links: [Link],
-  findings: [Finding],
-  is_weighed: [Bool],
-) -> List<Ground> {
+fn grounds_for(reason: Reason, links: [Link], findings: [Finding], roles: [Role]) -> List<Ground> {
   claim every ground in result {
     every id in ground.clauses {
-      any finding in findings { finding.mentions(id) }
+      any at, finding in findings { finding.mentions(id) or roles[at].mentions(id) }
     }
   }
 
   claim every ground in result {
-    any at, finding in findings { links[at].cause == ground.cause and ground.fits(finding) }
+    any at, finding in findings {
+      links[at].cause == ground.cause and ground.fits(finding, roles[at])
+    }
   }
 
   claim every at, finding in findings {
-    if reason == :covered_cause and is_weighed[at] and finding.status() == :covered {
+    if reason == :covered_cause and roles[at] is :weighed and finding.status() == :covered {
       any ground in result { ground.status == :covered }
     }
   }
@@ -337,12 +253,18 @@ fn grounds_for(
 
     // Whether an ensuing exception lifted one of those turned on whether this cause is excluded.
     is_consulted = finding.ensuing_here.any(relief => exclusions.has(relief.exclusion))
-    is_deciding = is_weighed[at] and reason != :anti_concurrent_exclusion
+    is_deciding = roles[at] is not :ignored and reason != :anti_concurrent_exclusion
     objections = deciding_objections(reason.verdict, finding, is_deciding or is_consulted)
     for objection in objections { exclusions.add(objection.exclusion) }
     mattered.push(exclusions)
 
-    grounds.append(grounds_on(links[at], finding, objections, is_deciding, reason))
+    grounds.append(
+      if roles[at] is :follower(follower) {
+        grounds_on_follower(links[at].cause, follower, reason)
+      } else {
+        grounds_on(links[at], finding, objections, is_deciding, reason)
+      }
+    )
   }
 
   grounds
@@ -374,7 +296,7 @@ fn grounds_on(
   proved require every objection in objections { finding.objections.has(objection) }
   claim every ground in result {
     ground.cause == link.cause
-      and ground.fits(finding)
+      and ground.fits(finding, :weighed)
       and every id in ground.clauses { finding.mentions(id) }
   }
 
@@ -407,6 +329,12 @@ fn grounds_on(
         + [Ground { cause, status: :unaddressed, clauses: [] }]
     }
   }
+}
+
+// It's reported as if the exclusions that are carried to it applied.
+fn grounds_on_follower(cause: Id, follower: Follower, reason: Reason) -> List<Ground> {
+  if reason == :no_grant { return citing(cause, :set_aside, follower.exclusions) }
+  if reason.verdict == :excluded { [] } else { citing(cause, :set_aside, follower.exceptions) }
 }
 
 // One ground, or none if it would have no clause to cite.

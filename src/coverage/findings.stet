@@ -1,5 +1,6 @@
-// Works out what the clauses say of each cause by itself. Weighing the causes against each other is
-// left to causation.stet.
+// Works out what the clauses say of each cause, counting the ensuing exceptions of later causes.
+// A finding is the same under every rule, and nothing changes it. What a rule makes of it is left
+// to weighing.stet.
 import ./loss { Damage, Link }
 import ./meaning {
   has_ensuing_exception, has_objection, has_own_grant, is_anti_concurrent, is_fatal, is_relieved,
@@ -160,8 +161,9 @@ pub spec fn Finding.has_only_real_exclusions(
   }
 }
 
-// It says just which exclusions start out along a chain from this cause, and which stop here.
-pub spec fn Finding.knows_what_to_carry(
+// It says just which exclusions lack an exception of the cause's own, and which have an ensuing one
+// here.
+pub spec fn Finding.knows_its_exceptions(
   self,
   clauses: [Clause],
   damage: Damage,
@@ -194,15 +196,21 @@ pub spec fn Finding.is_right(self, clauses: [Clause], damage: Damage, at: Int) -
 
   @status() == status_at(clauses, damage, at)
     and @overrides_every_rule() == is_fatal(clauses, damage, at)
-    and @knows_what_to_carry(clauses, damage, damage.links[at])
+    and @knows_its_exceptions(clauses, damage, damage.links[at])
 }
 
-spec fn lifts(relief: [Relief], exclusion: Id) -> Bool {
+pub spec fn are_examined(findings: [Finding], clauses: [Clause], damage: Damage) -> Bool {
+  findings.size == damage.links.size and every at, finding in findings {
+    finding.is_sound(clauses, damage, damage.links[at]) and finding.is_right(clauses, damage, at)
+  }
+}
+
+pub spec fn lifts(relief: [Relief], exclusion: Id) -> Bool {
   any each in relief { each.exclusion == exclusion }
 }
 
 // Each is one of the clauses, and an exception to the exclusion that it names.
-spec fn is_real(relief: [Relief], clauses: [Clause]) -> Bool {
+pub spec fn is_real(relief: [Relief], clauses: [Clause]) -> Bool {
   every each in relief {
     any clause in clauses {
       clause.id == each.exception and clause.is_exception_to(each.exclusion)
@@ -231,9 +239,7 @@ spec fn is_relief_so_far(
 
 // Returns a finding for each of the damage's links.
 pub fn examine(clauses: [Clause], damage: Damage) -> List<Finding> {
-  claim result.size == damage.links.size
-  claim every at, finding in result { finding.is_sound(clauses, damage, damage.links[at]) }
-  claim every at, finding in result { finding.is_right(clauses, damage, at) }
+  claim are_examined(result, clauses, damage)
 
   var findings = List.filled(damage.links.size, Finding {})
 
@@ -305,7 +311,7 @@ pub fn examine(clauses: [Clause], damage: Damage) -> List<Finding> {
 fn examine_cause(clauses: [Clause], damage: Damage, link: Link, relief: [Relief]) -> Finding {
   proved require is_real(relief, clauses)
   claim result.is_sound(clauses, damage, link)
-  claim result.knows_what_to_carry(clauses, damage, link)
+  claim result.knows_its_exceptions(clauses, damage, link)
   claim result.grants.is_empty() != has_own_grant(clauses, damage, link)
   claim (any objection in result.objections { not objection.has_own_exception })
     == any clause in clauses { objects(clause, clauses, damage, link) }
@@ -353,65 +359,8 @@ fn examine_cause(clauses: [Clause], damage: Damage, link: Link, relief: [Relief]
   finding
 }
 
-// The exclusions that a chain carries on from this cause. It drops those that have an ensuing
-// exception here, and picks up those that apply with no exception of the cause's own.
-pub fn Finding.carry_on(self, exclusions: Set<Id>) -> Set<Id> {
-  claim @carries_on(exclusions, result)
-
-  var onward = exclusions.filter(id => not @ensuing_here.any(each => each.exclusion == id))
-  onward.extend(@set_aside_by())
-  onward
-}
-
-pub spec fn Finding.carries_on(self, before: Set<Id>, after: Set<Id>) -> Bool {
-  every id: Id {
-    after.has(id) == (@is_set_aside_by(id) or (before.has(id) and not lifts(@ensuing_here, id)))
-  }
-}
-
-// The finding on a covered cause, once it's set aside by exclusions that are carried to it from
-// earlier causes. They object to it as if they applied, and only an ensuing exception helps.
-pub fn Finding.set_aside(
-  self,
-  carried: Set<Id>,
-  clauses: [Clause],
-  damage: Damage,
-  link: Link,
-) -> Finding {
-  proved require @knows_what_to_carry(clauses, damage, link)
-  proved require any clause in clauses { clause.is_exclusion() and carried.has(clause.id) }
-  claim result.status() == :set_aside and result.grants == @grants
-  claim every objection in result.objections {
-    objection.comes_from(clauses) and not objection.stands()
-  }
-
-  var objections = List<Objection>()
-  for at, clause in clauses {
-    invariant every done in clauses[..at] {
-      if done.is_exclusion() and carried.has(done.id) {
-        any objection in objections { not objection.has_own_exception }
-      }
-    }
-
-    :exclusion(exclusion) = clause.effect.value else continue
-    if not carried.has(clause.id) and not applies(clause, damage, link) { continue }
-    lifted_by = exceptions_to(clause.id, clauses, damage, link, @ensuing_later)
-    if lifted_by.is_empty() {
-      panic("what lifted it from the earlier cause is still to come")
-    }
-
-    objections.push(Objection {
-      exclusion: clause.id,
-      anti_concurrent: exclusion.anti_concurrent,
-      lifted_by,
-      has_own_exception: not carried.has(clause.id),
-    })
-  }
-
-  Finding { ..self, objections }
-}
-
-fn exceptions_to(
+// The exclusion's exceptions that apply to this cause, or relieve it from a later one.
+pub fn exceptions_to(
   exclusion: Id,
   clauses: [Clause],
   damage: Damage,

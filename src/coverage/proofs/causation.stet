@@ -1,13 +1,7 @@
 // Terms and lemmas for the claims in causation.stet.
 part of causation
 
-spec fn are_examined(findings: [Finding], clauses: [Clause], damage: Damage) -> Bool {
-  findings.size == damage.links.size and every at, finding in findings {
-    finding.is_sound(clauses, damage, damage.links[at]) and finding.is_right(clauses, damage, at)
-  }
-}
-
-// All that a ruling needs of a finding, which stays true if a chain sets its cause aside.
+// All that a ruling needs of a finding.
 spec fn is_citable(finding: Finding, clauses: [Clause], damage: Damage, at: Int) -> Bool {
   require 0 <= at < damage.links.size
 
@@ -26,76 +20,6 @@ proof fn examined_is_citable(finding: Finding, clauses: [Clause], damage: Damage
   require 0 <= at < damage.links.size
   require finding.is_sound(clauses, damage, damage.links[at]), finding.is_right(clauses, damage, at)
   claim is_citable(finding, clauses, damage, at)
-}
-
-// The flags so far are for the causes that a chain reaches, whose findings are as a chain sees
-// them.
-spec fn are_heads(is_head: [Bool], findings: [Finding], clauses: [Clause], damage: Damage) -> Bool {
-  is_head.size <= findings.size
-    and findings.size == damage.links.size
-    and every at in 0..is_head.size {
-      is_head[at] == is_reached(clauses, damage, at)
-        and if is_head[at] {
-          is_on_a_chain(damage.links, at)
-            and findings[at].status() == status_on_chain(clauses, damage, at)
-        }
-    }
-}
-
-spec fn are_exclusions(ids: Set<Id>, clauses: [Clause]) -> Bool {
-  every id in ids {
-    any clause in clauses { clause.is_exclusion() and clause.id == id }
-  }
-}
-
-spec fn is_carried_to(found: Set<Id>?, clauses: [Clause], damage: Damage, at: Int) -> Bool {
-  require 0 <= at < damage.links.size
-
-  ids = found else return not is_on_a_chain(damage.links, at)
-  is_on_a_chain(damage.links, at)
-    and are_exclusions(ids, clauses)
-    and every id: Id { ids.has(id) == is_carried(id, clauses, damage, at) }
-}
-
-// This is what the cause at `at` gets from all those in `done`. It's none if no chain comes by
-// them.
-spec fn is_common_to(
-  found: Set<Id>?,
-  done: [Int],
-  clauses: [Clause],
-  damage: Damage,
-  at: Int,
-) -> Bool {
-  require 0 <= at < damage.links.size
-
-  starts = starts_chains(damage.links, damage.links[at])
-  is_met = starts
-    or any earlier in 0..at { done.has(earlier) and is_on_a_chain(damage.links, earlier) }
-  ids = found else return not is_met
-  is_met and are_exclusions(ids, clauses) and every id: Id {
-    ids.has(id)
-      == (not starts and every earlier in 0..at {
-        if done.has(earlier) and is_on_a_chain(damage.links, earlier) {
-          is_carried(id, clauses, damage, earlier)
-        }
-      })
-  }
-}
-
-proof fn carried_on(
-  common: Set<Id>?,
-  onward: Set<Id>?,
-  finding: Finding,
-  clauses: [Clause],
-  damage: Damage,
-  at: Int,
-) {
-  require 0 <= at < damage.links.size
-  require is_common_to(common, damage.links[at].caused_by, clauses, damage, at)
-  require finding.knows_what_to_carry(clauses, damage, damage.links[at])
-  require (common is none) == (onward is none)
-  require if common is some(before) and onward is some(after) { finding.carries_on(before, after) }
-  claim is_carried_to(onward, clauses, damage, at)
 }
 
 proof fn exclusions_hold(clauses: [Clause], damage: Damage, rule: Rule) {
