@@ -1,10 +1,11 @@
 // Reports for other programs to read.
 import format
 import json { Json }
-import ./coverage/causation { Ground, Reason, Rule, Verdict }
+import ./coverage/causation { Reason, Rule, Verdict }
 import ./coverage/amounts { Money }
 import ./coverage/comparison { ClauseDifference, Comparison }
 import ./coverage/decision { Part }
+import ./coverage/explanation { Ground }
 import ./coverage/ledger { Ledger }
 import ./coverage/names { Id, Term }
 import ./coverage/payment { Payment }

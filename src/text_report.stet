@@ -1,9 +1,10 @@
 // Reports for people to read.
 import unicode
 import ./coverage/amounts { Amount }
-import ./coverage/causation { Ground, Rule, Ruling, Verdict }
+import ./coverage/causation { Rule, Ruling, Verdict }
 import ./coverage/comparison { Change, ClauseDifference, Comparison }
 import ./coverage/decision { Part }
+import ./coverage/explanation { Ground }
 import ./coverage/ledger { Ledger }
 import ./coverage/payment { Payment }
 import ./coverage/payout { Figure }

@@ -4,6 +4,7 @@
 // every doubt first to the household and then to the insurer. Whatever the facts are, the true
 // verdict lies between those two.
 import ./causation { Rule, Ruling, bars, blame_carries_over, might_lift, must_not_cover, rule_on }
+import ./explanation { grounds_for_dispute }
 import ./findings { applies }
 import ./loss { Damage, Facts, Link }
 import ./meaning {
@@ -124,11 +125,9 @@ pub fn rule_on_facts(clauses: [Clause], facts: Facts, damage: Damage, rule: Rule
   worst = rule_for(:insurer, clauses, facts, damage, rule)
   if worst.reason.verdict == :covered { return Ruling { ..worst, outweighed: best.outweighed } }
 
-  // Only an excluded part names the exclusions that set its causes aside.
-  against = worst.grounds.filter(ground => worst.reason != :no_grant or ground.status != :set_aside)
   Ruling {
     reason: if best.reason == worst.reason { :competing_causes } else { :unknown_facts },
-    grounds: Set.of(best.grounds + against).keys(),
+    grounds: grounds_for_dispute(best, worst),
     unknown_facts: facts_in_doubt(clauses, facts, damage),
   }
 }

@@ -3,8 +3,9 @@
 import format
 import random
 import ./amounts { Amount }
-import ./causation { Ground, Rule, Ruling, Verdict }
+import ./causation { Rule, Ruling, Verdict }
 import ./decision { Part, decide }
+import ./explanation { Ground }
 import ./findings { Status }
 import ./loss { Cause, Claim, Item, Loss }
 import ./names { Id, Term }
