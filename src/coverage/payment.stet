@@ -11,8 +11,8 @@ import ./policy { Policy }
 import ./portions { divide }
 import ./settlement {
   Bound, Payable, Settlement, all_have_twins, are_the_waived, are_twins, cents_of, has_a_part,
-  have_same_limits, heeds_the_limits, is_the_deductible, keeps_every_deductible, settle,
-  waivers_only_help,
+  have_same_limits, heeds_the_limits, are_the_deductible_and_payment, keeps_every_deductible,
+  settle, waivers_only_help,
 }
 import ./wording { Clause }
 
@@ -112,7 +112,7 @@ pub fn pay(policy: Policy, rule: Rule, loss: Loss) -> Payment {
     decided = decide(policy, rule, loss)
     parts = payables(:covered, policy.clauses, rule, loss, decided)
     result.totals.covered == decided.totals.covered
-      and is_the_deductible(
+      and are_the_deductible_and_payment(
         result.deducted_by, result.totals.deductible.units, result.totals.paid.units, parts,
       )
       and are_the_waived(result.waived, parts)

@@ -81,7 +81,7 @@ test "a deductible is waived by a cent more than its threshold, and not by that 
   expect over.waived == ["D"] and over.deducted_by is none and over.totals.paid == threshold + 0.01
 }
 
-test "every waived deductible is listed in order, and the largest of the rest is taken" {
+test "every waived deductible is listed in order, and the harshest of the rest is taken" {
   clauses = [
     deductible("a", 50, waived_above: 99),
     deductible("small", 10),

@@ -2,7 +2,7 @@
 import ./amounts { Money }
 import ./names { Id, Term }
 
-part proofs/settlement
+part proofs/settlement, proofs/settlement_waivers
 
 // A deductible or a limit, as it bears on one claim.
 pub data Bound {
@@ -21,6 +21,9 @@ pub data Payable {
   deductibles: Set<Bound> = Set(),
   limits: Set<Bound> = Set(),
 }
+
+// What all of a claim's parts come to, and how much of that the limits allow.
+data Allowance { covered: Money, allowed: Money }
 
 // What a deductible would take, and what it would leave to be paid.
 data Deduction { clause: Id, amount: Money, leaves: Money }
@@ -63,14 +66,13 @@ spec fn exceeds_a_limit(parts: [Payable]) -> Bool {
   any limit: Bound { cents_under(limit, parts) > limit.amount.units }
 }
 
+// Where a limit is exceeded, this leans on the code, and calls whatever `allow` gives right. So no
+// claim that uses it would notice a slip in the order of turns. Only the tests would, chiefly those
+// against the slow model. What's proved of `allow` by itself is in the claims of `ration`.
 spec fn cents_allowed(parts: [Payable]) -> Int {
   opaque
 
-  if exceeds_a_limit(parts) {
-    cents_of(allow(parts.map(without_deductibles)))
-  } else {
-    cents_of(parts)
-  }
+  if exceeds_a_limit(parts) { cents_of(allow(parts)) } else { cents_of(parts) }
 }
 
 pub spec fn has_a_part(deductible: Bound, parts: [Payable]) -> Bool {
@@ -108,7 +110,12 @@ spec fn is_unbeaten(clause: Id?, cents: Int, paid: Int, parts: [Payable]) -> Boo
 
 // The deductible that leaves least takes this much, and what it leaves is paid. With none to take,
 // that's what the limits allow.
-pub spec fn is_the_deductible(clause: Id?, cents: Int, paid: Int, parts: [Payable]) -> Bool {
+pub spec fn are_the_deductible_and_payment(
+  clause: Id?,
+  cents: Int,
+  paid: Int,
+  parts: [Payable],
+) -> Bool {
   allowed = cents_allowed(parts)
   is_taken = any deductible: Bound {
     is_in_play(deductible, parts)
@@ -162,23 +169,24 @@ pub spec fn keeps_every_deductible(paid: Int, parts: [Payable]) -> Bool {
 pub fn settle(parts: [Payable]) -> Settlement {
   claim result.covered.units == cents_of(parts)
   claim result.paid + result.deductible + result.over_limit == result.covered
-  claim is_the_deductible(result.deducted_by, result.deductible.units, result.paid.units, parts)
+  claim are_the_deductible_and_payment(
+    result.deducted_by, result.deductible.units, result.paid.units, parts,
+  )
   claim are_the_waived(result.waived, parts)
   claim heeds_the_limits(result.paid.units, result.over_limit.units, parts)
   claim keeps_every_deductible(result.paid.units, parts)
 
-  covered = total_of(parts)
   subject = under_deductibles(parts)
-  rationed = allow(parts.map(without_deductibles))
-  allowed = total_of(rationed)
+  rationed = allow(parts)
+  allowance = Allowance { covered: total_of(parts), allowed: total_of(rationed) }
   proof deductibles_change_no_total(parts)
-  prove allowed.units == cents_allowed(parts)
-  prove (allowed < covered) == exceeds_a_limit(parts) by { totals_split(parts) }
+  prove allowance.allowed.units == cents_allowed(parts)
+  prove allowance.is_cut_by_a_limit() == exceeds_a_limit(parts) by { totals_split(parts) }
 
-  deduction = harshest_deduction(parts, subject, covered, allowed)
+  deduction = harshest_deduction(parts, subject, allowance)
   deductible = deduction?.amount else 0
-  paid = deduction?.leaves else allowed
-  prove paid <= allowed
+  paid = deduction?.leaves else allowance.allowed
+  prove paid <= allowance.allowed
   prove every limit: Bound {
     paid.units <= limit.amount.units + cents_outside(limit, parts)
   }
@@ -187,9 +195,9 @@ pub fn settle(parts: [Payable]) -> Settlement {
     if not is_in_play(bound, parts) { takes(bound, parts) == 0 }
   }
 
-  over_limit = covered - deductible - paid
+  over_limit = allowance.covered - deductible - paid
   Settlement {
-    covered,
+    covered: allowance.covered,
     deductible,
     over_limit,
     paid,
@@ -203,9 +211,13 @@ pub fn settle(parts: [Payable]) -> Settlement {
   }
 }
 
-// What the limits allow doesn't depend on the deductibles.
-fn without_deductibles(part: Payable) -> Payable {
-  Payable { item: part.item, share: part.share, amount: part.amount, limits: part.limits }
+// Some of the loss is held back just when a limit is exceeded.
+fn Allowance.is_cut_by_a_limit(self) -> Bool { @allowed < @covered }
+
+spec fn Allowance.is_for(self, parts: [Payable]) -> Bool {
+  @covered.units == cents_of(parts)
+    and @allowed.units == cents_allowed(parts)
+    and @is_cut_by_a_limit() == exceeds_a_limit(parts)
 }
 
 fn total_of(parts: [Payable]) -> Money {
@@ -263,29 +275,24 @@ fn under_deductibles(parts: [Payable]) -> Tally {
 
 // Of the deductibles that aren't waived, the one that leaves least. A tie goes to the one that
 // takes most, and then to the id that sorts first.
-fn harshest_deduction(
-  parts: [Payable],
-  subject: Tally,
-  covered: Money,
-  allowed: Money,
-) -> Deduction? {
-  proved require is_tally_of(subject, parts), are_totals_of(covered, allowed, parts)
+fn harshest_deduction(parts: [Payable], subject: Tally, allowance: Allowance) -> Deduction? {
+  proved require is_tally_of(subject, parts), allowance.is_for(parts)
   claim (result is none) == every deductible: Bound { not is_in_play(deductible, parts) }
   claim if result is some(chosen) {
     (any deductible: Bound {
       is_in_play(deductible, parts) and chosen.is_by(deductible, parts)
     })
       and is_unbeaten(chosen.clause, chosen.amount.units, chosen.leaves.units, parts)
-      and (exceeds_a_limit(parts) or chosen.leaves.units + chosen.amount.units == covered.units)
+      and (exceeds_a_limit(parts)
+        or chosen.leaves.units + chosen.amount.units == allowance.covered.units)
       and every deductible: Bound {
         if is_in_play(deductible, parts) { holds_back(deductible, chosen.leaves.units, parts) }
       }
   }
 
   in_play = subject.totals.keys().filter(deductible => not subject.waives(deductible))
-  deductions = in_play.map(
-    deductible => deduct(deductible, parts, subject.under(deductible), covered, allowed)
-  )
+  deductions =
+    in_play.map(deductible => deduct(deductible, parts, subject.under(deductible), allowance))
   prove every deductible: Bound { is_in_play(deductible, parts) == in_play.has(deductible) }
   prove every at, deductible in in_play { deductions[at].is_by(deductible, parts) }
   prove every at, deductible in in_play {
@@ -296,12 +303,6 @@ fn harshest_deduction(
   deductions.min_by(each => (each.leaves.units, -each.amount.units, each.clause[..]))
 }
 
-spec fn are_totals_of(covered: Money, allowed: Money, parts: [Payable]) -> Bool {
-  covered.units == cents_of(parts)
-    and allowed.units == cents_allowed(parts)
-    and (allowed < covered) == exceeds_a_limit(parts)
-}
-
 spec fn Deduction.is_by(self, deductible: Bound, parts: [Payable]) -> Bool {
   @clause == deductible.clause
     and @amount.units == takes(deductible, parts)
@@ -309,24 +310,25 @@ spec fn Deduction.is_by(self, deductible: Bound, parts: [Payable]) -> Bool {
 }
 
 // The deductible comes off its own parts, so only loss above their limits can absorb it.
-fn deduct(
-  deductible: Bound,
-  parts: [Payable],
-  own: Money,
-  covered: Money,
-  allowed: Money,
-) -> Deduction {
+fn deduct(deductible: Bound, parts: [Payable], own: Money, allowance: Allowance) -> Deduction {
   proved require own.units == cents_subject_to(deductible, parts), not is_waived(deductible, parts)
-  proved require are_totals_of(covered, allowed, parts)
+  proved require allowance.is_for(parts)
   claim result.is_by(deductible, parts)
   claim holds_back(deductible, result.leaves.units, parts)
-  claim exceeds_a_limit(parts) or result.leaves.units + result.amount.units == covered.units
+  claim exceeds_a_limit(parts)
+    or result.leaves.units + result.amount.units == allowance.covered.units
 
   proof totals_without(deductible, parts)
   proof totals_split(others_than(deductible, parts))
   amount = min(deductible.amount, own)
-  for_others = if allowed < covered { allowed_outside(deductible, parts) } else { covered - own }
-  Deduction { clause: deductible.clause, amount, leaves: min(allowed, own - amount + for_others) }
+  for_others = if allowance.is_cut_by_a_limit() {
+    allowed_outside(deductible, parts)
+  } else {
+    allowance.covered - own
+  }
+
+  left = min(allowance.allowed, own - amount + for_others)
+  Deduction { clause: deductible.clause, amount, leaves: left }
 }
 
 // What the limits would allow the parts that the deductible doesn't apply to, by themselves.
@@ -339,7 +341,7 @@ fn allowed_outside(deductible: Bound, parts: [Payable]) -> Money {
   others = parts.filter(part => not part.deductibles.has(deductible))
   prove identical(others, others_than(deductible, parts))
   proof deductibles_change_no_total(others)
-  total_of(allow(others.map(without_deductibles)))
+  total_of(allow(others))
 }
 
 fn waived_deductibles(subject: Tally) -> List<Id> {
@@ -353,7 +355,17 @@ fn waived_deductibles(subject: Tally) -> List<Id> {
 }
 
 // The parts, each cut to what the limits would allow it if there were no others but these.
-fn allow(parts: [Payable]) -> List<Payable> { ration(in_turn(parts, under_limits(parts))) }
+fn allow(parts: [Payable]) -> List<Payable> {
+  bare = parts.map(without_deductibles)
+  asked = under_limits(bare)
+  ration(in_turn(bare, asked))
+}
+
+// What the limits allow doesn't depend on the deductibles. Dropping them first lets the proof about
+// waivers see that.
+fn without_deductibles(part: Payable) -> Payable {
+  Payable { item: part.item, share: part.share, amount: part.amount, limits: part.limits }
+}
 
 // A part under several exceeded limits uses up room in each, so it waits for those under fewer.
 fn in_turn(take parts: List<Payable>, asked: Tally) -> List<Payable> {

@@ -20,14 +20,14 @@ fn settled(parts: [Payable]) -> Text {
 
 expect settled([]) == "0.00, less 0.00 [], over 0.00 []"
 
-test "the deductible that takes most is taken, though another is larger" {
+test "the deductible that leaves least is taken, though another has a larger amount" {
   expect settled([
     payable("a", 30, deductibles: "big=500"),
     payable("b", 70, deductibles: "small=40"),
   ]) == "60.00, less 40.00 [small], over 0.00 []"
 }
 
-test "a tie between deductibles goes to the id that sorts first" {
+test "a tie in what deductibles leave and take goes to the id that sorts first" {
   expect settled([payable("a", 30, deductibles: each("x=30 Y=99 z=50", "z=50 Y=99 x=30"))])
     == "0.00, less 30.00 [Y], over 0.00 []"
 }
