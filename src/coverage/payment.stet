@@ -1,11 +1,11 @@
 // Works out what one claim would be paid under one policy.
-import ./causation { Rule, Verdict }
-import ./decision { Decision, Part, amount_with, decide, deductibles_and_limits_change_no_verdict }
-import ./doubt { might_apply, unrecorded_facts }
-import ./findings { applies }
+import ./bearing { bears_on, deductible_from, has_its_bounds, has_limits_in_order, limit_on }
+import ./causation { Rule }
+import ./decision { Part, decide, deductibles_and_limits_change_no_verdict }
 import ./loss { Damage, Facts, Loss }
-import ./meaning { give_same_cover, is_ruled_out }
+import ./meaning { give_same_cover }
 import ./names { Id, Term }
+import ./payables { payables }
 import ./payout { Payout }
 import ./policy { Policy }
 import ./portions { divide }
@@ -16,7 +16,7 @@ import ./settlement {
 }
 import ./wording { Clause }
 
-part proofs/payment
+part proofs/payment_waivers
 
 // The lists are sorted, and have no repeats.
 pub data Payment {
@@ -26,71 +26,6 @@ pub data Payment {
   waived: List<Id>,           // the waived deductibles, even those that wouldn't have been taken
   limited_by: List<Id>,       // if anything is over limit, the exceeded limits with no room left
   unknown_facts: List<Term>,  // what disputes, and the covered parts' bounds, need to know
-}
-
-// The clause applies to a cause of the damage, or would but for facts that the claim leaves out.
-spec fn bears_on(clause: Clause, facts: Facts, damage: Damage) -> Bool {
-  not is_ruled_out(clause, facts) and any link in damage.links { applies(clause, damage, link) }
-}
-
-spec fn is_bound_for(bound: Bound, clause: Clause, item: Id, facts: Facts) -> Bool {
-  bound.clause == clause.id
-    and bound.unknown_facts
-      == clause.when.keys().filter(fact => facts.get(fact) is not some(some(_)))
-    and match clause.effect.value {
-      :deductible(deductible) => bound.amount == deductible.amount
-        and bound.waived_above == deductible.waived_above
-        and bound.item is none
-      :limit(limit) => bound.amount == limit.amount
-        and bound.waived_above is none
-        and if limit.per_item { bound.item == item } else { bound.item is none }
-      :grant | :exclusion(_) | :exception(_) => false
-    }
-}
-
-// Each deductible and limit that bears on the part is there, and no other.
-spec fn has_its_bounds(part: Payable, clauses: [Clause], facts: Facts, damage: Damage) -> Bool {
-  (every clause in clauses {
-    if bears_on(clause, facts, damage) {
-      match clause.effect.value {
-        :deductible(_) => any bound in part.deductibles {
-          is_bound_for(bound, clause, part.item, facts)
-        }
-        :limit(_) => any bound in part.limits { is_bound_for(bound, clause, part.item, facts) }
-        :grant | :exclusion(_) | :exception(_) => true
-      }
-    }
-  })
-    and (every bound in part.deductibles {
-      any clause in clauses {
-        clause.effect.value is :deductible(_)
-          and bears_on(clause, facts, damage)
-          and is_bound_for(bound, clause, part.item, facts)
-      }
-    })
-    and every bound in part.limits {
-      any clause in clauses {
-        clause.effect.value is :limit(_)
-          and bears_on(clause, facts, damage)
-          and is_bound_for(bound, clause, part.item, facts)
-      }
-    }
-}
-
-spec fn is_same_part(one: Payable, other: Part) -> Bool {
-  one.item == other.item and one.share == other.share and one.amount == other.amount
-}
-
-spec fn is_payable_for(
-  found: Payable,
-  part: Part,
-  clauses: [Clause],
-  facts: Facts,
-  damage: Damage,
-) -> Bool {
-  is_same_part(found, part)
-    and has_its_bounds(found, clauses, facts, damage)
-    and has_limits_in_order(found, clauses, facts, damage)
 }
 
 spec fn is_settled_as(payment: Payment, settlement: Settlement) -> Bool {
@@ -169,103 +104,6 @@ pub fn pay(policy: Policy, rule: Rule, loss: Loss) -> Payment {
     limited_by: settlement.limited_by,
     unknown_facts,
   }
-}
-
-// The decision's parts that have this verdict.
-fn payables(
-  verdict: Verdict,
-  clauses: [Clause],
-  rule: Rule,
-  loss: Loss,
-  decision: Decision,
-) -> List<Payable> {
-  proved require decision.parts.size == divide(loss, rule).size
-
-  spec positions =
-    range_list(0, decision.parts.size).filter(at => decision.parts[at].verdict() == verdict)
-
-  claim cents_of(result) == amount_with(verdict, decision.parts)
-  claim result.size == positions.size and every n, at in positions {
-    portion = divide(loss, rule)[at]
-    portion.damage_to_pay(loss, rule) returns _
-      and is_payable_for(
-        result[n],
-        decision.parts[at],
-        clauses,
-        loss.facts,
-        portion.damage_to_pay(loss, rule),
-      )
-  }
-
-  var found = List<Payable>()
-  for at, portion in divide(loss, rule) {
-    invariant cents_of(found) == amount_with(verdict, decision.parts[..at])
-    invariant {
-      done = range_list(0, at).filter(each => decision.parts[each].verdict() == verdict)
-      found.size == done.size and every n, each in done {
-        earlier = divide(loss, rule)[each]
-        earlier.damage_to_pay(loss, rule) returns _
-          and is_payable_for(
-            found[n],
-            decision.parts[each],
-            clauses,
-            loss.facts,
-            earlier.damage_to_pay(loss, rule),
-          )
-      }
-    }
-
-    part = decision.parts[at]
-    if part.verdict() == verdict {
-      found.push(payable(part, clauses, loss.facts, portion.damage_to_pay(loss, rule)))
-    }
-  }
-
-  found
-}
-
-fn payable(part: Part, clauses: [Clause], facts: Facts, damage: Damage) -> Payable {
-  claim is_payable_for(result, part, clauses, facts, damage)
-
-  var deductibles = Set<Bound>(), limits = Set<Bound>()
-  for at, clause in clauses {
-    invariant has_its_bounds(
-      Payable { item: part.item, amount: part.amount, deductibles, limits },
-      clauses[..at],
-      facts,
-      damage,
-    )
-    invariant every bound in limits {
-      any done in clauses[..at] { done.id == bound.clause }
-    }
-
-    invariant if clauses.all_distinct(each => each.id) {
-      identical(
-        limits.keys(),
-        clauses[..at].filter_map(each => limit_from(each, part.item, facts, damage)),
-      )
-    }
-
-    if clause.decides_cover() or not might_apply(clause, facts, damage) { continue }
-    unknown_facts = unrecorded_facts(clause, facts)
-    match clause.effect.value {
-      :deductible(deductible) => deductibles.put(Bound {
-        clause: clause.id,
-        amount: deductible.amount,
-        waived_above: deductible.waived_above,
-        unknown_facts,
-      })
-      :limit(limit) => limits.put(Bound {
-        clause: clause.id,
-        amount: limit.amount,
-        item: if limit.per_item { part.item } else { none },
-        unknown_facts,
-      })
-      :grant | :exclusion(_) | :exception(_) => {}
-    }
-  }
-
-  Payable { item: part.item, share: part.share, amount: part.amount, deductibles, limits }
 }
 
 // Drops the deductibles and limits that are in doubt.

@@ -1,41 +1,6 @@
 // How a claim's parts compare under two policies, if only their waivers differ.
 part of payment
 
-spec fn limit_from(clause: Clause, item: Id, facts: Facts, damage: Damage) -> Bound? {
-  :limit(limit) = clause.effect.value else return none
-  if not bears_on(clause, facts, damage) { return none }
-  Bound {
-    clause: clause.id,
-    amount: limit.amount,
-    item: if limit.per_item { item } else { none },
-    unknown_facts: clause.when.keys().filter(fact => facts.get(fact) is not some(some(_))),
-  }
-}
-
-spec fn has_limits_in_order(
-  part: Payable,
-  clauses: [Clause],
-  facts: Facts,
-  damage: Damage,
-) -> Bool {
-  if clauses.all_distinct(clause => clause.id) {
-    identical(
-      part.limits.keys(),
-      clauses.filter_map(clause => limit_from(clause, part.item, facts, damage)),
-    )
-  }
-}
-
-spec fn deductible_from(clause: Clause, facts: Facts) -> Bound? {
-  :deductible(deductible) = clause.effect.value else return none
-  Bound {
-    clause: clause.id,
-    amount: deductible.amount,
-    waived_above: deductible.waived_above,
-    unknown_facts: clause.when.keys().filter(fact => facts.get(fact) is not some(some(_))),
-  }
-}
-
 spec fn has_deductibles_from(part: Payable, clauses: [Clause], facts: Facts) -> Bool {
   every bound in part.deductibles {
     any clause in clauses { deductible_from(clause, facts) == bound }
@@ -97,8 +62,8 @@ proof fn parts_correspond(
 
   prove every at, clause in one {
     identical(
-      limit_from(clause, was.item, facts, damage),
-      limit_from(other[at], was.item, facts, damage),
+      limit_on(clause, was.item, facts, damage),
+      limit_on(other[at], was.item, facts, damage),
     )
   }
 
