@@ -1,4 +1,5 @@
 // Works out what one claim would be paid under one policy.
+import ./amounts { Money }
 import ./bearing { bears_on, deductible_from, has_its_bounds, has_limits_in_order, limit_on }
 import ./causation { Rule }
 import ./decision { Part, decide, deductibles_and_limits_change_no_verdict }
@@ -28,55 +29,33 @@ pub data Payment {
   unknown_facts: List<Term>,  // what disputes, and the covered parts' bounds, need to know
 }
 
-spec fn is_settled_as(payment: Payment, settlement: Settlement) -> Bool {
-  payment.totals.paid == settlement.paid
-    and payment.totals.deductible == settlement.deductible
-    and payment.totals.over_limit == settlement.over_limit
-    and payment.waived == settlement.waived
-}
-
 pub fn pay(policy: Policy, rule: Rule, loss: Loss) -> Payment {
-  claim fails == (loss.items.sum(item => item.amount.units) > Int.max_value())
+  spec claimed = loss.items.sum(item => item.amount.units)
+  spec decided = decide(policy, rule, loss)
+  spec covered_parts = payables(:covered, policy.clauses, rule, loss, decided)
+
+  claim fails == (claimed > Int.max_value())
   claim if succeeds {
-    result.claim_id == loss.id
-      and result.totals.claimed.units == loss.items.sum(item => item.amount.units)
+    result.claim_id == loss.id and result.totals.claimed.units == claimed
   }
 
   // Only covered parts are paid for, under the deductibles and limits that bear on them.
   claim if succeeds {
-    decided = decide(policy, rule, loss)
-    parts = payables(:covered, policy.clauses, rule, loss, decided)
-    result.totals.covered == decided.totals.covered
-      and are_the_deductible_and_payment(
-        result.deducted_by, result.totals.deductible.units, result.totals.paid.units, parts,
-      )
-      and are_the_waived(result.waived, parts)
-      and heeds_the_limits(result.totals.paid.units, result.totals.over_limit.units, parts)
-      and keeps_every_deductible(result.totals.paid.units, parts)
+    result.totals.covered == decided.totals.covered and result.heeds_the_bounds(covered_parts)
   }
 
   // What's paid is the settlement of the covered parts.
   claim if succeeds {
-    parts = payables(:covered, policy.clauses, rule, loss, decide(policy, rule, loss))
-    decide(policy, rule, loss) returns _
-      and payables(:covered, policy.clauses, rule, loss, decide(policy, rule, loss)) returns _
-      and settle(parts) returns _
-      and is_settled_as(result, settle(parts))
+    settle(covered_parts) returns _ and result.is_settled_as(settle(covered_parts))
   }
 
   // Every fact that `decide` names for a dispute is named here too.
-  claim if succeeds {
-    every part in decide(policy, rule, loss).parts {
-      every fact in part.ruling.unknown_facts {
-        if part.verdict() == :disputed { result.unknown_facts.has(fact) }
-      }
-    }
-  }
+  claim if succeeds { result.names_the_facts_in_dispute(decided.parts) }
 
   // Nothing is at stake but what's disputed or was held back.
   claim if succeeds {
     result.totals.at_stake.units
-      <= decide(policy, rule, loss).totals.disputed.units
+      <= decided.totals.disputed.units
         + result.totals.deductible.units
         + result.totals.over_limit.units
   }
@@ -85,33 +64,39 @@ pub fn pay(policy: Policy, rule: Rule, loss: Loss) -> Payment {
   covered = payables(:covered, policy.clauses, rule, loss, decision)
   disputed = payables(:disputed, policy.clauses, rule, loss, decision)
   settlement = settle(covered)
-  unknown_facts = unknown_facts_of(decision.parts, covered)
-  var paid_at_best = settlement.paid
-  if not disputed.is_empty() or not unknown_facts.is_empty() {
-    // Dropping what's in doubt changes no part's amount.
-    prove cents_of((covered + disputed).map(beyond_doubt)) == cents_of(covered) + cents_of(disputed)
-    at_best = settle((covered + disputed).map(beyond_doubt))
-    prove at_best.covered.units
-      == decision.totals.amount(:covered).units + decision.totals.amount(:disputed).units
-    paid_at_best = at_best.paid
-  }
 
+  // With nothing in doubt, a second settlement would take as long again, to give the same answer.
+  has_doubt = not disputed.is_empty() or covered.any(has_a_bound_in_doubt)
+  at_best = if has_doubt { paid_at_best(covered, disputed) } else { settlement.paid }
   Payment {
     claim_id: loss.id,
-    totals: Payout.of(decision.totals.claimed, settlement, paid_at_best),
+    totals: Payout.of(decision.totals.claimed, settlement, at_best),
     deducted_by: settlement.deducted_by,
     waived: settlement.waived,
     limited_by: settlement.limited_by,
-    unknown_facts,
+    unknown_facts: unknown_facts_of(decision.parts, covered),
   }
 }
 
-// Drops the deductibles and limits that are in doubt.
+// What's paid if every dispute is won, and every deductible and limit that's in doubt is dropped.
+fn paid_at_best(covered: [Payable], disputed: [Payable]) -> Money {
+  claim result.units <= cents_of(covered) + cents_of(disputed)
+
+  // Dropping what's in doubt changes no part's amount.
+  prove cents_of((covered + disputed).map(beyond_doubt)) == cents_of(covered) + cents_of(disputed)
+  settle((covered + disputed).map(beyond_doubt)).paid
+}
+
+fn has_a_bound_in_doubt(part: Payable) -> Bool {
+  part.deductibles.any(bound => bound.is_in_doubt())
+    or part.limits.any(bound => bound.is_in_doubt())
+}
+
 fn beyond_doubt(part: Payable) -> Payable {
   Payable {
     ..part,
-    deductibles: part.deductibles.filter(bound => bound.unknown_facts.is_empty()),
-    limits: part.limits.filter(bound => bound.unknown_facts.is_empty()),
+    deductibles: part.deductibles.filter(bound => not bound.is_in_doubt()),
+    limits: part.limits.filter(bound => not bound.is_in_doubt()),
   }
 }
 
@@ -136,6 +121,33 @@ fn unknown_facts_of(decided: [Part], covered: [Payable]) -> List<Term> {
 
   unknown.keys().sorted()
 }
+
+// The terms of `pay`'s claims
+
+spec fn Payment.heeds_the_bounds(self, parts: [Payable]) -> Bool {
+  paid = @totals.paid.units
+  are_the_deductible_and_payment(@deducted_by, @totals.deductible.units, paid, parts)
+    and are_the_waived(@waived, parts)
+    and heeds_the_limits(paid, @totals.over_limit.units, parts)
+    and keeps_every_deductible(paid, parts)
+}
+
+spec fn Payment.is_settled_as(self, settlement: Settlement) -> Bool {
+  @totals.paid == settlement.paid
+    and @totals.deductible == settlement.deductible
+    and @totals.over_limit == settlement.over_limit
+    and @waived == settlement.waived
+}
+
+spec fn Payment.names_the_facts_in_dispute(self, parts: [Part]) -> Bool {
+  every part in parts {
+    every fact in part.ruling.unknown_facts {
+      if part.verdict() == :disputed { @unknown_facts.has(fact) }
+    }
+  }
+}
+
+// What waivers can change
 
 // The clauses are the same, except that any of the deductibles may have been given a waiver.
 pub spec fn adds_only_waivers(one: [Clause], other: [Clause]) -> Bool {
@@ -176,6 +188,6 @@ pub proof fn waivers_never_lower_a_payment(one: Policy, other: Policy, rule: Rul
     covered_parts_correspond(one, other, rule, loss)
     deductibles_have_twins(was, one.clauses, now, other.clauses, loss.facts)
     waivers_only_help(was, now)
-    prove is_settled_as(before, settle(was)) and is_settled_as(after, settle(now))
+    prove before.is_settled_as(settle(was)) and after.is_settled_as(settle(now))
   }
 }

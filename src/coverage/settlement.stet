@@ -10,8 +10,10 @@ pub data Bound {
   amount: Money,
   waived_above: Money? = none,     // only a deductible can be waived
   item: Id? = none,                // a per-item limit is a separate one for each item
-  unknown_facts: List<Term> = [],  // it's in doubt if there are any
+  unknown_facts: List<Term> = [],  // what it needs to know, and the claim leaves out
 }
+
+pub fn Bound.is_in_doubt(self) -> Bool { not @unknown_facts.is_empty() }
 
 // A part that's to be paid for, with the deductibles and limits that apply to it.
 pub data Payable {
