@@ -8,7 +8,7 @@ import ./decision { Part, decide }
 import ./explanation { Ground }
 import ./findings { Status }
 import ./loss { Cause, Claim, Item, Loss }
-import ./names { Id, Term }
+import ./names { Id, Term, Terms }
 import ./payment { Payment, pay }
 import ./payout { Figure }
 import ./samples { deductible, exception, exclusion, grant, limit }
@@ -21,14 +21,7 @@ import ./worlds {
 const worlds_per_seed = 20
 
 // A share is modeled as a smaller item, with just one direct cause.
-data Model {
-  clauses: List<Clause>,
-  filed: Claim,
-  item: Item,
-  share: Id? = none,
-  switched_off: List<(Id, Id)> = [],  // a clause, and a cause that it's kept from applying to
-  followers: List<Id>? = none,  // if it's given, just these are set aside with an earlier cause
-}
+data Model { clauses: List<Clause>, filed: Claim, item: Item, share: Id? = none }
 
 fn Model.cause(self, id: Id) -> Cause {
   @filed.causes.first_where(cause => cause.id == id) else panic("no such cause")
@@ -51,7 +44,6 @@ fn Model.chains_from(self, id: Id) -> List<List<Id>> {
 }
 
 fn Model.applies(self, clause: Clause, id: Id) -> Bool {
-  if @switched_off.has((clause.id, id)) { return false }
   earlier = @chains_to(id).flat_map(chain => chain.filter(other => other != id))
   if clause.perils is some(perils) and not perils.has(@cause(id).peril) { return false }
   if clause.after is some(perils) and not earlier.any(other => perils.has(@cause(other).peril)) {
@@ -124,12 +116,7 @@ fn Model.trails(self, exclusion: Clause, id: Id) -> Bool {
 }
 
 fn Model.wins_chains(self, id: Id) -> Bool {
-  if not @is_covered(id) { return false }
-  if @followers is some(ids) {
-    not ids.has(id)
-  } else {
-    not @clauses.any(clause => @trails(clause, id))
-  }
+  @is_covered(id) and not @clauses.any(clause => @trails(clause, id))
 }
 
 // It would be covered, but a chain reaches it and sets it aside with an earlier cause.
@@ -150,16 +137,19 @@ fn Model.status(self, id: Id, rule: Rule) -> Status {
   if @is_covered(id) { :covered } else { :unaddressed }
 }
 
-fn Model.covers_chain(self, chain: [Id]) -> Bool {
+fn Model.covers_chain(self, chain: [Id], wins: fn(Id) -> Bool) -> Bool {
   for id in chain {
-    if @wins_chains(id) { return true }
+    if wins(id) { return true }
     if @is_excluded(id) { return false }
   }
 
   false
 }
 
-fn Model.verdict(self, rule: Rule) -> Verdict {
+fn Model.verdict(self, rule: Rule) -> Verdict { @verdict_where(rule, id => @wins_chains(id)) }
+
+// The verdict, if `wins` says which causes win a chain that reaches them.
+fn Model.verdict_where(self, rule: Rule, wins: fn(Id) -> Bool) -> Verdict {
   causes = @causes()
   for clause in @clauses {
     overrides = clause.effect.value is :exclusion(exclusion) and exclusion.anti_concurrent
@@ -172,7 +162,7 @@ fn Model.verdict(self, rule: Rule) -> Verdict {
   }
 
   chains = if @item.dominant is some(id) { @chains_from(id) } else { @chains() }
-  covered = chains.count(chain => @covers_chain(chain))
+  covered = chains.count(chain => @covers_chain(chain, wins))
   if covered == 0 { :excluded } else if covered == chains.size { :covered } else { :disputed }
 }
 
@@ -386,23 +376,30 @@ test "what an excluded cause does before anything ensues never helps a claim" (s
   })
 }
 
-// Switches off whatever is on the winning side and isn't cited. A grant or an exclusion has to be
-// cited for the very cause, but an ensuing exception is cited for an earlier one.
-fn Model.held_to_citations(self, ruling: Ruling, rule: Rule) -> Model {
-  var switched_off = List<(Id, Id)>()
-  for clause in @clauses {
-    if clause.is_exclusion() != (ruling.reason.verdict == :excluded) { continue }
-    cited_for = ruling.grounds.filter(ground => ground.clauses.has(clause.id))
-    if clause.effect.value is :exception(_) and not cited_for.is_empty() { continue }
-    for id in @causes() {
-      // An exclusion needn't be cited for a cause that it sets aside, but keeps its grants out.
-      if @sets_aside(clause, id) or cited_for.any(ground => ground.cause == id) { continue }
-      switched_off.push((clause.id, id))
-    }
-  }
+// The causes that a clause still applies to, if the winning side only keeps what it cited. A grant
+// or an exclusion has to be cited for the very cause, but an ensuing exception is cited for an
+// earlier one.
+fn causes_kept_by(clause: Clause, model: Model, ruling: Ruling) -> List<Id> {
+  causes = model.causes().filter(id => model.applies(clause, id))
+  if clause.is_exclusion() != (ruling.reason.verdict == :excluded) { return causes }
+  cited_for = ruling.grounds.filter(ground => ground.clauses.has(clause.id))
+  if clause.effect.value is :exception(_) and not cited_for.is_empty() { return causes }
+
+  // An exclusion needn't be cited for a cause that it sets aside, but keeps its grants out.
+  causes.filter(id => model.sets_aside(clause, id) or cited_for.any(ground => ground.cause == id))
+}
+
+// Gives each cause a peril of its own, so that each clause can name just the causes that it keeps.
+fn verdict_on_citations(model: Model, ruling: Ruling, rule: Rule) -> Verdict {
+  var held = copy model
+  for edit cause in held.filed.causes { cause.peril = cause.id }
+  held.clauses = model.clauses.filter_map(clause => {
+    perils = try Terms.of(causes_kept_by(clause, model, ruling).map(id => Term(id)))
+    Clause { id: clause.id, effect: clause.effect, perils }
+  })
 
   // Which causes are set aside with an earlier one may turn on chains that were decided sooner.
-  Model { ..self, switched_off, followers: @causes().filter(id => @is_follower(id, rule)) }
+  held.verdict_where(rule, id => held.is_covered(id) and not model.is_follower(id, rule))
 }
 
 test "the clauses that are cited are enough to win against all the others" (seed: u64, rule: Rule) {
@@ -417,7 +414,7 @@ test "the clauses that are cited are enough to win against all the others" (seed
         }
       }
 
-      expect models[at].held_to_citations(part.ruling, rule).verdict(rule) == part.verdict()
+      expect verdict_on_citations(models[at], part.ruling, rule) == part.verdict()
     }
   })
 }
