@@ -166,6 +166,31 @@ fn Model.verdict_where(self, rule: Rule, wins: fn(Id) -> Bool) -> Verdict {
   if covered == 0 { :excluded } else if covered == chains.size { :covered } else { :disputed }
 }
 
+// Gives the household the benefit of every doubt.
+fn Model.at_best(self) -> Model {
+  @assuming(clause => clause.effect.value is not :exclusion(_))
+}
+
+// Gives the insurer the benefit of every doubt.
+fn Model.at_worst(self) -> Model { @assuming(clause => clause.effect.value is :exclusion(_)) }
+
+// The unknown facts are as these clauses need them. Any other clause that needs one doesn't apply.
+fn Model.assuming(self, is_favored: fn(Clause) -> Bool) -> Model {
+  var clauses = copy @clauses
+  for edit clause in clauses {
+    if not is_favored(clause) { continue }
+    clause.when.retain((fact, _) => @filed.facts.get(fact) is some(some(_)))
+  }
+
+  Model { ..self, clauses }
+}
+
+// The verdict when some facts may be unknown. It's a dispute unless both sides' readings agree.
+fn Model.verdict_despite_doubt(self, rule: Rule) -> Verdict {
+  best = @at_best().verdict(rule)
+  if best == @at_worst().verdict(rule) { best } else { :disputed }
+}
+
 // Rounds every share down, and hands the odd cents to those that lost most, in order of their ids.
 fn amount_of_share(item: Item, cause: Id) -> Amount {
   whole = item.shares.values().sum()
@@ -437,17 +462,6 @@ test "an item with no grant names each exclusion whose removal would help it" (
   })
 }
 
-// Gives the household the benefit of every doubt.
-fn Model.at_best(self) -> Model {
-  var clauses = copy @clauses
-  for edit clause in clauses {
-    if clause.is_exclusion() { continue }
-    clause.when.retain((fact, _) => @filed.facts.get(fact) is some(some(_)))
-  }
-
-  Model { ..self, clauses }
-}
-
 // What an item with no grant says of the causes that are set aside, in the order of their ids.
 fn Model.lost_grants(self, rule: Rule) -> List<Ground> {
   weighed = if rule is :proximate | :apportioned and @item.dominant is some(id) {
@@ -675,15 +689,11 @@ fn sheet_for(parts: [Model], clauses: [Clause]) -> Sheet {
   Sheet { covered: cents.sum(), deductible, paid, deducted_by, waived, limited_by }
 }
 
-// The model knows nothing of verdicts on unknown facts, so it takes them from the library.
+// The parts that have one of these verdicts, as deductibles and limits see them.
 fn models_with(verdicts: [Verdict], clauses: [Clause], filed: Claim, rule: Rule) -> List<Model> {
-  parts = parts_of(clauses, filed, rule)
-  var models = List<Model>()
-  for at, model in models_of_parts(clauses, filed, rule) {
-    if verdicts.has(parts[at].verdict()) { models.push(model.as_paid(rule)) }
-  }
-
-  models
+  models_of_parts(clauses, filed, rule)
+    .filter(model => verdicts.has(model.verdict_despite_doubt(rule)))
+    .map(model => model.as_paid(rule))
 }
 
 fn payment_of(clauses: [Clause], filed: Claim, rule: Rule) -> Payment {
