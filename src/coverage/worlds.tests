@@ -1,6 +1,8 @@
 // Random wordings and claims, over so few terms that their clauses and causes often meet.
 import random
 import ./amounts { Amount }
+import ./causation { Rule }
+import ./decision { Part, decide }
 import ./loss { Cause, Claim, Facts, Item, Loss }
 import ./names { Id, Term, Terms }
 import ./policy { Amendment, Endorsement, Policy }
@@ -10,9 +12,51 @@ import ./wording { Clause, Wording }
 const perils: List<Term> = ["wind", "flood", "fire"]
 const property: List<Term> = ["dwelling", "contents"]
 pub const fact_names: List<Term> = ["vacant", "heated"]
+const worlds_per_seed = 20
 
 pub fn policy_of(clauses: [Clause]) -> Policy {
   Policy.assemble(Wording { name: "form", clauses }, [])
+}
+
+pub fn parts_of(clauses: [Clause], filed: Claim, rule: Rule) -> List<Part> {
+  decide(policy_of(clauses), rule, Loss.of(filed)).parts
+}
+
+pub fn in_random_worlds<E>(seed: u64, check: fn(List<Clause>, Claim, edit random.Rng) fails E) {
+  var rng = random.new(seed)
+  for _ in 0..worlds_per_seed {
+    clauses = random_clauses(edit rng)
+    filed = random_claim(edit rng)
+    check(clauses, filed, edit rng)
+  }
+}
+
+// Goes on to worlds in which causes are often set aside.
+pub fn in_ensuing_worlds<E>(seed: u64, check: fn(List<Clause>, Claim, edit random.Rng) fails E) {
+  in_random_worlds(seed, check)
+  var rng = random.new(seed)
+  for _ in 0..worlds_per_seed {
+    (clauses, filed) = random_ensuing_world(edit rng)
+    check(clauses, filed, edit rng)
+  }
+}
+
+// Half of the wordings have an open grant, so that more parts compete for the limits.
+pub fn in_priced_worlds<E>(seed: u64, check: fn(List<Clause>, Claim, edit random.Rng) fails E) {
+  in_random_worlds(seed, (clauses, filed, edit rng) => {
+    var priced = clauses + random_deductibles_and_limits(edit rng)
+    if rng.below(2) == 0 { priced.push(grant("open")) }
+    vague = with_facts_forgotten(edit rng, filed)
+    check(priced, vague, edit rng)
+  })
+
+  // Here every part is covered, and they're often under different deductibles and limits.
+  var rng = random.new(seed)
+  for _ in 0..worlds_per_seed {
+    priced = [grant("open")] + random_deductibles_and_limits(edit rng)
+    scattered = with_facts_forgotten(edit rng, random_scattered_claim(edit rng))
+    check(priced, scattered, edit rng)
+  }
 }
 
 // A policy that comes to these clauses by way of endorsements, which add some, replace the drafts
