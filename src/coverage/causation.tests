@@ -103,7 +103,7 @@ test "the clauses that decide whether an ensuing exception counts are cited" {
   expect ruled(cleared, "quake>fire>smoke", "smoke", rule) == "covered_cause: {exceptions}smoke G"
 }
 
-fn quake_clauses() -> List<Clause> {
+fn quake_and_rain_excluded() -> List<Clause> {
   [
     grant("G"),
     exclusion("Q", "quake"),
@@ -119,16 +119,21 @@ test "only the rules that follow chains set aside what an excluded cause did" {
     (:concurrent, "covered_cause: collapse G, fire G"),
     (:anti_concurrent, "covered_cause: quake E, collapse G, fire G"),
   )
-  expect ruled(quake_clauses(), "quake>collapse>fire", "fire", rule) == expected
+  expect ruled(quake_and_rain_excluded(), "quake>collapse>fire", "fire", rule) == expected
 }
 
 test "a cause isn't set aside if another chain comes to it, even one that's already won" {
-  expect ruled(quake_clauses(), "quake>collapse>rain>fire wind>collapse", "fire", :proximate)
-    == "covered_cause: quake E, wind G, collapse G"
+  expect ruled(
+    quake_and_rain_excluded(),
+    "quake>collapse>rain>fire wind>collapse",
+    "fire",
+    :proximate,
+  ) == "covered_cause: quake E, wind G, collapse G"
 }
 
 test "one exclusion has to be on every chain to a cause to set it aside" {
-  clauses = quake_clauses() + [exclusion("W", "flood"), exception("F", "W", "fire", ensuing: true)]
+  clauses = quake_and_rain_excluded()
+    + [exclusion("W", "flood"), exception("F", "W", "fire", ensuing: true)]
   expect ruled(clauses, "quake>collapse>fire flood>collapse", "fire", :proximate)
     == "covered_cause: quake E, flood F, collapse G"
   expect ruled(clauses, "quake>flood>collapse>fire", "fire", :proximate)
@@ -136,7 +141,7 @@ test "one exclusion has to be on every chain to a cause to set it aside" {
 }
 
 test "a cause that's set aside with an earlier one cites the exceptions that ensue from it" {
-  clauses = quake_clauses() + [exception("B", "Q", "blast", ensuing: true)]
+  clauses = quake_and_rain_excluded() + [exception("B", "Q", "blast", ensuing: true)]
   expect ruled(clauses, "quake>collapse>fire quake>blast", "fire blast", :proximate)
     == "covered_cause: quake E B, collapse E, fire G, blast G"
 }

@@ -1,9 +1,5 @@
 import json
-import ./samples { damage_of, exception, exclusion, floor, grant, summary }
-
-fn needing(fact: Term, clause: Clause) -> Clause {
-  Clause { ..clause, when: Map.of_pairs([(fact, true)]) }
-}
+import ./samples { damage_of, exception, exclusion, floor, grant, needing, summary }
 
 // Freezing is excluded in a vacant home, unless it was heated.
 fn ruling_given(facts: Str, causes: Str = "freezing") -> Ruling {

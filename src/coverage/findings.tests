@@ -28,7 +28,7 @@ test "a plain exception doesn't reach back to an earlier cause" {
   expect status_of("flood", clauses, "flood>backup", "backup") == :excluded
 }
 
-fn quake_clauses() -> List<Clause> {
+fn fire_or_blast_ensuing() -> List<Clause> {
   [
     grant("G"),
     exclusion("X", "quake"),
@@ -38,7 +38,7 @@ fn quake_clauses() -> List<Clause> {
 }
 
 test "an ensuing exception lifts its exclusion if every chain to the item has one" {
-  clauses = quake_clauses()
+  clauses = fire_or_blast_ensuing()
   expect status_of("quake", clauses, "quake>leak>fire>smoke", "smoke") == :set_aside
   expect status_of("quake", clauses, "quake>fire quake>blast", "fire blast") == :set_aside
   expect status_of("quake", clauses, "quake>fire", "quake fire") == :excluded
@@ -47,30 +47,32 @@ test "an ensuing exception lifts its exclusion if every chain to the item has on
 }
 
 test "an ensuing cause that another clause excludes lifts nothing" {
-  clauses = quake_clauses() + [exclusion("Y", "fire")]
+  clauses = fire_or_blast_ensuing() + [exclusion("Y", "fire")]
   expect status_of("quake", clauses, "quake>fire", "fire") == :excluded
 }
 
 test "ensuing exceptions to two exclusions don't stand in for each other" {
-  clauses = quake_clauses() + [exclusion("Y", "quake"), exception("H", "Y", "theft", ensuing: true)]
+  clauses =
+    fire_or_blast_ensuing() + [exclusion("Y", "quake"), exception("H", "Y", "theft", ensuing: true)]
   quake = examine(clauses, damage_of("quake>fire quake>theft", floor("fire theft")))[0]
   expect quake.objections.map(objection => objection.stands()) == [true, true]
 }
 
 test "a cause is set aside if any of its exclusions is lifted only by a later cause" {
-  ungranted = quake_clauses().filter(clause => not clause.is_grant())
+  ungranted = fire_or_blast_ensuing().filter(clause => not clause.is_grant())
   expect status_of("quake", ungranted, "quake>fire", "fire") == :set_aside
 
-  clauses = quake_clauses() + [exclusion("Y", "quake"), exception("H", "Y", "quake")]
+  clauses = fire_or_blast_ensuing() + [exclusion("Y", "quake"), exception("H", "Y", "quake")]
   expect status_of("quake", clauses, "quake>fire", "fire") == :set_aside
 }
 
 test "a cause with an exception of its own is covered, even if an ensuing one reaches it too" {
-  clauses = quake_clauses() + [exception("H", "X", "quake", ensuing: each(true, false))]
+  clauses = fire_or_blast_ensuing() + [exception("H", "X", "quake", ensuing: each(true, false))]
   expect status_of("quake", clauses, "quake>fire", "fire") == :covered
 }
 
 test "an ensuing cause that's itself set aside still reaches back" {
-  clauses = quake_clauses() + [exclusion("Y", "fire"), exception("H", "Y", "smoke", ensuing: true)]
+  clauses =
+    fire_or_blast_ensuing() + [exclusion("Y", "fire"), exception("H", "Y", "smoke", ensuing: true)]
   expect status_of(each("quake", "fire"), clauses, "quake>fire>smoke", "smoke") == :set_aside
 }

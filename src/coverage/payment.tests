@@ -1,15 +1,11 @@
 import ./amounts { Amount, Money }
 import ./loss { Item }
-import ./samples { deductible, exception, exclusion, floor, grant, limit, loss_of }
+import ./samples { deductible, exception, exclusion, floor, grant, limit, loss_of, needing }
 import ./totals { TooLarge }
 import ./worlds { policy_of }
 
 fn paid_for(clauses: [Clause], loss: Loss, rule: Rule = :proximate) -> Payment {
   pay(policy_of([grant("G")] + clauses), rule, loss)
-}
-
-fn if_vacant(clause: Clause) -> Clause {
-  Clause { ..clause, when: Map.of_pairs([("vacant", true)]) }
 }
 
 test "a deductible or a limit applies through a cause that's excluded or set aside" {
@@ -37,12 +33,13 @@ test "only the rules that follow chains let a dominant cause escape another's li
 }
 
 test "a doubt is named for a covered part, even if nothing turns on it" {
-  payment = paid_for([if_vacant(limit("L", 500))], loss_of("wind", [floor("wind", each(0, 100))]))
+  payment =
+    paid_for([needing("vacant", limit("L", 500))], loss_of("wind", [floor("wind", each(0, 100))]))
   expect payment.unknown_facts == ["vacant"] and payment.totals.at_stake == 0
 }
 
 test "a disputed part's doubtful limit isn't named, and doesn't lessen what's at stake" {
-  clauses = [exclusion("X", "rot"), if_vacant(limit("L", 5)), deductible("D", 10)]
+  clauses = [exclusion("X", "rot"), needing("vacant", limit("L", 5)), deductible("D", 10)]
   payment = paid_for(clauses, loss_of("wind rot", [floor("wind rot")]))
   expect payment.unknown_facts.is_empty() and payment.totals.at_stake == 90
 }
@@ -105,7 +102,7 @@ test "a waiver pays no more than the limit, and goes by the loss before that lim
 }
 
 test "a deductible that's in doubt is waived, and its unknown facts are still named" {
-  clauses = [if_vacant(deductible("D", 10, waived_above: 50))]
+  clauses = [needing("vacant", deductible("D", 10, waived_above: 50))]
   payment = paid_for(clauses, loss_of("wind", [floor("wind")]))
   expect payment.waived == ["D"] and payment.unknown_facts == ["vacant"]
   expect payment.totals.paid == 100 and payment.totals.at_stake == 0

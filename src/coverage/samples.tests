@@ -26,6 +26,11 @@ pub fn limit(id: Id, amount: Money, perils: Str = "", per_item: Bool = false) ->
   clause(id, :limit(Limit { amount, per_item }), perils)
 }
 
+// The clause, but only for a claim on which this fact is true.
+pub fn needing(fact: Term, clause: Clause) -> Clause {
+  Clause { ..clause, when: Map.of_pairs([(fact, true)]) }
+}
+
 fn clause(id: Id, effect: Effect, perils: Str) -> Clause {
   Clause { id, effect: format.Flat(effect), perils: Terms.of(terms(perils)) }
 }
