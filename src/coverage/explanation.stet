@@ -82,8 +82,12 @@ pub fn grounds_for(
     is_consulted = finding.ensuing_here.any(relief => exclusions.has(relief.exclusion))
     is_deciding = roles[at] is not :ignored and reason != :anti_concurrent_exclusion
     objections = deciding_objections(reason.verdict, finding, is_deciding or is_consulted)
-    for objection in objections { exclusions.add(objection.exclusion) }
-    mattered.push(exclusions)
+
+    // Nothing comes after the last cause, which is often the only one.
+    if at < findings.size - 1 {
+      for objection in objections { exclusions.add(objection.exclusion) }
+      mattered.push(exclusions)
+    }
 
     grounds.append(
       if roles[at] is :follower(follower) {
