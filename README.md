@@ -1,30 +1,120 @@
 # Home Claim Coverage
 
-Decides which parts of a household loss a policy covers. It applies endorsements to a wording,
-follows each damaged item's chains of causes through the clauses, and calls the item covered,
-excluded or disputed, with the clauses that decided it. It says what each claim would be paid after
-deductibles and limits, and which past claims a new wording would change. The library is in
-src/coverage/, and a small command drives it.
+This program is for an insurer's actuaries, who want to know what a new policy wording would have
+done to past household claims. They give it the policy's clauses, the endorsements that amend those
+clauses, and claims that are described as linked causes, such as wind breaking a roof and rain
+ruining a floor.
+
+It follows each damaged item's chains of causes through the clauses, calls the item covered,
+excluded or disputed, and names the clauses that decided it. An item is disputed if the chosen rule
+can't pick between its causes, or if it turns on a fact that the claim doesn't record. The program
+also works out what each claim would be paid after deductibles and limits. It's a library, in
+src/coverage/, with a small command that drives it.
+
+## See what a new wording changes
+The examples have [six past claims](examples/claims.jsonl), a
+[standard wording](examples/standard.json), and an [endorsement called Plus](examples/plus.json).
+Plus covers earthquake and sewer backup, and excludes freezing in a home that isn't heated. To see
+what it would change, build the command and run `compare`, from this folder:
 
     stet build
-    tmp/main policy --wording examples/standard.json --endorsement examples/plus.json
-    tmp/main decide examples/claims.jsonl --rule proximate --wording examples/standard.json
     tmp/main compare examples/claims.jsonl --rule proximate --old-wording examples/standard.json \
       --new-wording examples/standard.json --new-endorsement examples/plus.json
 
-The last of those prints the clauses that differ, the old and new totals, and each change:
+`--rule` chooses how to weigh an item that has several causes, and [Claims](#claims) describes the
+four choices. This is all that `compare` prints:
+
+    Old: Standard
+    New: Standard + Plus
+    Rule: proximate
+
+    Clause      Difference
+    quake       removed
+    quake-fire  removed
+    freezing    changed
+    backup      added
 
     Claim   Item        Amount  Verdict       Why
+    tremor  wall     12,000.00  was excluded  earthquake is excluded [quake]
+                                now covered   earthquake is covered [buildings]
     drain   sofa        900.00  was excluded  sewer is excluded [water]
                                 now covered   sewer is covered [contents, backup]
+    frost   ceiling   1,800.00  was covered   cold is covered [buildings]
+                                now disputed  cold is covered [buildings]; cold is excluded [freezing]; unknown: heated
+
+    Total           Old        New      Change
+    covered   21,250.75  32,350.75  +11,100.00
+    excluded  18,900.00   6,000.00  -12,900.00
+    disputed   3,000.00   4,800.00   +1,800.00
+    claimed   43,150.75  43,150.75        0.00
+
+    Perils that the old policy never names: burst_pipe
+    Perils that the new policy never names: burst_pipe, earthquake
+
+The first table lists the clauses that differ. The second lists each item whose verdict changes,
+with the deciding clauses in brackets, and leaves out one that keeps its verdict on different
+grounds. Here the wall and the sofa become covered, and the ceiling becomes disputed, because its
+claim doesn't say whether the home was heated. The totals are for all six claims. The last two lines
+list the claims' perils that no clause names, so that a misspelling shows.
+
+To see what a change would cost after deductibles and limits, run `price` in the same way. This
+example tries [an endorsement](examples/home-waiver.json) that waives the deductible called `excess`
+on a loss above 10,000:
+
+    tmp/main price examples/home-claims.jsonl --rule proximate --old-wording examples/home.json \
+      --new-wording examples/home.json --new-endorsement examples/home-waiver.json
+
+This is all that it prints. Two claims are each paid 500 more:
+
+    Old: Home
+    New: Home + Waiver
+    Rule: proximate
+
+    Clause  Difference
+    excess  changed
+
+    Claim  Policy    Covered  Deductible  Over limit       Paid  At stake  Why
+    cross  old     19,000.00      500.00        0.00  18,500.00      0.00  deductible [excess]
+           new     19,000.00        0.00        0.00  19,000.00      0.00  waived [excess]
+    full   old     19,000.00      500.00        0.00  18,500.00  1,500.00  deductible [excess]
+           new     19,000.00        0.00        0.00  19,000.00  1,000.00  waived [excess]
+
+    Total              Old         New     Change
+    covered     106,771.25  106,771.25       0.00
+    deductible    8,120.50    6,620.50  -1,500.00
+    over limit   23,500.00   24,000.00    +500.00
+    paid         75,150.75   76,150.75  +1,000.00
+    at stake     10,500.00   10,000.00    -500.00
+
+    Perils that the old policy never names: fire, rain
+    Perils that the new policy never names: fire, rain
+
+[home-plus.json](examples/home-plus.json) is another endorsement to try there.
+
+## Commands
+| Command | What it shows |
+|-|-|
+| `compare` | It lists the verdicts that a new policy would change. |
+| `price` | It lists the payments that a new policy would change. |
+| `decide` | It gives the verdict on every item under one policy. |
+| `pay` | It gives the payment on every claim under one policy. |
+| `policy` | It lists the clauses that a wording and its endorsements leave in force. |
+
+The last three take one wording, and any number of endorsements:
+
+    tmp/main decide examples/claims.jsonl --rule proximate --wording examples/standard.json
+    tmp/main pay examples/home-claims.jsonl --rule proximate --wording examples/home.json
+    tmp/main policy --wording examples/standard.json --endorsement examples/plus.json
 
 Each command takes `--json`, and `-` reads the claims from standard input. The exit code is 1 for a
 mistake in the input, 2 for a wrong option or an unreadable file, 3 if output was lost, and 141 if
-a pipe was closed. A million claims like the examples take about 6 seconds and 1 to 2 GB to decide.
-`pay` takes half as long again, and `price` two or three times as long. The cost of one item grows
-with the square of the different perils in its chain, and of the ensuing exceptions that apply to
-it, which only matters when there are thousands. A claim that exceeds a limit is worked through
-again for each of its deductibles, so 20,000 items under 500 different ones take about 3 seconds.
+a pipe was closed.
+
+A million claims like the examples take about 6 seconds and 1 to 2 GB to decide. `pay` takes half as
+long again, and `price` two or three times as long. The cost of one item grows with the square of
+the different perils in its chain, and of the ensuing exceptions that apply to it, which only
+matters when there are thousands. A claim that exceeds a limit is worked through again for each of
+its deductibles, so 20,000 items under 500 different ones take about 3 seconds.
 
 ## Wordings and endorsements
 A [wording](examples/standard.json) has a `name` and `clauses`. Each clause has an `id`, optional
@@ -66,8 +156,8 @@ A [file of claims](examples/claims.jsonl) has one on each line. Spread out, a cl
      "items": [{"id": "floor", "property": ["dwelling"], "amount": 2450.75,
                 "caused_by": ["leak", "rot"], "dominant": "gust", "shares": {"leak": 2, "rot": 1}}]}
 
-`facts`, `dominant` and `shares` are optional. An item that turns on a fact that its claim leaves out
-is disputed, and the report names the fact. That has two limits:
+`facts`, `dominant` and `shares` are optional. An item that turns on a fact that its claim leaves
+out is disputed, and the report names the fact. That has two limits:
 - A loss may be disputed even though every answer to an unknown fact gives the same verdict, since
   each clause that needs the fact is in doubt by itself. One grant for a rented home and another
   for one that isn't still leave a dispute, if the claim doesn't say which it is.
@@ -81,13 +171,16 @@ is disputed, and the report names the fact. That has two limits:
 | `anti-concurrent` | Any excluded cause excludes it. Otherwise any covered cause covers it. |
 | `apportioned` | The amount is split by `shares`, which are whole numbers, and each share goes by `proximate`. So does an item with no shares. An anti-concurrent exclusion takes only the shares that its cause led to, since shares are damage that the adjuster could tell apart. |
 
+A *part* is an item, or one of its shares, and each part gets one verdict.
+
 Damage that no grant reaches counts as excluded, with the reason `no_grant`. A cause that's rescued
 by exceptions of its own is weighed like any covered cause, so an excepted sewer backup may outweigh
 the mold that follows. A wording prevents that by making the mold exclusion anti-concurrent.
 
 A cause that would be excluded, but for an ensuing exception that applies to a later cause, is *set
 aside* (`set_aside` in JSON). It's neither covered nor excluded, whatever grants apply to it. Every
-rule passes over it, even if it's dominant, so the cover has to come from another cause's grant:
+rule passes over it, even if it's dominant, so the cover has to come from another cause's grant.
+This is one row from a report of `decide`:
 
     tremor  kitchen   9,000.00  covered   earthquake is set aside [quake-fire]; fire is covered [buildings]
 
@@ -96,37 +189,36 @@ some one exclusion, every chain to it:
 - has passed a cause that the exclusion applies to, with no exception of that cause's own, and
 - has met no ensuing exception to the exclusion since, not even at this cause.
 
-Those chains too start at a dominant cause. So what an earthquake does before the fire wins nothing:
+Those chains too start at a dominant cause. So what an earthquake does before the fire wins nothing,
+as this excerpt from a "Why" column shows:
 
     earthquake is set aside [quake-fire]; collapse is set aside [quake-fire]; fire is covered [buildings]
 
 A part that's excluded with the reason `no_grant` names each such cause that the rule passed over,
-if it has a grant or might. There the bracket holds the exclusions that set it aside:
+if it has a grant or might. There the bracket holds the exclusions that set it aside, as in
+this row:
 
     blaze  sofa  900.00  excluded  earthquake is set aside [quake]; fire has no grant
 
 The bracket after "is excluded" holds only exclusions, and "has no grant" has none. The exceptions
-that are cited for such a cause get an entry of their own, just before (`has_exception` in JSON):
+that are cited for such a cause get an entry of their own, just before (`has_exception` in JSON).
+This row has one:
 
     both  floor  900.00  disputed  wind is covered [buildings]; sewer has an exception [backup]; sewer is excluded [vacancy]
 
 ## Payments
-`pay` has the arguments of `decide`, and `price` those of `compare`:
-
-    tmp/main pay examples/home-claims.jsonl --rule proximate --wording examples/home.json
-    tmp/main price examples/home-claims.jsonl --rule proximate --old-wording examples/home.json \
-      --new-wording examples/home.json --new-endorsement examples/home-plus.json
-
-`pay` has a row for every claim. `price` has the old and new rows of those whose paid or at-stake
-amount changes, and the totals over all of them.
+`pay` has the arguments of `decide`, and prints a row for every claim. `price` has the arguments of
+`compare`. It prints the old and new rows of the claims whose paid or at-stake amount changes, and
+the totals over all of them. These are two of the rows that `pay` prints for
+[the home wording](examples/home.json):
 
     Claim   Covered  Deductible  Over limit      Paid  At stake  Why
     ring   9,000.00      500.00    7,000.00  1,500.00      0.00  deductible [excess]; limited by [jewels]
     away   3,000.00    1,000.00        0.00  2,000.00    500.00  deductible [vacancy]; unknown: vacant
 
-Each claim is worked out by itself, from its covered parts. A *part* is an item, or one of its
-shares. A deductible or a limit applies to a part if it applies to one of the part's direct causes,
-or to any that led to them, even one that's excluded or set aside. It never changes a verdict.
+Each claim is worked out by itself, from its covered parts. A deductible or a limit applies to a
+part if it applies to one of the part's direct causes, or to any that led to them, even one that's
+excluded or set aside. It never changes a verdict.
 
 Under `proximate` and `apportioned`, if a part's dominant cause is one of its direct causes, only
 that cause and those that led to it count. So a limit on mold doesn't cap a house that a dominant
@@ -160,20 +252,16 @@ and those of the deductibles and limits that are in doubt for a covered part.
 
 ### Waivers
 A deductible whose `waived_above` is left out or null is never waived.
-[This endorsement](examples/home-waiver.json) waives `excess` above 10,000:
-
-    tmp/main price examples/home-claims.jsonl --rule proximate --old-wording examples/home.json \
-      --new-wording examples/home.json --new-endorsement examples/home-waiver.json
 
 What a waiver takes off the claim's deductible is paid to the household, but never past a limit.
 Where loss above a limit was absorbing the deductible, the claim gains less, or nothing. `price`
 doesn't list one that gains nothing, unless what's at stake changes. The deductible that's taken in
 place of a waived one may be larger, if such loss absorbs it.
 
-[NOTES.md](NOTES.md) has the finer points.
+[NOTES.md](NOTES.md) has the rules that must always hold, and the finer points of the others.
 
 ## The library
-From a module in src/:
+This is how a module in src/ decides one claim:
 
     import json
     import ./coverage/decision { Decision, decide }
@@ -193,9 +281,33 @@ policy, and a `Pricing` under two. All four count a claim as often as it's added
 from `Portfolio.admit`, which refuses a repeated id. A `Deductible` has an optional `waived_above`,
 and a `Payment` lists those that are `waived`.
 
-## What's proved
-These hold for every call of the library that returns. Reading the files and printing the reports
-are only tested.
+## What's proved and what's only tested
+Something that's *proved* has been checked by the compiler for every possible wording and claim.
+Something that's *tested* has been tried on examples, and often on thousands of random cases.
+
+These things are proved of the library:
+- Each item gets the verdict that a precise statement of the rules above gives it. An exception
+  never lifts a different exclusion or creates cover by itself, and a clause that an endorsement
+  removed never decides a claim.
+- Covered, excluded and disputed amounts add up to the loss claimed, to the cent. So do paid,
+  deductible and over limit, to the covered amount.
+- The changes that `compare` reports are all the verdicts that change, and no others. Those that
+  `price` reports are just the claims whose paid or at-stake amount changes.
+- If no limit is exceeded, a claim is paid exactly its covered amount less the right deductible. No
+  claim is paid more than any one limit plus the covered parts that are outside it.
+
+It's only tested that:
+- the precise statement of the rules agrees with the words on this page
+- the payment is exactly right when a limit is exceeded, and the amount at stake is exactly right
+- the "Why" column is complete and right, though some of what it says is proved
+- endorsements leave each clause in its latest form, and bad input is refused
+- the command reads the files and prints the reports correctly.
+
+It isn't proved that the program always finishes. If one of its own checks fails, it stops and
+prints no report. The rest of this page has the fine points.
+
+### What's proved, in detail
+These hold for every call of the library that returns.
 
 **Of `decide`**
 - Each part gets the verdict that the rules above give it. [meaning.stet](src/coverage/meaning.stet)
@@ -265,8 +377,9 @@ bounds. Their exact amounts are only tested, in a `Ledger` and a `Pricing` too.
   totals are the sums of its payments on all the claims.
 - They too refuse a `Loss` only if the total claimed would be too large, and are left as they were.
 
-## What's only tested
+### What's only tested, in detail
 The generated tests draw wordings, endorsements and claims, and most compare with a slow model.
+The tests check these things:
 - That meaning.stet says what's intended. The code that's proved to follow it also has to match the
   examples, and a model that lists every chain.
 - A verdict's explanation, beyond what's proved above: its reason, what it says of each cause and
@@ -284,9 +397,10 @@ The generated tests draw wordings, endorsements and claims, and most compare wit
   form, and which clauses a comparison calls different.
 - Which wordings, endorsements and claims are accepted or refused, beyond what's proved above. That
   includes refusing an exception to one that's going with its exclusion in the same endorsement.
-- The command: that it hands the library the right files and rule, its reports and its exit codes.
+- That the command hands the library the right files and rule, and gives the right reports and exit
+  codes. That includes the two whole reports on this page.
 
-## What's checked at run time
+### What's checked at run time
 Nothing is proved never to panic. Indexes are checked, and so is that a loss's causes are known and
 in order, and that its shares can be split. `Loss.of` is meant to ensure those, which is only
 tested. That no amount in a payment is negative is checked on every call too, and so is that a cause
