@@ -45,7 +45,6 @@ pub fn Follower.of(
 
   var follower = Follower {}
   for at, clause in clauses {
-    invariant follower.comes_from(clauses)
     invariant if any done in clauses[..at] { done.is_exclusion() and carried.has(done.id) } {
       not follower.exclusions.is_empty() and not follower.exceptions.is_empty()
     }

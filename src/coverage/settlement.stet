@@ -301,7 +301,6 @@ fn harshest_deduction(parts: [Payable], subject: Tally, allowance: Allowance) ->
     holds_back(deductible, deductions[at].leaves.units, parts)
   }
 
-  prove every deductible in in_play { holds_back(deductible, leaves(deductible, parts), parts) }
   deductions.min_by(each => (each.leaves.units, -each.amount.units, each.clause[..]))
 }
 

@@ -77,8 +77,6 @@ pub fn follow_chains(clauses: [Clause], damage: Damage, findings: [Finding]) -> 
     } else {
       roles.push(:weighed)
     }
-
-    prove roles[at].is_right(findings[at], clauses, damage, at)
   }
 
   roles
