@@ -2,8 +2,8 @@
 // fire that ensues. Such a cause is a *follower*.
 //
 // A chain *carries* an exclusion forward, from a cause that has no exception of its own to it,
-// until the chain meets an ensuing one. A follower is a cause that all its chains carry one
-// exclusion to.
+// until the chain meets an ensuing one. A cause is a follower if all its chains carry the same
+// exclusion to it.
 import ./findings { Finding, applies, are_examined, exceptions_to, lifts }
 import ./loss { Damage, Link }
 import ./meaning { is_carried, is_on_a_chain, starts_chains }
@@ -31,6 +31,10 @@ pub spec fn Follower.comes_from(self, clauses: [Clause]) -> Bool {
     }
 }
 
+spec fn is_exception(id: Id, to: Id, clauses: [Clause]) -> Bool {
+  any clause in clauses { clause.id == id and clause.is_exception_to(to) }
+}
+
 pub fn Follower.of(
   finding: Finding,
   carried: Set<Id>,
@@ -42,6 +46,19 @@ pub fn Follower.of(
   proved require any clause in clauses { clause.is_exclusion() and carried.has(clause.id) }
   claim result.comes_from(clauses)
   claim not result.exclusions.is_empty() and not result.exceptions.is_empty()
+
+  // Each exclusion that it names was carried here, and one of its exceptions lifts that.
+  claim every exclusion in result.exclusions {
+    carried.has(exclusion) and any id in result.exceptions { is_exception(id, exclusion, clauses) }
+  }
+
+  // It cites no exception to an exclusion that has nothing to do with it.
+  claim every id in result.exceptions {
+    any clause in clauses {
+      is_exception(id, clause.id, clauses)
+        and (carried.has(clause.id) or applies(clause, damage, link))
+    }
+  }
 
   var follower = Follower {}
   for at, clause in clauses {
